@@ -1,0 +1,211 @@
+// Everything that the town has built, and the river under it. Each house sits on a joint, and the
+// other joints are forks. Other modules can ask for any change, and a Frame refuses those that
+// would leave a joint unsupported or wet.
+import ./limb { Anchor, Limb, poles_for }
+import ./point { Point, meter }
+
+// The water always stays this far below every joint.
+pub const clearance = 1 * meter
+
+// A joint rests on its bearing limb. Its spare limb is the next one, while that's being put up, or
+// the last one, until the divers have taken it apart.
+pub data Joint { bearing: Limb, spare: Limb }
+pub type Role = bearing | spare
+pub data LimbId { joint: Size, role: Role }
+
+pub type Frame {
+  pub readonly doorsteps: List<Point>,
+  pub readonly joints: List<Joint>,
+  pub readonly water: Int,
+}
+  claim every id, joint in @joints {
+    can_anchor(id, joint.bearing.anchor, @doorsteps)
+      and can_anchor(id, joint.spare.anchor, @doorsteps)
+  }
+  claim every joint in @joints { joint.bearing.is_sound() }
+  claim every joint in @joints { clears(joint.bearing, @doorsteps, @water) }
+
+// A joint can only rest on an earlier one, so no ring of joints can hold itself up.
+fn can_anchor(id: Int, anchor: Anchor, doorsteps: [Point]) -> Bool {
+  match anchor {
+    :bed(doorstep) => doorstep < doorsteps.size
+    :joint(below) => below < id
+  }
+}
+
+// Boughs never hang downward, so it's enough that each leg clears the water.
+fn clears(limb: Limb, doorsteps: [Point], water: Int) -> Bool {
+  :bed(doorstep) = limb.anchor else return true
+  doorstep < doorsteps.size and doorsteps[doorstep].y + limb.span.y >= water + clearance
+}
+
+pub fn Frame.new(take doorsteps: List<Point>) -> Frame { Frame { doorsteps, joints: [], water: 0 } }
+
+// ## Where things are
+
+pub fn Frame.limb(self, id: LimbId) -> Limb {
+  match id.role {
+    :bearing => @joints[id.joint].bearing
+    :spare => @joints[id.joint].spare
+  }
+}
+
+pub fn Frame.position(self, id: Size) -> Point {
+  claim terminates
+  decreases id
+
+  limb = @joints[id].bearing
+  match limb.anchor {
+    :bed(doorstep) => @doorsteps[doorstep].plus(limb.span)
+    :joint(below) => @position(below).plus(limb.span)
+  }
+}
+
+// Every joint's position, in one pass.
+pub fn Frame.positions(self) -> List<Point> {
+  claim result.size == @joints.size
+  claim every id in 0..@joints.size { result[id] == @position(id) }
+
+  var found = List<Point>()
+  for joint in @joints {
+    base = match joint.bearing.anchor {
+      :bed(doorstep) => @doorsteps[doorstep]
+      :joint(below) => found[below]
+    }
+
+    found.push(base.plus(joint.bearing.span))
+  }
+
+  found
+}
+
+pub fn Frame.base(self, anchor: Anchor) -> Point {
+  match anchor {
+    :bed(doorstep) => @doorsteps[doorstep]
+    :joint(below) => @position(below)
+  }
+}
+
+// The end of a limb's poles, where the next is lashed on or the last is taken off.
+pub fn Frame.working_end(self, id: LimbId) -> Point {
+  @base(@limb(id).anchor).plus(@limb(id).built_span())
+}
+
+pub fn Frame.timber(self) -> Int {
+  @joints.sum(joint => joint.bearing.poles + joint.spare.poles)
+}
+
+// ## What must never happen
+
+spec fn reaches_bed(frame: Frame, id: Int) -> Bool {
+  decreases id
+
+  if not 0 <= id < frame.joints.size { return false }
+  limb = frame.joints[id].bearing
+  limb.is_sound() and match limb.anchor {
+    :bed(doorstep) => doorstep < frame.doorsteps.size
+    :joint(below) => below < id and reaches_bed(frame, below)
+  }
+}
+
+pub proof fn nothing_falls_or_drowns(frame: Frame, id: Size) {
+  require id < frame.joints.size
+  claim reaches_bed(frame, id)
+  claim frame.position(id).y >= frame.water + 100
+  decreases id
+
+  if frame.joints[id].bearing.anchor is :joint(below) { nothing_falls_or_drowns(frame, below) }
+}
+
+// ## Changes
+
+// Moves the river to a level, or as near to it as the lowest leg allows.
+pub fn Frame.flow_to(edit self, level: Int) {
+  claim identical(self, Frame { ..old self, water: @water })
+  claim min(level, old @water) <= @water <= level
+  claim if (every joint in @joints { clears(joint.bearing, @doorsteps, level) }) { @water == level }
+
+  var allowed = level
+  for joint in @joints {
+    if joint.bearing.anchor is :bed(doorstep) {
+      allowed = min(allowed, @doorsteps[doorstep].y + joint.bearing.span.y - clearance)
+    }
+  }
+
+  @water = allowed
+}
+
+// Slides a joint along its poles or leans them, if they reach and it stays dry.
+pub fn Frame.lean(edit self, id: Size, span: Point) {
+  spec wanted = Limb { ..old @joints[id].bearing, span }
+  claim if wanted.is_sound() and clears(wanted, @doorsteps, @water) {
+    @joints[id].bearing == wanted
+  }
+
+  claim @timber() == old @timber()
+
+  leaning = Limb { ..@joints[id].bearing, span }
+  if leaning.is_sound() and clears(leaning, @doorsteps, @water) { @joints[id].bearing = leaning }
+}
+
+// Points a joint's spare limb from an anchor to the joint. Poles have to be carried, so it can only
+// move to another anchor while it has none.
+pub fn Frame.aim_spare(edit self, id: Size, anchor: Anchor) {
+  require can_anchor(id, anchor, @doorsteps)
+  spec was = old @joints[id].spare
+  claim @joints[id].spare.anchor == (if was.poles == 0 { anchor } else { was.anchor })
+  claim @timber() == old @timber()
+
+  spare = @joints[id].spare
+  if spare.poles > 0 and spare.anchor != anchor { return }
+  @joints[id].spare = Limb { anchor, span: @position(id).minus(@base(anchor)), poles: spare.poles }
+}
+
+// Moves a joint's weight onto its spare limb, if that's finished and ends exactly at the joint.
+pub fn Frame.shift_weight(edit self, id: Size) {
+  claim @timber() == old @timber()
+
+  Joint { bearing, spare } = @joints[id]
+  if not spare.is_sound() or @base(spare.anchor).plus(spare.span) != @position(id) { return }
+  proof nothing_falls_or_drowns(self, id)
+  @joints[id] = Joint { bearing: spare, spare: bearing }
+}
+
+pub fn Frame.lash(edit self, id: LimbId, poles: Size) {
+  claim @limb(id).poles == old @limb(id).poles + poles
+  claim @timber() == old @timber() + poles
+
+  match id.role {
+    :bearing => @joints[id.joint].bearing.poles += poles
+    :spare => @joints[id.joint].spare.poles += poles
+  }
+}
+
+// Takes up to `wanted` poles that nothing depends on, and returns how many it took.
+pub fn Frame.unlash(edit self, id: LimbId, wanted: Size) -> Size {
+  claim @limb(id).poles == old @limb(id).poles - result
+  claim @timber() == old @timber() - result
+
+  limb = @limb(id)
+  needed = if id.role == :bearing { poles_for(limb.span) } else { 0 }
+  taken = min(wanted, limb.poles - needed)
+  match id.role {
+    :bearing => @joints[id.joint].bearing.poles -= taken
+    :spare => @joints[id.joint].spare.poles -= taken
+  }
+
+  taken
+}
+
+// Starts over with a joint for each anchor. Returns false, and changes nothing, unless every pole
+// has been taken down and every anchor is dry.
+pub fn Frame.lay_out(edit self, anchors: [Anchor]) -> Bool {
+  require every id, anchor in anchors { can_anchor(id, anchor, @doorsteps) }
+  claim @timber() == old @timber()
+  claim if result { @timber() == 0 } else { identical(self, old self) }
+
+  if @timber() != 0 { return false }
+  if not anchors.all(anchor => clears(Limb { anchor }, @doorsteps, @water)) { return false }
+  @joints = anchors.map(anchor => Joint { bearing: Limb { anchor }, spare: Limb { anchor } })
+  true
+}
