@@ -51,6 +51,7 @@ pub fn Frame.limb(self, id: LimbId) -> Limb {
 }
 
 pub fn Frame.position(self, id: Size) -> Point {
+  require id < @joints.size
   claim terminates
   decreases id
 
@@ -91,7 +92,7 @@ pub fn Frame.working_end(self, id: LimbId) -> Point {
   @base(@limb(id).anchor).plus(@limb(id).built_span())
 }
 
-pub fn Frame.timber(self) -> Int {
+pub spec fn Frame.timber(self) -> Int {
   @joints.sum(joint => joint.bearing.poles + joint.spare.poles)
 }
 
@@ -115,6 +116,20 @@ pub proof fn nothing_falls_or_drowns(frame: Frame, id: Size) {
   decreases id
 
   if frame.joints[id].bearing.anchor is :joint(below) { nothing_falls_or_drowns(frame, below) }
+}
+
+// Each joint has as many poles on each anchor as it had.
+spec fn no_pole_changed_place(before: Frame, after: Frame) -> Bool {
+  after.joints.size == before.joints.size and every id, joint in before.joints {
+    every anchor: Anchor {
+      poles_on(after.joints[id], anchor) == poles_on(joint, anchor)
+    }
+  }
+}
+
+spec fn poles_on(joint: Joint, anchor: Anchor) -> Int {
+  (if joint.bearing.anchor == anchor { joint.bearing.poles } else { 0 })
+    + (if joint.spare.anchor == anchor { joint.spare.poles } else { 0 })
 }
 
 // ## Changes
@@ -142,7 +157,7 @@ pub fn Frame.lean(edit self, id: Size, span: Point) {
     @joints[id].bearing == wanted
   }
 
-  claim @timber() == old @timber()
+  claim @timber() == old @timber() and no_pole_changed_place(old self, self)
 
   leaning = Limb { ..@joints[id].bearing, span }
   if leaning.is_sound() and clears(leaning, @doorsteps, @water) { @joints[id].bearing = leaning }
@@ -154,7 +169,7 @@ pub fn Frame.aim_spare(edit self, id: Size, anchor: Anchor) {
   require can_anchor(id, anchor, @doorsteps)
   spec was = old @joints[id].spare
   claim @joints[id].spare.anchor == (if was.poles == 0 { anchor } else { was.anchor })
-  claim @timber() == old @timber()
+  claim @timber() == old @timber() and no_pole_changed_place(old self, self)
 
   spare = @joints[id].spare
   if spare.poles > 0 and spare.anchor != anchor { return }
@@ -163,7 +178,7 @@ pub fn Frame.aim_spare(edit self, id: Size, anchor: Anchor) {
 
 // Moves a joint's weight onto its spare limb, if that's finished and ends exactly at the joint.
 pub fn Frame.shift_weight(edit self, id: Size) {
-  claim @timber() == old @timber()
+  claim @timber() == old @timber() and no_pole_changed_place(old self, self)
 
   Joint { bearing, spare } = @joints[id]
   if not spare.is_sound() or @base(spare.anchor).plus(spare.span) != @position(id) { return }
@@ -198,14 +213,17 @@ pub fn Frame.unlash(edit self, id: LimbId, wanted: Size) -> Size {
 }
 
 // Starts over with a joint for each anchor. Returns false, and changes nothing, unless every pole
-// has been taken down and every anchor is dry.
+// has been taken down and every anchor is a dry doorstep or an earlier joint.
 pub fn Frame.lay_out(edit self, anchors: [Anchor]) -> Bool {
-  require every id, anchor in anchors { can_anchor(id, anchor, @doorsteps) }
   claim @timber() == old @timber()
   claim if result { @timber() == 0 } else { identical(self, old self) }
 
-  if @timber() != 0 { return false }
-  if not anchors.all(anchor => clears(Limb { anchor }, @doorsteps, @water)) { return false }
+  if @joints.any(joint => joint.bearing.poles > 0 or joint.spare.poles > 0) { return false }
+  for id, anchor in anchors {
+    if not can_anchor(id, anchor, @doorsteps) { return false }
+    if not clears(Limb { anchor }, @doorsteps, @water) { return false }
+  }
+
   @joints = anchors.map(anchor => Joint { bearing: Limb { anchor }, spare: Limb { anchor } })
   true
 }

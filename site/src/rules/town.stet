@@ -1,0 +1,135 @@
+// The town's timber. Every pole is in the frame, on a raft or on a porter's shoulder, and the only
+// way from one place to another is to be picked up, walked there and put down.
+import ./frame { Frame, LimbId }
+import ./limb { Anchor }
+import ./point { Point, meter }
+
+// How far a porter can go in one step, how far they can reach, and how many poles they can carry.
+pub const stride = 3 * meter
+pub const reach = 3 * meter
+pub const full_load = 4
+
+pub type Load = Int where 0 <= it <= full_load
+pub data Porter { at: Point, load: Load = 0 }
+pub data Raft { x: Int, poles: Size }
+
+// A place where poles are kept.
+pub type Site = raft(Size) | limb(LimbId)
+
+pub type Town {
+  pub readonly frame: Frame,
+  pub readonly rafts: List<Raft>,
+  pub readonly porters: List<Porter>,
+  pub readonly timber: Int,
+}
+  claim @frame.timber() + @rafts.sum(raft => raft.poles) + @porters.sum(porter => Int(porter.load))
+    == @timber
+
+pub fn Town.new(take doorsteps: List<Point>, take rafts: List<Raft>, porters_at: [Point]) -> Town {
+  claim result.timber == rafts.sum(raft => raft.poles)
+
+  timber = rafts.sum(raft => raft.poles)
+  Town { frame: Frame(doorsteps), rafts, porters: porters_at.map(at => Porter { at }), timber }
+}
+
+pub fn Town.place_of(self, site: Site) -> Point {
+  match site {
+    :raft(id) => Point { x: @rafts[id].x, y: @frame.water }
+    :limb(id) => @frame.working_end(id)
+  }
+}
+
+pub fn Town.poles_at(self, site: Site) -> Size {
+  match site {
+    :raft(id) => @rafts[id].poles
+    :limb(id) => @frame.limb(id).poles
+  }
+}
+
+pub fn Town.can_reach(self, porter: Size, site: Site) -> Bool {
+  @porters[porter].at.is_within(reach, @place_of(site))
+}
+
+// ## Carrying
+
+// A step that's too long isn't taken.
+pub fn Town.step_to(edit self, porter: Size, place: Point) {
+  spec was = old @porters[porter]
+  claim @porters[porter].at == (if was.at.is_within(stride, place) { place } else { was.at })
+  claim @porters[porter].load == was.load
+  claim identical(self, Town { ..old self, porters: @porters })
+
+  if @porters[porter].at.is_within(stride, place) { @porters[porter].at = place }
+}
+
+// The porter takes as many of the wanted poles as they can carry and the site can spare.
+pub fn Town.pick_up(edit self, porter: Size, site: Site, wanted: Size) {
+  claim old @can_reach(porter, site) or identical(self, old self)
+  claim @porters[porter].load + @poles_at(site) == old @porters[porter].load + old @poles_at(site)
+  claim @timber == old @timber
+
+  if not @can_reach(porter, site) { return }
+  room = min(wanted, full_load - @porters[porter].load)
+  match site {
+    :raft(id) => {
+      taken = min(room, @rafts[id].poles)
+      @rafts[id].poles -= taken
+      @porters[porter].load += taken
+    }
+    :limb(id) => @porters[porter].load += @frame.unlash(id, room)
+  }
+}
+
+pub fn Town.put_down(edit self, porter: Size, site: Site) {
+  claim if old @can_reach(porter, site) {
+    @porters[porter].load == 0
+  } else {
+    identical(self, old self)
+  }
+
+  claim @porters[porter].load + @poles_at(site) == old @porters[porter].load + old @poles_at(site)
+  claim @timber == old @timber
+
+  if not @can_reach(porter, site) { return }
+  load = replace(edit @porters[porter].load, 0)
+  match site {
+    :raft(id) => @rafts[id].poles += load
+    :limb(id) => @frame.lash(id, load)
+  }
+}
+
+// ## Changes to the frame that carry no timber
+
+spec fn only_frame_changed(before: Town, after: Town) -> Bool {
+  after.timber == before.timber and after.rafts == before.rafts and after.porters == before.porters
+}
+
+pub fn Town.flow_to(edit self, level: Int) {
+  claim only_frame_changed(old self, self)
+
+  @frame.flow_to(level)
+}
+
+pub fn Town.lean(edit self, joint: Size, span: Point) {
+  claim only_frame_changed(old self, self)
+
+  @frame.lean(joint, span)
+}
+
+pub fn Town.aim_spare(edit self, joint: Size, anchor: Anchor) {
+  claim only_frame_changed(old self, self)
+
+  @frame.aim_spare(joint, anchor)
+}
+
+pub fn Town.shift_weight(edit self, joint: Size) {
+  claim only_frame_changed(old self, self)
+
+  @frame.shift_weight(joint)
+}
+
+pub fn Town.lay_out(edit self, anchors: [Anchor]) -> Bool {
+  claim only_frame_changed(old self, self)
+
+  @frame.lay_out(anchors)
+}

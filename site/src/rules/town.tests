@@ -1,0 +1,30 @@
+const leg: Site = :limb(LimbId { joint: 0, role: :bearing })
+
+// Two porters stand on a raft of five poles, which is 9 m from the only house.
+fn small_town() -> Town {
+  var town = Town([Point { x: 900, y: 100 }], [Raft { x: 0, poles: 5 }], [point.zero, point.zero])
+  _ = town.lay_out([:bed(0)])
+  town
+}
+
+test "a pole has to be walked to its place" {
+  var town = small_town()
+  town.pick_up(0, :raft(0), 3)
+  town.step_to(0, Point { x: 900, y: 100 })
+  town.put_down(0, leg)
+  expect town.porters[0] == Porter { at: point.zero, load: 3 }
+
+  for x in [300, 600, 900] { town.step_to(0, Point { x, y: 0 }) }
+  town.put_down(0, leg)
+  expect (town.poles_at(:raft(0)), town.porters[0].load, town.poles_at(leg)) == (2, 0, 3)
+
+  town.pick_up(1, leg, 3)
+  expect town.porters[1].load == 0
+}
+
+test "two porters who want the same poles get only what's there" {
+  var town = small_town()
+  town.pick_up(0, :raft(0), 9)
+  town.pick_up(1, :raft(0), 9)
+  expect town.porters.map(porter => porter.load) == [4, 1]
+}
