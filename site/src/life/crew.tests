@@ -1,0 +1,35 @@
+const leg = LimbId { joint: 0, role: :bearing }
+
+// Twelve houses, 10 m apart, share a raft of 60 poles. Only the first has a joint.
+fn hamlet() -> (Town, Crew) {
+  var (town, crew) = found_town(List.filled_by(12, k => Point { x: k * 1000, y: 500 }))
+  _ = town.lay_out([:bed(0)])
+  (town, crew)
+}
+
+// Asks at every step for the leg to have this many poles, until the porters have had time to
+// finish.
+fn keep_asking(edit town: Town, edit crew: Crew, limb: LimbId, poles: Int) {
+  for _ in 0..100 {
+    _ = crew.dispatch(edit town, [Order { limb, poles: poles - town.poles_at(:limb(limb)), x: 0 }])
+    crew.walk(edit town, town.frame.positions())
+  }
+}
+
+test "several porters fill an order between them, once, and later fetch the poles back" {
+  var (town, crew) = hamlet()
+  keep_asking(edit town, edit crew, leg, 14)
+  expect (town.poles_at(:limb(leg)), town.poles_at(:raft(0)), crew.errands.size) == (14, 46, 0)
+  keep_asking(edit town, edit crew, leg, 1)
+  expect (town.poles_at(:limb(leg)), town.poles_at(:raft(0)), crew.errands.size) == (1, 59, 0)
+}
+
+test "the last poles go only to spare limbs" {
+  var (town, crew) = hamlet()
+  keep_asking(edit town, edit crew, leg, 48)
+  keep_asking(edit town, edit crew, leg, 56)
+  keep_asking(edit town, edit crew, leg, 60)
+  expect town.poles_at(:raft(0)) == 4 and crew.dispatch(edit town, [])
+  keep_asking(edit town, edit crew, LimbId { joint: 0, role: :spare }, 9)
+  expect town.poles_at(:raft(0)) == 0
+}
