@@ -2,22 +2,28 @@
 // and comes back the same way.
 import ../rules/frame { Frame, LimbId }
 import ../rules/point { Point, meter }
-import ../rules/town { Raft, Town, full_load }
+import ../rules/town { Raft, Site, Town, full_load }
 
 const houses_per_raft = 250
-pub const poles_per_house = 5
+const poles_per_house = 5
 
-// A limb near `x` needs this many more poles, or has some to spare if `poles` is negative. With
-// none at all, it only wants a visitor.
-pub data Order { limb: LimbId, poles: Int, x: Int }
+// Each raft keeps its last poles for spare limbs, since tying houses together is what frees more.
+const reserve = 50
 
-type Stop = raft | surface(x: Int) | joint(Size) | limb
+// An order goes only to the nearest few rafts, counted from the nearest.
+const nearby = [0, 1, -1, 2, -2]
+
+// A limb near `x` needs this many more poles, or has some to spare if `poles` is negative.
+pub data Order { limb: LimbId, poles: Int, x: Int, is_urgent: Bool = false }
+
+type Stop = home | surface(x: Int) | joint(Size) | site
 
 // The porter is on the way to `route[next]`.
 pub type Errand {
   pub readonly porter: Size,
   raft: Size,
-  order: Order,
+  site: Site,
+  poles: Int,
   route: List<Stop>,
   next: Size = 1,
   is_returning: Bool = false,
@@ -48,74 +54,89 @@ fn slot(limb: LimbId) -> Size { 2 * limb.joint + Int(limb.role) }
 
 // ## Setting out
 
-// Sends porters for the orders that nobody is seeing to yet. Returns whether timber is running out.
+// Sends porters for the orders that nobody is seeing to yet. Returns whether any had to wait for
+// lack of timber.
 pub fn Crew.dispatch(edit self, edit town: Town, orders: [Order]) -> Bool {
-  // The last poles are kept for spare limbs, since tying houses together is what frees more.
-  is_short = town.rafts.sum(raft => raft.poles) < town.timber / 12
-
-  // Once an order can't be filled, others like it from the same part of the river needn't be tried.
-  var is_stalled = List.filled(2 * town.rafts.size, false)
-  for order in orders {
-    var open = order.poles - @promised[slot(order.limb)]
-    if open * order.poles <= 0 or (is_short and open > 0 and order.limb.role == :bearing) {
-      continue
-    }
-
-    nearest = nearest_raft(town, order.x)
-    kind = 2 * nearest + (if open > 0 { 1 } else { 0 })
-    while open != 0 and not is_stalled[kind] {
-      if @choose_raft(town, nearest, needs_poles: open > 0) is some(raft) {
-        open -= @send(edit town, raft, Order { ..order, poles: open.clamp(-full_load, full_load) })
-      } else {
-        is_stalled[kind] = true
-      }
+  var is_short = false
+  for urgency in [true, false] {
+    for order in orders {
+      if order.is_urgent == urgency and not @fill(edit town, order) { is_short = true }
     }
   }
 
   is_short
 }
 
+// Returns false if the order needs timber and no raft nearby has any for it.
+fn Crew.fill(edit self, edit town: Town, order: Order) -> Bool {
+  var open = order.poles - @promised[slot(order.limb)]
+  if open * order.poles <= 0 { return true }
+
+  nearest = nearest_raft(town, order.x)
+  kept = if open < 0 { -1 } else if order.limb.role == :bearing { reserve } else { 0 }
+  var found_timber = false
+  for offset in nearby {
+    raft = nearest + offset
+    if not 0 <= raft < town.rafts.size or town.rafts[raft].poles <= kept { continue }
+    found_timber = true
+    while open != 0 and town.rafts[raft].poles > kept and @has_porter(town, raft) {
+      open -= @send(edit town, raft, :limb(order.limb), open.clamp(-full_load, full_load))
+    }
+
+    // For a small job, it's quicker to wait for a porter than to send one from farther off.
+    if open.abs() <= 3 * full_load { break }
+  }
+
+  found_timber
+}
+
+// Passes timber along the river to rafts that are running low.
+pub fn Crew.even_out(edit self, edit town: Town) {
+  for right in 1..town.rafts.size {
+    for (from, to) in [(right - 1, right), (right, right - 1)] {
+      (has, lacks) = (town.rafts[from].poles, town.rafts[to].poles)
+      if lacks < 8 * reserve and has > lacks + reserve / 2 and @has_porter(town, from) {
+        _ = @send(edit town, from, :raft(to), full_load)
+      }
+    }
+  }
+}
+
 // Sends someone to call on a house, empty-handed.
 pub fn Crew.visit(edit self, edit town: Town, joint: Size) {
-  x = town.frame.position(joint).x
-  raft = @choose_raft(town, nearest_raft(town, x), needs_poles: false) else return
-  _ = @send(edit town, raft, Order { limb: LimbId { joint, role: :bearing }, poles: 0, x })
+  raft = nearest_raft(town, town.frame.position(joint).x)
+  if @has_porter(town, raft) {
+    _ = @send(edit town, raft, :limb(LimbId { joint, role: :bearing }), 0)
+  }
 }
 
 fn nearest_raft(town: Town, x: Int) -> Size {
-  min(town.rafts.partition_point(raft => raft.x < x - 15 * meter), town.rafts.size - 1)
+  min(town.rafts.partition_point(raft => raft.x < x - 18 * meter), town.rafts.size - 1)
 }
 
-// Only the nearest few rafts that could help are asked, since it's quicker to wait than to go far.
-fn Crew.choose_raft(self, town: Town, nearest: Size, needs_poles: Bool) -> Size? {
-  var asked = 0
-  for k in 0..2 * town.rafts.size {
-    raft = if k % 2 == 0 { nearest + k / 2 } else { nearest - 1 - k / 2 }
-    if not 0 <= raft < town.rafts.size or (needs_poles and town.rafts[raft].poles == 0) { continue }
-    if @idle[raft].last() is some(porter) and town.can_reach(porter, :raft(raft)) { return raft }
-    asked += 1
-    if asked == 5 { break }
-  }
-
-  none
+fn Crew.has_porter(self, town: Town, raft: Size) -> Bool {
+  @idle[raft].last() is some(porter) and town.can_reach(porter, :raft(raft))
 }
 
-// Returns how many of the order's poles the porter is seeing to.
-fn Crew.send(edit self, edit town: Town, raft: Size, take order: Order) -> Int {
+// Returns how many of the poles the porter is seeing to.
+fn Crew.send(edit self, edit town: Town, raft: Size, site: Site, wanted: Int) -> Int {
   porter = @idle[raft].pop() else panic("the raft was chosen for its idle porter")
-  if order.poles > 0 {
-    town.pick_up(porter, :raft(raft), order.poles)
-    order.poles = town.porters[porter].load
+  if wanted > 0 { town.pick_up(porter, :raft(raft), wanted) }
+  poles = min(wanted, town.porters[porter].load)
+
+  var route: List<Stop> = [:home, :site]
+  if site is :limb(limb) {
+    @promised[slot(limb)] += poles
+    route = route_to(town.frame, limb)
   }
 
-  @promised[slot(order.limb)] += order.poles
-  @errands.push(Errand { porter, raft, order, route: route_to(town.frame, order.limb) })
-  order.poles
+  @errands.push(Errand { porter, raft, site, poles, route })
+  poles
 }
 
 // The way to a limb is over the water to the leg that it's on, and from there along the timber.
 fn route_to(frame: Frame, id: LimbId) -> List<Stop> {
-  var route: List<Stop> = [:limb], limb = frame.limb(id)
+  var route: List<Stop> = [:site], limb = frame.limb(id)
   while limb.anchor is :joint(below) {
     limb = frame.joints[below].bearing
     if limb.poles > 0 { route.push(:joint(below)) }
@@ -124,7 +145,7 @@ fn route_to(frame: Frame, id: LimbId) -> List<Stop> {
   foot = frame.base(limb.anchor)
   depth = (frame.water - foot.y).clamp(0, max(limb.span.y, 0))
   route.push(:surface(foot.x + limb.span.x * depth / max(limb.span.y, 1)))
-  route.push(:raft)
+  route.push(:home)
   route.reverse()
   route
 }
@@ -153,10 +174,10 @@ pub fn Crew.walk(edit self, edit town: Town, joints: [Point]) {
 fn Errand.advance(edit self, edit town: Town, joints: [Point], edit promised: [Int]) -> Bool {
   stop = @route[@next]
   goal = match stop {
-    :raft => town.place_of(:raft(@raft))
+    :home => town.place_of(:raft(@raft))
     :surface(x) => Point { x, y: town.frame.water }
     :joint(id) => joints[id]
-    :limb => town.place_of(:limb(@order.limb))
+    :site => town.place_of(@site)
   }
 
   // Each has their own pace, which strings a crowd out into a line.
@@ -164,15 +185,15 @@ fn Errand.advance(edit self, edit town: Town, joints: [Point], edit promised: [I
   town.step_to(@porter, at)
   if at != goal { return false }
 
-  if stop == :raft {
+  if stop == :home {
     town.put_down(@porter, :raft(@raft))
     return true
   }
 
-  if stop == :limb {
-    town.put_down(@porter, :limb(@order.limb))
-    if @order.poles < 0 { town.pick_up(@porter, :limb(@order.limb), -@order.poles) }
-    promised[slot(@order.limb)] -= @order.poles
+  if stop == :site {
+    town.put_down(@porter, @site)
+    if @poles < 0 { town.pick_up(@porter, @site, -@poles) }
+    if @site is :limb(limb) { promised[slot(limb)] -= @poles }
     @is_returning = true
   }
 

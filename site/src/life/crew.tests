@@ -1,8 +1,8 @@
 const leg = LimbId { joint: 0, role: :bearing }
 
-// Twelve houses, 10 m apart, share a raft of 60 poles. Only the first has a joint.
+// Twenty houses, 5 m apart, share a raft of 100 poles. Only the first has a joint.
 fn hamlet() -> (Town, Crew) {
-  var (town, crew) = found_town(List.filled_by(12, k => Point { x: k * 1000, y: 500 }))
+  var (town, crew) = found_town(List.filled_by(20, k => Point { x: k * 500, y: 500 }))
   _ = town.lay_out([:bed(0)])
   (town, crew)
 }
@@ -19,17 +19,27 @@ fn keep_asking(edit town: Town, edit crew: Crew, limb: LimbId, poles: Int) {
 test "several porters fill an order between them, once, and later fetch the poles back" {
   var (town, crew) = hamlet()
   keep_asking(edit town, edit crew, leg, 14)
-  expect (town.poles_at(:limb(leg)), town.poles_at(:raft(0)), crew.errands.size) == (14, 46, 0)
+  expect (town.poles_at(:limb(leg)), town.poles_at(:raft(0)), crew.errands.size) == (14, 86, 0)
   keep_asking(edit town, edit crew, leg, 1)
-  expect (town.poles_at(:limb(leg)), town.poles_at(:raft(0)), crew.errands.size) == (1, 59, 0)
+  expect (town.poles_at(:limb(leg)), town.poles_at(:raft(0)), crew.errands.size) == (1, 99, 0)
 }
 
 test "the last poles go only to spare limbs" {
   var (town, crew) = hamlet()
-  keep_asking(edit town, edit crew, leg, 48)
-  keep_asking(edit town, edit crew, leg, 56)
-  keep_asking(edit town, edit crew, leg, 60)
-  expect town.poles_at(:raft(0)) == 4 and crew.dispatch(edit town, [])
-  keep_asking(edit town, edit crew, LimbId { joint: 0, role: :spare }, 9)
+  keep_asking(edit town, edit crew, leg, 100)
+  expect town.poles_at(:raft(0)) == 48
+  expect crew.dispatch(edit town, [Order { limb: leg, poles: 1, x: 0 }])
+  keep_asking(edit town, edit crew, LimbId { joint: 0, role: :spare }, 100)
   expect town.poles_at(:raft(0)) == 0
+}
+
+test "timber is passed to a raft that's running low" {
+  var (town, crew) = found_town(List.filled_by(260, k => Point { x: k * 20, y: 500 }))
+  expect town.poles_at(:raft(1)) == 50
+  for _ in 0..200 {
+    crew.even_out(edit town)
+    crew.walk(edit town, [])
+  }
+
+  expect town.poles_at(:raft(1)) >= 400 and crew.errands.is_empty()
 }
