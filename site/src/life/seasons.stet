@@ -1,0 +1,59 @@
+// What the river wants to do, by the season or because someone has taken hold of it.
+import ../rules/point { meter }
+import ./valley { Level, highest_flood, steps_per_second }
+
+pub type Season = dry | rains | high_water | ebb | by_hand
+
+const dry_steps = 20 * steps_per_second
+const high_water_steps = 60 * steps_per_second
+
+// No two years running have the same flood. These are in meters.
+const crests = [300, 190, 300, 110, 260]
+
+// `age` counts the steps since the season began. The first dry season is nearly over, so that a
+// visitor soon has something to watch.
+pub type Seasons {
+  pub readonly season: Season = :dry,
+  pub readonly goal: Level = 0,
+  pub readonly year: Int = 1,
+  age: Int = dry_steps - 4 * steps_per_second,
+}
+
+pub fn Seasons.new() -> Seasons { Seasons {} }
+
+pub fn Seasons.step(edit self, water: Int, is_settled: Bool) {
+  @age += 1
+  crest = crests[(@year - 1) % crests.size] * meter
+  match @season {
+    :dry => if @age >= dry_steps { @begin(:rains) }
+    :rains => {
+      @aim_at(max(min(@goal + 14 + water / 150, crest), water))
+      if water >= crest { @begin(:high_water) }
+    }
+    :high_water => if @age >= high_water_steps { @begin(:ebb) }
+    :ebb => {
+      @aim_at(@goal - 8 - water / 400)
+      if is_settled {
+        @year += 1
+        @begin(:dry)
+      }
+    }
+    :by_hand => {}
+  }
+}
+
+pub fn Seasons.hold_at(edit self, level: Int) {
+  @begin(:by_hand)
+  @aim_at(level)
+}
+
+// The year goes on from wherever the river was left, in the direction that it was being pulled.
+pub fn Seasons.let_run(edit self, water: Int) {
+  if @season != :by_hand { return }
+  @begin(if @goal < water or @goal == 0 { :ebb } else { :rains })
+  @aim_at(water)
+}
+
+fn Seasons.aim_at(edit self, level: Int) { @goal = level.clamp(0, highest_flood) }
+
+fn Seasons.begin(edit self, season: Season) { (@season, @age) = (season, 0) }
