@@ -1,0 +1,57 @@
+import test_tabs { BrowserTab, TestColor, css, open_blank_tab, open_tab, wait }
+
+with test_tabs
+
+// At first a pixel of this window is a meter, and low water is 365 pixels down.
+fn open_town() -> BrowserTab {
+  tab = open_blank_tab()
+  tab.add_gpu()
+  tab.resize(800, 460)
+  tab.set_frame_rate(4)
+  tab.set_gpu_drawing(false)
+  tab.visit("/")
+  wait(250ms)
+  tab
+}
+
+// Drawing in software is slow, so it's only turned on for a picture.
+fn draw(tab: BrowserTab) {
+  tab.set_gpu_drawing(true)
+  wait(500ms)
+  tab.set_gpu_drawing(false)
+}
+
+fn pixel(tab: BrowserTab, x: Int, y: Int) -> TestColor {
+  tab.color_at(css("canvas"), F64(x), F64(y))
+}
+
+fn is_sky(color: TestColor) -> Bool { color.b > 180 and color.b > color.g > color.r }
+
+fn is_water(color: TestColor) -> Bool { color.g > color.r + 15 and color.r + 15 < color.b < 180 }
+
+test "a browser with no GPU is told what's missing" {
+  expect open_tab("/").is_visible("This page needs a browser that has WebGPU.")
+}
+
+test "there's a sky above the river, even after the GPU has been lost" {
+  set_time_limit(5m)
+  tab = open_town()
+  draw(tab)
+  expect is_sky(pixel(tab, 780, 60)) and is_water(pixel(tab, 780, 400))
+
+  tab.lose_gpu(missing_for: 1s)
+  wait(3s)
+  draw(tab)
+  expect is_sky(pixel(tab, 780, 60)) and is_water(pixel(tab, 780, 400))
+}
+
+fn is_red(color: TestColor) -> Bool {
+  color.r > 150 and color.r > color.g + 60 and color.r > color.b + 60
+}
+
+test "the town starts on the bank, in quarters of one color" {
+  set_time_limit(5m)
+  tab = open_town()
+  draw(tab)
+  expect List.filled_by(20, k => pixel(tab, 390 + k, 320)).count(is_red) > 6
+}

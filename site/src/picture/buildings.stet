@@ -1,0 +1,199 @@
+// The houses and their limbs, in order from the back of the bank to the front.
+import gpu
+import graphics { RenderPass }
+import shading { Quad, Rgba, Vec2, Vec4, exp, saturate, sin, smoothstep, vec2 }
+import ../life/valley { Valley }
+import ../rules/limb { Limb, poles_for }
+import ./house
+import ./light { Light }
+import ./paint { in_meters, trait_of }
+import ./timber { Bundle }
+
+type Kind = house | bearing | spare
+
+// `base` and `tip` are indexes of places. A spare limb has no joint at its tip, and has a `span`.
+data Piece {
+  kind: Kind,
+  base: u32,
+  tip: u32,
+  house: u32 = 0,
+  span: Vec2 = Vec2.zero(),
+  width: F32 = 0,
+}
+
+data Doorstep { at: Vec2, house: u32 }
+
+// The places are the joints and then the doorsteps, as of the last step and the one before.
+pub type Buildings {
+  pieces: gpu.Buffer<Piece>,
+  places: gpu.Buffer<Vec2>,
+  places_before: gpu.Buffer<Vec2>,
+  doorsteps: gpu.Buffer<Doorstep>,
+  far_to_near: List<Size>,
+  edition: Int,
+}
+
+pub fn Buildings.new(valley: Valley) -> Buildings {
+  plan = valley.plan
+  far_to_near = List
+    .filled_by(plan.groups.size, id => Size(id))
+    .sorted_by(id => -plan.groups[id].patch.center.y)
+  doorsteps = List.filled_by(plan.street.houses.size, k => Doorstep {
+    at: in_meters(valley.town.frame.doorsteps[k]),
+    house: u32(plan.street.houses[k]),
+  })
+
+  Buildings {
+    pieces: gpu.Buffer.of(pieces_of(valley, far_to_near)),
+    places: places_of(valley),
+    places_before: places_of(valley),
+    doorsteps: gpu.Buffer.of(doorsteps),
+    far_to_near,
+    edition: plan.edition,
+  }
+}
+
+pub fn Buildings.update(edit self, valley: Valley) {
+  if valley.plan.edition != @edition {
+    self = Buildings(valley)
+    return
+  }
+
+  @places_before = replace(edit @places, places_of(valley))
+  @pieces = gpu.Buffer.of(pieces_of(valley, @far_to_near))
+}
+
+fn places_of(valley: Valley) -> gpu.Buffer<Vec2> {
+  var places = valley.joints.map(in_meters)
+  for at in valley.town.frame.doorsteps { places.push(in_meters(at)) }
+  gpu.Buffer.of(places)
+}
+
+fn pieces_of(valley: Valley, far_to_near: [Size]) -> List<Piece> {
+  var pieces = List<Piece>()
+  joints = valley.town.frame.joints
+  for id in far_to_near {
+    (joint, group) = (joints[id], valley.plan.groups[id])
+    if joint.spare.poles > 0 {
+      pieces.push(limb_piece(:spare, joint.spare, id, group.girth(), joints.size))
+    }
+
+    if joint.bearing.poles > 0 {
+      pieces.push(limb_piece(:bearing, joint.bearing, id, group.girth(), joints.size))
+    }
+
+    if valley.plan.house_on(id) is some(number) {
+      doorstep = u32(joints.size + group.patch.first)
+      pieces.push(Piece { kind: :house, base: doorstep, tip: u32(id), house: u32(number) })
+    }
+  }
+
+  pieces
+}
+
+// A leg is as thick as its poles make it. A bough's are spread out to suit its load.
+fn limb_piece(kind: Kind, limb: Limb, id: Size, girth: F64, joint_count: Size) -> Piece {
+  strands = F64(if kind == :spare { max(poles_for(limb.span), 1) } else { limb.poles }).sqrt()
+  (base, width) = match limb.anchor {
+    :bed(doorstep) => (joint_count + doorstep, 0.38 * strands.pow(1.24))
+    :joint(below) => (below, min(0.48 * girth, 3.2 * strands))
+  }
+
+  Piece {
+    kind,
+    base: u32(base),
+    tip: u32(id),
+    span: in_meters(limb.built_span()),
+    width: F32(width),
+  }
+}
+
+// ## Shaders
+
+// What a pixel needs to know. `at` is in the piece's own meters, and `height` in the valley's.
+data Spot { at: Vec2, height: F32, bundle: Bundle }
+
+pub fn Buildings.draw(self, edit pass: RenderPass, between: F32, light: Light) {
+  pass.draw_quads(
+    @doorsteps,
+    :premultiplied,
+    step => Quad.rectangle(step.at, vec2(2.6, 1) + light.blur * 2, 0),
+    (pixel, step) => house.doorstep_at(pixel.position_2d() - step.at, step.house, light),
+  )
+
+  (pieces, places, before) = (@pieces, @places, @places_before)
+  joint_count = u32(@far_to_near.size)
+  pass.draw(
+    :triangle_strip,
+    4,
+    pieces.size,
+    :premultiplied,
+    (number, k) => {
+      piece = pieces.items()[k]
+      base = before.items()[piece.base].mix(places.items()[piece.base], between)
+      tip = before.items()[piece.tip].mix(places.items()[piece.tip], between)
+      corner = vec2(F32(number % 2) * 2 - 1, F32(number / 2))
+      match piece.kind {
+        :house => house_corner(corner, base, tip, light)
+        :bearing => limb_corner(corner, base, tip, piece, piece.base >= joint_count, light)
+        :spare =>
+          limb_corner(corner, base, base + piece.span, piece, piece.base >= joint_count, light)
+      }
+    },
+    (_, spot, k) => {
+      if pieces.items()[k].kind == :house {
+        house_color(spot, pieces.items()[k].house, light)
+      } else {
+        limb_color(spot, light)
+      }
+    },
+  )
+}
+
+// A house rocks a little once it's off the ground.
+fn house_corner(corner: Vec2, doorstep: Vec2, floor: Vec2, light: Light) -> (Vec4, Spot) {
+  at = vec2(corner.x * 5.8, corner.y * 10 - 1)
+  lift = (floor - doorstep).length()
+  tilt = sin(light.time * 1.3 + floor.x * 0.11 + floor.y * 0.07) * 0.06 * saturate(lift / 12)
+  place = floor + at + at.perpendicular() * tilt
+  bundle = Bundle { length: lift, half_width: 0, flare: 0, bow: 0 }
+  (light.view.project(place), Spot { at, height: doorstep.y, bundle })
+}
+
+fn limb_corner(
+  corner: Vec2,
+  base: Vec2,
+  tip: Vec2,
+  piece: Piece,
+  is_leg: Bool,
+  light: Light,
+) -> (Vec4, Spot) {
+  bundle = Bundle {
+    length: (tip - base).length(),
+    half_width: piece.width / 2,
+    flare: if is_leg { saturate(piece.width / 8) * 1.3 } else { 0.15 },
+    bow: trait_of(piece.tip, 0) * 2 - 1,
+  }
+
+  margin = bundle.half_width + light.blur
+  at = vec2(
+    corner.x * (bundle.extent() + light.blur),
+    corner.y * (bundle.length + 2 * margin) - margin,
+  )
+  along = (tip - base + vec2(0, 0.001)).normalize_or_zero()
+  place = base + along * at.y - along.perpendicular() * at.x
+  (light.view.project(place), Spot { at, height: place.y, bundle })
+}
+
+// Houses from the back of the bank are a little hazier.
+fn house_color(spot: Spot, number: u32, light: Light) -> Rgba {
+  paint = house.color_at(spot.at, number, spot.bundle.length, light)
+  paint.mix(light.horizon.mix(light.zenith, 0.5).opaque() * paint.a, spot.height / 1300)
+}
+
+fn limb_color(spot: Spot, light: Light) -> Rgba {
+  depth = light.water - spot.height
+  if depth < 0 { return spot.bundle.color_at(spot.at, light) }
+  paint = spot.bundle.color_at(spot.at, Light { ..light, night: 0 })
+  paint.mix(light.murk(depth).opaque() * paint.a, 0.15)
+}
