@@ -43,9 +43,9 @@ task play {
     height = max(canvas.height, 1)
     world.camera.aspect = F32(canvas.width) / F32(height)
     world.advance(seconds)
-    if scene is none { scene = Scene(world) }
+    if scene is none { scene = Scene(world.valley) }
     if edit scene is some(shown) {
-      shown.catch_up(world)
+      shown.catch_up(world.valley)
       shown.draw(canvas, world)
     }
   }

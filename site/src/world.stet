@@ -2,33 +2,28 @@
 import shading { exp, mix }
 import ./camera { Camera }
 import ./life/seasons { Seasons }
-import ./life/valley { Valley, steps_per_second }
-import ./picture/light { Light }
+import ./life/valley { Valley, steps_per_second, ticks_per_step }
 import ./rules/point { meter }
 
-// The valley moves in steps, and pictures are drawn `between` of the way from the one before to the
-// latest.
+// `unspent` is the part of a tick that has passed since the last one.
 pub type World {
   pub readonly valley: Valley,
   pub readonly seasons: Seasons = Seasons(),
   pub camera: Camera = Camera(),
-  pub readonly steps: Int = 0,
-  pub readonly between: F64 = 0.0,
-  time: F64 = 0.0,
-  water_before: Int = 0,
+  pub readonly time: F64 = 0.0,
+  pub readonly rain: F32 = 0,
+  unspent: F64 = 0.5,
   skyline: F32 = 180,
-  rain: F32 = 0,
 }
 
 pub fn World.new(take valley: Valley) -> World { World { valley } }
 
 pub fn World.advance(edit self, seconds: F64) {
   @time += seconds
-  @between += seconds * steps_per_second
-  if @between >= 1.0 { @water_before = @valley.water() }
-  while @between >= 1.0 {
-    @step()
-    @between -= 1.0
+  @unspent += seconds * steps_per_second * ticks_per_step
+  while @unspent >= 1.0 {
+    @run_tick()
+    @unspent -= 1.0
   }
 
   is_raining = @seasons.goal > @valley.water() or @seasons.season == :rains
@@ -36,17 +31,14 @@ pub fn World.advance(edit self, seconds: F64) {
   @camera.glide(F32(seconds), @skyline)
 }
 
-fn World.step(edit self) {
-  @seasons.step(@valley.water(), @valley.is_settled)
-  @valley.step(@seasons.goal)
-  @steps += 1
-  if @steps % 5 == 0 {
+fn World.run_tick(edit self) {
+  if @valley.tick == 0 {
+    @seasons.step(@valley.water(), @valley.is_settled)
     @skyline = F32(@valley.joints.max_by(at => at.y)?.y else 0) / meter
   }
+
+  @valley.run_tick(@seasons.goal)
 }
 
-// The light for a picture that's this many pixels high.
-pub fn World.light(self, pixels: Int) -> Light {
-  water = mix(F32(@water_before), F32(@valley.water()), F32(@between)) / meter
-  Light(@time, @camera.view(), @camera.height / F32(pixels), water, @rain)
-}
+// How much of the present step has passed, from 0 to 1.
+pub fn World.progress(self) -> F32 { F32(F64(@valley.tick) + @unspent) / ticks_per_step }

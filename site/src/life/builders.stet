@@ -9,39 +9,53 @@ import ./plan { Group, Plan }
 import ./shape
 
 // How far the top of a leg can move in one step.
-const climb = 120
+const climb = 240
 
-// Builds for a river at `level`. `joints` has where each joint was before this step.
-pub fn work(edit town: Town, plan: Plan, level: Int, joints: [Point]) -> List<Order> {
-  var orders = List<Order>(), headings = List.filled(plan.groups.size, 0.0)
-  for id, group in plan.groups {
-    var bough = point.zero
-    if group.parent is some(parent) and not plan.is_alone(id) {
-      headings[id] = shape.bough_heading(group, plan.groups[parent], headings[parent])
-      bough = shape.bough(group, headings[id])
-    }
+// `headings` has the angle of each joint's bough.
+pub type Builders { headings: List<F64> }
 
-    var goal = bough, pace = shape.bough_pace(group)
-    if town.frame.joints[id].bearing.anchor is :bed(foot) {
-      span = leg_top(town.frame, plan, id, level, joints, bough).minus(town.frame.doorsteps[foot])
-      (goal, pace) = (Point { x: span.x, y: max(span.y, 0) }, climb)
-    }
+pub fn Builders.new(houses: Size) -> Builders {
+  Builders { headings: List.filled(2 * houses, 0.0) }
+}
 
-    // The river waits for the legs, so they come first.
-    bearing = shortfall(lean_toward(edit town, id, goal, pace), town.frame.joints[id].bearing)
-    if bearing != 0 {
-      is_urgent = bearing > 0 and town.frame.joints[id].bearing.anchor is :bed(_)
-      limb = LimbId { joint: id, role: :bearing }
-      orders.push(Order { limb, poles: bearing, x: joints[id].x, is_urgent })
-    }
-
-    spare = shortfall(change_support(edit town, plan, id), town.frame.joints[id].spare)
-    if spare != 0 {
-      orders.push(Order { limb: LimbId { joint: id, role: :spare }, poles: spare, x: joints[id].x })
-    }
+// Builds one joint for a river at `level`. `joints` has where each joint was before this step.
+pub fn Builders.work_on(
+  edit self,
+  id: Size,
+  edit town: Town,
+  plan: Plan,
+  level: Int,
+  joints: [Point],
+  edit orders: List<Order>,
+) {
+  var goal = @bough_of(id, plan), pace = shape.bough_pace(plan.groups[id])
+  anchor = town.frame.joints[id].bearing.anchor
+  if anchor is :bed(foot) {
+    span = leg_top(town.frame, plan, id, level, joints, goal).minus(town.frame.doorsteps[foot])
+    (goal, pace) = (Point { x: span.x, y: max(span.y, 0) }, climb)
   }
 
-  orders
+  bearing = shortfall(lean_toward(edit town, id, goal, pace), town.frame.joints[id].bearing)
+  if bearing != 0 {
+    // The river waits for the legs, so they come first.
+    is_urgent = bearing > 0 and anchor is :bed(_)
+    limb = LimbId { joint: id, role: :bearing }
+    orders.push(Order { limb, poles: bearing, x: joints[id].x, is_urgent })
+  }
+
+  spare = shortfall(change_support(edit town, plan, id), town.frame.joints[id].spare)
+  if spare != 0 {
+    orders.push(Order { limb: LimbId { joint: id, role: :spare }, poles: spare, x: joints[id].x })
+  }
+}
+
+// The span that a joint's bough should have.
+fn Builders.bough_of(edit self, id: Size, plan: Plan) -> Point {
+  @headings[id] = 0.0
+  fork = plan.groups[id].parent else return point.zero
+  if plan.is_alone(id) { return point.zero }
+  @headings[id] = shape.bough_heading(plan.groups[id], plan.groups[fork], @headings[fork])
+  shape.bough(plan.groups[id], @headings[id])
 }
 
 // Where the top of a joint's leg should be.
@@ -77,9 +91,10 @@ fn crown_on(frame: Frame, plan: Plan, leg: Size) -> Size {
 // Returns how many poles the bearing limb needs, to stay where it is and to get to its goal.
 fn lean_toward(edit town: Town, id: Size, goal: Point, pace: Int) -> Int {
   span = town.frame.joints[id].bearing.span
-  if span == goal { return poles_for(goal) }
+  if span.x == goal.x and span.y == goal.y { return poles_for(goal) }
+  needed = max(poles_for(goal), poles_for(span))
   town.lean(id, span.toward(goal, pace))
-  max(poles_for(goal), poles_for(span))
+  needed
 }
 
 // Works on the spare limb of a joint that should rest on something else, and returns how many poles
@@ -120,6 +135,11 @@ pub fn foot_under(frame: Frame, joint: Size) -> Size {
 
 // A large limb is kept to whole loads, so that nobody makes a long trip for one pole.
 fn shortfall(needed: Int, limb: Limb) -> Int {
-  wanted = if needed > full_load { needed.ceil_div(full_load) * full_load } else { needed }
+  wanted = if needed > full_load {
+    (needed + full_load - 1) / full_load * full_load
+  } else {
+    needed
+  }
+
   wanted - limb.poles
 }

@@ -95,8 +95,9 @@ pub fn Crew.even_out(edit self, edit town: Town) {
   for right in 1..town.rafts.size {
     for (from, to) in [(right - 1, right), (right, right - 1)] {
       (has, lacks) = (town.rafts[from].poles, town.rafts[to].poles)
-      if lacks < 8 * reserve and has > lacks + reserve / 2 and @has_porter(town, from) {
-        _ = @send(edit town, from, :raft(to), full_load)
+      if lacks >= 8 * reserve { continue }
+      for _ in 0..min((has - lacks) / reserve, 3) {
+        if @has_porter(town, from) { _ = @send(edit town, from, :raft(to), full_load) }
       }
     }
   }
@@ -181,9 +182,9 @@ fn Errand.advance(edit self, edit town: Town, joints: [Point], edit promised: [I
   }
 
   // Each has their own pace, which strings a crowd out into a line.
-  at = town.porters[@porter].at.toward(goal, 190 + @porter * 37 % 100)
+  at = town.porters[@porter].at.toward(goal, 450 + @porter * 37 % 250)
   town.step_to(@porter, at)
-  if at != goal { return false }
+  if not at.is_within(0, goal) { return false }
 
   if stop == :home {
     town.put_down(@porter, :raft(@raft))

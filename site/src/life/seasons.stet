@@ -8,7 +8,7 @@ const dry_steps = 20 * steps_per_second
 const high_water_steps = 60 * steps_per_second
 
 // No two years running have the same flood. These are in meters.
-const crests = [300, 190, 300, 110, 260]
+const crests = [260, 180, 260, 100, 240]
 
 // `age` counts the steps since the season began. The first dry season is nearly over, so that a
 // visitor soon has something to watch.
@@ -27,12 +27,12 @@ pub fn Seasons.step(edit self, water: Int, is_settled: Bool) {
   match @season {
     :dry => if @age >= dry_steps { @begin(:rains) }
     :rains => {
-      @aim_at(max(min(@goal + 14 + water / 150, crest), water))
+      @aim_at(max(min(@goal + 28 + water / 80, crest), water))
       if water >= crest { @begin(:high_water) }
     }
     :high_water => if @age >= high_water_steps { @begin(:ebb) }
     :ebb => {
-      @aim_at(@goal - 8 - water / 400)
+      @aim_at(@goal - 16 - water / 200)
       if is_settled {
         @year += 1
         @begin(:dry)

@@ -6,14 +6,14 @@ test "a year goes from dry weather to a flood and back" {
     if seasons.season != before { seen.push((seasons.season, seasons.goal)) }
   }
 
-  expect seen == [(:rains, 0), (:high_water, 30_000), (:ebb, 30_000), (:dry, 0)]
+  expect seen == [(:rains, 0), (:high_water, 26_000), (:ebb, 26_000), (:dry, 0)]
 }
 
 test "a river that's held stays put, and goes on the same way once it's let go" {
   var seasons = Seasons()
   seasons.hold_at(99_999)
   for _ in 0..1000 { seasons.step(5000, false) }
-  expect seasons.goal == 30_000
+  expect seasons.goal == 26_000
   seasons.let_run(5000)
   expect seasons.season == :rains
 

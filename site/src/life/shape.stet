@@ -6,7 +6,7 @@ import ./plan { Group }
 // at `level`. Large groups and those from up the bank stand taller, so that they aren't hidden.
 pub fn wanted_lift(group: Group, level: Int) -> F64 {
   (water, ground) = (F64(level) / meter, F64(group.patch.center.y) / meter)
-  freeboard = 0.3 * ground + 16.0 * group.whim + group.girth() * (0.5 + group.whim)
+  freeboard = 0.35 * ground + 16.0 * group.whim + group.girth() * (0.3 + group.whim)
   water + 4.0 + min(freeboard, 0.8 * water) - ground
 }
 
@@ -26,12 +26,12 @@ pub fn bough_heading(half: Group, whole: Group, below: F64) -> F64 {
 }
 
 pub fn bough(half: Group, heading: F64) -> Point {
-  length = (2.5 + 2.1 * half.girth()) * (0.55 + 0.9 * half.whim)
+  length = (2.2 + 1.8 * half.girth()) * (0.55 + 0.9 * half.whim)
   Point { x: centimeters(length * heading.sin()), y: centimeters(length * heading.cos()) }
 }
 
 // How far the tip of a bough can move in one step. The moves of all the boughs under a house add
 // up.
-pub fn bough_pace(half: Group) -> Int { centimeters(0.12 + 0.016 * half.girth()) }
+pub fn bough_pace(half: Group) -> Int { centimeters(0.2 + 0.032 * half.girth()) }
 
 fn centimeters(meters: F64) -> Int { (meters * meter).to_int_clamped(-1_000_000, 1_000_000) }

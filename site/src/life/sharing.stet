@@ -7,10 +7,10 @@ import ./shape
 // then becomes the custom, and grows keener still for as long as the shortage lasts.
 pub fn next_thrift(thrift: F64, is_short: Bool) -> F64 {
   if thrift >= 1.0 {
-    return if is_short { min(thrift + 0.001, 2.0) } else { thrift }
+    return if is_short { min(thrift + 0.002, 2.0) } else { thrift }
   }
 
-  if is_short or thrift > 0.0 { thrift + 0.015 } else { 0.0 }
+  if is_short or thrift > 0.0 { thrift + 0.03 } else { 0.0 }
 }
 
 pub fn decide(edit plan: Plan, frame: Frame, level: Int, thrift: F64) {
@@ -28,7 +28,7 @@ fn next_bond(plan: Plan, frame: Frame, id: Size, level: Int, thrift: F64) -> Bon
   if plan.groups[one].bond != :together or plan.groups[other].bond != :together { return :apart }
 
   // Legs are worth sharing once they're tall for the number of houses on them.
-  tallness = shape.wanted_lift(group, level) / (group.girth() * (4.0 + 1.6 * group.whim))
+  tallness = shape.wanted_lift(group, level) / (group.girth() * (3.7 + 1.3 * group.whim))
   is_low = tallness * max(thrift, 1.0) < 0.9
   are_tied = frame.joints[one].bearing.anchor is :joint(_)
     and frame.joints[other].bearing.anchor is :joint(_)

@@ -3,18 +3,23 @@ import random { Rng }
 import ../rules/point { Point, meter }
 import ../rules/town { Town }
 import ./bank
-import ./builders
-import ./crew { Crew, found_town }
+import ./builders { Builders }
+import ./crew { Crew, Order, found_town }
 import ./plan { Plan }
 import ./sharing
 
-pub const steps_per_second = 10
-pub const highest_flood = 300 * meter
+pub const steps_per_second = 5
+pub const highest_flood = 260 * meter
 
 // How far the river can go in one step, and how far ahead of it the town builds.
-const fastest_rise = 70
-const fastest_fall = 110
+const fastest_rise = 140
+const fastest_fall = 220
 const forecast = 20 * meter
+
+// A step is too much work for one frame, so it's done in ticks. Most of them each build one stretch
+// of the town.
+pub const ticks_per_step = 12
+const stretches = 8
 
 pub type Level = Int where 0 <= it <= highest_flood
 
@@ -27,56 +32,91 @@ pub type Valley {
   pub readonly joints: List<Point> = [],
   pub readonly thrift: F64 = 0.0,
   pub readonly is_settled: Bool = true,
-  pub readonly is_short_of_timber: Bool = false,
+  is_short_of_timber: Bool = false,
+  pub readonly steps: Int = 0,
+  pub readonly tick: Int = 0,
+  builders: Builders,
   rng: Rng,
 }
 
 pub fn Valley.new(seed: Int, houses: Size = bank.house_count) -> Valley {
   doorsteps = bank.doorsteps(houses)
   (town, crew) = found_town(doorsteps)
-  var valley = Valley { town, crew, plan: Plan(doorsteps, seed), rng: random.stream(seed, 1) }
+  var valley = Valley {
+    town,
+    crew,
+    plan: Plan(doorsteps, seed),
+    builders: Builders(houses),
+    rng: random.stream(seed, 1),
+  }
+
   valley.settle()
   valley
 }
 
 pub fn Valley.water(self) -> Int { @town.frame.water }
 
-// Moves everything on by one step, with the river heading for `goal`.
-pub fn Valley.step(edit self, goal: Level) {
-  if goal > 0 { @is_settled = false }
-  if not @is_settled { @build_for(goal) }
+// Does the next part of a step, with the river heading for `goal`.
+pub fn Valley.run_tick(edit self, goal: Level) {
+  match @tick {
+    0 => @decide(goal)
+    9 => if not @is_settled { @flow(goal) }
+    10 => @walk(goal)
 
-  // Nobody pays calls while the town is packing up, as that waits for everyone to be home.
-  if (@is_settled or goal > 0) and @rng.chance(F64(@joints.size) / 20_000.0) {
-    @crew.visit(edit @town, @rng.below(@joints.size))
+    // The last tick's time is left for whoever draws the result.
+    11 => @steps += 1
+    else => if not @is_settled { @build(@tick - 1, goal) }
   }
 
-  @crew.walk(edit @town, @joints)
+  @tick = (@tick + 1) % ticks_per_step
 }
 
-fn Valley.build_for(edit self, goal: Level) {
-  water = @water()
-  level = goal.clamp(water, water + forecast)
-  if goal < water {
+pub fn Valley.step(edit self, goal: Level) {
+  for _ in 0..ticks_per_step { @run_tick(goal) }
+}
+
+fn Valley.expected_level(self, goal: Level) -> Int { goal.clamp(@water(), @water() + forecast) }
+
+fn Valley.decide(edit self, goal: Level) {
+  if @is_settled and goal == 0 { return }
+  @is_settled = false
+  @thrift = sharing.next_thrift(@thrift, replace(edit @is_short_of_timber, false))
+  if goal < @water() {
     @plan.trade_doorsteps(@town.frame.doorsteps)
     @thrift = min(@thrift, 1.0)
   }
 
-  sharing.decide(edit @plan, @town.frame, level, @thrift)
-  orders = builders.work(edit @town, @plan, level, @joints)
-  @is_short_of_timber = @crew.dispatch(edit @town, orders)
+  sharing.decide(edit @plan, @town.frame, @expected_level(goal), @thrift)
   @crew.even_out(edit @town)
-  @thrift = sharing.next_thrift(@thrift, @is_short_of_timber)
-  @town.flow_to(goal.clamp(water - fastest_fall, water + fastest_rise))
-  @joints = @town.frame.positions()
+}
 
-  if level == 0
-      and orders.is_empty()
-      and @crew.errands.is_empty()
-      and @spare_poles() == @town.timber {
+fn Valley.build(edit self, stretch: Int, goal: Level) {
+  var orders = List<Order>()
+  level = @expected_level(goal)
+  for id in @joints.size * stretch / stretches..@joints.size * (stretch + 1) / stretches {
+    @builders.work_on(id, edit @town, @plan, level, @joints, edit orders)
+  }
+
+  if @crew.dispatch(edit @town, orders) { @is_short_of_timber = true }
+}
+
+fn Valley.flow(edit self, goal: Level) {
+  @town.flow_to(goal.clamp(@water() - fastest_fall, @water() + fastest_rise))
+  @joints = @town.frame.positions()
+  is_packed_up = @crew.errands.is_empty() and @spare_poles() == @town.timber
+  if @expected_level(goal) == 0 and is_packed_up {
     @plan.draw_up(@town.frame.doorsteps)
     @settle()
   }
+}
+
+fn Valley.walk(edit self, goal: Level) {
+  // Nobody pays calls while the town is packing up, as that waits for everyone to be home.
+  if @is_settled or goal > 0 {
+    for _ in 0..@joints.size.ceil_div(2000) { @crew.visit(edit @town, @rng.below(@joints.size)) }
+  }
+
+  @crew.walk(edit @town, @joints)
 }
 
 fn Valley.settle(edit self) {

@@ -13,7 +13,9 @@ fn checked_step(edit valley: Valley, goal: Level) {
   before = house_positions(valley)
   valley.step(goal)
   for house, at in house_positions(valley) {
-    if not at.is_within(5 * meter, before[house]) { panic("house {house} leapt") }
+    if not at.is_within(50 * meter / steps_per_second, before[house]) {
+      panic("house {house} leapt")
+    }
   }
 }
 

@@ -2,6 +2,7 @@
 import gpu
 import graphics { RenderPass }
 import shading { Quad, Rgba, Vec2, Vec4, exp, saturate, sin, smoothstep, vec2 }
+import ../life/plan { Plan }
 import ../life/valley { Valley }
 import ../rules/limb { Limb, poles_for }
 import ./house
@@ -11,15 +12,20 @@ import ./timber { Bundle }
 
 type Kind = house | bearing | spare
 
-// `base` and `tip` are indexes of places. A spare limb has no joint at its tip, and has a `span`.
+// `base` and `tip` are indexes of places. `houses` is a house's own number, or how many a limb
+// carries. A spare limb has no joint at its tip, and reaches `across` and `up` from its base.
 data Piece {
   kind: Kind,
   base: u32,
   tip: u32,
-  house: u32 = 0,
-  span: Vec2 = Vec2.zero(),
-  width: F32 = 0,
+  houses: u32,
+  poles: u32 = 0,
+  across: F32 = 0,
+  up: F32 = 0,
 }
+
+// What stays the same about a joint until the plan changes.
+data Slot { joint: u32, load: u32, house: Piece? }
 
 data Doorstep { at: Vec2, house: u32 }
 
@@ -29,15 +35,13 @@ pub type Buildings {
   places: gpu.Buffer<Vec2>,
   places_before: gpu.Buffer<Vec2>,
   doorsteps: gpu.Buffer<Doorstep>,
-  far_to_near: List<Size>,
+  far_to_near: List<Slot>,
   edition: Int,
 }
 
 pub fn Buildings.new(valley: Valley) -> Buildings {
   plan = valley.plan
-  far_to_near = List
-    .filled_by(plan.groups.size, id => Size(id))
-    .sorted_by(id => -plan.groups[id].patch.center.y)
+  far_to_near = slots_of(plan)
   doorsteps = List.filled_by(plan.street.houses.size, k => Doorstep {
     at: in_meters(valley.town.frame.doorsteps[k]),
     house: u32(plan.street.houses[k]),
@@ -69,43 +73,54 @@ fn places_of(valley: Valley) -> gpu.Buffer<Vec2> {
   gpu.Buffer.of(places)
 }
 
-fn pieces_of(valley: Valley, far_to_near: [Size]) -> List<Piece> {
+fn pieces_of(valley: Valley, far_to_near: [Slot]) -> List<Piece> {
   var pieces = List<Piece>()
   joints = valley.town.frame.joints
-  for id in far_to_near {
-    (joint, group) = (joints[id], valley.plan.groups[id])
-    if joint.spare.poles > 0 {
-      pieces.push(limb_piece(:spare, joint.spare, id, group.girth(), joints.size))
-    }
-
-    if joint.bearing.poles > 0 {
-      pieces.push(limb_piece(:bearing, joint.bearing, id, group.girth(), joints.size))
-    }
-
-    if valley.plan.house_on(id) is some(number) {
-      doorstep = u32(joints.size + group.patch.first)
-      pieces.push(Piece { kind: :house, base: doorstep, tip: u32(id), house: u32(number) })
-    }
+  for slot in far_to_near {
+    joint = joints[slot.joint]
+    if joint.spare.poles > 0 { pieces.push(spare_piece(joint.spare, slot, joints.size)) }
+    if joint.bearing.poles > 0 { pieces.push(bearing_piece(joint.bearing, slot, joints.size)) }
+    if slot.house is some(piece) { pieces.push(piece) }
   }
 
   pieces
 }
 
-// A leg is as thick as its poles make it. A bough's are spread out to suit its load.
-fn limb_piece(kind: Kind, limb: Limb, id: Size, girth: F64, joint_count: Size) -> Piece {
-  strands = F64(if kind == :spare { max(poles_for(limb.span), 1) } else { limb.poles }).sqrt()
-  (base, width) = match limb.anchor {
-    :bed(doorstep) => (joint_count + doorstep, 0.38 * strands.pow(1.24))
-    :joint(below) => (below, min(0.48 * girth, 3.2 * strands))
+fn bearing_piece(limb: Limb, slot: Slot, joint_count: Size) -> Piece {
+  base = match limb.anchor {
+    :bed(doorstep) => joint_count + doorstep
+    :joint(below) => below
   }
 
   Piece {
-    kind,
+    kind: :bearing,
     base: u32(base),
-    tip: u32(id),
-    span: in_meters(limb.built_span()),
-    width: F32(width),
+    tip: slot.joint,
+    houses: slot.load,
+    poles: u32(limb.poles),
   }
+}
+
+fn spare_piece(limb: Limb, slot: Slot, joint_count: Size) -> Piece {
+  (span, poles) = (in_meters(limb.built_span()), u32(max(poles_for(limb.span), 1)))
+  Piece {
+    ..bearing_piece(limb, slot, joint_count),
+    kind: :spare,
+    poles,
+    across: span.x,
+    up: span.y,
+  }
+}
+
+fn slots_of(plan: Plan) -> List<Slot> {
+  ids = List.filled_by(plan.groups.size, id => u32(id))
+  ids.sorted_by(id => -plan.groups[id].patch.center.y).map(joint => {
+    patch = plan.groups[joint].patch
+    base = u32(plan.groups.size + patch.first)
+    piece = plan.house_on(joint)
+      .map(number => Piece { kind: :house, base, tip: joint, houses: u32(number) })
+    Slot { joint, load: u32(patch.size), house: piece }
+  })
 }
 
 // ## Shaders
@@ -136,13 +151,19 @@ pub fn Buildings.draw(self, edit pass: RenderPass, between: F32, light: Light) {
       match piece.kind {
         :house => house_corner(corner, base, tip, light)
         :bearing => limb_corner(corner, base, tip, piece, piece.base >= joint_count, light)
-        :spare =>
-          limb_corner(corner, base, base + piece.span, piece, piece.base >= joint_count, light)
+        :spare => limb_corner(
+          corner,
+          base,
+          base + vec2(piece.across, piece.up),
+          piece,
+          piece.base >= joint_count,
+          light,
+        )
       }
     },
     (_, spot, k) => {
       if pieces.items()[k].kind == :house {
-        house_color(spot, pieces.items()[k].house, light)
+        house_color(spot, pieces.items()[k].houses, light)
       } else {
         limb_color(spot, light)
       }
@@ -168,10 +189,18 @@ fn limb_corner(
   is_leg: Bool,
   light: Light,
 ) -> (Vec4, Spot) {
+  // A leg is as thick as its poles make it. A bough's are spread out to suit its load.
+  strands = F32(piece.poles).sqrt()
+  width = if is_leg {
+    0.26 * strands.pow(1.46) + 0.15
+  } else {
+    min(0.4 * F32(piece.houses).pow(0.55), 3.6 * strands)
+  }
+
   bundle = Bundle {
     length: (tip - base).length(),
-    half_width: piece.width / 2,
-    flare: if is_leg { saturate(piece.width / 8) * 1.3 } else { 0.15 },
+    half_width: width / 2,
+    flare: if is_leg { saturate(width / 8) * 1.3 } else { 0.15 },
     bow: trait_of(piece.tip, 0) * 2 - 1,
   }
 

@@ -1,28 +1,38 @@
 // Draws the valley, from far to near.
 import browser
 import graphics { Frame }
-import shading { transparent }
+import shading { mix, transparent }
+import ../life/valley { Valley }
+import ../rules/point { meter }
 import ../world { World }
 import ./buildings { Buildings }
 import ./land
 import ./lens
+import ./light { Light }
 import ./river
 
 // All that's kept on the GPU. It can be made again from the world at any time.
-pub type Scene { buildings: Buildings, steps: Int }
+pub type Scene { buildings: Buildings, steps: Int, water: Int, water_before: Int }
 
-pub fn Scene.new(world: World) -> Scene {
-  Scene { buildings: Buildings(world.valley), steps: world.steps }
+pub fn Scene.new(valley: Valley) -> Scene {
+  water = valley.water()
+  Scene { buildings: Buildings(valley), steps: valley.steps, water, water_before: water }
 }
 
-pub fn Scene.catch_up(edit self, world: World) {
-  if replace(edit @steps, world.steps) == world.steps { return }
-  @buildings.update(world.valley)
+pub fn Scene.catch_up(edit self, valley: Valley) {
+  if replace(edit @steps, valley.steps) == valley.steps { return }
+  @water_before = replace(edit @water, valley.water())
+  @buildings.update(valley)
 }
 
+// Things are drawn between where they were at the last two steps, so that they move smoothly.
 pub fn Scene.draw(self, canvas: HTMLCanvasElement, world: World) {
   var frame = Frame.new(canvas)
-  (light, between) = (world.light(frame.height), F32(world.between))
+  between = world.progress()
+  water = mix(F32(@water_before), F32(@water), between) / meter
+  blur = world.camera.height / F32(frame.height)
+  light = Light(world.time, world.camera.view(), blur, water, world.rain)
+
   behind = frame.render_to_texture(frame.width, frame.height, transparent, (edit pass) => {
     pass.camera = light.view
     pass.fill(pixel => land.backdrop(pixel.position_2d(), light))

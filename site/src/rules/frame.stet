@@ -160,7 +160,11 @@ pub fn Frame.lean(edit self, id: Size, span: Point) {
   claim @timber() == old @timber() and no_pole_changed_place(old self, self)
 
   leaning = Limb { ..@joints[id].bearing, span }
-  if leaning.is_sound() and clears(leaning, @doorsteps, @water) { @joints[id].bearing = leaning }
+  if leaning.is_sound() and clears(leaning, @doorsteps, @water) {
+    // In a browser, changing the numbers in place is much quicker than storing a new record.
+    @joints[id].bearing.span.x = span.x
+    @joints[id].bearing.span.y = span.y
+  }
 }
 
 // Points a joint's spare limb from an anchor to the joint. Poles have to be carried, so it can only

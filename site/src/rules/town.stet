@@ -5,8 +5,8 @@ import ./limb { Anchor }
 import ./point { Point, meter }
 
 // How far a porter can go in one step, how far they can reach, and how many poles they can carry.
-pub const stride = 3 * meter
-pub const reach = 3 * meter
+pub const stride = 7 * meter
+pub const reach = 4 * meter
 pub const full_load = 4
 
 pub type Load = Int where 0 <= it <= full_load
