@@ -9,20 +9,22 @@ import ./buildings { Buildings }
 import ./land
 import ./lens
 import ./light { Light }
+import ./people { People }
 import ./river
 
 // All that's kept on the GPU. It can be made again from the world at any time.
-pub type Scene { buildings: Buildings, steps: Int, water: Int, water_before: Int }
+pub type Scene { buildings: Buildings, people: People, steps: Int, water: Int, water_before: Int }
 
 pub fn Scene.new(valley: Valley) -> Scene {
   water = valley.water()
-  Scene { buildings: Buildings(valley), steps: valley.steps, water, water_before: water }
+  Scene { buildings: Buildings(valley), people: People(valley), steps: valley.steps, water, water_before: water }
 }
 
 pub fn Scene.catch_up(edit self, valley: Valley) {
   if replace(edit @steps, valley.steps) == valley.steps { return }
   @water_before = replace(edit @water, valley.water())
   @buildings.update(valley)
+  @people.update(valley)
 }
 
 // Things are drawn between where they were at the last two steps, so that they move smoothly.
@@ -42,6 +44,7 @@ pub fn Scene.draw(self, canvas: HTMLCanvasElement, world: World) {
   picture = frame.render_to_texture(frame.width, frame.height, transparent, (edit pass) => {
     pass.camera = light.view
     pass.fill(pixel => river.color_at(pixel.position_2d(), behind, light))
+    @people.draw(edit pass, between, light)
   })
 
   lens.show(frame, picture)

@@ -1,0 +1,118 @@
+// The porters, who paddle, dive and climb, and the rafts where they stack the spare timber.
+import gpu
+import graphics { RenderPass }
+import shading { Quad, Rgb, Rgba, Vec2, floor, fract, noise, rgb, saturate, sin, transparent, vec2 }
+import ../life/valley { Valley }
+import ../rules/point { meter }
+import ./boats
+import ./house { lamplight, paint_of }
+import ./light { Light }
+import ./paint { band, box, coat, disc, in_meters, line, trait_of }
+import ./timber { rope }
+
+// Poles that aren't in use are drawn paler, so that they show against those that are.
+const loose_wood = rgb(0.8, 0.5, 0.17)
+
+// A porter goes `from` one place `to` another in the course of a step.
+data Walker { number: u32, from: Vec2, to: Vec2, load: F32, is_afloat: Bool }
+data Stack { x: F32, poles: F32 }
+
+pub type People { walkers: gpu.Buffer<Walker>, stacks: gpu.Buffer<Stack>, last_seen: List<Vec2> }
+
+pub fn People.new(valley: Valley) -> People {
+  var last_seen = valley.town.porters.map(porter => in_meters(porter.at))
+  People { walkers: walkers_of(valley, edit last_seen), stacks: stacks_of(valley), last_seen }
+}
+
+pub fn People.update(edit self, valley: Valley) {
+  @walkers = walkers_of(valley, edit @last_seen)
+  @stacks = stacks_of(valley)
+}
+
+fn walkers_of(valley: Valley, edit last_seen: List<Vec2>) -> gpu.Buffer<Walker> {
+  water = F32(valley.water()) / meter
+  now = valley.town.porters.map(porter => in_meters(porter.at))
+  walkers = valley.crew.errands.map(errand => {
+    (from, to) = (last_seen[errand.porter], now[errand.porter])
+    is_afloat = (to.y - water).abs() < 2.5 and (from.y - water).abs() < 4
+    Walker { number: u32(errand.porter), from, to, load: F32(valley.town.porters[errand.porter].load), is_afloat }
+  })
+
+  last_seen = now
+  gpu.Buffer.of(walkers)
+}
+
+fn stacks_of(valley: Valley) -> gpu.Buffer<Stack> {
+  gpu.Buffer.of(valley.town.rafts.map(raft => Stack { x: F32(raft.x) / meter, poles: F32(raft.poles) }))
+}
+
+pub fn People.draw(self, edit pass: RenderPass, between: F32, light: Light) {
+  pass.draw_quads(
+    @stacks,
+    :premultiplied,
+    stack => Quad.square(vec2(stack.x, light.water + 6), 11),
+    (pixel, stack) => raft_color(pixel.position_2d() - vec2(stack.x, light.surface(stack.x)), stack, light),
+  )
+  pass.draw_quads(
+    @walkers,
+    :premultiplied,
+    walker => Quad { center: walker.place(between, light), across: walker.heading() * 7, down: walker.heading().perpendicular() * 3.5 },
+    (pixel, walker) => walker.color_at(pixel.position_2d() - walker.place(between, light), light),
+  )
+}
+
+// Each keeps to their own lane, nearer to the viewer or farther, or they'd all be in one line.
+fn Walker.place(self, between: F32, light: Light) -> Vec2 {
+  at = @from.mix(@to, between)
+  at - vec2(0, trait_of(@number, 11) * 7 * saturate(1.2 - (at.y - light.water).abs() / 14))
+}
+
+fn Walker.heading(self) -> Vec2 {
+  travel = if @is_afloat { vec2(@to.x - @from.x, 0) } else { @to - @from }
+  (travel + vec2(0.001, 0)).normalize_or_zero()
+}
+
+fn Walker.color_at(self, offset: Vec2, light: Light) -> Rgba {
+  heading = @heading()
+  at = vec2(offset.dot(heading), heading.cross(offset) * (if heading.x < 0 { -1 } else { 1 }))
+  var paint = if @is_afloat { boats.canoe(at, @number, light) } else { figure(at, @number, light) }
+  coat(edit paint, loose_wood, box(at - vec2(0, 0.6), 6, 0.055 * @load, light.blur))
+
+  depth = if @is_afloat { 0 } else { light.water - @to.y }
+  paint = (paint.rgb() * light.ambient).mix(light.murk(depth) * paint.a, saturate(depth) * 0.35).with_alpha(paint.a)
+  if @number % 3 == 0 {
+    lamp = lamplight.mix(rgb(0.9, 2.6, 2.4), saturate(depth))
+    coat(edit paint, lamp, disc(at - vec2(1.6, 0.3), 0.25, light.blur) * light.night)
+  }
+
+  paint
+}
+
+// Someone climbing or swimming, headfirst along the x axis.
+fn figure(at: Vec2, number: u32, light: Light) -> Rgba {
+  kick = sin(light.time * 16 + F32(number)) * 0.35
+  spread = vec2(at.x, at.y.abs())
+  legs = line(spread, vec2(-0.3, 0.1), vec2(-1.2, 0.3 + kick), 0.12, light.blur)
+  arms = line(spread, vec2(0.4, 0.2), vec2(0.9 + kick, 0.65), 0.09, light.blur)
+  var paint = boats.skin.opaque() * max(max(legs, arms), disc(at - vec2(0.9, 0), 0.28, light.blur))
+  coat(edit paint, paint_of(number) + 0.15, line(at, vec2(-0.2, 0), vec2(0.35, 0), 0.3, light.blur))
+  paint
+}
+
+// The stack is a meter high for every 140 poles.
+fn raft_color(at: Vec2, stack: Stack, light: Light) -> Rgba {
+  (height, layer) = (stack.poles / 140, floor(at.y / 0.7))
+  jog = noise(vec2(stack.x, layer * 3))
+  seam = band(fract(at.y / 0.7 + 0.5) - 0.5, 0.12, light.blur / 0.7)
+  pile = box(at - vec2(jog * 1.6 - 0.8, 0.7 + height / 2), 6, height / 2, light.blur)
+  var paint = (loose_wood * ((0.65 + jog * 0.5) * (1 - seam * 0.8))).opaque() * pile
+  coat(edit paint, rope * 0.3, band(at.x.abs() - 3.4, 0.2, light.blur) * pile)
+  coat(edit paint, rgb(0.09, 0.045, 0.02), box(at, 9, 0.7, light.blur) + box(at - vec2(-8, 6.7), 0.14, 6, light.blur))
+
+  flutter = sin(at.x * 1.6 - light.time * 6 + stack.x) * 0.25
+  pennant = box(at - vec2(-6, 11.6 + flutter), 2, max(-4 - at.x, 0) * 0.2, light.blur)
+  coat(edit paint, rgb(0.95, 0.92, 0.85), pennant)
+  paint = (paint.rgb() * light.ambient).with_alpha(paint.a)
+  coat(edit paint, lamplight, disc(at - vec2(-8, 4), 0.5, light.blur) * light.night)
+  paint
+}
