@@ -2,12 +2,16 @@
 import browser
 import gpu
 import graphics
+import widgets/tooltips
+import ./controls
 import ./life/valley { Valley }
 import ./picture/scene { Scene }
+import ./report { Report }
 import ./world { World }
 
 var screen: HTMLCanvasElement? = none
 var has_gpu: Bool? = none
+var latest: Report? = none
 
 // A browser may take its GPU away, as after a long sleep, and then have none for a while.
 task find_gpu {
@@ -42,7 +46,14 @@ task play {
     graphics.resize_to_display(canvas)
     height = max(canvas.height, 1)
     world.camera.aspect = F32(canvas.width) / F32(height)
-    world.advance(seconds)
+    wishes = controls.take_wishes()
+    steps = world.valley.steps
+    for wish in wishes { world.grant(wish) }
+    world.advance(seconds, speed: controls.speed)
+    if @latest is none or not wishes.is_empty() or world.valley.steps != steps {
+      @latest = Report.of(world)
+    }
+
     if scene is none { scene = Scene(world.valley) }
     if edit scene is some(shown) {
       shown.catch_up(world.valley)
@@ -52,12 +63,13 @@ task play {
 }
 
 view Page() {
-  <main>
-    <canvas
-      role="img"
-      aria-label="Ten thousand houses on a riverbank, which climb on shared stilts as the water rises."
-      on.mount={@screen = element}
-    ></canvas>
-    if @has_gpu == false { <p>"This page needs a browser that has WebGPU."</p> }
+  <main class="dark" on.keydown={controls.press_key(event)}>
+    <controls.Picture on.ready={@screen = value}/>
+    if @has_gpu == false {
+      <p class="notice">"This page needs a browser that has WebGPU."</p>
+    } else if @latest is some(latest) {
+      <controls.Toolbar report={latest}/>
+    }
+    <tooltips.Tooltips/>
   </main>
 }

@@ -2,11 +2,11 @@ import test_tabs { BrowserTab, TestColor, css, open_blank_tab, open_tab, wait }
 
 with test_tabs
 
-// At first a pixel of this window is a meter, and low water is 365 pixels down.
+// At first a pixel of this window is a meter, and low water is 305 pixels down.
 fn open_town() -> BrowserTab {
   tab = open_blank_tab()
   tab.add_gpu()
-  tab.resize(800, 460)
+  tab.resize(800, 400)
   tab.set_frame_rate(4)
   tab.set_gpu_drawing(false)
   tab.visit("/")
@@ -37,12 +37,12 @@ test "there's a sky above the river, even after the GPU has been lost" {
   set_time_limit(5m)
   tab = open_town()
   draw(tab)
-  expect is_sky(pixel(tab, 780, 60)) and is_water(pixel(tab, 780, 400))
+  expect is_sky(pixel(tab, 780, 30)) and is_water(pixel(tab, 780, 340))
 
   tab.lose_gpu(missing_for: 1s)
   wait(3s)
   draw(tab)
-  expect is_sky(pixel(tab, 780, 60)) and is_water(pixel(tab, 780, 400))
+  expect is_sky(pixel(tab, 780, 30)) and is_water(pixel(tab, 780, 340))
 }
 
 fn is_red(color: TestColor) -> Bool {
@@ -53,5 +53,31 @@ test "the town starts on the bank, in quarters of one color" {
   set_time_limit(5m)
   tab = open_town()
   draw(tab)
-  expect List.filled_by(20, k => pixel(tab, 390 + k, 320)).count(is_red) > 6
+  expect List.filled_by(20, k => pixel(tab, 390 + k, 260)).count(is_red) > 6
+}
+
+test "the river can be set by a drag, the slider or the keys, and handed back to the seasons" {
+  set_time_limit(5m)
+  tab = open_town()
+  expect tab.attribute("Let the seasons run", "aria-pressed") == "true"
+  tab.point_at(css("canvas"), 400.0, 300.0)
+  tab.pointer_down()
+  tab.point_at(css("canvas"), 400.0, 200.0)
+  tab.pointer_up()
+  wait(500ms)
+  expect tab.value("River") == "105"
+  expect tab.attribute("Let the seasons run", "aria-pressed") == "false"
+
+  tab.press("down")
+  wait(500ms)
+  expect tab.value("River") == "85"
+
+  tab.type("River", "30")
+  tab.press_in("Pause", "up")
+  wait(500ms)
+  expect tab.value("River") == "50"
+
+  tab.click("Let the seasons run")
+  wait(500ms)
+  expect tab.attribute("Let the seasons run", "aria-pressed") == "true"
 }

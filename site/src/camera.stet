@@ -1,14 +1,21 @@
-// Which part of the valley the window shows. Pictures are measured in meters, with y running up.
+// Which part of the valley the window shows. Pictures are measured in meters, with y running up. A
+// place in the window runs from (0, 0) at its top left to (1, 1).
 import shading { Camera2d, Vec2, exp, mix, vec2 }
 
-// The bottom of the riverbed is this high.
+// The camera never looks below the floor, above the ceiling, or farther than `side` from the
+// middle.
 const floor: F32 = -95
+const ceiling: F32 = 1000
+const side: F32 = 900
+const closest: F32 = 45
 
-// `aspect` is the window's width over its height.
+// `aspect` is the window's width over its height. Until it's zoomed, the camera frames the town.
 pub type Camera {
-  pub readonly center: Vec2 = vec2(0, 135),
-  pub readonly height: F32 = 460,
+  pub readonly center: Vec2 = vec2(0, 105),
+  pub readonly height: F32 = 400,
+  pub readonly is_zoomed: Bool = false,
   pub aspect: F32 = 1.6,
+  wanted_height: F32 = 400,
 }
 
 pub fn Camera.new() -> Camera { Camera {} }
@@ -18,9 +25,56 @@ pub fn Camera.view(self) -> Camera2d {
   Camera2d { top_left: @center - size / 2, size }
 }
 
-// Pulls back as the town grows, to keep its skyline in the picture.
-pub fn Camera.glide(edit self, seconds: F32, skyline: F32) {
-  ease = 1 - exp(-seconds * 0.7)
-  @height = mix(@height, (skyline - floor) * 1.2 + 130, ease)
-  @center = vec2(0, floor + @height / 2)
+pub fn Camera.point_under(self, place: Vec2) -> Vec2 { @view().top_left + place * @view().size }
+
+pub fn Camera.glide(edit self, seconds: F32, skyline: F32, subject: Vec2?) {
+  if @is_zoomed {
+    @height = mix(@height, @wanted_height, 1 - exp(-seconds * 2))
+    @center = @center.mix(subject else @center, 1 - exp(-seconds * 3))
+  } else {
+    ease = 1 - exp(-seconds * 1.2)
+    bottom = mix(@center.y - @height / 2, floor, ease)
+    @height = mix(@height, max(skyline - floor + 110, 400), ease)
+    @center.y = bottom + @height / 2
+  }
+
+  @keep_in_bounds()
+}
+
+pub fn Camera.pan(edit self, by: Vec2) {
+  @center -= vec2(by.x, if @is_zoomed { by.y } else { 0 }) * @view().size
+  @keep_in_bounds()
+}
+
+// Whatever is at `place` stays there.
+pub fn Camera.zoom(edit self, place: Vec2, scale: F32) {
+  held = @point_under(place)
+  @height = (@height / scale).clamp(closest, ceiling - floor)
+  (@is_zoomed, @wanted_height) = (true, @height)
+  @center += held - @point_under(place)
+  @keep_in_bounds()
+}
+
+pub fn Camera.close_in(edit self) { (@is_zoomed, @wanted_height) = (true, min(@height, 130)) }
+
+pub fn Camera.pull_back(edit self) { @is_zoomed = false }
+
+fn Camera.keep_in_bounds(edit self) {
+  room = max(side - @height * @aspect / 2, 0)
+  y = max(min(@center.y, ceiling - @height / 2), floor + @height / 2)
+  @center = vec2(@center.x.clamp(-room, room), y)
+}
+
+test "zooming keeps what's under the pointer there" {
+  var camera = Camera()
+  before = camera.point_under(vec2(0.8, 0.6))
+  camera.zoom(vec2(0.8, 0.6), 4)
+  expect camera.height == 100 and (camera.point_under(vec2(0.8, 0.6)) - before).length() < 0.01
+}
+
+test "the valley can't be dragged out of sight" {
+  var camera = Camera()
+  camera.zoom(vec2(0.5, 0.5), 4)
+  camera.pan(vec2(99, -99))
+  expect (camera.point_under(vec2(0, 1)) - vec2(-900, -95)).length() < 0.01
 }

@@ -1,9 +1,28 @@
 // The valley, its seasons and the camera, which all move on together.
-import shading { exp, mix }
+import shading { Vec2, exp, mix, vec2 }
 import ./camera { Camera }
 import ./life/seasons { Seasons }
 import ./life/valley { Valley, steps_per_second, ticks_per_step }
+import ./picture/paint { in_meters }
 import ./rules/point { meter }
+
+// What a visitor can ask for. Places are in the window, and river levels are in meters.
+pub type Wish =
+  | hold_river(Int)
+  | nudge_river(Int)
+  | toggle_seasons
+  | drag(place: Vec2, by: Vec2)
+  | let_go
+  | pan(Vec2)
+  | zoom(place: Vec2, scale: F32)
+  | tap(Vec2)
+  | follow(Int)
+  | pull_back
+
+// What a drag has hold of.
+type Grip = river | view
+
+pub data Followed { house: Int, joint: Size }
 
 // `unspent` is the part of a tick that has passed since the last one.
 pub type World {
@@ -12,13 +31,18 @@ pub type World {
   pub camera: Camera = Camera(),
   pub readonly time: F64 = 0.0,
   pub readonly rain: F32 = 0,
+  pub readonly followed: Followed? = none,
+  grip: Grip? = none,
   unspent: F64 = 0.5,
   skyline: F32 = 180,
 }
 
 pub fn World.new(take valley: Valley) -> World { World { valley } }
 
-pub fn World.advance(edit self, seconds: F64) {
+pub fn World.advance(edit self, real_seconds: F64, speed: F64 = 1.0) {
+  // Time slows as the camera closes in, or the porters would only be a blur. A slow computer falls
+  // behind, so that its frames don't get ever longer.
+  seconds = min(real_seconds * speed * F64(@camera.height / 360).clamp(0.2, 1.0), 0.3)
   @time += seconds
   @unspent += seconds * steps_per_second * ticks_per_step
   while @unspent >= 1.0 {
@@ -28,7 +52,8 @@ pub fn World.advance(edit self, seconds: F64) {
 
   is_raining = @seasons.goal > @valley.water() or @seasons.season == :rains
   @rain = mix(@rain, if is_raining { 1 } else { 0 }, 1 - exp(F32(-seconds) / 5))
-  @camera.glide(F32(seconds), @skyline)
+  subject = @track()
+  @camera.glide(F32(real_seconds), @skyline, subject)
 }
 
 fn World.run_tick(edit self) {
@@ -42,3 +67,78 @@ fn World.run_tick(edit self) {
 
 // How much of the present step has passed, from 0 to 1.
 pub fn World.progress(self) -> F32 { F32(F64(@valley.tick) + @unspent) / ticks_per_step }
+
+// ## Wishes
+
+pub fn World.grant(edit self, wish: Wish) {
+  match wish {
+    :hold_river(meters) => @seasons.hold_at(meters * meter)
+    :nudge_river(meters) => @seasons.hold_at(@seasons.goal + meters * meter)
+    :toggle_seasons if @seasons.season == :by_hand => @seasons.let_run(@valley.water())
+    :toggle_seasons => @seasons.hold_at(@valley.water())
+    :drag(place, by) => @drag(place, by)
+    :let_go => @grip = none
+    :pan(by) => @pan(by)
+    :zoom(place, scale) => @camera.zoom(place, scale)
+    :tap(place) => @follow(@house_near(@camera.point_under(place)))
+    :follow(number) => @follow(number % @valley.plan.street.houses.size)
+    :pull_back => {
+      @followed = none
+      @camera.pull_back()
+    }
+  }
+}
+
+// A drag that starts up or down takes hold of the river. Close up, it has to start at the surface,
+// so that others can move the view.
+fn World.drag(edit self, place: Vec2, by: Vec2) {
+  if @grip is none {
+    gap = @camera.point_under(place - by).y - F32(@valley.water()) / meter
+    can_reach = not @camera.is_zoomed or gap.abs() < @camera.height * 0.05
+    @grip = if can_reach and by.y.abs() > by.x.abs() * @camera.aspect {
+      Grip.river
+    } else {
+      Grip.view
+    }
+  }
+
+  if @grip == Grip.river {
+    @seasons.hold_at((@camera.point_under(place).y * meter).to_int_clamped())
+  } else {
+    @pan(by)
+  }
+}
+
+fn World.pan(edit self, by: Vec2) {
+  @followed = none
+  @camera.pan(by)
+}
+
+fn World.follow(edit self, house: Int?) {
+  @followed = house.map(number => Followed { house: number, joint: @valley.plan.joint_of(number) })
+  if house is not none { @camera.close_in() }
+}
+
+fn World.house_near(self, place: Vec2) -> Int? {
+  var nearest: Int? = none, distance = max(@camera.height * 0.03, 4)
+  for id, at in @valley.joints {
+    house = @valley.plan.house_on(id) else continue
+    gap = (in_meters(at) + vec2(0, 2.5) - place).length()
+    if gap < distance { (nearest, distance) = (house, gap) }
+  }
+
+  nearest
+}
+
+// Where the followed house is. Each new plan puts it on another joint.
+fn World.track(edit self) -> Vec2? {
+  Followed { house, joint } = try @followed
+  now = if joint < @valley.joints.size and @valley.plan.house_on(joint) == house {
+    joint
+  } else {
+    @valley.plan.joint_of(house)
+  }
+
+  @followed = Followed { house, joint: now }
+  in_meters(@valley.joints[now])
+}

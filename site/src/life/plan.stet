@@ -160,3 +160,11 @@ pub fn Plan.trade_doorsteps(edit self, doorsteps: [Point]) {
 pub fn Plan.house_on(self, id: Size) -> Int? {
   if @groups[id].halves is none { @street.houses[@groups[id].patch.first] } else { none }
 }
+
+pub fn Plan.joint_of(self, house: Int) -> Size {
+  for id in 0..@groups.size {
+    if @house_on(id) == house { return id }
+  }
+
+  panic("every house has a joint")
+}

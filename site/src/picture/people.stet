@@ -35,7 +35,13 @@ fn walkers_of(valley: Valley, edit last_seen: List<Vec2>) -> gpu.Buffer<Walker> 
   walkers = valley.crew.errands.map(errand => {
     (from, to) = (last_seen[errand.porter], now[errand.porter])
     is_afloat = (to.y - water).abs() < 2.5 and (from.y - water).abs() < 4
-    Walker { number: u32(errand.porter), from, to, load: F32(valley.town.porters[errand.porter].load), is_afloat }
+    Walker {
+      number: u32(errand.porter),
+      from,
+      to,
+      load: F32(valley.town.porters[errand.porter].load),
+      is_afloat,
+    }
   })
 
   last_seen = now
@@ -43,7 +49,10 @@ fn walkers_of(valley: Valley, edit last_seen: List<Vec2>) -> gpu.Buffer<Walker> 
 }
 
 fn stacks_of(valley: Valley) -> gpu.Buffer<Stack> {
-  gpu.Buffer.of(valley.town.rafts.map(raft => Stack { x: F32(raft.x) / meter, poles: F32(raft.poles) }))
+  gpu.Buffer.of(valley.town.rafts.map(raft => Stack {
+    x: F32(raft.x) / meter,
+    poles: F32(raft.poles),
+  }))
 }
 
 pub fn People.draw(self, edit pass: RenderPass, between: F32, light: Light) {
@@ -51,12 +60,20 @@ pub fn People.draw(self, edit pass: RenderPass, between: F32, light: Light) {
     @stacks,
     :premultiplied,
     stack => Quad.square(vec2(stack.x, light.water + 6), 11),
-    (pixel, stack) => raft_color(pixel.position_2d() - vec2(stack.x, light.surface(stack.x)), stack, light),
+    (pixel, stack) => raft_color(
+      pixel.position_2d() - vec2(stack.x, light.surface(stack.x)),
+      stack,
+      light,
+    ),
   )
   pass.draw_quads(
     @walkers,
     :premultiplied,
-    walker => Quad { center: walker.place(between, light), across: walker.heading() * 7, down: walker.heading().perpendicular() * 3.5 },
+    walker => Quad {
+      center: walker.place(between, light),
+      across: walker.heading() * 7,
+      down: walker.heading().perpendicular() * 3.5,
+    },
     (pixel, walker) => walker.color_at(pixel.position_2d() - walker.place(between, light), light),
   )
 }
@@ -79,7 +96,8 @@ fn Walker.color_at(self, offset: Vec2, light: Light) -> Rgba {
   coat(edit paint, loose_wood, box(at - vec2(0, 0.6), 6, 0.055 * @load, light.blur))
 
   depth = if @is_afloat { 0 } else { light.water - @to.y }
-  paint = (paint.rgb() * light.ambient).mix(light.murk(depth) * paint.a, saturate(depth) * 0.35).with_alpha(paint.a)
+  paint = (paint.rgb() * light.ambient).mix(light.murk(depth) * paint.a, saturate(depth) * 0.35)
+    .with_alpha(paint.a)
   if @number % 3 == 0 {
     lamp = lamplight.mix(rgb(0.9, 2.6, 2.4), saturate(depth))
     coat(edit paint, lamp, disc(at - vec2(1.6, 0.3), 0.25, light.blur) * light.night)
@@ -107,7 +125,11 @@ fn raft_color(at: Vec2, stack: Stack, light: Light) -> Rgba {
   pile = box(at - vec2(jog * 1.6 - 0.8, 0.7 + height / 2), 6, height / 2, light.blur)
   var paint = (loose_wood * ((0.65 + jog * 0.5) * (1 - seam * 0.8))).opaque() * pile
   coat(edit paint, rope * 0.3, band(at.x.abs() - 3.4, 0.2, light.blur) * pile)
-  coat(edit paint, rgb(0.09, 0.045, 0.02), box(at, 9, 0.7, light.blur) + box(at - vec2(-8, 6.7), 0.14, 6, light.blur))
+  coat(
+    edit paint,
+    rgb(0.09, 0.045, 0.02),
+    box(at, 9, 0.7, light.blur) + box(at - vec2(-8, 6.7), 0.14, 6, light.blur),
+  )
 
   flutter = sin(at.x * 1.6 - light.time * 6 + stack.x) * 0.25
   pennant = box(at - vec2(-6, 11.6 + flutter), 2, max(-4 - at.x, 0) * 0.2, light.blur)

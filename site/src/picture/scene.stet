@@ -17,7 +17,13 @@ pub type Scene { buildings: Buildings, people: People, steps: Int, water: Int, w
 
 pub fn Scene.new(valley: Valley) -> Scene {
   water = valley.water()
-  Scene { buildings: Buildings(valley), people: People(valley), steps: valley.steps, water, water_before: water }
+  Scene {
+    buildings: Buildings(valley),
+    people: People(valley),
+    steps: valley.steps,
+    water,
+    water_before: water,
+  }
 }
 
 pub fn Scene.catch_up(edit self, valley: Valley) {

@@ -1,0 +1,139 @@
+// Turns the pointer, the keys and the toolbar into wishes for the world.
+import browser
+import icons { Icon }
+import shading { Vec2, vec2 }
+import extra/gestures { Motion }
+import widgets/shortcuts { Command }
+import ./report { Report }
+import ./world { Wish }
+
+type Action =
+  | raise
+  | lower
+  | seasons
+  | pause
+  | hurry
+  | visit
+  | zoom_in
+  | zoom_out
+  | pull_back
+  | left
+  | right
+
+const commands: List<Command<Action>> = [
+  Command { id: Action.raise, label: "Raise the river", keys: "up" },
+  Command { id: Action.lower, label: "Lower the river", keys: "down" },
+  Command { id: Action.left, label: "Look upstream", keys: "left" },
+  Command { id: Action.right, label: "Look downstream", keys: "right" },
+  Command { id: Action.seasons, label: "Let the seasons run", keys: "s" },
+  Command { id: Action.pause, label: "Pause", keys: "p" },
+  Command { id: Action.hurry, label: "Hurry", keys: "h" },
+  Command { id: Action.visit, label: "Follow a house", keys: "f" },
+  Command { id: Action.zoom_in, label: "Zoom in", keys: "i" },
+  Command { id: Action.zoom_out, label: "Zoom out", keys: "o" },
+  Command { id: Action.pull_back, label: "See the town", keys: "escape" },
+]
+
+var wishes: List<Wish> = []
+var is_paused = false
+var is_hurrying = false
+var pointers = gestures.Pointers.new()
+var listener = shortcuts.Listener()
+
+pub live speed = if @is_paused { 0.0 } else if @is_hurrying { 3.0 } else { 1.0 }
+
+pub fn take_wishes() -> List<Wish> { replace(edit @wishes, []) }
+
+pub fn press_key(event: KeyEvent) {
+  if @listener.press(event, commands) is some(chosen) { perform(chosen) }
+}
+
+fn perform(chosen: Action) {
+  match chosen {
+    :raise => @wishes.push(:nudge_river(20))
+    :lower => @wishes.push(:nudge_river(-20))
+    :left => @wishes.push(:pan(vec2(0.1, 0)))
+    :right => @wishes.push(:pan(vec2(-0.1, 0)))
+    :seasons => @wishes.push(:toggle_seasons)
+    :pause => @is_paused = not @is_paused
+    :hurry => @is_hurrying = not @is_hurrying
+    :visit => @wishes.push(:follow(Random.below(1_000_000)))
+    :zoom_in => @wishes.push(:zoom(vec2(0.5, 0.5), 1.5))
+    :zoom_out => @wishes.push(:zoom(vec2(0.5, 0.5), 1 / 1.5))
+    :pull_back => @wishes.push(:pull_back)
+  }
+}
+
+fn fraction(x: F64, y: F64, event: PointerEvent) -> Vec2 {
+  vec2(F32(x / max(event.width, 1.0)), F32(y / max(event.height, 1.0)))
+}
+
+fn pass_on(motion: Motion, event: PointerEvent) {
+  (place, by) = (fraction(motion.x, motion.y, event), fraction(motion.dx, motion.dy, event))
+  if motion.pointer_count == 1 {
+    @wishes.push(:drag(place, by))
+  } else if by != Vec2.zero() {
+    @wishes.push(:pan(by))
+  }
+
+  if motion.scale != 1.0 { @wishes.push(:zoom(place, F32(motion.scale))) }
+}
+
+fn lift(event: PointerEvent) {
+  is_tap = @pointers.lift(event)
+  @wishes.push(if is_tap { :tap(fraction(event.x, event.y, event)) } else { :let_go })
+}
+
+pub view Picture(on.ready: HTMLCanvasElement) {
+  <canvas
+    role="img"
+    aria-label="Ten thousand houses on a riverbank, which climb on shared stilts as the water rises."
+    on.mount={on.ready(element)}
+    on.pointerdown={@pointers.press(event)}
+    on.pointermove={if @pointers.move(event) is some(motion) { pass_on(motion, event) }}
+    on.pointerup={lift(event)}
+    on.pointercancel={
+      @pointers.cancel(event)
+      @wishes.push(:let_go)
+    }
+    on.wheel.prevent={pass_on(gestures.wheel(event, always_zooms: true), event)}
+  ></canvas>
+}
+
+pub view Toolbar(report: Report) {
+  <div class="toolbar panel">
+    <label>
+      "River"
+      <input
+        type="range"
+        min="0"
+        max="260"
+        value={report.goal}
+        on.input={@wishes.push(:hold_river(value))}
+        on.keydown={if event.key.starts_with("Arrow") { event.stop_propagation() }}
+      />
+    </label>
+    <Tool does={:seasons} is_on={report.season != :by_hand}>
+      <Icon name={icons.cloud_sun_rain}/>
+    </Tool>
+    <Tool does={:pause} is_on={@is_paused}><Icon name={icons.pause}/></Tool>
+    <Tool does={:hurry} is_on={@is_hurrying}><Icon name={icons.fast_forward}/></Tool>
+    <Tool does={:visit}><Icon name={icons.house}/></Tool>
+    <Tool does={:pull_back}><Icon name={icons.maximize}/></Tool>
+  </div>
+}
+
+view Tool(does: Action, is_on: Bool? = none, children: view()) {
+  command = commands.first_where(other => other.id == does) else return
+
+  <button
+    class="icon ghost"
+    aria-label={command.label}
+    aria-pressed={is_on}
+    data-tip={command.label}
+    data-tip-keys={command.keys}
+    on.click={perform(does)}
+  >
+    children()
+  </button>
+}
