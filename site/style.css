@@ -14,3 +14,21 @@ canvas:active { cursor: grabbing; }
 .toolbar input { width: clamp(56px, 18vw, 190px); }
 .toolbar button { color: inherit; }
 .toolbar button[aria-pressed="true"] { color: #1c1405; background: #f0b65c; }
+
+.masthead { position: fixed; inset: 12px 12px auto; display: flex; flex-wrap: wrap; align-items: start; justify-content: space-between; gap: 6px; pointer-events: none; }
+.masthead .panel { padding: 8px 14px; }
+.masthead h1 { margin: 0; font-size: 1.15rem; font-weight: 500; }
+.masthead p { margin: 0; font-size: 0.8rem; }
+.figures { width: 21rem; font-variant-numeric: tabular-nums; }
+.figures p { display: flex; justify-content: space-between; font-size: 0.72rem; white-space: nowrap; }
+.timber { display: flex; height: 5px; margin: 4px 0; overflow: hidden; border-radius: 3px; }
+.timber i { background: currentColor; }
+.standing { color: #f2a878; }
+.carried { color: #9fe8df; }
+.spare { color: #ffe39a; }
+
+.caption, .hint { position: fixed; bottom: 62px; left: 50%; translate: -50%; width: max-content; max-width: calc(100% - 24px); margin: 0; padding: 4px 12px; font-size: 0.8rem; text-align: center; pointer-events: none; }
+.hint { animation: fade-away 2s 25s forwards; }
+.hint.is-covered { visibility: hidden; }
+@keyframes fade-away { to { opacity: 0; } }
+@media (max-width: 640px) { .masthead .panel { width: 100%; } }

@@ -6,6 +6,7 @@ import widgets/tooltips
 import ./controls
 import ./life/valley { Valley }
 import ./picture/scene { Scene }
+import ./readout { Readout }
 import ./report { Report }
 import ./world { World }
 
@@ -31,6 +32,7 @@ task play {
 
   var world = World(Valley(1))
   var scene: Scene? = none
+  var reported_at = 0.0
   var last_frame = await Window.next_frame()
   loop {
     now = await Window.next_frame()
@@ -47,11 +49,10 @@ task play {
     height = max(canvas.height, 1)
     world.camera.aspect = F32(canvas.width) / F32(height)
     wishes = controls.take_wishes()
-    steps = world.valley.steps
     for wish in wishes { world.grant(wish) }
     world.advance(seconds, speed: controls.speed)
-    if @latest is none or not wishes.is_empty() or world.valley.steps != steps {
-      @latest = Report.of(world)
+    if @latest is none or not wishes.is_empty() or now - reported_at > 400.0 {
+      (@latest, reported_at) = (Report.of(world), now)
     }
 
     if scene is none { scene = Scene(world.valley) }
@@ -68,6 +69,7 @@ view Page() {
     if @has_gpu == false {
       <p class="notice">"This page needs a browser that has WebGPU."</p>
     } else if @latest is some(latest) {
+      <Readout now={latest}/>
       <controls.Toolbar report={latest}/>
     }
     <tooltips.Tooltips/>

@@ -81,3 +81,19 @@ test "the river can be set by a drag, the slider or the keys, and handed back to
   wait(500ms)
   expect tab.attribute("Let the seasons run", "aria-pressed") == "true"
 }
+
+test "the page counts the timber, and names a house that's tapped" {
+  set_time_limit(5m)
+  tab = open_town()
+  expect tab.is_visible("Ten thousand houses, each on its doorstep.")
+  expect tab.texts(css(".figures span"))
+    == ["Year 1 · Dry season", "River 0 m", "Legs 0", "0 poles up", "0 carried", "50,000 spare"]
+
+  tab.point_at(css("canvas"), 400.0, 260.0)
+  tab.click(css("canvas"))
+  wait(500ms)
+  expect tab.has_text(css(".caption"), "is at its doorstep.")
+  tab.click("See the town")
+  wait(500ms)
+  expect tab.count(css(".caption")) == 0
+}

@@ -1,15 +1,96 @@
 // What the page says about the world.
 import ./life/seasons { Season }
+import ./life/valley { Valley }
 import ./rules/point { meter }
-import ./world { World }
+import ./world { Followed, World }
 
-// `water` and `goal` are in meters.
-pub data Report { season: Season, water: Int, goal: Int }
+const families: List<Text> = [
+  "Heron", "Reed", "Otter", "Teal", "Sedge", "Minnow", "Willow", "Egret", "Loach", "Alder",
+  "Dipper",
+]
+
+// `water` and `goal` are in meters. `largest` is the most houses that are on one leg. Each of the
+// three counts of poles is made separately.
+pub data Report {
+  year: Int,
+  season: Season,
+  water: Int,
+  goal: Int,
+  legs: Int,
+  largest: Int,
+  standing: Int,
+  carried: Int,
+  spare: Int,
+  is_settled: Bool,
+  has_run_short: Bool,
+  household: Text?,
+}
 
 pub fn Report.of(world: World) -> Report {
+  (valley, town) = (world.valley, world.valley.town)
+  var legs = 0, standing = 0, largest = 1
+  for joint in town.frame.joints {
+    standing += joint.bearing.poles + joint.spare.poles
+    if joint.bearing.poles > 0 and joint.bearing.anchor is :bed(_) { legs += 1 }
+  }
+
+  for group in valley.plan.groups {
+    if group.shares_a_leg() { largest = max(largest, group.patch.size) }
+  }
+
   Report {
+    year: world.seasons.year,
     season: world.seasons.season,
-    water: world.valley.water() / meter,
+    water: valley.water() / meter,
     goal: world.seasons.goal / meter,
+    legs,
+    largest,
+    standing,
+    carried: town.porters.sum(porter => Int(porter.load)),
+    spare: valley.spare_poles(),
+    is_settled: valley.is_settled,
+    has_run_short: valley.thrift > 0.0,
+    household: world.followed.map(followed => describe(followed, valley)),
+  }
+}
+
+fn describe(followed: Followed, valley: Valley) -> Text {
+  groups = valley.plan.groups
+  var party = followed.joint
+  while groups[party].parent is some(fork) and groups[fork].shares_a_leg() { party = fork }
+
+  doorstep = valley.town.frame.doorsteps[groups[followed.joint].patch.first]
+  lift = (valley.joints[followed.joint].y - doorstep.y) / meter
+  others = groups[party].patch.size - 1
+  name =
+    "{families[followed.house % families.size]} House, no. {(followed.house + 1).with_commas()},"
+  if others == 1 { return "{name} shares its legs with a neighbor." }
+  if others > 1 {
+    return "{name} shares its legs with {others.with_commas()} others."
+  }
+
+  if lift > 0 { "{name} is {lift} m up on its own legs." } else { "{name} is at its doorstep." }
+}
+
+pub table season_name(season: Season) -> Str {
+  :dry        => "Dry season"
+  :rains      => "The rains"
+  :high_water => "High water"
+  :ebb        => "The ebb"
+  :by_hand    => "In your hands"
+}
+
+pub fn Report.story(self) -> Str {
+  if @is_settled { return "Ten thousand houses, each on its doorstep." }
+  if @season == :ebb or @goal < @water or (@goal == 0 and @season == :by_hand) {
+    return "The houses climb down, to settle beside those they sheltered with."
+  }
+
+  match @largest {
+    1 if not @has_run_short => "People lash on poles, and the houses shin upward."
+    1..=11 => "The spare timber has run out, so neighbors lean together."
+    12..=199 => "Pairs join into dozens, and divers go down for the freed poles."
+    200..=1499 => "Dozens join into hundreds."
+    else => "The town stands as a grove."
   }
 }

@@ -22,7 +22,8 @@ pub type Wish =
 // What a drag has hold of.
 type Grip = river | view
 
-pub data Followed { house: Int, joint: Size }
+// The house is going `from` one place `to` another in the course of this step.
+pub data Followed { house: Int, joint: Size, from: Vec2, to: Vec2 }
 
 // `unspent` is the part of a tick that has passed since the last one.
 pub type World {
@@ -52,8 +53,7 @@ pub fn World.advance(edit self, real_seconds: F64, speed: F64 = 1.0) {
 
   is_raining = @seasons.goal > @valley.water() or @seasons.season == :rains
   @rain = mix(@rain, if is_raining { 1 } else { 0 }, 1 - exp(F32(-seconds) / 5))
-  subject = @track()
-  @camera.glide(F32(real_seconds), @skyline, subject)
+  @camera.glide(F32(real_seconds), @skyline, @followed_place())
 }
 
 fn World.run_tick(edit self) {
@@ -63,6 +63,9 @@ fn World.run_tick(edit self) {
   }
 
   @valley.run_tick(@seasons.goal)
+  if @valley.tick == 0 and @followed is some(was) {
+    @followed = Followed { ..@find(was.house), from: was.to }
+  }
 }
 
 // How much of the present step has passed, from 0 to 1.
@@ -115,7 +118,7 @@ fn World.pan(edit self, by: Vec2) {
 }
 
 fn World.follow(edit self, house: Int?) {
-  @followed = house.map(number => Followed { house: number, joint: @valley.plan.joint_of(number) })
+  @followed = house.map(number => @find(number))
   if house is not none { @camera.close_in() }
 }
 
@@ -130,15 +133,12 @@ fn World.house_near(self, place: Vec2) -> Int? {
   nearest
 }
 
-// Where the followed house is. Each new plan puts it on another joint.
-fn World.track(edit self) -> Vec2? {
-  Followed { house, joint } = try @followed
-  now = if joint < @valley.joints.size and @valley.plan.house_on(joint) == house {
-    joint
-  } else {
-    @valley.plan.joint_of(house)
-  }
+fn World.find(self, house: Int) -> Followed {
+  joint = @valley.plan.joint_of(house)
+  at = in_meters(@valley.joints[joint])
+  Followed { house, joint, from: at, to: at }
+}
 
-  @followed = Followed { house, joint: now }
-  in_meters(@valley.joints[now])
+pub fn World.followed_place(self) -> Vec2? {
+  @followed.map(followed => followed.from.mix(followed.to, @progress()))
 }

@@ -34,6 +34,8 @@ pub data Group {
 // The square root of the number of houses, to which all of a group's lengths are proportional.
 pub fn Group.girth(self) -> F64 { F64(@patch.size).sqrt() }
 
+pub fn Group.shares_a_leg(self) -> Bool { @bond is :together | :parting }
+
 // `edition` changes whenever houses get different joints or doorsteps.
 pub type Plan {
   pub readonly groups: List<Group> = [],

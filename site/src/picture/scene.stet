@@ -9,6 +9,7 @@ import ./buildings { Buildings }
 import ./land
 import ./lens
 import ./light { Light }
+import ./markers
 import ./people { People }
 import ./river
 
@@ -51,6 +52,10 @@ pub fn Scene.draw(self, canvas: HTMLCanvasElement, world: World) {
     pass.camera = light.view
     pass.fill(pixel => river.color_at(pixel.position_2d(), behind, light))
     @people.draw(edit pass, between, light)
+    if world.followed_place() is some(place) { markers.draw_ring(edit pass, place, light) }
+    if world.seasons.season == :by_hand {
+      markers.draw_goal(edit pass, F32(world.seasons.goal) / meter, light)
+    }
   })
 
   lens.show(frame, picture)
