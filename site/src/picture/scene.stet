@@ -5,6 +5,7 @@ import shading { mix, transparent }
 import ../life/valley { Valley }
 import ../rules/point { meter }
 import ../world { World }
+import ./boats { Fleet }
 import ./buildings { Buildings }
 import ./land
 import ./lens
@@ -12,15 +13,26 @@ import ./light { Light }
 import ./markers
 import ./people { People }
 import ./river
+import ./wildlife { Wildlife }
 
 // All that's kept on the GPU. It can be made again from the world at any time.
-pub type Scene { buildings: Buildings, people: People, steps: Int, water: Int, water_before: Int }
+pub type Scene {
+  buildings: Buildings,
+  people: People,
+  fleet: Fleet,
+  wildlife: Wildlife,
+  steps: Int,
+  water: Int,
+  water_before: Int,
+}
 
 pub fn Scene.new(valley: Valley) -> Scene {
   water = valley.water()
   Scene {
     buildings: Buildings(valley),
     people: People(valley),
+    fleet: Fleet(valley),
+    wildlife: Wildlife(),
     steps: valley.steps,
     water,
     water_before: water,
@@ -32,6 +44,7 @@ pub fn Scene.catch_up(edit self, valley: Valley) {
   @water_before = replace(edit @water, valley.water())
   @buildings.update(valley)
   @people.update(valley)
+  @fleet.update(valley)
 }
 
 // Things are drawn between where they were at the last two steps, so that they move smoothly.
@@ -45,13 +58,16 @@ pub fn Scene.draw(self, canvas: HTMLCanvasElement, world: World) {
   behind = frame.render_to_texture(frame.width, frame.height, transparent, (edit pass) => {
     pass.camera = light.view
     pass.fill(pixel => land.backdrop(pixel.position_2d(), light))
+    @wildlife.draw_birds(edit pass, light)
     @buildings.draw(edit pass, between, light)
+    @wildlife.draw_fish(edit pass, light)
   })
 
   picture = frame.render_to_texture(frame.width, frame.height, transparent, (edit pass) => {
     pass.camera = light.view
     pass.fill(pixel => river.color_at(pixel.position_2d(), behind, light))
     @people.draw(edit pass, between, light)
+    @fleet.draw(edit pass, between, light)
     if world.followed_place() is some(place) { markers.draw_ring(edit pass, place, light) }
     if world.seasons.season == :by_hand {
       markers.draw_goal(edit pass, F32(world.seasons.goal) / meter, light)
