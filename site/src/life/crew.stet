@@ -198,6 +198,12 @@ fn Errand.advance(edit self, edit town: Town, joints: [Point], edit promised: [I
     @is_returning = true
   }
 
+  // The leg that they came up may have been taken down since, so they look again at the last fork.
+  if @is_returning and stop is :joint(joint) and @route[@next - 1] is :surface(_) {
+    @route = route_to(town.frame, LimbId { joint, role: :bearing })
+    @next = @route.size - 1
+  }
+
   @next = if @is_returning { @next - 1 } else { @next + 1 }
   false
 }

@@ -43,3 +43,22 @@ test "timber is passed to a raft that's running low" {
 
   expect town.poles_at(:raft(1)) >= 400 and crew.errands.is_empty()
 }
+
+test "a visitor comes down the leg that's there now, and not the one that they went up" {
+  var (town, crew) = hamlet()
+  _ = town.lay_out([:bed(0), :joint(0)])
+  keep_asking(edit town, edit crew, leg, 20)
+  town.lean(0, Point { x: 0, y: 5000 })
+  town.aim_spare(0, :bed(4))
+  keep_asking(edit town, edit crew, LimbId { joint: 0, role: :spare }, 24)
+
+  crew.visit(edit town, 1)
+  town.shift_weight(0)
+  var path = List<Point>()
+  while crew.errands.first()?.porter is some(porter) {
+    crew.walk(edit town, town.frame.positions())
+    path.push(town.porters[porter].at)
+  }
+
+  expect path.count(at => at == Point { x: 0, y: 0 }) == 1 and path.has(Point { x: 2000, y: 0 })
+}
