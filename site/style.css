@@ -6,7 +6,7 @@ html, body { height: 100%; overflow: hidden; background: #0c1a2b; }
 canvas { position: fixed; inset: 0; width: 100%; height: 100%; touch-action: none; cursor: grab; }
 canvas:active { cursor: grabbing; }
 
-.panel { color: #fff8ec; background: rgb(10 22 40 / 0.62); border-radius: 12px; }
+.panel { color: #fff8ec; background: rgb(10 22 40 / 0.78); border-radius: 12px; }
 .notice { position: fixed; inset: 45% 1rem auto; text-align: center; color: #fff8ec; }
 
 .toolbar { position: fixed; bottom: 12px; left: 50%; translate: -50%; display: flex; align-items: center; gap: 2px; padding: 4px 6px 4px 14px; }

@@ -126,7 +126,9 @@ fn slots_of(plan: Plan) -> List<Slot> {
 // ## Shaders
 
 // What a pixel needs to know. `at` is in the piece's own meters, and `height` in the valley's.
-data Spot { at: Vec2, height: F32, bundle: Bundle }
+// `depth` runs from 0 at the front of the bank to about 1 at the back. `lift` is only for a house,
+// and `bundle` only for a limb.
+data Spot { at: Vec2, height: F32, depth: F32, lift: F32 = 0, bundle: Bundle = Bundle {} }
 
 pub fn Buildings.draw(self, edit pass: RenderPass, between: F32, light: Light) {
   pass.draw_quads(
@@ -177,8 +179,7 @@ fn house_corner(corner: Vec2, doorstep: Vec2, floor: Vec2, light: Light) -> (Vec
   lift = (floor - doorstep).length()
   tilt = sin(light.time * 1.3 + floor.x * 0.11 + floor.y * 0.07) * 0.06 * saturate(lift / 12)
   place = floor + at + at.perpendicular() * tilt
-  bundle = Bundle { length: lift, half_width: 0, flare: 0, bow: 0 }
-  (light.view.project(place), Spot { at, height: doorstep.y, bundle })
+  (light.view.project(place), Spot { at, height: place.y, depth: doorstep.y / 160, lift })
 }
 
 fn limb_corner(
@@ -192,7 +193,7 @@ fn limb_corner(
   // A leg is as thick as its poles make it. A bough's are spread out to suit its load.
   strands = F32(piece.poles).sqrt()
   width = if is_leg {
-    0.26 * strands.pow(1.46) + 0.15
+    0.125 * strands.pow(1.7) + 0.2
   } else {
     min(0.4 * F32(piece.houses).pow(0.55), 3.6 * strands)
   }
@@ -200,7 +201,7 @@ fn limb_corner(
   bundle = Bundle {
     length: (tip - base).length(),
     half_width: width / 2,
-    flare: if is_leg { saturate(width / 8) * 1.3 } else { 0.15 },
+    flare: if is_leg { saturate(width / 8) } else { 0.15 },
     bow: trait_of(piece.tip, 0) * 2 - 1,
   }
 
@@ -210,19 +211,28 @@ fn limb_corner(
     corner.y * (bundle.length + 2 * margin) - margin,
   )
   along = (tip - base + vec2(0, 0.001)).normalize_or_zero()
-  place = base + along * at.y - along.perpendicular() * at.x
-  (light.view.project(place), Spot { at, height: place.y, bundle })
+
+  // A leaning leg still stands flat on the bed.
+  across = if is_leg and along.y > 0.8 { vec2(1, 0) } else { along.perpendicular() * -1 }
+  place = base + along * at.y + across * at.x
+  depth = if is_leg {
+    saturate(base.y / max(tip.y - 12, 1)) * saturate(1.2 - width / 14)
+  } else {
+    0
+  }
+
+  (light.view.project(place), Spot { at, height: place.y, depth, bundle })
 }
 
 // Houses from the back of the bank are a little hazier.
 fn house_color(spot: Spot, number: u32, light: Light) -> Rgba {
-  paint = house.color_at(spot.at, number, spot.bundle.length, light)
-  paint.mix(light.horizon.mix(light.zenith, 0.5).opaque() * paint.a, spot.height / 1300)
+  paint = house.color_at(spot.at, number, spot.lift, light)
+  paint.mix(light.horizon.mix(light.zenith, 0.5).opaque() * paint.a, spot.depth * 0.035)
 }
 
+// Legs from the back of the bank stand in the shade of the rest. No lanterns burn underwater.
 fn limb_color(spot: Spot, light: Light) -> Rgba {
-  depth = light.water - spot.height
-  if depth < 0 { return spot.bundle.color_at(spot.at, light) }
-  paint = spot.bundle.color_at(spot.at, Light { ..light, night: 0 })
-  paint.mix(light.murk(depth).opaque() * paint.a, 0.15)
+  night = if spot.height > light.water { light.night } else { 0 }
+  paint = spot.bundle.color_at(spot.at, Light { ..light, night })
+  (paint.rgb() * (1 - spot.depth * 0.85)).with_alpha(paint.a)
 }

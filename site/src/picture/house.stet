@@ -13,8 +13,8 @@ const paints: [Rgb; 7] = [
   rgb(0.04, 0.56, 0.52),
   rgb(0.98, 0.56, 0.05),
   rgb(0.95, 0.36, 0.46),
-  rgb(0.13, 0.32, 0.85),
-  rgb(0.5, 0.7, 0.16),
+  rgb(0.13, 0.42, 0.9),
+  rgb(0.58, 0.36, 0.85),
 ]
 
 // The town begins in fifteen quarters, each of one color.
@@ -28,7 +28,11 @@ pub fn color_at(at: Vec2, house: u32, lift: F32, light: Light) -> Rgba {
   blur = light.blur
   (half_width, height) = (1.6 + trait_of(house, 2) * 0.6, 2.9 + trait_of(house, 3).powi(3) * 2.2)
   mirrored = vec2(if house % 2 == 0 { at.x } else { -at.x }, at.y)
+
+  // A soft shadow sets it off from the houses behind.
+  shadow = smoothstep(half_width + 2, half_width * 0.6, (at - vec2(0, 3)).length()) * 0.55
   var paint = chores(mirrored, house, half_width, height, light)
+  paint.a += shadow * (1 - paint.a)
 
   sunlit = 1 + at.x / half_width * light.sun.x * 0.16
   shadowed =
@@ -39,7 +43,8 @@ pub fn color_at(at: Vec2, house: u32, lift: F32, light: Light) -> Rgba {
   coat(edit paint, rgb(0.22, 0.11, 0.05), box(at, half_width + 0.6, 0.17, blur) * saturate(lift))
 
   eaves = at - vec2(0, height)
-  tiles = rgb(0.55, 0.15, 0.06).mix(paint_of(house) * 0.55, 0.25 + trait_of(house, 4) * 0.75)
+  tiles =
+    rgb(0.42, 0.11, 0.05).mix(paint_of(house) * 0.42, smoothstep(0.1, 0.5, trait_of(house, 4)))
   courses = 1 - 0.25 * band(fract(eaves.y * 2) - 0.5, 0.1, blur * 2)
   coat(edit paint, tiles * (sunlit * sunlit * courses), roof(eaves, half_width + 0.45, house, blur))
 

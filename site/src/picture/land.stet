@@ -18,7 +18,7 @@ pub fn backdrop(at: Vec2, light: Light) -> Rgb {
   }
 
   lit = land.rgb() * light.ambient
-  wet = light.murk(depth) * (1 - land.a * 0.62) + lit * 0.42
+  wet = light.murk(depth) * (1 - land.a * 0.55) + lit * rgb(0.16, 0.4, 0.4)
   if depth > light.blur { return wet }
   (sky.color_at(at, light) * (1 - land.a) + lit).mix(wet, inside(-depth, light.blur))
 }
@@ -28,7 +28,10 @@ fn ground(at: Vec2, crest: F32, light: Light) -> Rgb {
   grass = rgb(0.07, 0.16, 0.04).mix(rgb(0.26, 0.33, 0.08), patches)
   terrace = fract((at.y - bank.lowest_terrace) / (crest - bank.lowest_terrace) * 16)
   hillside = grass * (0.72 + 0.4 * terrace * smoothstep(1, 0.8, terrace))
-  hillside.mix(bed(at, patches, light), smoothstep(6, 3, at.y + patches * 2))
+  hillside.mix(
+    bed(at, patches, light),
+    smoothstep(5, 2 - light.water * 0.1, at.y + (patches - 0.5) * (3 + light.water * 0.1)),
+  )
 }
 
 // Sandbars lie one behind another, with weed streaming from each.

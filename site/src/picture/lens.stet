@@ -20,7 +20,7 @@ pub fn show(take frame: Frame, picture: Texture) {
 
   frame.render_to_screen(black, (edit pass) => pass.fill(pixel => {
     vignette = 1.04 - (pixel.uv - 0.5).length_squared() * 0.4
-    ((picture.sample(pixel.uv) + glow.sample(pixel.uv) * 0.8).rgb() * vignette).map(soften)
+    ((picture.sample(pixel.uv) + glow.sample(pixel.uv) * 1.1).rgb() * vignette).map(soften)
   }))
 }
 
@@ -44,6 +44,8 @@ fn blurred(picture: Texture, uv: Vec2, stride: Vec2) -> Rgb {
   sum / 4.6
 }
 
-fn soften(amount: F32) -> F32 {
+// Deepens the shadows, and lets bright colors fade gently to white.
+fn soften(light: F32) -> F32 {
+  amount = max(light, 0.00001).pow(1.22) * 1.16
   if amount < 0.6 { amount } else { 0.6 + 0.4 * tanh(min(amount - 0.6, 4) / 0.4) }
 }

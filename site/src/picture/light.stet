@@ -24,12 +24,12 @@ pub data Light {
 pub fn Light.new(time: F64, view: Camera2d, blur: F32, water: F32, rain: F32) -> Light {
   hour = F32(time % day_seconds / day_seconds * tau) + 0.25
   sun = vec2(-cos(hour), sin(hour) * 0.7 + 0.3)
-  night = smoothstep(0.12, -0.24, sun.y)
-  dusk = exp(-((sun.y - 0.1) / 0.27).powi(2))
+  night = smoothstep(0.16, -0.16, sun.y)
+  dusk = smoothstep(0.62, 0.14, sun.y) * smoothstep(-0.24, 0.1, sun.y)
   cloud = rgb(0.42, 0.5, 0.6).mix(rgb(0.016, 0.024, 0.06), night)
-  zenith = rgb(0.1, 0.36, 0.8).mix(rgb(0.16, 0.15, 0.42), dusk).mix(rgb(0.003, 0.007, 0.035), night)
-  horizon = rgb(0.78, 0.88, 0.9).mix(rgb(0.025, 0.05, 0.14), night).mix(rgb(1.3, 0.52, 0.22), dusk)
-  ambient = rgb(1.08, 1.04, 0.97).mix(rgb(1.1, 0.68, 0.5), dusk).mix(rgb(0.07, 0.095, 0.2), night)
+  zenith = rgb(0.1, 0.36, 0.8).mix(rgb(0.16, 0.15, 0.42), dusk).mix(rgb(0.007, 0.014, 0.06), night)
+  horizon = rgb(0.78, 0.88, 0.9).mix(rgb(0.04, 0.085, 0.22), night).mix(rgb(1.3, 0.52, 0.22), dusk)
+  ambient = rgb(1.08, 1.04, 0.97).mix(rgb(1.1, 0.68, 0.5), dusk).mix(rgb(0.09, 0.12, 0.25), night)
   Light {
     // An F32 would lose the fractions of a second after a few hours.
     time: F32(time % 7200.0),
@@ -41,8 +41,8 @@ pub fn Light.new(time: F64, view: Camera2d, blur: F32, water: F32, rain: F32) ->
     dusk,
     sun,
     moon: vec2(cos(hour) * 0.7 + 0.2, -sin(hour) * 1.1 - 0.1),
-    zenith: zenith.mix(cloud * 0.5, rain * 0.5),
-    horizon: horizon.mix(cloud * 1.4, rain * 0.35),
+    zenith: zenith.mix(cloud * 0.5, rain * 0.35),
+    horizon: horizon.mix(cloud * 1.4, rain * 0.2),
     ambient: ambient * (1 - 0.15 * rain),
   }
 }
@@ -54,6 +54,6 @@ pub fn Light.surface(self, x: F32) -> F32 {
 
 // The color of open water, this many meters down.
 pub fn Light.murk(self, depth: F32) -> Rgb {
-  rgb(0.008, 0.075, 0.15).mix(rgb(0.07, 0.42, 0.44), exp(-max(depth, 0) / 130))
+  rgb(0.01, 0.085, 0.2).mix(rgb(0.06, 0.42, 0.52), exp(-max(depth, 0) / 130))
     * (@ambient * 0.85 + rgb(0.04, 0.06, 0.12))
 }

@@ -78,10 +78,15 @@ pub fn People.draw(self, edit pass: RenderPass, between: F32, light: Light) {
   )
 }
 
-// Each keeps to their own lane, nearer to the viewer or farther, or they'd all be in one line.
+// Each keeps to their own lane, or they'd all be in one line. Divers spread out the most.
 fn Walker.place(self, between: F32, light: Light) -> Vec2 {
   at = @from.mix(@to, between)
-  at - vec2(0, trait_of(@number, 11) * 7 * saturate(1.2 - (at.y - light.water).abs() / 14))
+  depth = light.water - at.y
+  spread = (depth * 0.5).clamp(0, 24) + min(light.water * 0.02, 4)
+  at + vec2(
+    (trait_of(@number, 12) - 0.5) * spread,
+    -trait_of(@number, 11) * 7 * saturate(1.2 - depth.abs() / 14),
+  )
 }
 
 fn Walker.heading(self) -> Vec2 {
@@ -93,7 +98,7 @@ fn Walker.color_at(self, offset: Vec2, light: Light) -> Rgba {
   heading = @heading()
   at = vec2(offset.dot(heading), heading.cross(offset) * (if heading.x < 0 { -1 } else { 1 }))
   var paint = if @is_afloat { boats.canoe(at, @number, light) } else { figure(at, @number, light) }
-  coat(edit paint, loose_wood, box(at - vec2(0, 0.6), 6, 0.055 * @load, light.blur))
+  coat(edit paint, loose_wood, box(at - vec2(0, 0.6), 6, 0.08 * @load.sqrt(), light.blur))
 
   depth = if @is_afloat { 0 } else { light.water - @to.y }
   paint = (paint.rgb() * light.ambient).mix(light.murk(depth) * paint.a, saturate(depth) * 0.35)
@@ -117,13 +122,13 @@ fn figure(at: Vec2, number: u32, light: Light) -> Rgba {
   paint
 }
 
-// The stack is a meter high for every 140 poles.
+// The stack is a meter high for every 180 poles.
 fn raft_color(at: Vec2, stack: Stack, light: Light) -> Rgba {
-  (height, layer) = (stack.poles / 140, floor(at.y / 0.7))
+  (height, layer) = (stack.poles / 180, floor(at.y / 0.7))
   jog = noise(vec2(stack.x, layer * 3))
   seam = band(fract(at.y / 0.7 + 0.5) - 0.5, 0.12, light.blur / 0.7)
-  pile = box(at - vec2(jog * 1.6 - 0.8, 0.7 + height / 2), 6, height / 2, light.blur)
-  var paint = (loose_wood * ((0.65 + jog * 0.5) * (1 - seam * 0.8))).opaque() * pile
+  pile = box(at - vec2(jog * 4 - 2, 0.7 + height / 2), 6, height / 2, light.blur)
+  var paint = (loose_wood * ((0.4 + jog * 0.7) * (1 - seam * 0.8))).opaque() * pile
   coat(edit paint, rope * 0.3, band(at.x.abs() - 3.4, 0.2, light.blur) * pile)
   coat(
     edit paint,

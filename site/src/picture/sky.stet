@@ -22,7 +22,7 @@ pub fn color_at(at: Vec2, light: Light) -> Rgb {
 }
 
 fn place_in_sky(direction: Vec2, light: Light) -> Vec2 {
-  vec2(direction.x * (330 + light.water * 0.8), 205 + direction.y * (125 + light.water))
+  vec2(direction.x * (230 + light.water * 1.2), 185 + direction.y * (115 + light.water * 1.1))
 }
 
 fn sun_and_moon(far: Vec2, light: Light) -> Rgb {
@@ -45,9 +45,9 @@ fn stars(far: Vec2, light: Light) -> Rgb {
 
 fn behind_clouds(sky: Rgb, far: Vec2, light: Light) -> Rgb {
   place = vec2((far.x - light.time * 4) / 230, far.y / 62)
-  density = billows(place)
+  density = billows(place) + (noise(far / vec2(9, 5)) - 0.5) * 0.025
   threshold = 0.55 - light.rain * 0.14
-  cover = smoothstep(threshold, threshold + 0.13, density) * smoothstep(170, 280, far.y)
+  cover = smoothstep(threshold, threshold + 0.09, density) * smoothstep(170, 280, far.y)
   lit = saturate(0.55 + (density - billows(place + vec2(light.sun.x * 0.08, 0.16))) * 5)
   bright = light.ambient * (1 - 0.45 * light.night)
     + rgb(0.3, -0.08, -0.05) * (light.dusk * (1 - light.night))
@@ -58,9 +58,13 @@ fn behind_mountains(sky: Rgb, far: Vec2, nearness: F32, light: Light) -> Rgb {
   ridge = 150
     - nearness * 48
     + billows(vec2(far.x / 190 + nearness * 31, nearness * 9)) * (150 - nearness * 40)
+  treetops = noise(vec2(far.x / 1.7, 0)) * 2.4 * nearness * nearness
   gullies = noise(vec2(far.x / 16 + noise(far / 30) * 2, far.y / 45))
   rock = rgb(0.16, 0.25, 0.46).mix(rgb(0.07, 0.22, 0.2), nearness) * light.ambient
     * (0.88 + 0.24 * gullies)
-  mist = saturate(0.55 - nearness * 0.32 + (ridge - far.y) / 260)
-  sky.mix(rock.mix(light.horizon.mix(light.zenith, 0.35), mist), inside(far.y - ridge, light.blur))
+  mist = saturate(0.5 - nearness * 0.36 + (ridge - far.y) / 300)
+  sky.mix(
+    rock.mix(light.horizon.mix(light.zenith, 0.35), mist),
+    inside(far.y - ridge - treetops, light.blur),
+  )
 }

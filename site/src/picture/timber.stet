@@ -8,21 +8,22 @@ import ./house { lamplight }
 import ./light { Light }
 import ./paint { band, coat, disc }
 
-pub const wood = rgb(0.36, 0.17, 0.06)
+const wood = rgb(0.27, 0.135, 0.06)
 pub const rope = rgb(0.72, 0.55, 0.3)
 const pole_width = 0.8
 const pole_length = 12
 
 // `flare` is how much wider it is at the anchor, as a trunk is at its roots. `bow` runs from -1
 // to 1.
-pub data Bundle { length: F32, half_width: F32, flare: F32, bow: F32 }
+pub data Bundle { length: F32 = 0, half_width: F32 = 0, flare: F32 = 0, bow: F32 = 0 }
 
 // How far the bundle can reach to either side.
 pub fn Bundle.extent(self) -> F32 { @half_width * (1.15 + @flare) + min(@length * 0.035, 5) }
 
 pub fn Bundle.color_at(self, at: Vec2, light: Light) -> Rgba {
   along = saturate(at.y / max(@length, 0.01))
-  half_width = @half_width * (mix(1.15, 0.85, along) + @flare * exp(-along * 11))
+  half_width =
+    @half_width * (mix(1.15, 0.85, along) + @flare * exp(-max(at.y, 0) / (@half_width * 1.8)))
   x = at.x - sin(along * pi) * @bow * min(@length * 0.035, 5)
 
   // The poles are staggered, so their ends are ragged, and each has its own shade.
@@ -34,8 +35,8 @@ pub fn Bundle.color_at(self, at: Vec2, light: Light) -> Rgba {
 
   turn = (fract(at.y / pole_length + 0.1) - 0.5) * pole_length + x * 0.12
   lashing = band(turn, 0.2 + half_width * 0.035, light.blur)
-  color = (wood * (shade * (1 - 0.7 * seam))).mix(rope, lashing * 0.8) * roundness
-  overhang = half_width * 0.55 * (roundness - 0.5 + stagger * 0.4)
+  color = (wood * (shade * (1 - 0.7 * seam))).mix(rope, lashing * 0.45) * roundness
+  overhang = half_width * 0.55 * (roundness - 0.6 + stagger * 0.7)
   cover =
     band(x, half_width, light.blur) * band(at.y - @length / 2, @length / 2 + overhang, light.blur)
 
