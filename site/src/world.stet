@@ -52,7 +52,7 @@ pub fn World.advance(edit self, real_seconds: F64, speed: F64 = 1.0) {
   }
 
   is_raining = @seasons.goal > @valley.water() or @seasons.season == :rains
-  @rain = mix(@rain, if is_raining { 1 } else { 0 }, 1 - exp(F32(-seconds) / 5))
+  @rain = mix(@rain, if is_raining { 1 } else { 0 }, 1 - exp(F32(-seconds) / 9))
   @camera.glide(F32(real_seconds), @skyline, @followed_place())
 }
 

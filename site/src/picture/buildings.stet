@@ -6,9 +6,12 @@ import ../life/plan { Plan }
 import ../life/valley { Valley }
 import ../rules/limb { Limb, poles_for }
 import ./house
+import ./kites
 import ./light { Light }
 import ./paint { in_meters, trait_of }
 import ./timber { Bundle }
+
+const roof = vec2(0, 4)
 
 type Kind = house | bearing | spare
 
@@ -35,6 +38,7 @@ pub type Buildings {
   places: gpu.Buffer<Vec2>,
   places_before: gpu.Buffer<Vec2>,
   doorsteps: gpu.Buffer<Doorstep>,
+  flyers: gpu.Buffer<Piece>,
   far_to_near: List<Slot>,
   edition: Int,
 }
@@ -42,6 +46,7 @@ pub type Buildings {
 pub fn Buildings.new(valley: Valley) -> Buildings {
   plan = valley.plan
   far_to_near = slots_of(plan)
+  houses = far_to_near.filter_map(slot => slot.house)
   doorsteps = List.filled_by(plan.street.houses.size, k => Doorstep {
     at: in_meters(valley.town.frame.doorsteps[k]),
     house: u32(plan.street.houses[k]),
@@ -52,6 +57,7 @@ pub fn Buildings.new(valley: Valley) -> Buildings {
     places: places_of(valley),
     places_before: places_of(valley),
     doorsteps: gpu.Buffer.of(doorsteps),
+    flyers: gpu.Buffer.of(houses.filter(piece => kites.is_flown_by(piece.houses))),
     far_to_near,
     edition: plan.edition,
   }
@@ -147,8 +153,8 @@ pub fn Buildings.draw(self, edit pass: RenderPass, between: F32, light: Light) {
     :premultiplied,
     (number, k) => {
       piece = pieces.items()[k]
-      base = before.items()[piece.base].mix(places.items()[piece.base], between)
-      tip = before.items()[piece.tip].mix(places.items()[piece.tip], between)
+      base = place_of(piece.base, before, places, between)
+      tip = place_of(piece.tip, before, places, between)
       corner = vec2(F32(number % 2) * 2 - 1, F32(number / 2))
       match piece.kind {
         :house => house_corner(corner, base, tip, light)
@@ -171,6 +177,28 @@ pub fn Buildings.draw(self, edit pass: RenderPass, between: F32, light: Light) {
       }
     },
   )
+}
+
+pub fn Buildings.draw_kites(self, edit pass: RenderPass, between: F32, light: Light) {
+  (places, before) = (@places, @places_before)
+  pass.draw_quads(
+    @flyers,
+    :premultiplied,
+    flyer => kites.quad(place_of(flyer.tip, before, places, between) + roof, flyer.houses, light),
+    (pixel, flyer) => {
+      from_roof = pixel.position_2d() - place_of(flyer.tip, before, places, between) - roof
+      kites.color_at(from_roof, flyer.houses, light)
+    },
+  )
+}
+
+inline fn place_of(
+  index: u32,
+  before: gpu.Buffer<Vec2>,
+  now: gpu.Buffer<Vec2>,
+  between: F32,
+) -> Vec2 {
+  before.items()[index].mix(now.items()[index], between)
 }
 
 // A house rocks a little once it's off the ground.

@@ -13,6 +13,7 @@ import ./light { Light }
 import ./markers
 import ./people { People }
 import ./river
+import ./weather { behind_rain }
 import ./wildlife { Wildlife }
 
 // All that's kept on the GPU. It can be made again from the world at any time.
@@ -60,12 +61,17 @@ pub fn Scene.draw(self, canvas: HTMLCanvasElement, world: World) {
     pass.fill(pixel => land.backdrop(pixel.position_2d(), light))
     @wildlife.draw_birds(edit pass, light)
     @buildings.draw(edit pass, between, light)
+    @buildings.draw_kites(edit pass, between, light)
     @wildlife.draw_fish(edit pass, light)
   })
 
   picture = frame.render_to_texture(frame.width, frame.height, transparent, (edit pass) => {
     pass.camera = light.view
-    pass.fill(pixel => river.color_at(pixel.position_2d(), behind, light))
+    pass.fill(pixel => {
+      at = pixel.position_2d()
+      behind_rain(river.color_at(at, behind, light), at, light)
+    })
+
     @people.draw(edit pass, between, light)
     @fleet.draw(edit pass, between, light)
     if world.followed_place() is some(place) { markers.draw_ring(edit pass, place, light) }

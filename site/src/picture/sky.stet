@@ -4,6 +4,7 @@ import shading {
 }
 import ./light { Light }
 import ./paint { billows, disc, inside }
+import ./weather { rainbow }
 
 pub fn color_at(at: Vec2, light: Light) -> Rgb {
   // The horizon rises with the viewer, who's afloat, and far things slide by slowly.
@@ -13,6 +14,7 @@ pub fn color_at(at: Vec2, light: Light) -> Rgb {
     light.zenith.mix(light.horizon, exp(-max(far.y - 150, 0) / (120 + light.water * 0.35)))
   color += stars(far, light) + sun_and_moon(far, light)
   color = behind_clouds(color, far, light)
+  color += rainbow(far, light)
   for range in 0..3 {
     nearness = F32(range) / 2
     color = behind_mountains(color, far + vec2(middle * 0.3 * nearness, 0), nearness, light)
