@@ -25,8 +25,8 @@ pub view Readout(now: Report) {
       </p>
     </div>
   </header>
-  if now.household is some(household) { <p class="caption panel">{household}</p> }
-  <p class="hint panel" class.is-covered={now.household is not none}>
+  if now.caption() is some(caption) { <p class="caption panel">{caption}</p> }
+  <p class="hint panel" class.is-covered={now.caption() is not none}>
     "Drag the river up or down. Scroll or pinch to zoom. Tap a house to follow it."
   </p>
 }

@@ -42,7 +42,7 @@ pub fn Report.of(world: World) -> Report {
     year: world.seasons.year,
     season: world.seasons.season,
     water: valley.water() / meter,
-    goal: world.seasons.goal / meter,
+    goal: world.river_setting() / meter,
     legs,
     largest,
     standing,
@@ -93,4 +93,9 @@ pub fn Report.story(self) -> Str {
     200..=1499 => "Dozens join into hundreds."
     else => "The town stands as a grove."
   }
+}
+
+pub fn Report.caption(self) -> Text? {
+  if @household is not none or @goal <= @water + 5 { return @household }
+  "The river is rising to {@goal} m, but only as fast as the lowest house can climb."
 }

@@ -15,6 +15,11 @@ test "the report follows a village from its doorsteps into one tree" {
   expect report.household == "Reed House, no. 13, shares its legs with 99 others."
   expect report.story().starts_with("Pairs join into dozens")
 
+  world.grant(:pull_back)
+  expect Report.of(world).caption() is none
+  world.grant(:nudge_river(20))
+  expect (Report.of(world).caption() else "").starts_with("The river is rising to 140 m")
+
   world.grant(:hold_river(0))
   expect Report.of(world).story().starts_with("The houses climb down")
 }

@@ -71,13 +71,19 @@ fn World.run_tick(edit self) {
 // How much of the present step has passed, from 0 to 1.
 pub fn World.progress(self) -> F32 { F32(F64(@valley.tick) + @unspent) / ticks_per_step }
 
+// Where the river's handle is. It rides on the water until someone takes hold of it.
+pub fn World.river_setting(self) -> Int {
+  if @seasons.season == :by_hand { @seasons.goal } else { @valley.water() }
+}
+
 // ## Wishes
 
 pub fn World.grant(edit self, wish: Wish) {
   match wish {
     :hold_river(meters) => @seasons.hold_at(meters * meter)
-    :nudge_river(meters) => @seasons.hold_at(@seasons.goal + meters * meter)
-    :toggle_seasons if @seasons.season == :by_hand => @seasons.let_run(@valley.water())
+    :nudge_river(meters) => @seasons.hold_at(@river_setting() + meters * meter)
+    :toggle_seasons if @seasons.season == :by_hand =>
+      @seasons.let_run(@valley.water(), @valley.is_settled)
     :toggle_seasons => @seasons.hold_at(@valley.water())
     :drag(place, by) => @drag(place, by)
     :let_go => @grip = none

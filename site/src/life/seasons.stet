@@ -5,7 +5,7 @@ import ./valley { Level, highest_flood, steps_per_second }
 pub type Season = dry | rains | high_water | ebb | by_hand
 
 const dry_steps = 20 * steps_per_second
-const high_water_steps = 60 * steps_per_second
+const high_water_steps = 85 * steps_per_second
 
 // No two years running have the same flood. These are in meters.
 const crests = [260, 180, 260, 100, 240]
@@ -48,9 +48,9 @@ pub fn Seasons.hold_at(edit self, level: Int) {
 }
 
 // The year goes on from wherever the river was left, in the direction that it was being pulled.
-pub fn Seasons.let_run(edit self, water: Int) {
+pub fn Seasons.let_run(edit self, water: Int, is_settled: Bool) {
   if @season != :by_hand { return }
-  @begin(if @goal < water or @goal == 0 { :ebb } else { :rains })
+  @begin(if is_settled { :dry } else if @goal < water or @goal == 0 { :ebb } else { :rains })
   @aim_at(water)
 }
 

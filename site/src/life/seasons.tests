@@ -14,10 +14,18 @@ test "a river that's held stays put, and goes on the same way once it's let go" 
   seasons.hold_at(99_999)
   for _ in 0..1000 { seasons.step(5000, false) }
   expect seasons.goal == 26_000
-  seasons.let_run(5000)
+  seasons.let_run(5000, false)
   expect seasons.season == :rains
 
   seasons.hold_at(-7)
-  seasons.let_run(5000)
+  seasons.let_run(5000, false)
   expect (seasons.season, seasons.goal) == (:ebb, 5000)
+}
+
+test "taking hold of a low river and letting it go doesn't skip a year" {
+  var seasons = Seasons()
+  seasons.hold_at(0)
+  seasons.let_run(0, true)
+  seasons.step(0, true)
+  expect (seasons.season, seasons.year) == (:dry, 1)
 }
