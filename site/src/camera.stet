@@ -34,7 +34,7 @@ pub fn Camera.glide(edit self, seconds: F32, skyline: F32, subject: Vec2?) {
   } else {
     ease = 1 - exp(-seconds * 1.2)
     bottom = mix(@center.y - @height / 2, floor, ease)
-    @height = mix(@height, max(skyline - floor + 125, 400), ease)
+    @height = mix(@height, max((skyline - floor) * 1.08 + 85, 400), ease)
     @center.y = bottom + @height / 2
   }
 

@@ -53,7 +53,7 @@ pub fn World.advance(edit self, real_seconds: F64, speed: F64 = 1.0) {
 
   is_raining = @seasons.goal > @valley.water() or @seasons.season == :rains
   @rain = mix(@rain, if is_raining { 1 } else { 0 }, 1 - exp(F32(-seconds) / 9))
-  @camera.glide(F32(real_seconds), @skyline, @followed_place())
+  @camera.glide(F32(real_seconds), @skyline, @followed.map(followed => followed.place(@progress())))
 }
 
 fn World.run_tick(edit self) {
@@ -145,6 +145,4 @@ fn World.find(self, house: Int) -> Followed {
   Followed { house, joint, from: at, to: at }
 }
 
-pub fn World.followed_place(self) -> Vec2? {
-  @followed.map(followed => followed.from.mix(followed.to, @progress()))
-}
+pub fn Followed.place(self, progress: F32) -> Vec2 { @from.mix(@to, progress) }

@@ -49,7 +49,7 @@ pub fn color_at(at: Vec2, house: u32, lift: F32, light: Light) -> Rgba {
   coat(edit paint, tiles * (sunlit * sunlit * courses), roof(eaves, half_width + 0.45, house, blur))
 
   paint = (paint.rgb() * light.ambient).with_alpha(paint.a)
-  add_windows(edit paint, mirrored, house, height, light)
+  add_windows(edit paint, mirrored, house, height, wall, light)
   paint
 }
 
@@ -70,7 +70,16 @@ fn roof(at: Vec2, half_width: F32, house: u32, blur: F32) -> F32 {
 }
 
 // Each household lights its lamp at its own time, and the light spills onto the wall.
-inline fn add_windows(edit paint: Rgba, at: Vec2, house: u32, height: F32, light: Light) {
+inline fn add_windows(
+  edit paint: Rgba,
+  at: Vec2,
+  house: u32,
+  height: F32,
+  wall: F32,
+  light: Light,
+) {
+  // A window has to be brighter to be seen from afar, and would be glaring from close by.
+  gain = 0.55 + min(light.blur, 1.1)
   lamp = smoothstep(0, 0.08, light.night + light.dusk * 0.12 - 0.09 - trait_of(house, 6) * 1.05)
   downstairs = at - vec2(-0.6, 1.75)
   var panes = box(downstairs, 0.48, 0.5, light.blur)
@@ -79,9 +88,13 @@ inline fn add_windows(edit paint: Rgba, at: Vec2, house: u32, height: F32, light
     panes += box(vec2(at.x.abs() - 0.7, at.y - height + 1), 0.3, 0.38, light.blur)
   }
 
-  spill = lamp * paint.a * 0.075 * smoothstep(3.2, 0, downstairs.length())
+  spill = lamp * wall * 0.09 * smoothstep(3.8, 0, downstairs.length()) * gain
   paint += (paint_of(house) * (lamplight + rgb(0, 0.5, 1)) * spill).with_alpha(0)
-  coat(edit paint, (light.zenith * 0.12).mix(lamplight * (0.7 + trait_of(house, 7)), lamp), panes)
+  coat(
+    edit paint,
+    (light.zenith * 0.12).mix(lamplight * (gain * (0.6 + trait_of(house, 7))), lamp),
+    panes,
+  )
 }
 
 // Some houses have their laundry out, and a few have a fire lit.

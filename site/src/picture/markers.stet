@@ -2,6 +2,7 @@
 import gpu
 import graphics { RenderPass }
 import shading { Quad, Vec2, fract, rgb, saturate, sin, vec2 }
+import ./house
 import ./light { Light }
 import ./paint { band, coat }
 
@@ -27,7 +28,8 @@ pub fn draw_goal(edit pass: RenderPass, level: F32, light: Light) {
   )
 }
 
-pub fn draw_ring(edit pass: RenderPass, floor: Vec2, light: Light) {
+// The house is drawn again inside its ring, in case others were hiding it.
+pub fn draw_ring(edit pass: RenderPass, number: u32, floor: Vec2, light: Light) {
   radius = max(5.5, light.blur * 12) * (1 + 0.04 * sin(light.time * 6))
   pass.draw_quads(
     gpu.Buffer.of([floor + vec2(0, 2.5)]),
@@ -37,7 +39,7 @@ pub fn draw_ring(edit pass: RenderPass, floor: Vec2, light: Light) {
       pixels_off = ((pixel.position_2d() - at).length() - radius) / light.blur
       var paint = shadow.opaque() * (band(pixels_off, 2.5, 2) * 0.7)
       coat(edit paint, chalk, band(pixels_off, 1.1, 1))
-      paint
+      paint + house.color_at(pixel.position_2d() - floor, number, 1, light) * (1 - paint.a)
     },
   )
 }

@@ -74,7 +74,10 @@ pub fn Scene.draw(self, canvas: HTMLCanvasElement, world: World) {
 
     @people.draw(edit pass, between, light)
     @fleet.draw(edit pass, between, light)
-    if world.followed_place() is some(place) { markers.draw_ring(edit pass, place, light) }
+    if world.followed is some(followed) {
+      markers.draw_ring(edit pass, u32(followed.house), followed.place(between), light)
+    }
+
     if world.seasons.season == :by_hand {
       markers.draw_goal(edit pass, F32(world.seasons.goal) / meter, light)
     }

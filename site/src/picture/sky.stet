@@ -42,7 +42,10 @@ fn stars(far: Vec2, light: Light) -> Rgb {
   luck = random((cell.x * 131 + cell.y * 7919).to_int_clamped(-999_999, 999_999))
   center = (cell + vec2(fract(luck * 91), fract(luck * 537)) * 0.7 + 0.15) * 17
   twinkle = 0.75 + 0.25 * sin(light.time * 2 + luck * 400)
-  gray(disc(far - center, 0.5, light.blur) * luck.powi(7) * twinkle * light.night.powi(3))
+  gray(
+    disc(far - center, min(light.blur, 0.5), light.blur) * luck.powi(7) * twinkle
+      * light.night.powi(3)
+  )
 }
 
 fn behind_clouds(sky: Rgb, far: Vec2, light: Light) -> Rgb {
