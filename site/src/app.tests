@@ -25,9 +25,33 @@ fn pixel(tab: BrowserTab, x: Int, y: Int) -> TestColor {
   tab.color_at(css("canvas"), F64(x), F64(y))
 }
 
+// How many of the pixels in a rectangle look a certain way.
+fn count(
+  tab: BrowserTab,
+  left: Int,
+  top: Int,
+  width: Size,
+  height: Size,
+  looks: fn(TestColor) -> Bool,
+) -> Int {
+  List.filled_by(width * height, k => pixel(tab, left + k % width, top + k / width)).count(looks)
+}
+
 fn is_sky(color: TestColor) -> Bool { color.b > 180 and color.b > color.g > color.r }
 
 fn is_water(color: TestColor) -> Bool { color.g > color.r + 15 and color.r + 15 < color.b < 180 }
+
+fn is_red(color: TestColor) -> Bool { color.r > max(max(color.g, color.b) + 60, 150) }
+
+fn is_blue(color: TestColor) -> Bool { color.b > color.r + 60 and color.b > color.g + 25 }
+
+fn is_warm(color: TestColor) -> Bool { color.r > color.g and color.r > color.b + 30 }
+
+fn is_pale(color: TestColor) -> Bool { color.r > 185 and color.g > 150 }
+
+fn is_white(color: TestColor) -> Bool { color.r > 185 and min(color.g, color.b) >= color.r }
+
+fn is_dark(color: TestColor) -> Bool { color.r + color.g + color.b < 200 }
 
 test "a browser with no GPU is told what's missing" {
   expect open_tab("/").is_visible("This page needs a browser that has WebGPU.")
@@ -43,17 +67,6 @@ test "there's a sky above the river, even after the GPU has been lost" {
   wait(3s)
   draw(tab)
   expect is_sky(pixel(tab, 780, 30)) and is_water(pixel(tab, 780, 340))
-}
-
-fn is_red(color: TestColor) -> Bool {
-  color.r > 150 and color.r > color.g + 60 and color.r > color.b + 60
-}
-
-test "the town starts on the bank, in quarters of one color" {
-  set_time_limit(5m)
-  tab = open_town()
-  draw(tab)
-  expect List.filled_by(20, k => pixel(tab, 390 + k, 260)).count(is_red) > 6
 }
 
 test "the river can be set by a drag, the slider or the keys, and handed back to the seasons" {
@@ -96,4 +109,56 @@ test "the page counts the timber, and names a house that's tapped" {
   tab.click("See the town")
   wait(500ms)
   expect tab.count(css(".caption")) == 0
+}
+
+test "the first screen has quarters of houses, rafts, canoes, fish, birds and kites" {
+  set_time_limit(5m)
+  tab = open_town()
+  draw(tab)
+  expect count(tab, 390, 260, 20, 2, is_red) > 9                                     // houses
+  expect count(tab, 200, 200, 20, 2, is_blue) > 9                                    // houses
+  expect count(tab, 86, 303, 12, 2, color => is_warm(color) and color.b < 110) > 10  // a raft
+  expect count(tab, 470, 309, 40, 4, color => color.r > color.g) > 10                // canoes
+  expect count(tab, 648, 350, 12, 10, is_warm) > 15                                  // fish
+  expect count(tab, 398, 88, 20, 10, color => color.b < 170) > 4                     // birds
+  expect count(tab, 67, 160, 7, 7, is_pale) > 3                                      // a kite
+}
+
+test "as the river rises, porters take poles up the stilts, and a followed house gets a ring" {
+  set_time_limit(5m)
+  tab = open_town()
+  tab.type("River", "260")
+  wait(8500ms)
+  draw(tab)
+  expect tab.is_visible("The spare timber has run out, so neighbors lean together.")
+  expect count(tab, 380, 266, 60, 2, color => is_warm(color) and color.r < 130) > 20  // stilts
+  expect count(tab, 380, 266, 60, 2, is_pale) > 1  // porters
+  expect count(tab, 740, 44, 40, 1, is_white) > 15  // the dashed line
+
+  tab.click("Pause")
+  tab.point_at(css("canvas"), 400.0, 220.0)
+  tab.click(css("canvas"))
+  wait(5s)
+  draw(tab)
+  expect count(tab, 412, 192, 10, 1, is_white) > 0  // the ring
+}
+
+test "a great flood leaves four trees over the old doorsteps, and their windows light up" {
+  set_time_limit(10m)
+  tab = open_town()
+  tab.type("River", "260")
+  wait(134s)
+  draw(tab)
+  expect tab.is_visible("River 260 m") and tab.is_visible("Legs 4")
+  expect tab.is_visible("The town stands as a grove.")
+  expect is_water(pixel(tab, 240, 275))
+  for trunk in [165, 325, 467, 628] { expect is_warm(pixel(tab, trunk, 235)) }
+  expect count(tab, 320, 300, 10, 1, color => color.r > color.b - 25) > 6  // a trunk underwater
+  expect count(tab, 400, 150, 20, 3, is_red) > 9                           // houses
+  expect count(tab, 515, 335, 30, 3, color => color.r > 55) > 20           // doorsteps
+
+  wait(40s)
+  draw(tab)
+  expect is_dark(pixel(tab, 20, 120))
+  expect count(tab, 400, 150, 20, 5, color => color.r > 200) > 5  // windows
 }

@@ -70,3 +70,13 @@ test "however the river is dragged about, the town can still climb and still com
   expect run_until(edit valley, 0, now => now.is_settled)
   expect is_everyone_home(valley)
 }
+
+test "all ten thousand houses become a few trees, and most settle at a new doorstep" {
+  set_time_limit(5m)
+  var valley = Valley(2)
+  expect run_until(edit valley, highest_flood, now => leg_count(now) <= 5)
+  expect valley.water() == highest_flood
+  expect run_until(edit valley, 0, now => now.is_settled)
+  expect is_everyone_home(valley) and valley.spare_poles() == 50_000
+  expect List.filled_by(10_000, k => valley.plan.street.houses[k] != k).count(moved => moved) > 5000
+}
