@@ -119,7 +119,7 @@ pub proof fn nothing_falls_or_drowns(frame: Frame, id: Size) {
 }
 
 // Each joint has as many poles on each anchor as it had.
-spec fn no_pole_changed_place(before: Frame, after: Frame) -> Bool {
+pub spec fn no_pole_changed_place(before: Frame, after: Frame) -> Bool {
   after.joints.size == before.joints.size and every id, joint in before.joints {
     every anchor: Anchor {
       poles_on(after.joints[id], anchor) == poles_on(joint, anchor)

@@ -1,6 +1,6 @@
 // The town's timber. Every pole is in the frame, on a raft or on a porter's shoulder, and the only
 // way from one place to another is to be picked up, walked there and put down.
-import ./frame { Frame, LimbId }
+import ./frame { Frame, LimbId, no_pole_changed_place }
 import ./limb { Anchor }
 import ./point { Point, meter }
 
@@ -52,6 +52,17 @@ pub fn Town.can_reach(self, porter: Size, site: Site) -> Bool {
 
 // ## Carrying
 
+// Nobody has moved, and every other porter and site has the poles that it had.
+spec fn only_these_changed(before: Town, after: Town, porter: Size, site: Site) -> Bool {
+  (every id, was in before.porters {
+    after.porters[id].at == was.at and (id == porter or after.porters[id].load == was.load)
+  })
+    and (every id, was in before.rafts { site == :raft(id) or after.rafts[id] == was })
+    and (every id, was in before.frame.joints {
+      (site is :limb(limb) and limb.joint == id) or after.frame.joints[id] == was
+    })
+}
+
 // A step that's too long isn't taken.
 pub fn Town.step_to(edit self, porter: Size, place: Point) {
   spec was = old @porters[porter]
@@ -66,7 +77,7 @@ pub fn Town.step_to(edit self, porter: Size, place: Point) {
 pub fn Town.pick_up(edit self, porter: Size, site: Site, wanted: Size) {
   claim old @can_reach(porter, site) or identical(self, old self)
   claim @porters[porter].load + @poles_at(site) == old @porters[porter].load + old @poles_at(site)
-  claim @timber == old @timber
+  claim @timber == old @timber and only_these_changed(old self, self, porter, site)
 
   if not @can_reach(porter, site) { return }
   room = min(wanted, full_load - @porters[porter].load)
@@ -88,7 +99,7 @@ pub fn Town.put_down(edit self, porter: Size, site: Site) {
   }
 
   claim @porters[porter].load + @poles_at(site) == old @porters[porter].load + old @poles_at(site)
-  claim @timber == old @timber
+  claim @timber == old @timber and only_these_changed(old self, self, porter, site)
 
   if not @can_reach(porter, site) { return }
   load = replace(edit @porters[porter].load, 0)
@@ -105,25 +116,25 @@ spec fn only_frame_changed(before: Town, after: Town) -> Bool {
 }
 
 pub fn Town.flow_to(edit self, level: Int) {
-  claim only_frame_changed(old self, self)
+  claim only_frame_changed(old self, self) and no_pole_changed_place(old @frame, @frame)
 
   @frame.flow_to(level)
 }
 
 pub fn Town.lean(edit self, joint: Size, span: Point) {
-  claim only_frame_changed(old self, self)
+  claim only_frame_changed(old self, self) and no_pole_changed_place(old @frame, @frame)
 
   @frame.lean(joint, span)
 }
 
 pub fn Town.aim_spare(edit self, joint: Size, anchor: Anchor) {
-  claim only_frame_changed(old self, self)
+  claim only_frame_changed(old self, self) and no_pole_changed_place(old @frame, @frame)
 
   @frame.aim_spare(joint, anchor)
 }
 
 pub fn Town.shift_weight(edit self, joint: Size) {
-  claim only_frame_changed(old self, self)
+  claim only_frame_changed(old self, self) and no_pole_changed_place(old @frame, @frame)
 
   @frame.shift_weight(joint)
 }
