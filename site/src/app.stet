@@ -12,6 +12,7 @@ import ./world { World }
 
 var screen: HTMLCanvasElement? = none
 var has_gpu: Bool? = none
+var has_new_gpu = false
 var latest: Report? = none
 
 // A browser may take its GPU away, as after a long sleep, and then have none for a while.
@@ -19,6 +20,7 @@ task find_gpu {
   loop {
     @has_gpu = await gpu.start()
     if @has_gpu == true {
+      @has_new_gpu = true
       await gpu.lost()
       @has_gpu = none
     }
@@ -40,22 +42,17 @@ task play {
     // A hidden tab gets no frames, so the gap is limited.
     seconds = min((now - last_frame) / 1000.0, 0.25)
     last_frame = now
-    if @has_gpu != true {
-      scene = none
-      continue
-    }
+    if @has_gpu != true { continue }
 
     graphics.resize_to_display(canvas)
-    height = max(canvas.height, 1)
-    world.camera.aspect = F32(canvas.width) / F32(height)
-    wishes = controls.take_wishes()
-    for wish in wishes { world.grant(wish) }
+    world.camera.aspect = F32(canvas.width) / F32(max(canvas.height, 1))
+    for wish in controls.take_wishes() { world.grant(wish) }
     world.advance(seconds, speed: controls.speed)
-    if @latest is none or not wishes.is_empty() or now - reported_at > 400.0 {
+    if @latest is none or now - reported_at > 200.0 {
       (@latest, reported_at) = (Report.of(world), now)
     }
 
-    if scene is none { scene = Scene(world.valley) }
+    if replace(edit @has_new_gpu, false) { scene = Scene(world.valley) }
     if edit scene is some(shown) {
       shown.catch_up(world.valley)
       shown.draw(canvas, world)

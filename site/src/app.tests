@@ -57,14 +57,16 @@ test "a browser with no GPU is told what's missing" {
   expect open_tab("/").is_visible("This page needs a browser that has WebGPU.")
 }
 
-test "there's a sky above the river, even after the GPU has been lost" {
+test "there's a sky above the river, even after the GPU was lost in a hidden tab" {
   set_time_limit(5m)
   tab = open_town()
   draw(tab)
   expect is_sky(pixel(tab, 780, 30)) and is_water(pixel(tab, 780, 340))
 
+  tab.hide()
   tab.lose_gpu(missing_for: 1s)
   wait(3s)
+  tab.show()
   draw(tab)
   expect is_sky(pixel(tab, 780, 30)) and is_water(pixel(tab, 780, 340))
 }
