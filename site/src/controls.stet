@@ -4,7 +4,9 @@ import icons { Icon }
 import shading { Vec2, vec2 }
 import extra/gestures { Motion }
 import widgets/shortcuts { Command }
+import ./life/valley { highest_flood }
 import ./report { Report }
+import ./rules/point { meter }
 import ./world { Wish }
 
 type Action =
@@ -107,7 +109,7 @@ pub view Toolbar(report: Report) {
       <input
         type="range"
         min="0"
-        max="260"
+        max={highest_flood / meter}
         value={report.goal}
         on.input={@wishes.push(:hold_river(value))}
         on.keydown={if event.key.starts_with("Arrow") { event.stop_propagation() }}

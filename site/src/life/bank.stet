@@ -5,9 +5,9 @@ import ../rules/point { Point, meter }
 pub const house_count = 10_000
 
 // The town reaches this many meters to each side of its middle.
-pub const half_width: F32 = 760
+const half_width: F32 = 760
 
-pub const terraces = 32
+const terraces = 32
 pub const lowest_terrace: F32 = 5
 const columns = 320
 

@@ -5,7 +5,7 @@ import ../rules/limb { Anchor, Limb, poles_for }
 import ../rules/point { Point, meter }
 import ../rules/town { Town, full_load }
 import ./crew { Order }
-import ./plan { Group, Plan }
+import ./plan { Plan }
 import ./shape
 
 // How far the top of a leg can move in one step.

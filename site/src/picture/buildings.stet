@@ -1,31 +1,17 @@
 // The houses and their limbs, in order from the back of the bank to the front.
 import gpu
 import graphics { RenderPass }
-import shading { Quad, Rgba, Vec2, Vec4, exp, saturate, sin, smoothstep, vec2 }
+import shading { Quad, Vec2, vec2 }
 import ../life/plan { Plan }
 import ../life/valley { Valley }
 import ../rules/limb { Limb, poles_for }
 import ./house
 import ./kites
 import ./light { Light }
-import ./paint { in_meters, trait_of }
-import ./timber { Bundle }
+import ./paint { in_meters }
+import ./piece { Kind, Piece }
 
 const roof = vec2(0, 4)
-
-type Kind = house | bearing | spare
-
-// `base` and `tip` are indexes of places. `houses` is a house's own number, or how many a limb
-// carries. A spare limb has no joint at its tip, and reaches `across` and `up` from its base.
-data Piece {
-  kind: Kind,
-  base: u32,
-  tip: u32,
-  houses: u32,
-  poles: u32 = 0,
-  across: F32 = 0,
-  up: F32 = 0,
-}
 
 // What stays the same about a joint until the plan changes.
 data Slot { joint: u32, load: u32, house: Piece? }
@@ -93,25 +79,19 @@ fn pieces_of(valley: Valley, far_to_near: [Slot]) -> List<Piece> {
 }
 
 fn bearing_piece(limb: Limb, slot: Slot, joint_count: Size) -> Piece {
-  base = match limb.anchor {
-    :bed(doorstep) => joint_count + doorstep
-    :joint(below) => below
+  (kind, base) = match limb.anchor {
+    :bed(doorstep) => (Kind.leg, u32(joint_count + doorstep))
+    :joint(below) => (Kind.bough, u32(below))
   }
 
-  Piece {
-    kind: :bearing,
-    base: u32(base),
-    tip: slot.joint,
-    houses: slot.load,
-    poles: u32(limb.poles),
-  }
+  Piece { kind, base, tip: slot.joint, houses: slot.load, poles: u32(limb.poles) }
 }
 
 fn spare_piece(limb: Limb, slot: Slot, joint_count: Size) -> Piece {
   (span, poles) = (in_meters(limb.built_span()), u32(max(poles_for(limb.span), 1)))
   Piece {
     ..bearing_piece(limb, slot, joint_count),
-    kind: :spare,
+    is_spare: true,
     poles,
     across: span.x,
     up: span.y,
@@ -129,12 +109,7 @@ fn slots_of(plan: Plan) -> List<Slot> {
   })
 }
 
-// ## Shaders
-
-// What a pixel needs to know. `at` is in the piece's own meters, and `height` in the valley's.
-// `depth` runs from 0 at the front of the bank to about 1 at the back. `lift` is only for a house,
-// and `bundle` only for a limb.
-data Spot { at: Vec2, height: F32, depth: F32, lift: F32 = 0, bundle: Bundle = Bundle {} }
+// ## Drawing
 
 pub fn Buildings.draw(self, edit pass: RenderPass, between: F32, light: Light) {
   pass.draw_quads(
@@ -145,7 +120,6 @@ pub fn Buildings.draw(self, edit pass: RenderPass, between: F32, light: Light) {
   )
 
   (pieces, places, before) = (@pieces, @places, @places_before)
-  joint_count = u32(@far_to_near.size)
   pass.draw(
     :triangle_strip,
     4,
@@ -154,28 +128,9 @@ pub fn Buildings.draw(self, edit pass: RenderPass, between: F32, light: Light) {
     (number, k) => {
       piece = pieces.items()[k]
       base = place_of(piece.base, before, places, between)
-      tip = place_of(piece.tip, before, places, between)
-      corner = vec2(F32(number % 2) * 2 - 1, F32(number / 2))
-      match piece.kind {
-        :house => house_corner(corner, base, tip, light)
-        :bearing => limb_corner(corner, base, tip, piece, piece.base >= joint_count, light)
-        :spare => limb_corner(
-          corner,
-          base,
-          base + vec2(piece.across, piece.up),
-          piece,
-          piece.base >= joint_count,
-          light,
-        )
-      }
+      piece.corner(number, base, place_of(piece.tip, before, places, between), light)
     },
-    (_, spot, k) => {
-      if pieces.items()[k].kind == :house {
-        house_color(spot, pieces.items()[k].houses, light)
-      } else {
-        limb_color(spot, light)
-      }
-    },
+    (_, spot, k) => pieces.items()[k].color_at(spot, light),
   )
 }
 
@@ -199,68 +154,4 @@ inline fn place_of(
   between: F32,
 ) -> Vec2 {
   before.items()[index].mix(now.items()[index], between)
-}
-
-// A house rocks a little once it's off the ground.
-fn house_corner(corner: Vec2, doorstep: Vec2, floor: Vec2, light: Light) -> (Vec4, Spot) {
-  at = vec2(corner.x * 5.8, corner.y * 10 - 1)
-  lift = (floor - doorstep).length()
-  tilt = sin(light.time * 1.3 + floor.x * 0.11 + floor.y * 0.07) * 0.06 * saturate(lift / 12)
-  place = floor + at + at.perpendicular() * tilt
-  (light.view.project(place), Spot { at, height: place.y, depth: doorstep.y / 160, lift })
-}
-
-fn limb_corner(
-  corner: Vec2,
-  base: Vec2,
-  tip: Vec2,
-  piece: Piece,
-  is_leg: Bool,
-  light: Light,
-) -> (Vec4, Spot) {
-  // A leg is as thick as its poles make it. A bough's are spread out to suit its load.
-  strands = F32(piece.poles).sqrt()
-  width = if is_leg {
-    0.125 * strands.pow(1.7) + 0.2
-  } else {
-    min(0.4 * F32(piece.houses).pow(0.55), 3.6 * strands)
-  }
-
-  bundle = Bundle {
-    length: (tip - base).length(),
-    half_width: width / 2,
-    flare: if is_leg { saturate(width / 8) } else { 0.15 },
-    bow: trait_of(piece.tip, 0) * 2 - 1,
-  }
-
-  margin = bundle.half_width + light.blur
-  at = vec2(
-    corner.x * (bundle.extent() + light.blur),
-    corner.y * (bundle.length + 2 * margin) - margin,
-  )
-  along = (tip - base + vec2(0, 0.001)).normalize_or_zero()
-
-  // A leaning leg still stands flat on the bed.
-  across = if is_leg and along.y > 0.8 { vec2(1, 0) } else { along.perpendicular() * -1 }
-  place = base + along * at.y + across * at.x
-  depth = if is_leg {
-    saturate(base.y / max(tip.y - 12, 1)) * saturate(1.2 - width / 14)
-  } else {
-    0
-  }
-
-  (light.view.project(place), Spot { at, height: place.y, depth, bundle })
-}
-
-// Houses from the back of the bank are a little hazier.
-fn house_color(spot: Spot, number: u32, light: Light) -> Rgba {
-  paint = house.color_at(spot.at, number, spot.lift, light)
-  paint.mix(light.horizon.mix(light.zenith, 0.5).opaque() * paint.a, spot.depth * 0.035)
-}
-
-// Legs from the back of the bank stand in the shade of the rest. No lanterns burn underwater.
-fn limb_color(spot: Spot, light: Light) -> Rgba {
-  night = if spot.height > light.water { light.night } else { 0 }
-  paint = spot.bundle.color_at(spot.at, Light { ..light, night })
-  (paint.rgb() * (1 - spot.depth * 0.85)).with_alpha(paint.a)
 }

@@ -3,7 +3,7 @@ import shading {
   Rgb, Rgba, Vec2, floor, fract, noise, rgb, saturate, sin, smoothstep, transparent, vec2,
 }
 import ./light { Light }
-import ./paint { band, box, coat, inside, line, trait_of }
+import ./paint { band, box, coat, line, trait_of }
 
 pub const lamplight = rgb(3.4, 1.75, 0.45)
 

@@ -1,7 +1,7 @@
 // The porters, who paddle, dive and climb, and the rafts where they stack the spare timber.
 import gpu
 import graphics { RenderPass }
-import shading { Quad, Rgb, Rgba, Vec2, floor, fract, noise, rgb, saturate, sin, transparent, vec2 }
+import shading { Quad, Rgba, Vec2, floor, fract, noise, rgb, saturate, sin, vec2 }
 import ../life/valley { Valley }
 import ../rules/point { meter }
 import ./boats

@@ -1,9 +1,7 @@
 // A bundle of lashed poles. `at.x` is measured across it from its middle, and `at.y` along it from
 // its anchor.
 import math { pi }
-import shading {
-  Rgb, Rgba, Vec2, exp, floor, fract, mix, noise, rgb, saturate, sin, smoothstep, vec2,
-}
+import shading { Rgba, Vec2, exp, floor, fract, mix, noise, rgb, saturate, sin, smoothstep, vec2 }
 import ./house { lamplight }
 import ./light { Light }
 import ./paint { band, coat, disc }
