@@ -96,6 +96,11 @@ pub spec fn Frame.timber(self) -> Int {
   @joints.sum(joint => joint.bearing.poles + joint.spare.poles)
 }
 
+// How many of a limb's poles bear no weight.
+pub spec fn Frame.idle_poles(self, id: LimbId) -> Int {
+  @limb(id).poles - (if id.role == :spare { 0 } else { poles_for(@limb(id).span) })
+}
+
 // ## What must never happen
 
 spec fn reaches_bed(frame: Frame, id: Int) -> Bool {
@@ -130,6 +135,23 @@ pub spec fn no_pole_changed_place(before: Frame, after: Frame) -> Bool {
 spec fn poles_on(joint: Joint, anchor: Anchor) -> Int {
   (if joint.bearing.anchor == anchor { joint.bearing.poles } else { 0 })
     + (if joint.spare.anchor == anchor { joint.spare.poles } else { 0 })
+}
+
+// The doorsteps, the water and every other joint are as they were.
+pub spec fn only_joint_changed(before: Frame, after: Frame, id: Size) -> Bool {
+  identical(after, Frame { ..before, joints: after.joints })
+    and after.joints.size == before.joints.size
+    and every other, joint in before.joints { other == id or after.joints[other] == joint }
+}
+
+// Nothing is different but the number of poles in one limb.
+pub spec fn only_poles_changed(before: Frame, after: Frame, id: LimbId) -> Bool {
+  limb = Limb { ..before.limb(id), poles: after.limb(id).poles }
+  only_joint_changed(before, after, id.joint)
+    and after.joints[id.joint] == match id.role {
+      :bearing => Joint { ..before.joints[id.joint], bearing: limb }
+      :spare => Joint { ..before.joints[id.joint], spare: limb }
+    }
 }
 
 // ## Changes
@@ -192,7 +214,7 @@ pub fn Frame.shift_weight(edit self, id: Size) {
 
 pub fn Frame.lash(edit self, id: LimbId, poles: Size) {
   claim @limb(id).poles == old @limb(id).poles + poles
-  claim @timber() == old @timber() + poles
+  claim @timber() == old @timber() + poles and only_poles_changed(old self, self, id)
 
   match id.role {
     :bearing => @joints[id.joint].bearing.poles += poles
@@ -202,8 +224,9 @@ pub fn Frame.lash(edit self, id: LimbId, poles: Size) {
 
 // Takes up to `wanted` poles that nothing depends on, and returns how many it took.
 pub fn Frame.unlash(edit self, id: LimbId, wanted: Size) -> Size {
+  claim result == min(wanted, old @idle_poles(id))
   claim @limb(id).poles == old @limb(id).poles - result
-  claim @timber() == old @timber() - result
+  claim @timber() == old @timber() - result and only_poles_changed(old self, self, id)
 
   limb = @limb(id)
   needed = if id.role == :bearing { poles_for(limb.span) } else { 0 }

@@ -1,6 +1,6 @@
 // The town's timber. Every pole is in the frame, on a raft or on a porter's shoulder, and the only
 // way from one place to another is to be picked up, walked there and put down.
-import ./frame { Frame, LimbId, no_pole_changed_place }
+import ./frame { Frame, LimbId, no_pole_changed_place, only_poles_changed }
 import ./limb { Anchor }
 import ./point { Point, meter }
 
@@ -52,15 +52,27 @@ pub fn Town.can_reach(self, porter: Size, site: Site) -> Bool {
 
 // ## Carrying
 
-// Nobody has moved, and every other porter and site has the poles that it had.
-spec fn only_these_changed(before: Town, after: Town, porter: Size, site: Site) -> Bool {
-  (every id, was in before.porters {
-    after.porters[id].at == was.at and (id == porter or after.porters[id].load == was.load)
-  })
-    and (every id, was in before.rafts { site == :raft(id) or after.rafts[id] == was })
-    and (every id, was in before.frame.joints {
-      (site is :limb(limb) and limb.joint == id) or after.frame.joints[id] == was
+spec fn only_porter_changed(before: [Porter], after: [Porter], porter: Size) -> Bool {
+  after.size == before.size and every id, was in before { id == porter or after[id] == was }
+}
+
+// Poles have gone from the site to the porter, or the other way if `count` is negative. Nothing
+// else is different, so every porter, raft and limb is where it was, and so is the water.
+spec fn only_handed_over(before: Town, after: Town, porter: Size, site: Site, count: Int) -> Bool {
+  (was, now) = (before.porters[porter], after.porters[porter])
+  now.load == was.load + count
+    and after.poles_at(site) == before.poles_at(site) - count
+    and now == Porter { ..was, load: now.load }
+    and only_porter_changed(before.porters, after.porters, porter)
+    and after.timber == before.timber
+    and after.rafts.size == before.rafts.size
+    and (every id, raft in before.rafts {
+      after.rafts[id].x == raft.x and (site == :raft(id) or after.rafts[id] == raft)
     })
+    and match site {
+      :raft(_) => identical(after.frame, before.frame)
+      :limb(id) => only_poles_changed(before.frame, after.frame, id)
+    }
 }
 
 // A step that's too long isn't taken.
@@ -68,6 +80,7 @@ pub fn Town.step_to(edit self, porter: Size, place: Point) {
   spec was = old @porters[porter]
   claim @porters[porter].at == (if was.at.is_within(stride, place) { place } else { was.at })
   claim @porters[porter].load == was.load
+  claim only_porter_changed(old @porters, @porters, porter)
   claim identical(self, Town { ..old self, porters: @porters })
 
   if @porters[porter].at.is_within(stride, place) { @porters[porter].at = place }
@@ -75,9 +88,13 @@ pub fn Town.step_to(edit self, porter: Size, place: Point) {
 
 // The porter takes as many of the wanted poles as they can carry and the site can spare.
 pub fn Town.pick_up(edit self, porter: Size, site: Site, wanted: Size) {
-  claim old @can_reach(porter, site) or identical(self, old self)
-  claim @porters[porter].load + @poles_at(site) == old @porters[porter].load + old @poles_at(site)
-  claim @timber == old @timber and only_these_changed(old self, self, porter, site)
+  spec to_spare = if site is :limb(id) { (old @frame).idle_poles(id) } else { old @poles_at(site) }
+  spec count = min(wanted, min(to_spare, full_load - old @porters[porter].load))
+  claim if old @can_reach(porter, site) {
+    only_handed_over(old self, self, porter, site, count)
+  } else {
+    identical(self, old self)
+  }
 
   if not @can_reach(porter, site) { return }
   room = min(wanted, full_load - @porters[porter].load)
@@ -93,13 +110,10 @@ pub fn Town.pick_up(edit self, porter: Size, site: Site, wanted: Size) {
 
 pub fn Town.put_down(edit self, porter: Size, site: Site) {
   claim if old @can_reach(porter, site) {
-    @porters[porter].load == 0
+    only_handed_over(old self, self, porter, site, -(old @porters[porter].load))
   } else {
     identical(self, old self)
   }
-
-  claim @porters[porter].load + @poles_at(site) == old @porters[porter].load + old @poles_at(site)
-  claim @timber == old @timber and only_these_changed(old self, self, porter, site)
 
   if not @can_reach(porter, site) { return }
   load = replace(edit @porters[porter].load, 0)
