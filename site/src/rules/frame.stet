@@ -89,6 +89,8 @@ pub fn Frame.base(self, anchor: Anchor) -> Point {
 
 // The end of a limb's poles, where the next is lashed on or the last is taken off.
 pub fn Frame.working_end(self, id: LimbId) -> Point {
+  claim if @limb(id).is_sound() { result == @base(@limb(id).anchor).plus(@limb(id).span) }
+
   @base(@limb(id).anchor).plus(@limb(id).built_span())
 }
 
@@ -156,10 +158,19 @@ pub spec fn only_poles_changed(before: Frame, after: Frame, id: LimbId) -> Bool 
 
 // ## Changes
 
+// Only the water has moved. It's at the level, or else a meter below the top of some leg.
+pub spec fn has_flowed(before: Frame, after: Frame, level: Int) -> Bool {
+  identical(after, Frame { ..before, water: after.water })
+    and min(level, before.water) <= after.water <= level
+    and (after.water == level or any joint in after.joints {
+      joint.bearing.anchor is :bed(doorstep)
+        and after.doorsteps[doorstep].y + joint.bearing.span.y == after.water + 100
+    })
+}
+
 // Moves the river to a level, or as near to it as the lowest leg allows.
 pub fn Frame.flow_to(edit self, level: Int) {
-  claim identical(self, Frame { ..old self, water: @water })
-  claim min(level, old @water) <= @water <= level
+  claim has_flowed(old self, self, level)
   claim if (every joint in @joints { clears(joint.bearing, @doorsteps, level) }) { @water == level }
 
   var allowed = level
@@ -172,13 +183,17 @@ pub fn Frame.flow_to(edit self, level: Int) {
   @water = allowed
 }
 
+pub spec fn has_leaned(before: Frame, after: Frame, id: Size, span: Point) -> Bool {
+  was = before.joints[id]
+  wanted = Limb { ..was.bearing, span }
+  is_safe = wanted.is_sound() and clears(wanted, before.doorsteps, before.water)
+  only_joint_changed(before, after, id)
+    and after.joints[id] == (if is_safe { Joint { ..was, bearing: wanted } } else { was })
+}
+
 // Slides a joint along its poles or leans them, if they reach and it stays dry.
 pub fn Frame.lean(edit self, id: Size, span: Point) {
-  spec wanted = Limb { ..old @joints[id].bearing, span }
-  claim if wanted.is_sound() and clears(wanted, @doorsteps, @water) {
-    @joints[id].bearing == wanted
-  }
-
+  claim has_leaned(old self, self, id, span)
   claim @timber() == old @timber() and no_pole_changed_place(old self, self)
 
   leaning = Limb { ..@joints[id].bearing, span }
@@ -189,12 +204,18 @@ pub fn Frame.lean(edit self, id: Size, span: Point) {
   }
 }
 
+pub spec fn has_aimed(before: Frame, after: Frame, id: Size, anchor: Anchor) -> Bool {
+  was = before.joints[id]
+  if was.spare.poles > 0 and was.spare.anchor != anchor { return identical(after, before) }
+  spare = Limb { ..was.spare, anchor, span: before.position(id).minus(before.base(anchor)) }
+  only_joint_changed(before, after, id) and after.joints[id] == Joint { ..was, spare }
+}
+
 // Points a joint's spare limb from an anchor to the joint. Poles have to be carried, so it can only
 // move to another anchor while it has none.
 pub fn Frame.aim_spare(edit self, id: Size, anchor: Anchor) {
   require can_anchor(id, anchor, @doorsteps)
-  spec was = old @joints[id].spare
-  claim @joints[id].spare.anchor == (if was.poles == 0 { anchor } else { was.anchor })
+  claim has_aimed(old self, self, id, anchor)
   claim @timber() == old @timber() and no_pole_changed_place(old self, self)
 
   spare = @joints[id].spare
@@ -202,8 +223,17 @@ pub fn Frame.aim_spare(edit self, id: Size, anchor: Anchor) {
   @joints[id].spare = Limb { anchor, span: @position(id).minus(@base(anchor)), poles: spare.poles }
 }
 
+pub spec fn has_shifted(before: Frame, after: Frame, id: Size) -> Bool {
+  Joint { bearing, spare } = before.joints[id]
+  is_ready = spare.is_sound() and before.base(spare.anchor).plus(spare.span) == before.position(id)
+  if not is_ready { return identical(after, before) }
+  only_joint_changed(before, after, id)
+    and after.joints[id] == Joint { bearing: spare, spare: bearing }
+}
+
 // Moves a joint's weight onto its spare limb, if that's finished and ends exactly at the joint.
 pub fn Frame.shift_weight(edit self, id: Size) {
+  claim has_shifted(old self, self, id)
   claim @timber() == old @timber() and no_pole_changed_place(old self, self)
 
   Joint { bearing, spare } = @joints[id]
@@ -239,11 +269,21 @@ pub fn Frame.unlash(edit self, id: LimbId, wanted: Size) -> Size {
   taken
 }
 
+// Each joint lies on its anchor, with no poles, and the doorsteps and the water are as they were.
+pub spec fn is_laid_out(before: Frame, after: Frame, anchors: [Anchor]) -> Bool {
+  identical(after, Frame { ..before, joints: after.joints })
+    and after.joints.size == anchors.size
+    and every id, anchor in anchors {
+      after.joints[id] == Joint { bearing: Limb { anchor }, spare: Limb { anchor } }
+    }
+}
+
 // Starts over with a joint for each anchor. Returns false, and changes nothing, unless every pole
 // has been taken down and every anchor is a dry doorstep or an earlier joint.
 pub fn Frame.lay_out(edit self, anchors: [Anchor]) -> Bool {
   claim @timber() == old @timber()
   claim if result { @timber() == 0 } else { identical(self, old self) }
+  claim if result { is_laid_out(old self, self, anchors) }
 
   if @joints.any(joint => joint.bearing.poles > 0 or joint.spare.poles > 0) { return false }
   for id, anchor in anchors {

@@ -21,7 +21,11 @@ pub fn poles_for(span: Point) -> Int {
 }
 
 // A limb can bear weight if it has the poles for its length, and doesn't hang downward.
-pub fn Limb.is_sound(self) -> Bool { @span.y >= 0 and @poles >= poles_for(@span) }
+pub fn Limb.is_sound(self) -> Bool {
+  claim result == (@span.y >= 0 and @poles * 1200 * 1200 >= @span.x * @span.x + @span.y * @span.y)
+
+  @span.y >= 0 and @poles >= poles_for(@span)
+}
 
 // How much of the span its poles cover, while it's being put up or taken down.
 pub fn Limb.built_span(self) -> Point {

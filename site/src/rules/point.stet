@@ -13,6 +13,10 @@ pub fn Point.minus(self, other: Point) -> Point { Point { x: @x - other.x, y: @y
 pub fn Point.length_squared(self) -> Int { @x * @x + @y * @y }
 
 pub fn Point.is_within(self, distance: Int, other: Point) -> Bool {
+  spec across = @x - other.x
+  spec up = @y - other.y
+  claim result == (across * across + up * up <= distance * distance)
+
   @minus(other).length_squared() <= distance * distance
 }
 

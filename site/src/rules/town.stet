@@ -47,6 +47,8 @@ pub fn Town.poles_at(self, site: Site) -> Size {
 }
 
 pub fn Town.can_reach(self, porter: Size, site: Site) -> Bool {
+  claim result == @porters[porter].at.is_within(400, @place_of(site))
+
   @porters[porter].at.is_within(reach, @place_of(site))
 }
 
@@ -126,35 +128,44 @@ pub fn Town.put_down(edit self, porter: Size, site: Site) {
 // ## Changes to the frame that carry no timber
 
 spec fn only_frame_changed(before: Town, after: Town) -> Bool {
-  after.timber == before.timber and after.rafts == before.rafts and after.porters == before.porters
+  identical(after, Town { ..before, frame: after.frame })
 }
 
 pub fn Town.flow_to(edit self, level: Int) {
   claim only_frame_changed(old self, self) and no_pole_changed_place(old @frame, @frame)
+  claim frame.has_flowed(old @frame, @frame, level)
 
   @frame.flow_to(level)
 }
 
 pub fn Town.lean(edit self, joint: Size, span: Point) {
   claim only_frame_changed(old self, self) and no_pole_changed_place(old @frame, @frame)
+  claim frame.has_leaned(old @frame, @frame, joint, span)
 
   @frame.lean(joint, span)
 }
 
 pub fn Town.aim_spare(edit self, joint: Size, anchor: Anchor) {
   claim only_frame_changed(old self, self) and no_pole_changed_place(old @frame, @frame)
+  claim frame.has_aimed(old @frame, @frame, joint, anchor)
 
   @frame.aim_spare(joint, anchor)
 }
 
 pub fn Town.shift_weight(edit self, joint: Size) {
   claim only_frame_changed(old self, self) and no_pole_changed_place(old @frame, @frame)
+  claim frame.has_shifted(old @frame, @frame, joint)
 
   @frame.shift_weight(joint)
 }
 
 pub fn Town.lay_out(edit self, anchors: [Anchor]) -> Bool {
   claim only_frame_changed(old self, self)
+  claim if result {
+    (old @frame).timber() == 0 and frame.is_laid_out(old @frame, @frame, anchors)
+  } else {
+    identical(self, old self)
+  }
 
   @frame.lay_out(anchors)
 }

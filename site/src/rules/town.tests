@@ -28,3 +28,15 @@ test "two porters who want the same poles get only what's there" {
   town.pick_up(1, :raft(0), 9)
   expect town.porters.map(porter => porter.load) == [4, 1]
 }
+
+test "the river lifts the rafts, as far as the lowest house allows" {
+  var town = small_town()
+  town.pick_up(0, :raft(0), 1)
+  town.step_to(0, Point { x: 600, y: 0 })
+  town.put_down(0, leg)
+  town.lean(0, Point { x: 0, y: 1000 })
+  town.flow_to(600)
+  expect town.place_of(:raft(0)) == Point { x: 0, y: 600 }
+  town.flow_to(5000)
+  expect town.place_of(:raft(0)) == Point { x: 0, y: 1000 }
+}
