@@ -8,7 +8,12 @@ import ./life/valley { Valley }
 import ./picture/scene { Scene }
 import ./readout { Readout }
 import ./report { Report }
+import ./rules/town { Town }
 import ./world { World }
+
+// Only the passing of time moves the town's clock, whatever a visitor does.
+claim never uses Town.end_step except [Valley.run_tick]
+claim never uses Valley.run_tick except [World.advance]
 
 var screen: HTMLCanvasElement? = none
 var has_gpu: Bool? = none

@@ -30,3 +30,15 @@ test "the camera stays with a house through a flood, and on to its new doorstep"
 
   expect world.valley.is_settled
 }
+
+// How many steps the town takes in ten seconds.
+fn steps_taken(frames_a_second: Int, speed: F64) -> Int {
+  var world = small_world()
+  for _ in 0..10 * frames_a_second { world.advance(1.0 / F64(frames_a_second), speed: speed) }
+  world.valley.town.steps
+}
+
+test "the town takes five steps a second at any frame rate, and none while it's paused" {
+  rate = each(12, 60, 144)
+  expect [0.0, 1.0, 3.0].map(speed => steps_taken(rate, speed)) == [0, 50, 150]
+}

@@ -13,6 +13,7 @@ fn keep_asking(edit town: Town, edit crew: Crew, limb: LimbId, poles: Int) {
   for _ in 0..100 {
     _ = crew.dispatch(edit town, [Order { limb, poles: poles - town.poles_at(:limb(limb)), x: 0 }])
     crew.walk(edit town, town.frame.positions())
+    town.end_step()
   }
 }
 
@@ -39,6 +40,7 @@ test "timber is passed to a raft that's running low" {
   for _ in 0..200 {
     crew.even_out(edit town)
     crew.walk(edit town, [])
+    town.end_step()
   }
 
   expect town.poles_at(:raft(1)) >= 400 and crew.errands.is_empty()
@@ -57,6 +59,7 @@ test "a visitor comes down the leg that's there now, and not the one that they w
   var path = List<Point>()
   while crew.errands.first()?.porter is some(porter) {
     crew.walk(edit town, town.frame.positions())
+    town.end_step()
     path.push(town.porters[porter].at)
   }
 

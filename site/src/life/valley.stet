@@ -33,7 +33,6 @@ pub type Valley {
   pub readonly thrift: F64 = 0.0,
   pub readonly is_settled: Bool = true,
   is_short_of_timber: Bool = false,
-  pub readonly steps: Int = 0,
   pub readonly tick: Int = 0,
   builders: Builders,
   rng: Rng,
@@ -58,13 +57,17 @@ pub fn Valley.water(self) -> Int { @town.frame.water }
 
 // Does the next part of a step, with the river heading for `goal`.
 pub fn Valley.run_tick(edit self, goal: Level) {
+  // The town's clock moves once in twelve ticks, so no helper can win its porters an extra stride.
+  claim Town.end_step.calls.size == (if old @tick == 11 { 1 } else { 0 })
+  claim @tick == (old @tick + 1) % 12
+
   match @tick {
     0 => @decide(goal)
     9 => if not @is_settled { @flow(goal) }
     10 => @walk(goal)
 
     // The last tick's time is left for whoever draws the result.
-    11 => @steps += 1
+    11 => @town.end_step()
     else => if not @is_settled { @build(@tick - 1, goal) }
   }
 

@@ -11,7 +11,12 @@ fn run_until(edit valley: Valley, goal: Level, condition: fn(Valley) -> Bool) ->
 // The frame allows any safe move, so it's up to the builders that nothing leaps.
 fn checked_step(edit valley: Valley, goal: Level) {
   before = house_positions(valley)
+  porters = valley.town.porters.map(porter => porter.at)
   valley.step(goal)
+  for id, porter in valley.town.porters {
+    if not porter.at.is_within(7 * meter, porters[id]) { panic("porter {id} leapt") }
+  }
+
   for house, at in house_positions(valley) {
     if not at.is_within(50 * meter / steps_per_second, before[house]) {
       panic("house {house} leapt")

@@ -34,14 +34,14 @@ pub fn Scene.new(valley: Valley) -> Scene {
     people: People(valley),
     fleet: Fleet(valley),
     wildlife: Wildlife(),
-    steps: valley.steps,
+    steps: valley.town.steps,
     water,
     water_before: water,
   }
 }
 
 pub fn Scene.catch_up(edit self, valley: Valley) {
-  if replace(edit @steps, valley.steps) == valley.steps { return }
+  if replace(edit @steps, valley.town.steps) == valley.town.steps { return }
   @water_before = replace(edit @water, valley.water())
   @buildings.update(valley)
   @people.update(valley)

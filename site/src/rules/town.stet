@@ -10,17 +10,21 @@ pub const reach = 4 * meter
 pub const full_load = 4
 
 pub type Load = Int where 0 <= it <= full_load
-pub data Porter { at: Point, load: Load = 0 }
+
+// `walked_in` and `loaded_in` are the steps in which they last moved and last picked up poles.
+pub data Porter { at: Point, load: Load = 0, walked_in: Int = -1, loaded_in: Int = -1 }
 pub data Raft { x: Int, poles: Size }
 
 // A place where poles are kept.
 pub type Site = raft(Size) | limb(LimbId)
 
+// `steps` is the town's clock, which counts the steps that have ended.
 pub type Town {
   pub readonly frame: Frame,
   pub readonly rafts: List<Raft>,
   pub readonly porters: List<Porter>,
   pub readonly timber: Int,
+  pub readonly steps: Int = 0,
 }
   claim @frame.timber() + @rafts.sum(raft => raft.poles) + @porters.sum(porter => Int(porter.load))
     == @timber
@@ -52,6 +56,12 @@ pub fn Town.can_reach(self, porter: Size, site: Site) -> Bool {
   @porters[porter].at.is_within(reach, @place_of(site))
 }
 
+pub fn Town.end_step(edit self) {
+  claim identical(self, Town { ..old self, steps: @steps }) and @steps == old @steps + 1
+
+  @steps += 1
+}
+
 // ## Carrying
 
 spec fn only_porter_changed(before: [Porter], after: [Porter], porter: Size) -> Bool {
@@ -62,11 +72,12 @@ spec fn only_porter_changed(before: [Porter], after: [Porter], porter: Size) -> 
 // else is different, so every porter, raft and limb is where it was, and so is the water.
 spec fn only_handed_over(before: Town, after: Town, porter: Size, site: Site, count: Int) -> Bool {
   (was, now) = (before.porters[porter], after.porters[porter])
+  loaded_in = if count > 0 { before.steps } else { was.loaded_in }
   now.load == was.load + count
     and after.poles_at(site) == before.poles_at(site) - count
-    and now == Porter { ..was, load: now.load }
+    and now == Porter { ..was, load: now.load, loaded_in }
     and only_porter_changed(before.porters, after.porters, porter)
-    and after.timber == before.timber
+    and (after.timber, after.steps) == (before.timber, before.steps)
     and after.rafts.size == before.rafts.size
     and (every id, raft in before.rafts {
       after.rafts[id].x == raft.x and (site == :raft(id) or after.rafts[id] == raft)
@@ -77,15 +88,18 @@ spec fn only_handed_over(before: Town, after: Town, porter: Size, site: Site, co
     }
 }
 
-// A step that's too long isn't taken.
+// The porter stays put if the place is too far off, or they've already moved in this step.
 pub fn Town.step_to(edit self, porter: Size, place: Point) {
   spec was = old @porters[porter]
-  claim @porters[porter].at == (if was.at.is_within(stride, place) { place } else { was.at })
-  claim @porters[porter].load == was.load
+  spec may_go = was.walked_in != old @steps and was.at.is_within(700, place)
+  claim @porters[porter]
+    == (if may_go { Porter { ..was, at: place, walked_in: @steps } } else { was })
   claim only_porter_changed(old @porters, @porters, porter)
   claim identical(self, Town { ..old self, porters: @porters })
 
-  if @porters[porter].at.is_within(stride, place) { @porters[porter].at = place }
+  edit walker = @porters[porter]
+  if walker.walked_in == @steps or not walker.at.is_within(stride, place) { return }
+  (walker.at, walker.walked_in) = (place, @steps)
 }
 
 // The porter takes as many of the wanted poles as they can carry and the site can spare.
@@ -100,24 +114,29 @@ pub fn Town.pick_up(edit self, porter: Size, site: Site, wanted: Size) {
 
   if not @can_reach(porter, site) { return }
   room = min(wanted, full_load - @porters[porter].load)
-  match site {
+  taken = match site {
     :raft(id) => {
-      taken = min(room, @rafts[id].poles)
-      @rafts[id].poles -= taken
-      @porters[porter].load += taken
+      poles = min(room, @rafts[id].poles)
+      @rafts[id].poles -= poles
+      poles
     }
-    :limb(id) => @porters[porter].load += @frame.unlash(id, room)
+    :limb(id) => @frame.unlash(id, room)
   }
+
+  @porters[porter].load += taken
+  if taken > 0 { @porters[porter].loaded_in = @steps }
 }
 
+// Poles can't be put down in the step in which they were picked up, or a line of porters could pass
+// one along the whole river in no time.
 pub fn Town.put_down(edit self, porter: Size, site: Site) {
-  claim if old @can_reach(porter, site) {
+  claim if old @can_reach(porter, site) and old @porters[porter].loaded_in != @steps {
     only_handed_over(old self, self, porter, site, -(old @porters[porter].load))
   } else {
     identical(self, old self)
   }
 
-  if not @can_reach(porter, site) { return }
+  if not @can_reach(porter, site) or @porters[porter].loaded_in == @steps { return }
   load = replace(edit @porters[porter].load, 0)
   match site {
     :raft(id) => @rafts[id].poles += load

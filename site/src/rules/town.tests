@@ -11,15 +11,42 @@ test "a pole has to be walked to its place" {
   var town = small_town()
   town.pick_up(0, :raft(0), 3)
   town.step_to(0, Point { x: 900, y: 100 })
+  town.end_step()
   town.put_down(0, leg)
-  expect town.porters[0] == Porter { at: point.zero, load: 3 }
+  expect town.porters[0] == Porter { at: point.zero, load: 3, loaded_in: 0 }
 
-  for x in [300, 600, 900] { town.step_to(0, Point { x, y: 0 }) }
+  for x in [300, 600, 900] {
+    town.step_to(0, Point { x, y: 0 })
+    town.end_step()
+  }
+
   town.put_down(0, leg)
   expect (town.poles_at(:raft(0)), town.porters[0].load, town.poles_at(leg)) == (2, 0, 3)
 
   town.pick_up(1, leg, 3)
   expect town.porters[1].load == 0
+}
+
+test "a porter gets one stride in each step, however often they're sent" {
+  var town = small_town()
+  for x in [700, 1400, 2100] { town.step_to(0, Point { x, y: 0 }) }
+  expect town.porters.map(porter => porter.at.x) == [700, 0]
+
+  town.end_step()
+  for x in [1401, 1400, 2100] { town.step_to(0, Point { x, y: 0 }) }
+  expect town.porters.map(porter => porter.at.x) == [1400, 0]
+}
+
+test "a pole isn't passed on in the step in which it was picked up" {
+  var town = small_town()
+  town.pick_up(0, :raft(0), 1)
+  town.step_to(0, Point { x: 600, y: 0 })
+  town.put_down(0, leg)
+  expect town.poles_at(leg) == 0
+
+  town.end_step()
+  town.put_down(0, leg)
+  expect town.poles_at(leg) == 1
 }
 
 test "two porters who want the same poles get only what's there" {
@@ -33,6 +60,7 @@ test "the river lifts the rafts, as far as the lowest house allows" {
   var town = small_town()
   town.pick_up(0, :raft(0), 1)
   town.step_to(0, Point { x: 600, y: 0 })
+  town.end_step()
   town.put_down(0, leg)
   town.lean(0, Point { x: 0, y: 1000 })
   town.flow_to(600)
