@@ -42,3 +42,39 @@ test "the town takes five steps a second at any frame rate, and none while it's 
   rate = each(12, 60, 144)
   expect [0.0, 1.0, 3.0].map(speed => steps_taken(rate, speed)) == [0, 50, 150]
 }
+
+// Lets the seasons run for a year. Returns the river's crest in meters, the fewest legs that the
+// town stood on, and how many seconds it all took.
+fn watch_a_year(edit world: World) -> (Int, Int, F64) {
+  (year, start) = (world.seasons.year, world.time)
+  var crest = 0, fewest_legs = Int.max_value()
+  while world.seasons.year == year {
+    world.advance(0.2)
+    if world.time - start > 600.0 { panic("year {year} is stuck in {world.seasons.season.name}") }
+    legs = world.valley.town.frame.joints.count(joint => joint.bearing.anchor is :bed(_))
+    (crest, fewest_legs) = (max(crest, world.valley.water() / meter), min(fewest_legs, legs))
+  }
+
+  (crest, fewest_legs, world.time - start)
+}
+
+test "left alone for six years, the page's own town rides out each flood and is reshuffled by it" {
+  set_time_limit(15m)
+  var world = World(Valley(1))
+  for expected_crest in [260, 180, 260, 100, 240, 260] {
+    street_before = copy world.valley.plan.street.houses
+    (crest, fewest_legs, seconds) = watch_a_year(edit world)
+    expect crest == expected_crest and 240.0 < seconds < 480.0
+    expect if crest == 100 { 50 < fewest_legs < 500 } else { 4 <= fewest_legs <= 5 }
+
+    (valley, street) = (world.valley, world.valley.plan.street.houses)
+    var places = Map<Int, point.Point>()
+    for id, at in valley.town.frame.positions() {
+      if valley.plan.house_on(id) is some(house) { places[house] = at }
+    }
+
+    expect street.filter_map(house => places.get(house)) == valley.town.frame.doorsteps
+    expect valley.spare_poles() == 50_000
+    expect List.filled_by(10_000, k => street[k] != street_before[k]).count(moved => moved) > 5000
+  }
+}

@@ -78,3 +78,10 @@ test "there are ten thousand doorsteps, all on the bank and above low water" {
   expect Set.of(all).size == 10_000
   expect all.all(at => 500 <= at.y and F32(at.y) / 100 < crest(F32(at.x) / 100))
 }
+
+test "houses that are side by side in the street are near each other on the bank" {
+  all = doorsteps(house_count)
+  gaps = List.filled_by(all.size - 1, k => F64(all[k + 1].minus(all[k]).length_squared()).sqrt())
+  expect gaps.sum() / F64(gaps.size) < 700.0
+  expect gaps.filter(gap => gap > 3500.0) == []
+}

@@ -85,3 +85,89 @@ test "all ten thousand houses become a few trees, and most settle at a new doors
   expect is_everyone_home(valley) and valley.spare_poles() == 50_000
   expect List.filled_by(10_000, k => valley.plan.street.houses[k] != k).count(moved => moved) > 5000
 }
+
+// ## Who settles beside whom
+
+// Houses whose weight came down one leg at the same moment.
+type Party = List<Int>
+
+// This follows the limbs that were really built, and not the groups that the plan had in mind.
+fn parties_now(valley: Valley) -> List<Party> {
+  var legs = List<Size>(), houses_by_leg = Map<Size, Party>()
+  for id, joint in valley.town.frame.joints {
+    legs.push(if joint.bearing.anchor is :joint(below) { legs[below] } else { id })
+    if valley.plan.house_on(id) is some(house) {
+      houses_by_leg.get_or_insert(legs[id], []).push(house)
+    }
+  }
+
+  houses_by_leg.values().filter(party => party.size > 1)
+}
+
+// The number of the doorstep that each house is standing on.
+fn homes_now(valley: Valley) -> List<Int> {
+  var numbers = Map<Point, Int>()
+  for number, at in valley.town.frame.doorsteps { numbers[at] = number }
+  house_positions(valley).map(at => numbers.get(at) else panic("a house isn't on a doorstep"))
+}
+
+// Each party fills a run of doorsteps with no stranger among them, and a house that moved has the
+// old doorstep of one that it sheltered with.
+fn check_neighbors(parties: Set<Party>, old_homes: [Int], homes: [Int]) {
+  var is_explained = List.filled_by(homes.size, house => homes[house] == old_homes[house])
+  for party in parties {
+    run = party.map(house => homes[house]).sorted()
+    expect run == List.filled_by(party.size, k => run[0] + k)
+
+    left_behind = Set.of(party.map(house => old_homes[house]))
+    for house in party {
+      if left_behind.has(homes[house]) { is_explained[house] = true }
+    }
+  }
+
+  expect is_explained.find(false) == none
+}
+
+// Holds the river at each level for a number of steps, and then lets it go down. The neighbors are
+// checked each time that the town settles. Returns how many houses end at a new doorstep.
+fn houses_moved_by(edit valley: Valley, drags: [(Level, Int)]) -> Int {
+  first_homes = homes_now(valley)
+  goals = drags.flat_map(((goal, steps)) => List.filled(steps, goal))
+  var homes = copy first_homes, parties = Set<Party>()
+  for step in 0..goals.size + 300 * steps_per_second {
+    valley.step(goals.get(step) else 0)
+    for party in parties_now(valley) { parties.add(party) }
+    if not valley.is_settled { continue }
+
+    old_homes = replace(edit homes, homes_now(valley))
+    check_neighbors(replace(edit parties, Set()), old_homes, homes)
+    if step >= goals.size { break }
+  }
+
+  expect valley.is_settled
+  List.filled_by(homes.size, house => homes[house] != first_homes[house]).count(moved => moved)
+}
+
+test "after a flood of the whole town, all who shared a leg settle side by side" {
+  set_time_limit(5m)
+  var valley = Valley(1)
+  expect houses_moved_by(edit valley, [(highest_flood, 700)]) > 5000
+}
+
+test "lesser floods move houses only among the few that they sheltered with" {
+  set_time_limit(120s)
+  var valley = Valley(each(1, 2), houses: 600)
+  expect houses_moved_by(edit valley, [(8 * meter, 200)]) == 0
+  for meters in [60, 100] {
+    expect houses_moved_by(edit valley, [(meters * meter, 400)]) > 0
+  }
+}
+
+test "a river that rises and falls several times parts nobody from their companions" (
+  seed: u8,
+  drags: [(Level, u8); 4],
+) {
+  set_time_limit(120s)
+  var valley = Valley(seed, houses: 150)
+  _ = houses_moved_by(edit valley, drags.map(((goal, steps)) => (goal, Int(steps))))
+}
