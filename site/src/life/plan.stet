@@ -36,10 +36,12 @@ pub fn Group.girth(self) -> F64 { F64(@patch.size).sqrt() }
 
 pub fn Group.shares_a_leg(self) -> Bool { @bond is :together | :parting }
 
-// `edition` changes whenever houses get different joints or doorsteps.
+// `draft` changes whenever houses get different joints, and `edition` whenever they get different
+// joints or doorsteps.
 pub type Plan {
   pub readonly groups: List<Group> = [],
   pub readonly street: Street,
+  pub readonly draft: Int = 0,
   pub readonly edition: Int = 0,
   rng: Rng,
 }
@@ -53,6 +55,7 @@ pub fn Plan.new(doorsteps: [Point], seed: Int) -> Plan {
 // Forgets the last flood's groups, and chooses new ones.
 pub fn Plan.draw_up(edit self, doorsteps: [Point]) {
   @groups.clear()
+  @draft += 1
   var left = doorsteps.size
   for trees in reverse 1..=doorsteps.size.ceil_div(@rng.between(2200, 2900)) {
     size = if trees == 1 { left } else { left * @rng.between(82, 118) / (100 * trees) }

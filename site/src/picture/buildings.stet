@@ -1,15 +1,15 @@
 // The houses and their limbs, in order from the back of the bank to the front.
 import gpu
 import graphics { RenderPass }
-import shading { Quad, Vec2, vec2 }
+import shading { Quad, Vec2, Vec4, vec2 }
 import ../life/plan { Plan }
 import ../life/valley { Valley }
-import ../rules/limb { Limb, poles_for }
+import ../rules/limb { Anchor, Limb, poles_for }
 import ./house
 import ./kites
 import ./light { Light }
 import ./paint { in_meters }
-import ./piece { Kind, Piece }
+import ./piece { Kind, Piece, Spot }
 
 const roof = vec2(0, 4)
 
@@ -18,19 +18,26 @@ data Slot { joint: u32, load: u32, house: Piece? }
 
 data Doorstep { at: Vec2, house: u32 }
 
-// The places are the joints and then the doorsteps, as of the last step and the one before.
+// The places are the joints and then the doorsteps, as of the last step and the one before. A pose
+// is the CPU's copy of them.
 pub type Buildings {
+  pose: List<Vec2>,
+  pose_before: List<Vec2>,
   pieces: gpu.Buffer<Piece>,
   places: gpu.Buffer<Vec2>,
   places_before: gpu.Buffer<Vec2>,
   doorsteps: gpu.Buffer<Doorstep>,
   flyers: gpu.Buffer<Piece>,
   far_to_near: List<Slot>,
+  draft: Int,
   edition: Int,
 }
 
-pub fn Buildings.new(valley: Valley) -> Buildings {
+pub fn Buildings.new(valley: Valley) -> Buildings { Buildings.coming_from(pose_of(valley), valley) }
+
+fn Buildings.coming_from(take pose_before: List<Vec2>, valley: Valley) -> Buildings {
   plan = valley.plan
+  pose = pose_of(valley)
   far_to_near = slots_of(plan)
   houses = far_to_near.filter_map(slot => slot.house)
   doorsteps = List.filled_by(plan.street.houses.size, k => Doorstep {
@@ -39,52 +46,75 @@ pub fn Buildings.new(valley: Valley) -> Buildings {
   })
 
   Buildings {
-    pieces: gpu.Buffer.of(pieces_of(valley, far_to_near)),
-    places: places_of(valley),
-    places_before: places_of(valley),
+    pieces: gpu.Buffer.of(pieces_of(valley, far_to_near, pose_before, pose)),
+    places: gpu.Buffer.of(pose),
+    places_before: gpu.Buffer.of(pose_before),
+    pose,
+    pose_before,
     doorsteps: gpu.Buffer.of(doorsteps),
     flyers: gpu.Buffer.of(houses.filter(piece => kites.is_flown_by(piece.houses))),
     far_to_near,
+    draft: plan.draft,
     edition: plan.edition,
   }
 }
 
 pub fn Buildings.update(edit self, valley: Valley) {
   if valley.plan.edition != @edition {
-    self = Buildings(valley)
+    // Houses trade doorsteps while they're on the move, but only get new joints when they're at
+    // rest.
+    has_same_joints = valley.plan.draft == @draft
+    self = if has_same_joints { Buildings.coming_from(@pose, valley) } else { Buildings(valley) }
     return
   }
 
-  @places_before = replace(edit @places, places_of(valley))
-  @pieces = gpu.Buffer.of(pieces_of(valley, @far_to_near))
+  @pose_before = replace(edit @pose, pose_of(valley))
+  @places_before = replace(edit @places, gpu.Buffer.of(@pose))
+  @pieces = gpu.Buffer.of(pieces_of(valley, @far_to_near, @pose_before, @pose))
 }
 
-fn places_of(valley: Valley) -> gpu.Buffer<Vec2> {
+fn pose_of(valley: Valley) -> List<Vec2> {
   var places = valley.joints.map(in_meters)
   for at in valley.town.frame.doorsteps { places.push(in_meters(at)) }
-  gpu.Buffer.of(places)
+  places
 }
 
-fn pieces_of(valley: Valley, far_to_near: [Slot]) -> List<Piece> {
+fn pieces_of(valley: Valley, far_to_near: [Slot], before: [Vec2], now: [Vec2]) -> List<Piece> {
   var pieces = List<Piece>()
   joints = valley.town.frame.joints
   for slot in far_to_near {
     joint = joints[slot.joint]
     if joint.spare.poles > 0 { pieces.push(spare_piece(joint.spare, slot, joints.size)) }
-    if joint.bearing.poles > 0 { pieces.push(bearing_piece(joint.bearing, slot, joints.size)) }
+
+    // The picture runs a step behind, so it may still need a limb that has no poles by now.
+    base = place_number(joint.bearing.anchor, joints.size)
+    if joint.bearing.poles > 0
+        or are_apart(before, base, slot.joint)
+        or are_apart(now, base, slot.joint) {
+      pieces.push(bearing_piece(joint.bearing, slot, joints.size))
+    }
+
     if slot.house is some(piece) { pieces.push(piece) }
   }
 
   pieces
 }
 
-fn bearing_piece(limb: Limb, slot: Slot, joint_count: Size) -> Piece {
-  (kind, base) = match limb.anchor {
-    :bed(doorstep) => (Kind.leg, u32(joint_count + doorstep))
-    :joint(below) => (Kind.bough, u32(below))
-  }
+fn are_apart(pose: [Vec2], one: u32, other: u32) -> Bool {
+  pose[one].x != pose[other].x or pose[one].y != pose[other].y
+}
 
-  Piece { kind, base, tip: slot.joint, houses: slot.load, poles: u32(limb.poles) }
+fn place_number(anchor: Anchor, joint_count: Size) -> u32 {
+  match anchor {
+    :bed(doorstep) => u32(joint_count + doorstep)
+    :joint(below) => u32(below)
+  }
+}
+
+fn bearing_piece(limb: Limb, slot: Slot, joint_count: Size) -> Piece {
+  kind = if limb.anchor is :bed(_) { Kind.leg } else { Kind.bough }
+  base = place_number(limb.anchor, joint_count)
+  Piece { kind, base, tip: slot.joint, houses: slot.load, poles: u32(max(limb.poles, 1)) }
 }
 
 fn spare_piece(limb: Limb, slot: Slot, joint_count: Size) -> Piece {
@@ -125,11 +155,7 @@ pub fn Buildings.draw(self, edit pass: RenderPass, between: F32, light: Light) {
     4,
     pieces.size,
     :premultiplied,
-    (number, k) => {
-      piece = pieces.items()[k]
-      base = place_of(piece.base, before, places, between)
-      piece.corner(number, base, place_of(piece.tip, before, places, between), light)
-    },
+    (number, k) => corner_of(pieces.items()[k], number, before, places, between, light),
     (_, spot, k) => pieces.items()[k].color_at(spot, light),
   )
 }
@@ -145,6 +171,18 @@ pub fn Buildings.draw_kites(self, edit pass: RenderPass, between: F32, light: Li
       kites.color_at(from_roof, flyer.houses, light)
     },
   )
+}
+
+inline fn corner_of(
+  piece: Piece,
+  number: Size,
+  before: gpu.Buffer<Vec2>,
+  now: gpu.Buffer<Vec2>,
+  between: F32,
+  light: Light,
+) -> (Vec4, Spot) {
+  base = place_of(piece.base, before, now, between)
+  piece.corner(number, base, place_of(piece.tip, before, now, between), light)
 }
 
 inline fn place_of(

@@ -18,7 +18,7 @@ import ./wildlife { Wildlife }
 
 // All that's kept on the GPU. It can be made again from the world at any time.
 pub type Scene {
-  buildings: Buildings,
+  pub readonly buildings: Buildings,
   people: People,
   fleet: Fleet,
   wildlife: Wildlife,
@@ -48,13 +48,17 @@ pub fn Scene.catch_up(edit self, valley: Valley) {
   @fleet.update(valley)
 }
 
+// The light, and the river's level, for a picture that's `height` pixels high.
+pub fn Scene.light(self, world: World, height: Int) -> Light {
+  water = mix(F32(@water_before), F32(@water), world.progress()) / meter
+  Light(world.time, world.camera.view(), world.camera.height / F32(height), water, world.rain)
+}
+
 // Things are drawn between where they were at the last two steps, so that they move smoothly.
 pub fn Scene.draw(self, canvas: HTMLCanvasElement, world: World) {
   var frame = Frame.new(canvas)
   between = world.progress()
-  water = mix(F32(@water_before), F32(@water), between) / meter
-  blur = world.camera.height / F32(frame.height)
-  light = Light(world.time, world.camera.view(), blur, water, world.rain)
+  light = @light(world, frame.height)
 
   behind = frame.render_to_texture(frame.width, frame.height, transparent, (edit pass) => {
     pass.camera = light.view

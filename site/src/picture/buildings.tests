@@ -1,0 +1,148 @@
+// These run the page's loop without a browser. On each frame they take the scene's own buffers
+// through the shader's own functions, to find where each thing would be drawn.
+import shading { Camera2d, Rgba }
+import ../rules/point { meter }
+import ../world { World }
+import ./scene { Scene }
+
+// Places that are this close, in meters, are the same but for rounding.
+const slack: F32 = 0.02
+
+// A house's porch reaches this far to each side at most.
+const porch: F32 = 2.8
+
+// A piece's quad. `origin` is where (0, 0) of the piece's own meters lands in the valley.
+data Drawn { piece: Piece, spot: Spot, origin: Vec2, across: Vec2, up: Vec2 }
+
+fn drawn(buildings: Buildings, piece: Piece, between: F32, light: Light) -> Drawn {
+  [(low_left, spot), (low_right, right), (high_left, high)] = List.filled_by(3, number => {
+    (clip, corner) =
+      corner_of(piece, number, buildings.places_before, buildings.places, between, light)
+    (light.view.top_left + vec2(1 + clip.x, 1 - clip.y) / 2 * light.view.size, corner)
+  }) else panic("there are three corners")
+
+  across = (low_right - low_left) / (right.at.x - spot.at.x)
+  up = (high_left - low_left) / (high.at.y - spot.at.y)
+  Drawn { piece, spot, origin: low_left - across * spot.at.x - up * spot.at.y, across, up }
+}
+
+// The places that can bear weight, sorted into squares of a meter.
+type Footing { squares: Map<(Int, Int), List<Vec2>> = Map() }
+
+fn square_of(at: Vec2) -> (Int, Int) { (at.x.to_int_clamped(), at.y.to_int_clamped()) }
+
+fn Footing.add(edit self, at: Vec2) { @squares.get_or_insert(square_of(at), []).push(at) }
+
+fn Footing.bears(self, at: Vec2) -> Bool {
+  [vec2(-1, -1), vec2(-1, 1), vec2(1, -1), vec2(1, 1)].any(way => {
+    @squares.get(square_of(at + way * slack)) is some(places)
+      and places.any(place => (place - at).length() < slack)
+  })
+}
+
+// The doorsteps, and the tips of all the limbs that can be traced down to one.
+fn footing_of(buildings: Buildings, all: [Drawn]) -> Footing {
+  var footing = Footing {}
+  for doorstep in buildings.doorsteps.items() { footing.add(doorstep.at) }
+  limbs = all.filter(one => one.piece.kind != :house and not one.piece.is_spare)
+  for limb in limbs.sorted_by(one => one.piece.tip) {
+    if footing.bears(limb.origin) { footing.add(limb.origin + limb.up * limb.spot.bundle.length) }
+  }
+
+  footing
+}
+
+const morning = Light(0.0, Camera2d { top_left: vec2(0, 0), size: vec2(1, -1) }, 0.01, 0, 0)
+
+fn Drawn.wall_color(self) -> Rgba { @piece.color_at(Spot { ..@spot, at: vec2(0, 0.8) }, morning) }
+
+// A house whose new doorstep is farther up the bank is up to 3.5% hazier.
+fn is_same_paint(one: Rgba, other: Rgba) -> Bool {
+  [one.r - other.r, one.g - other.g, one.b - other.b].all(gap => gap.abs() < 0.035)
+}
+
+// Each frame lasts `seconds`. `floors` has where each house was in the last one, and `colors` how
+// it looked in the first.
+type Film {
+  world: World,
+  scene: Scene,
+  seconds: F64,
+  floors: List<Vec2> = [],
+  colors: List<Rgba> = [],
+}
+
+fn Film.new(take valley: Valley, seconds: F64) -> Film {
+  Film { scene: Scene(valley), world: World(valley), seconds }
+}
+
+// Checks that each house is drawn once, supported, dry, in its own color and near where it was.
+fn Film.next_frame(edit self) {
+  @world.advance(@seconds)
+  @scene.catch_up(@world.valley)
+  (buildings, light) = (@scene.buildings, @scene.light(@world, 1000))
+  all = buildings.pieces.items().map(piece => drawn(buildings, piece, @world.progress(), light))
+  houses = all.filter(one => one.piece.kind == :house).sorted_by(one => one.piece.houses)
+  expect houses.size == @world.valley.town.frame.doorsteps.size
+  if @colors.is_empty() {
+    (@colors, @floors) = (houses.map(one => one.wall_color()), houses.map(one => one.origin))
+  }
+
+  // A house goes at 50 m a second at most. A frame that's nearly a step long can skip a step.
+  farthest = 50 * F32(if @seconds > 0.15 { @seconds + 0.2 } else { @seconds })
+  footing = footing_of(buildings, all)
+  for number, one in houses {
+    expect one.piece.houses == number
+    expect footing.bears(one.origin)
+    for edge in [one.origin - one.across * porch, one.origin + one.across * porch] {
+      expect edge.y > light.surface(edge.x)
+    }
+
+    expect is_same_paint(one.wall_color(), @colors[number])
+    expect (one.origin - replace(edit @floors[number], one.origin)).length() < farthest
+  }
+}
+
+fn Film.run_until(edit self, meters: Int, condition: fn(Valley) -> Bool) {
+  @world.grant(:hold_river(meters))
+  deadline = @world.time + 300.0
+  while not condition(@world.valley) and @world.time < deadline { @next_frame() }
+  expect condition(@world.valley)
+}
+
+// The river is let go while it's pressing on the lowest house, so the trades come at the worst
+// time.
+fn Film.flood_to(edit self, meters: Int) {
+  street = copy @world.valley.plan.street.houses
+  @run_until(260, now => now.water() >= meters * meter)
+  @run_until(0, now => now.is_settled)
+  expect @world.valley.plan.street.houses != street
+}
+
+test "a village is drawn supported, dry and in its own colors on every frame of two floods" {
+  set_time_limit(5m)
+  var film = Film(Valley(1, houses: 200), each(1.0 / 60.0, 0.07, 0.3))
+  for meters in [120, 80] { film.flood_to(meters) }
+}
+
+// Only here have divers been quick enough to take a house's last pole in the step that it landed.
+test "so is the whole town, in a flood that's cut short" {
+  set_time_limit(15m)
+  var film = Film(Valley(1), 0.07)
+  film.flood_to(60)
+}
+
+type Meters = Int where 0 <= it <= 260
+type FrameMilliseconds = Int where 16 <= it <= 300
+
+test "so is a village at any frame rate, however the river is dragged about" (
+  seed: u8,
+  frame: FrameMilliseconds,
+  drags: [(Meters, u8); 4],
+) {
+  set_time_limit(5m)
+  var film = Film(Valley(seed, houses: 60), F64(frame) / 1000.0)
+  for (meters, steps) in drags {
+    last_step = film.world.valley.town.steps + steps
+    film.run_until(meters, now => now.town.steps >= last_step)
+  }
+}
