@@ -22,7 +22,7 @@ pub type Wish =
 // What a drag has hold of.
 type Grip = river | view
 
-// The house is going `from` one place `to` another in the course of this step.
+// The camera goes after the house, `from` one place `to` another in the course of this step.
 pub data Followed { house: Int, joint: Size, from: Vec2, to: Vec2 }
 
 // `unspent` is the part of a tick that has passed since the last one.

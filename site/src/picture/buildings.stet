@@ -29,6 +29,7 @@ pub type Buildings {
   doorsteps: gpu.Buffer<Doorstep>,
   flyers: gpu.Buffer<Piece>,
   far_to_near: List<Slot>,
+  joints_by_house: List<u32>,
   draft: Int,
   edition: Int,
 }
@@ -40,6 +41,9 @@ fn Buildings.coming_from(take pose_before: List<Vec2>, valley: Valley) -> Buildi
   pose = pose_of(valley)
   far_to_near = slots_of(plan)
   houses = far_to_near.filter_map(slot => slot.house)
+  var joints_by_house = List.filled(houses.size, u32(0))
+  for piece in houses { joints_by_house[piece.houses] = piece.tip }
+
   doorsteps = List.filled_by(plan.street.houses.size, k => Doorstep {
     at: in_meters(valley.town.frame.doorsteps[k]),
     house: u32(plan.street.houses[k]),
@@ -54,6 +58,7 @@ fn Buildings.coming_from(take pose_before: List<Vec2>, valley: Valley) -> Buildi
     doorsteps: gpu.Buffer.of(doorsteps),
     flyers: gpu.Buffer.of(houses.filter(piece => kites.is_flown_by(piece.houses))),
     far_to_near,
+    joints_by_house,
     draft: plan.draft,
     edition: plan.edition,
   }
@@ -71,6 +76,11 @@ pub fn Buildings.update(edit self, valley: Valley) {
   @pose_before = replace(edit @pose, pose_of(valley))
   @places_before = replace(edit @places, gpu.Buffer.of(@pose))
   @pieces = gpu.Buffer.of(pieces_of(valley, @far_to_near, @pose_before, @pose))
+}
+
+pub fn Buildings.floor_of(self, number: Int, between: F32) -> Vec2 {
+  joint = @joints_by_house[number]
+  @pose_before[joint].mix(@pose[joint], between)
 }
 
 fn pose_of(valley: Valley) -> List<Vec2> {

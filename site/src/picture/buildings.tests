@@ -100,6 +100,11 @@ fn Film.next_frame(edit self) {
     expect is_same_paint(one.wall_color(), @colors[number])
     expect (one.origin - replace(edit @floors[number], one.origin)).length() < farthest
   }
+
+  if @world.followed is some(followed) {
+    in_ring = @scene.ring_floor(followed, @world.progress())
+    expect (in_ring - @floors[followed.house]).length() < slack
+  }
 }
 
 fn Film.run_until(edit self, meters: Int, condition: fn(Valley) -> Bool) {
@@ -129,6 +134,20 @@ test "so is the whole town, in a flood that's cut short" {
   set_time_limit(15m)
   var film = Film(Valley(1), 0.07)
   film.flood_to(60)
+}
+
+test "a followed house stays on its limb, at whatever moment it's chosen" {
+  set_time_limit(5m)
+  var film = Film(Valley(1, houses: 200), each(1.0 / 60.0, 0.3))
+  film.run_until(260, now => now.water() >= 80 * meter)
+  film.world.grant(:hold_river(0))
+  for house in 0..200 {
+    film.world.grant(:follow(house))
+    for _ in 0..7 { film.next_frame() }
+  }
+
+  film.run_until(0, now => now.is_settled)
+  film.run_until(20, now => now.water() == 20 * meter)
 }
 
 type Meters = Int where 0 <= it <= 260

@@ -1,10 +1,10 @@
 // Draws the valley, from far to near.
 import browser
 import graphics { Frame }
-import shading { mix, transparent }
+import shading { Vec2, mix, transparent }
 import ../life/valley { Valley }
 import ../rules/point { meter }
-import ../world { World }
+import ../world { Followed, World }
 import ./boats { Fleet }
 import ./buildings { Buildings }
 import ./land
@@ -54,6 +54,11 @@ pub fn Scene.light(self, world: World, height: Int) -> Light {
   Light(world.time, world.camera.view(), world.camera.height / F32(height), water, world.rain)
 }
 
+// Where a followed house is drawn for a second time, inside its ring.
+pub fn Scene.ring_floor(self, followed: Followed, between: F32) -> Vec2 {
+  @buildings.floor_of(followed.house, between)
+}
+
 // Things are drawn between where they were at the last two steps, so that they move smoothly.
 pub fn Scene.draw(self, canvas: HTMLCanvasElement, world: World) {
   var frame = Frame.new(canvas)
@@ -79,7 +84,7 @@ pub fn Scene.draw(self, canvas: HTMLCanvasElement, world: World) {
     @people.draw(edit pass, between, light)
     @fleet.draw(edit pass, between, light)
     if world.followed is some(followed) {
-      markers.draw_ring(edit pass, u32(followed.house), followed.place(between), light)
+      markers.draw_ring(edit pass, u32(followed.house), @ring_floor(followed, between), light)
     }
 
     if world.seasons.season == :by_hand {
