@@ -13,6 +13,7 @@ fn checked_step(edit valley: Valley, goal: Level) {
   before = house_positions(valley)
   porters = valley.town.porters.map(porter => porter.at)
   valley.step(goal)
+  if valley.joints != valley.town.frame.positions() { panic("the valley's joints are out of date") }
   for id, porter in valley.town.porters {
     if not porter.at.is_within(7 * meter, porters[id]) { panic("porter {id} leapt") }
   }

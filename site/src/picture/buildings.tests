@@ -121,6 +121,12 @@ fn Film.flood_to(edit self, meters: Int) {
   @run_until(260, now => now.water() >= meters * meter)
   @run_until(0, now => now.is_settled)
   expect @world.valley.plan.street.houses != street
+
+  // Each house comes down on the mat that's in its own color.
+  for _ in 0..30 { @next_frame() }
+  for mat in @scene.buildings.doorsteps.items() {
+    expect (@floors[mat.house] - mat.at).length() < slack
+  }
 }
 
 test "a village is drawn supported, dry and in its own colors on every frame of two floods" {
