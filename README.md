@@ -13,7 +13,7 @@ It's written in Stet, and needs a browser that has WebGPU.
 
 ## What you can do
 
-Left alone, a year takes about six minutes.
+Left alone, a year takes between four and eight minutes.
 
 | To | Use | Keys |
 |-|-|-|
@@ -29,35 +29,58 @@ Left alone, a year takes about six minutes.
 A limb is a bundle of poles, and one that's twice as long takes four times as many. That's why
 sharing pays. Each house sits on a joint, and so does each fork of a tree.
 
-**These are proved,** for calls that don't panic. They're in site/src/rules, whose types no other
-code can change except through their methods.
+**These are proved,** for calls that don't panic. They're claims in site/src/rules, whose types no
+other code can change except through their methods. Those on who moves the clock are in
+life/valley.stet and app.stet.
 
 - **The timber never changes.** The poles that are standing, on rafts and being carried always add
   up to what the town began with.
 - **Every pole is carried.** Poles pass only between a porter and a raft or limb that's within 4 m of
-  them, and a porter moves at most 7 m at a time. A limb may lean, or move with the joint that it's
-  tied to, but its poles stay on the same anchor.
+  them. A stride moves one porter and nothing else, and a handover moves only the poles. A limb may
+  lean, or move with the joint that it's tied to, but its poles stay on the same anchor. How fast it
+  leans is only tested, as is the point at which a raft or a half-built limb is reached.
+- **Carrying takes time.** In one step of the town's clock, a porter goes at most 7 m, and can't put
+  down a pole that they've just picked up. The clock moves once in twelve ticks, and only
+  `World.advance` runs those. That this comes to five steps a second is only tested.
 - **Every joint has support reaching the riverbed,** through a chain of limbs that each have enough
   poles for their length, and that ends on a doorstep.
-- **The water never catches anyone.** It stays at least a meter below every joint. It does go to the
-  level that it's asked for whenever that's safe.
-- **A trade of doorsteps loses no house and doubles none,** and each of the two parties stays together.
+- **The water stays at least a meter below every joint.** The town's river goes to the level that
+  it's asked for, or else to exactly a meter below the top of a leg. That the seasons and the visitor's
+  hand ask for the right level is only tested.
+- **One trade of doorsteps loses no house and doubles none,** and each of its two parties stays
+  together. That those are the houses that sheltered together is only tested.
+
+The proofs stop at joints. That each house has a joint of its own, and is drawn there, is only tested.
+
+**These are checked as it runs,** and would be a panic: that the town can be laid out afresh when it
+settles, that a spare limb is aimed at a doorstep or an earlier joint, that a trade is within the
+street, and that numbers and indexes are in range.
 
 **These are only tested.**
 
-- The town gets anywhere at all: it reaches the highest flood, becomes a few trees and comes home,
-  with each house on its own doorstep. That's tried once at full size, and a village is tried with
-  the river dragged about at random.
-- Nobody shares until timber runs short, no house leaps, and a great flood moves most houses.
-- Each house has a joint of its own, the doorsteps are on the bank, and porters fill their orders.
-- The picture and the page. Tests look in it for the sky, water, houses, stilts, trunks, doorsteps,
-  rafts, porters, canoes, fish, birds, kites, lit windows and both markers, and read the figures.
+- The town gets anywhere at all: it reaches each crest, shares legs and comes home, with each house
+  on its own doorstep and most on a new one. The page's own town is left alone for six years, and a
+  village is tried with the river dragged about at random.
+- Houses whose weight came down one leg settle side by side, with no stranger among them, and one
+  that moves takes the doorstep of a house that it sheltered with. That's tried for one flood at full
+  size, and for lesser and random floods of a village.
+- On every frame, between steps and through trades, each house is drawn once, in its own color, with
+  its floor above the waves, and on a doorstep or on drawn limbs that lead down to one. A followed
+  house is drawn in the same place. That's tried for one 60 m flood at full size, and for villages at
+  many frame rates. These tests run the shader's functions on the CPU, over the scene's real buffers,
+  so they leave out the calls that hand those to the GPU.
+- Nobody shares until timber runs short, and no house leaps.
+- The doorsteps are on the bank, each near the next, and porters fill their orders.
+- The finished picture and the page. Tests look in it for the sky, water, houses, stilts, trunks,
+  doorsteps, rafts, porters, canoes, fish, birds, kites, lit windows and both markers, and read the
+  figures.
 
 **These were only looked at:** laundry, smoke, lanterns, divers, rain, rainbows and reflections. It
 has only been drawn by a software GPU, so its frame rate on a real one is unknown.
 
 A porter isn't held to the timber, and may cross a little air when a limb goes from under them. The
-rafts, canoes and houses themselves aren't counted as timber.
+rafts, canoes and houses themselves aren't counted as timber. The picture runs a step behind, so a
+pole that's just been taken may still be drawn under its house for that step.
 
 ## The code
 
