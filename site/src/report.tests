@@ -23,3 +23,19 @@ test "the report follows a village from its doorsteps into one tree" {
   world.grant(:hold_river(0))
   expect Report.of(world).story().starts_with("The houses climb down")
 }
+
+const one_tick = 1.0 / 60.0
+
+// The next plan has a tree more than this one, and so a joint fewer.
+test "the house on the last joint can be followed through the moment that the town settles" {
+  var world = World(Valley(6, houses: 2500))
+  last_joint = world.valley.joints.size - 1
+  world.grant(:follow(world.valley.plan.house_on(last_joint) else panic("forks come first")))
+  world.grant(:hold_river(1))
+  while world.valley.is_settled { world.advance(one_tick) }
+  world.grant(:hold_river(0))
+  while not world.valley.is_settled { world.advance(one_tick) }
+
+  expect world.valley.joints.size == last_joint
+  expect Report.of(world).household == "Otter House, no. 2,500, is at its doorstep."
+}
