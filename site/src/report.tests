@@ -39,3 +39,25 @@ test "the house on the last joint can be followed through the moment that the to
   expect world.valley.joints.size == last_joint
   expect Report.of(world).household == "Otter House, no. 2,500, is at its doorstep."
 }
+
+type Meters = Int where 0 <= it <= 260
+
+test "what's said of a house on any tick doesn't depend on when it was chosen" (
+  seed: u8,
+  house: u8,
+  meters: Meters,
+  steps: u8,
+) {
+  set_time_limit(120s)
+  var world = World(Valley(seed, houses: 40))
+  world.grant(:follow(house))
+  world.grant(:hold_river(meters))
+  while world.valley.town.steps < steps or not world.valley.is_settled {
+    if world.valley.town.steps == steps { world.grant(:hold_river(0)) }
+    world.advance(one_tick)
+
+    var newcomer = copy world
+    newcomer.grant(:follow(house))
+    expect Report.of(world).household == Report.of(newcomer).household
+  }
+}
