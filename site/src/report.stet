@@ -2,7 +2,7 @@
 import ./life/seasons { Season }
 import ./life/valley { Valley }
 import ./rules/point { meter }
-import ./world { Followed, World }
+import ./world { World }
 
 const families: List<Text> = [
   "Heron", "Reed", "Otter", "Teal", "Sedge", "Minnow", "Willow", "Egret", "Loach", "Alder",
@@ -50,20 +50,19 @@ pub fn Report.of(world: World) -> Report {
     spare: valley.spare_poles(),
     is_settled: valley.is_settled,
     has_run_short: valley.thrift > 0.0,
-    household: world.followed.map(followed => describe(followed, valley)),
+    household: world.followed.map(followed => describe(followed.house, valley)),
   }
 }
 
-fn describe(followed: Followed, valley: Valley) -> Text {
-  groups = valley.plan.groups
-  var party = followed.joint
+fn describe(house: Int, valley: Valley) -> Text {
+  (groups, joint) = (valley.plan.groups, valley.plan.joint_of(house))
+  var party = joint
   while groups[party].parent is some(fork) and groups[fork].shares_a_leg() { party = fork }
 
-  doorstep = valley.town.frame.doorsteps[groups[followed.joint].patch.first]
-  lift = (valley.joints[followed.joint].y - doorstep.y) / meter
+  doorstep = valley.town.frame.doorsteps[groups[joint].patch.first]
+  lift = (valley.joints[joint].y - doorstep.y) / meter
   others = groups[party].patch.size - 1
-  name =
-    "{families[followed.house % families.size]} House, no. {(followed.house + 1).with_commas()},"
+  name = "{families[house % families.size]} House, no. {(house + 1).with_commas()},"
   if others == 1 { return "{name} shares its legs with a neighbor." }
   if others > 1 {
     return "{name} shares its legs with {others.with_commas()} others."

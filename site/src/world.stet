@@ -23,7 +23,7 @@ pub type Wish =
 type Grip = river | view
 
 // The camera goes after the house, `from` one place `to` another in the course of this step.
-pub data Followed { house: Int, joint: Size, from: Vec2, to: Vec2 }
+pub data Followed { house: Int, from: Vec2, to: Vec2 }
 
 // `unspent` is the part of a tick that has passed since the last one.
 pub type World {
@@ -140,9 +140,8 @@ fn World.house_near(self, place: Vec2) -> Int? {
 }
 
 fn World.find(self, house: Int) -> Followed {
-  joint = @valley.plan.joint_of(house)
-  at = in_meters(@valley.joints[joint])
-  Followed { house, joint, from: at, to: at }
+  at = in_meters(@valley.joints[@valley.plan.joint_of(house)])
+  Followed { house, from: at, to: at }
 }
 
 pub fn Followed.place(self, progress: F32) -> Vec2 { @from.mix(@to, progress) }
