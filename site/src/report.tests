@@ -24,6 +24,16 @@ test "the report follows a village from its doorsteps into one tree" {
   expect Report.of(world).story().starts_with("The houses climb down")
 }
 
+test "houses that are left high above a lowered river are still said to be climbing down" {
+  var world = World(Valley(1, houses: 100))
+  for meters in [100, 3] {
+    world.grant(:hold_river(meters))
+    while world.valley.water() != meters * meter { world.advance(0.2) }
+  }
+
+  expect Report.of(world).story().starts_with("The houses climb down")
+}
+
 const one_tick = 1.0 / 60.0
 
 // The next plan has a tree more than this one, and so a joint fewer.

@@ -29,3 +29,11 @@ test "taking hold of a low river and letting it go doesn't skip a year" {
   seasons.step(0, true)
   expect (seasons.season, seasons.year) == (:dry, 1)
 }
+
+test "a river that has come down to where it was pulled goes on ebbing once it's let go" {
+  var seasons = Seasons()
+  seasons.hold_at(5000)
+  for water in [5400, 5200, 5000, 5000] { seasons.step(water, false) }
+  seasons.let_run(5000, false)
+  expect seasons.season == :ebb
+}
