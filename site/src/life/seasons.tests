@@ -37,3 +37,32 @@ test "a river that has come down to where it was pulled goes on ebbing once it's
   seasons.let_run(5000, false)
   expect seasons.season == :ebb
 }
+
+// A river with no town to wait for, which goes toward the goal at a meter a step.
+fn flow(edit seasons: Seasons, edit water: Int) {
+  seasons.step(water, water == 0)
+  water = Int(seasons.goal).clamp(water - meter, water + meter)
+}
+
+type Pull = Int where -99 <= it <= 99
+
+test "a river that's handed back goes on as it was pulled, or else as it was going" (
+  was_ebbing: Bool,
+  meters: Pull,
+  steps_held: u8,
+) {
+  var seasons = Seasons(), water = 0
+  while water < 130 * meter { flow(edit seasons, edit water) }
+  while was_ebbing and (seasons.season != :ebb or water > 130 * meter) {
+    flow(edit seasons, edit water)
+  }
+
+  seasons.hold_at(water + meters * meter)
+  for _ in 0..steps_held { flow(edit seasons, edit water) }
+  left_at = water
+  seasons.let_run(water, false)
+  flow(edit seasons, edit water)
+
+  should_fall = if meters == 0 { was_ebbing } else { meters < 0 }
+  expect if should_fall { water < left_at } else { water > left_at }
+}
