@@ -21,6 +21,7 @@ pub data Report {
   standing: Int,
   carried: Int,
   spare: Int,
+  is_falling: Bool,
   is_settled: Bool,
   has_run_short: Bool,
   household: Text?,
@@ -48,6 +49,7 @@ pub fn Report.of(world: World) -> Report {
     standing,
     carried: town.porters.sum(porter => Int(porter.load)),
     spare: valley.spare_poles(),
+    is_falling: world.seasons.is_falling,
     is_settled: valley.is_settled,
     has_run_short: valley.thrift > 0.0,
     household: world.followed.map(followed => describe(followed.house, valley)),
@@ -81,7 +83,7 @@ pub table season_name(season: Season) -> Str {
 
 pub fn Report.story(self) -> Str {
   if @is_settled { return "Ten thousand houses, each on its doorstep." }
-  if @season == :ebb or @goal < @water or (@goal == 0 and @season == :by_hand) {
+  if @is_falling {
     return "The houses climb down, to settle beside those they sheltered with."
   }
 

@@ -80,11 +80,11 @@ pub fn World.river_setting(self) -> Int {
 
 pub fn World.grant(edit self, wish: Wish) {
   match wish {
-    :hold_river(meters) => @seasons.hold_at(meters * meter)
-    :nudge_river(meters) => @seasons.hold_at(@river_setting() + meters * meter)
+    :hold_river(meters) => @hold_river(meters * meter)
+    :nudge_river(meters) => @hold_river(@river_setting() + meters * meter)
     :toggle_seasons if @seasons.season == :by_hand =>
       @seasons.let_run(@valley.water(), @valley.is_settled)
-    :toggle_seasons => @seasons.hold_at(@valley.water())
+    :toggle_seasons => @hold_river(@valley.water())
     :drag(place, by) => @drag(place, by)
     :let_go => @grip = none
     :pan(by) => @pan(by)
@@ -97,6 +97,8 @@ pub fn World.grant(edit self, wish: Wish) {
     }
   }
 }
+
+fn World.hold_river(edit self, level: Int) { @seasons.hold_at(level, @valley.water()) }
 
 // A drag that starts up or down takes hold of the river. Close up, it has to start at the surface,
 // so that others can move the view.
@@ -112,7 +114,7 @@ fn World.drag(edit self, place: Vec2, by: Vec2) {
   }
 
   if @grip == Grip.river {
-    @seasons.hold_at((@camera.point_under(place).y * meter).to_int_clamped())
+    @hold_river((@camera.point_under(place).y * meter).to_int_clamped())
   } else {
     @pan(by)
   }

@@ -11,11 +11,12 @@ const high_water_steps = 85 * steps_per_second
 const crests = [260, 180, 260, 100, 240]
 
 // `age` counts the steps since the season began. The first dry season is nearly over, so that a
-// visitor soon has something to watch.
+// visitor soon has something to watch. A river that's held still `is_falling` if it was before.
 pub type Seasons {
   pub readonly season: Season = :dry,
   pub readonly goal: Level = 0,
   pub readonly year: Int = 1,
+  pub readonly is_falling: Bool = false,
   age: Int = dry_steps - 4 * steps_per_second,
 }
 
@@ -42,18 +43,21 @@ pub fn Seasons.step(edit self, water: Int, is_settled: Bool) {
   }
 }
 
-pub fn Seasons.hold_at(edit self, level: Int) {
-  @begin(:by_hand)
+pub fn Seasons.hold_at(edit self, level: Int, water: Int) {
+  @season = :by_hand
   @aim_at(level)
+  if @goal != water { @is_falling = @goal < water }
 }
 
 // The year goes on from wherever the river was left, in the direction that it was being pulled.
 pub fn Seasons.let_run(edit self, water: Int, is_settled: Bool) {
   if @season != :by_hand { return }
-  @begin(if is_settled { :dry } else if @goal < water or @goal == 0 { :ebb } else { :rains })
+  @begin(if is_settled { :dry } else if @is_falling { :ebb } else { :rains })
   @aim_at(water)
 }
 
 fn Seasons.aim_at(edit self, level: Int) { @goal = level.clamp(0, highest_flood) }
 
-fn Seasons.begin(edit self, season: Season) { (@season, @age) = (season, 0) }
+fn Seasons.begin(edit self, season: Season) {
+  (@season, @age, @is_falling) = (season, 0, season == :ebb)
+}

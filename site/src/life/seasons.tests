@@ -11,20 +11,20 @@ test "a year goes from dry weather to a flood and back" {
 
 test "a river that's held stays put, and goes on the same way once it's let go" {
   var seasons = Seasons()
-  seasons.hold_at(99_999)
+  seasons.hold_at(99_999, 5000)
   for _ in 0..1000 { seasons.step(5000, false) }
   expect seasons.goal == 26_000
   seasons.let_run(5000, false)
   expect seasons.season == :rains
 
-  seasons.hold_at(-7)
+  seasons.hold_at(-7, 5000)
   seasons.let_run(5000, false)
   expect (seasons.season, seasons.goal) == (:ebb, 5000)
 }
 
 test "taking hold of a low river and letting it go doesn't skip a year" {
   var seasons = Seasons()
-  seasons.hold_at(0)
+  seasons.hold_at(0, 0)
   seasons.let_run(0, true)
   seasons.step(0, true)
   expect (seasons.season, seasons.year) == (:dry, 1)
@@ -32,7 +32,7 @@ test "taking hold of a low river and letting it go doesn't skip a year" {
 
 test "a river that has come down to where it was pulled goes on ebbing once it's let go" {
   var seasons = Seasons()
-  seasons.hold_at(5000)
+  seasons.hold_at(5000, 5400)
   for water in [5400, 5200, 5000, 5000] { seasons.step(water, false) }
   seasons.let_run(5000, false)
   expect seasons.season == :ebb
@@ -57,7 +57,7 @@ test "a river that's handed back goes on as it was pulled, or else as it was goi
     flow(edit seasons, edit water)
   }
 
-  seasons.hold_at(water + meters * meter)
+  seasons.hold_at(water + meters * meter, water)
   for _ in 0..steps_held { flow(edit seasons, edit water) }
   left_at = water
   seasons.let_run(water, false)
