@@ -97,6 +97,19 @@ test "the river can be set by a drag, the slider or the keys, and handed back to
   expect tab.attribute("Let the seasons run", "aria-pressed") == "true"
 }
 
+test "an arrow key that's held on the slider moves it a meter each time that it repeats" {
+  set_time_limit(5m)
+  tab = open_town()
+  tab.set_frame_rate(60)
+  for _ in 0..20 {
+    tab.press_in("River", "right")
+    wait(33ms)
+  }
+
+  wait(500ms)
+  expect tab.value("River") == "20"
+}
+
 test "the page counts the timber, and names a house that's tapped" {
   set_time_limit(5m)
   tab = open_town()
