@@ -110,6 +110,21 @@ test "an arrow key that's held on the slider moves it a meter each time that it 
   expect tab.value("River") == "20"
 }
 
+test "the slider stays wherever it's put, at every moment and any frame rate" {
+  set_time_limit(5m)
+  tab = open_town()
+  for frames_a_second in [4, 25, 60] {
+    tab.set_frame_rate(frames_a_second)
+    for meters in ["260", "0", "77"] {
+      tab.type("River", meters)
+      for _ in 0..30 {
+        expect tab.value("River") == meters
+        wait(10ms)
+      }
+    }
+  }
+}
+
 test "the page counts the timber, and names a house that's tapped" {
   set_time_limit(5m)
   tab = open_town()
