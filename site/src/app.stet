@@ -51,9 +51,10 @@ task play {
 
     graphics.resize_to_display(canvas)
     world.camera.aspect = F32(canvas.width) / F32(max(canvas.height, 1))
-    for wish in controls.take_wishes() { world.grant(wish) }
+    wishes = controls.take_wishes()
+    for wish in wishes { world.grant(wish) }
     world.advance(seconds, speed: controls.speed)
-    if @latest is none or now - reported_at > 200.0 {
+    if @latest is none or not wishes.is_empty() or now - reported_at > 200.0 {
       (@latest, reported_at) = (Report.of(world), now)
     }
 

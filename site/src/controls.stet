@@ -44,6 +44,10 @@ var listener = shortcuts.Listener()
 
 pub live speed = if @is_paused { 0.0 } else if @is_hurrying { 3.0 } else { 1.0 }
 
+// A level that has been asked for since the last frame, and so isn't in the report yet.
+live wished_level =
+  @wishes.filter_map(wish => if wish is :hold_river(meters) { meters } else { none }).last()
+
 pub fn take_wishes() -> List<Wish> { replace(edit @wishes, []) }
 
 pub fn press_key(event: KeyEvent) {
@@ -103,6 +107,8 @@ pub view Picture(on.ready: HTMLCanvasElement) {
 }
 
 pub view Toolbar(report: Report) {
+  level = @wished_level else report.goal
+
   <div class="toolbar panel">
     <label>
       "River"
@@ -110,7 +116,7 @@ pub view Toolbar(report: Report) {
         type="range"
         min="0"
         max={highest_flood / meter}
-        value={report.goal}
+        value={level}
         on.input={@wishes.push(:hold_river(value))}
         on.keydown={if event.key.starts_with("Arrow") { event.stop_propagation() }}
       />
