@@ -125,6 +125,23 @@ test "the slider stays wherever it's put, at every moment and any frame rate" {
   }
 }
 
+fn are_seasons_running(tab: BrowserTab) -> Bool {
+  wait(500ms)
+  tab.attribute("Let the seasons run", "aria-pressed") == "true"
+}
+
+test "the last finger of a pinch doesn't take hold of the river" {
+  set_time_limit(5m)
+  tab = open_town()
+  tab.finger_down(css("canvas"), 380.0, 300.0)
+  tab.finger_down(css("canvas"), 420.0, 300.0, finger: 2)
+  tab.finger_move(css("canvas"), 360.0, 300.0)
+  tab.finger_up(finger: 2)
+  tab.finger_move(css("canvas"), 360.0, 298.0)
+  tab.finger_up()
+  expect are_seasons_running(tab)
+}
+
 test "the page counts the timber, and names a house that's tapped" {
   set_time_limit(5m)
   tab = open_town()

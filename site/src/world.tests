@@ -18,6 +18,13 @@ test "close up, a drag away from the surface leaves the river alone" {
   expect (world.seasons.season, world.camera.center.y) == (:dry, 130)
 }
 
+test "zoomed out, a drag takes hold of the river from anywhere" {
+  var world = small_world()
+  world.grant(:zoom(vec2(0.5, 0.5), 0.5))
+  world.grant(:drag(vec2(0.5, 0.75), vec2(0, -0.02)))
+  expect (world.seasons.season, world.seasons.goal) == (:by_hand, 10_500)
+}
+
 test "the camera stays with a house through a flood, and on to its new doorstep" {
   var world = small_world()
   world.grant(:follow(42))
