@@ -142,6 +142,33 @@ test "the last finger of a pinch doesn't take hold of the river" {
   expect are_seasons_running(tab)
 }
 
+test "a pinch never sets the river, however it ends, and the next drag does" {
+  set_time_limit(5m)
+  (tab, canvas) = (open_town(), css("canvas"))
+  tab.click("Pause")
+  for fingers in [2, 3] {
+    for last in 1..=fingers {
+      for slip in [-40.0, 3.0] {
+        for finger in 1..=fingers {
+          tab.finger_down(canvas, 100.0 * F64(finger), 300.0, finger: finger)
+        }
+
+        for finger in 1..=fingers {
+          if finger != last { tab.finger_up(finger: finger) }
+        }
+
+        tab.finger_move(canvas, 100.0 * F64(last), 300.0 + slip, finger: last)
+        tab.finger_up(finger: last)
+        expect are_seasons_running(tab)
+      }
+    }
+  }
+
+  tab.finger_down(canvas, 100.0, 300.0)
+  tab.finger_move(canvas, 100.0, 260.0)
+  expect not are_seasons_running(tab)
+}
+
 test "the page counts the timber, and names a house that's tapped" {
   set_time_limit(5m)
   tab = open_town()

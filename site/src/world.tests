@@ -25,6 +25,26 @@ test "zoomed out, a drag takes hold of the river from anywhere" {
   expect (world.seasons.season, world.seasons.goal) == (:by_hand, 10_500)
 }
 
+test "after any zooms, an upward drag sets the river unless it's close up and off the surface" (
+  zooms_in: [Bool; 4],
+  meters_above: u8,
+) {
+  var world = small_world()
+  first_height = world.camera.height
+  for is_in in zooms_in {
+    world.grant(:zoom(vec2(0.5, 0.75), if is_in { 1.25 } else { 0.8 }))
+  }
+
+  view = world.camera.view()
+  (start, by) =
+    (vec2(0.5, (F32(meters_above) + 0.5 - view.top_left.y) / view.size.y), vec2(0, -0.02))
+  world.grant(:drag(start + by, by))
+
+  is_close_up = -view.size.y < first_height - 1
+  is_at_surface = F32(meters_above) + 0.5 < -view.size.y / 20
+  expect (world.seasons.season == :by_hand) == (is_at_surface or not is_close_up)
+}
+
 test "the camera stays with a house through a flood, and on to its new doorstep" {
   var world = small_world()
   world.grant(:follow(42))
