@@ -13,7 +13,7 @@ const closest: F32 = 45
 pub type Camera {
   pub readonly center: Vec2 = vec2(0, 105),
   pub readonly height: F32 = 400,
-  pub readonly is_zoomed: Bool = false,
+  is_zoomed: Bool = false,
   pub aspect: F32 = 1.6,
   wanted_height: F32 = 400,
 }
@@ -27,6 +27,13 @@ pub fn Camera.view(self) -> Camera2d {
 
 pub fn Camera.point_under(self, place: Vec2) -> Vec2 { @view().top_left + place * @view().size }
 
+fn height_to_frame(skyline: F32) -> F32 { max((skyline - floor) * 1.08 + 85, 400) }
+
+// Whether it's zoomed in from the view of the whole town, by more than rounding.
+pub fn Camera.is_close_up(self, skyline: F32) -> Bool {
+  @is_zoomed and @wanted_height < height_to_frame(skyline) * 0.99
+}
+
 pub fn Camera.glide(edit self, seconds: F32, skyline: F32, subject: Vec2?) {
   if @is_zoomed {
     @height = mix(@height, @wanted_height, 1 - exp(-seconds * 2))
@@ -34,7 +41,7 @@ pub fn Camera.glide(edit self, seconds: F32, skyline: F32, subject: Vec2?) {
   } else {
     ease = 1 - exp(-seconds * 1.2)
     bottom = mix(@center.y - @height / 2, floor, ease)
-    @height = mix(@height, max((skyline - floor) * 1.08 + 85, 400), ease)
+    @height = mix(@height, height_to_frame(skyline), ease)
     @center.y = bottom + @height / 2
   }
 

@@ -40,6 +40,7 @@ var wishes: List<Wish> = []
 var is_paused = false
 var is_hurrying = false
 var pointers = gestures.Pointers.new()
+var is_pinching = false
 var listener = shortcuts.Listener()
 
 pub live speed = if @is_paused { 0.0 } else if @is_hurrying { 3.0 } else { 1.0 }
@@ -74,9 +75,15 @@ fn fraction(x: F64, y: F64, event: PointerEvent) -> Vec2 {
   vec2(F32(x / max(event.width, 1.0)), F32(y / max(event.height, 1.0)))
 }
 
+// A pinch lasts until its last finger has gone.
+fn press(event: PointerEvent) {
+  @pointers.press(event)
+  @is_pinching = @pointers.count() > 1
+}
+
 fn pass_on(motion: Motion, event: PointerEvent) {
   (place, by) = (fraction(motion.x, motion.y, event), fraction(motion.dx, motion.dy, event))
-  if motion.pointer_count == 1 {
+  if motion.pointer_count == 1 and not @is_pinching {
     @wishes.push(:drag(place, by))
   } else if by != Vec2.zero() {
     @wishes.push(:pan(by))
@@ -95,7 +102,7 @@ pub view Picture(on.ready: HTMLCanvasElement) {
     role="img"
     aria-label="Ten thousand houses on a riverbank, which climb on shared stilts as the water rises."
     on.mount={on.ready(element)}
-    on.pointerdown={@pointers.press(event)}
+    on.pointerdown={press(event)}
     on.pointermove={if @pointers.move(event) is some(motion) { pass_on(motion, event) }}
     on.pointerup={lift(event)}
     on.pointercancel={

@@ -105,7 +105,7 @@ fn World.hold_river(edit self, level: Int) { @seasons.hold_at(level, @valley.wat
 fn World.drag(edit self, place: Vec2, by: Vec2) {
   if @grip is none {
     gap = @camera.point_under(place - by).y - F32(@valley.water()) / meter
-    can_reach = not @camera.is_zoomed or gap.abs() < @camera.height * 0.05
+    can_reach = not @camera.is_close_up(@skyline) or gap.abs() < @camera.height * 0.05
     @grip = if can_reach and by.y.abs() > by.x.abs() * @camera.aspect {
       Grip.river
     } else {
