@@ -171,3 +171,20 @@ test "so is a village at any frame rate, however the river is dragged about" (
     film.run_until(meters, now => now.town.steps >= last_step)
   }
 }
+
+// ## Tapping
+
+// Returns the house that's followed after a tap on this place in the valley.
+fn Film.tap(edit self, at: Vec2) -> Int? {
+  view = @world.camera.view()
+  @world.grant(:tap((at - view.top_left) / view.size))
+  @world.followed?.house
+}
+
+test "a tap on a climbing house follows that house" {
+  var film = Film(Valley(1, houses: 200), 1.0 / 60.0)
+  film.run_until(260, now => now.water() >= 100 * meter)
+  front = film.scene.buildings.pieces.items().last_where(piece => piece.kind == :house)
+    else panic("there are houses")
+  expect film.tap(film.floors[front.houses] + vec2(0, 1)) == Int(front.houses)
+}
