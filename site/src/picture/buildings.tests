@@ -188,3 +188,45 @@ test "a tap on a climbing house follows that house" {
     else panic("there are houses")
   expect film.tap(film.floors[front.houses] + vec2(0, 1)) == Int(front.houses)
 }
+
+// How much of a place in the valley a house hides, from 0 to 1.
+fn Drawn.cover_at(self, place: Vec2, light: Light) -> F32 {
+  offset = place - @origin
+  at = vec2(offset.cross(@up), @across.cross(offset)) / @across.cross(@up)
+  if at.length() > 9 { return 0 }
+  @piece.color_at(Spot { ..@spot, at }, Light { ..light, blur: 0.01 }).a
+}
+
+test "a tap follows whichever house is seen there, at any moment of a flood" (
+  seed: u8,
+  frames: u8,
+  across: i8,
+  up: u8,
+) {
+  set_time_limit(5m)
+  var film = Film(Valley(seed, houses: 60), 0.13)
+  film.world.grant(:hold_river(100))
+  for _ in 0..=frames { film.next_frame() }
+
+  (buildings, light) = (copy film.scene.buildings, film.scene.light(film.world, 1000))
+  houses = buildings.pieces.items()
+    .filter(piece => piece.kind == :house)
+    .map(piece => drawn(buildings, piece, film.world.progress(), light))
+  for aimed_at in houses {
+    on_wall = aimed_at.origin + vec2(F32(across) / 100, 0.2 + F32(up) / 120)
+    seen =
+      houses.last_where(one => one.cover_at(on_wall, light) > 0.6) else panic("walls are solid")
+    film.world.grant(:pull_back)
+
+    // At an edge or through smoke, two houses are seen.
+    if seen.cover_at(on_wall, light) > 0.99 { expect film.tap(on_wall) == Int(seen.piece.houses) }
+
+    // A followed house is drawn in front of all the rest.
+    film.world.grant(:follow(aimed_at.piece.houses))
+    expect film.tap(on_wall) == Int(aimed_at.piece.houses)
+  }
+
+  highest = film.floors.max_by(at => (at.y * meter).to_int_clamped()) else panic("there are houses")
+  expect film.tap(highest + vec2(0, 10)) is not none
+  expect film.tap(highest + vec2(0, 40)) is none
+}
