@@ -51,6 +51,10 @@ task play {
 
     graphics.resize_to_display(canvas)
     world.camera.aspect = F32(canvas.width) / F32(max(canvas.height, 1))
+    if controls.take_tap() is some(place) and scene is some(shown) {
+      world.follow(shown.house_at(place, world))
+    }
+
     wishes = controls.take_wishes()
     for wish in wishes { world.grant(wish) }
     world.advance(seconds, speed: controls.speed)

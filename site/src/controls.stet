@@ -37,6 +37,7 @@ const commands: List<Command<Action>> = [
 ]
 
 var wishes: List<Wish> = []
+var tapped: Vec2? = none
 var is_paused = false
 var is_hurrying = false
 var pointers = gestures.Pointers.new()
@@ -50,6 +51,9 @@ live wished_level =
   @wishes.filter_map(wish => if wish is :hold_river(meters) { meters } else { none }).last()
 
 pub fn take_wishes() -> List<Wish> { replace(edit @wishes, []) }
+
+// A tap isn't a wish, since only the scene knows which house is under it.
+pub fn take_tap() -> Vec2? { @tapped.take() }
 
 pub fn press_key(event: KeyEvent) {
   if @listener.press(event, commands) is some(chosen) { perform(chosen) }
@@ -93,8 +97,8 @@ fn pass_on(motion: Motion, event: PointerEvent) {
 }
 
 fn lift(event: PointerEvent) {
-  is_tap = @pointers.lift(event)
-  @wishes.push(if is_tap { :tap(fraction(event.x, event.y, event)) } else { :let_go })
+  if @pointers.lift(event) { @tapped = fraction(event.x, event.y, event) }
+  @wishes.push(:let_go)
 }
 
 pub view Picture(on.ready: HTMLCanvasElement) {

@@ -15,7 +15,6 @@ pub type Wish =
   | let_go
   | pan(Vec2)
   | zoom(place: Vec2, scale: F32)
-  | tap(Vec2)
   | follow(Int)
   | pull_back
 
@@ -89,7 +88,6 @@ pub fn World.grant(edit self, wish: Wish) {
     :let_go => @grip = none
     :pan(by) => @pan(by)
     :zoom(place, scale) => @camera.zoom(place, scale)
-    :tap(place) => @follow(@house_near(@camera.point_under(place)))
     :follow(number) => @follow(number % @valley.plan.street.houses.size)
     :pull_back => {
       @followed = none
@@ -125,20 +123,9 @@ fn World.pan(edit self, by: Vec2) {
   @camera.pan(by)
 }
 
-fn World.follow(edit self, house: Int?) {
+pub fn World.follow(edit self, house: Int?) {
   @followed = house.map(number => @find(number))
   if house is not none { @camera.close_in() }
-}
-
-fn World.house_near(self, place: Vec2) -> Int? {
-  var nearest: Int? = none, distance = max(@camera.height * 0.03, 4)
-  for id, at in @valley.joints {
-    house = @valley.plan.house_on(id) else continue
-    gap = (in_meters(at) + vec2(0, 2.5) - place).length()
-    if gap < distance { (nearest, distance) = (house, gap) }
-  }
-
-  nearest
 }
 
 fn World.find(self, house: Int) -> Followed {

@@ -79,8 +79,31 @@ pub fn Buildings.update(edit self, valley: Valley) {
 }
 
 pub fn Buildings.floor_of(self, number: Int, between: F32) -> Vec2 {
-  joint = @joints_by_house[number]
-  @pose_before[joint].mix(@pose[joint], between)
+  @place(@joints_by_house[number], between)
+}
+
+fn Buildings.place(self, index: u32, between: F32) -> Vec2 {
+  @pose_before[index].mix(@pose[index], between)
+}
+
+// The houses that are drawn over a place, from the back to the front.
+pub fn Buildings.houses_over(self, at: Vec2, between: F32, light: Light) -> List<Int> {
+  @far_to_near
+    .filter_map(slot => slot.house)
+    .filter(
+      piece => piece.covers(at, @place(piece.base, between), @place(piece.tip, between), light)
+    )
+    .map(piece => Int(piece.houses))
+}
+
+pub fn Buildings.house_within(self, radius: F32, at: Vec2, between: F32) -> Int? {
+  var nearest: Int? = none, distance = radius
+  for number in 0..@joints_by_house.size {
+    gap = (@floor_of(number, between) + vec2(0, 2.5) - at).length()
+    if gap < distance { (nearest, distance) = (number, gap) }
+  }
+
+  nearest
 }
 
 fn pose_of(valley: Valley) -> List<Vec2> {

@@ -177,7 +177,7 @@ test "so is a village at any frame rate, however the river is dragged about" (
 // Returns the house that's followed after a tap on this place in the valley.
 fn Film.tap(edit self, at: Vec2) -> Int? {
   view = @world.camera.view()
-  @world.grant(:tap((at - view.top_left) / view.size))
+  @world.follow(@scene.house_at((at - view.top_left) / view.size, @world))
   @world.followed?.house
 }
 

@@ -37,12 +37,25 @@ pub fn Piece.color_at(self, spot: Spot, light: Light) -> Rgba {
   if @kind == :house { house_color(spot, @houses, light) } else { limb_color(spot, light) }
 }
 
+// Whether a house hides this place in the valley. Its shadow doesn't count.
+pub fn Piece.covers(self, place: Vec2, doorstep: Vec2, floor: Vec2, light: Light) -> Bool {
+  (offset, tilt) = (place - floor, tilt_of(doorstep, floor, light))
+  at = (offset - offset.perpendicular() * tilt) / (1 + tilt * tilt)
+  at.length() < 9
+    and house.color_at(at, @houses, (floor - doorstep).length(), Light { ..light, blur: 0.01 }).a
+      > 0.9
+}
+
 // A house rocks a little once it's off the ground.
+fn tilt_of(doorstep: Vec2, floor: Vec2, light: Light) -> F32 {
+  sin(light.time * 1.3 + floor.x * 0.11 + floor.y * 0.07) * 0.06
+    * saturate((floor - doorstep).length() / 12)
+}
+
 fn house_corner(corner: Vec2, doorstep: Vec2, floor: Vec2, light: Light) -> (Vec4, Spot) {
   at = vec2(corner.x * 5.8, corner.y * 10 - 1)
   lift = (floor - doorstep).length()
-  tilt = sin(light.time * 1.3 + floor.x * 0.11 + floor.y * 0.07) * 0.06 * saturate(lift / 12)
-  place = floor + at + at.perpendicular() * tilt
+  place = floor + at + at.perpendicular() * tilt_of(doorstep, floor, light)
   (light.view.project(place), Spot { at, height: place.y, depth: doorstep.y / 160, lift })
 }
 

@@ -59,6 +59,14 @@ pub fn Scene.ring_floor(self, followed: Followed, between: F32) -> Vec2 {
   @buildings.floor_of(followed.house, between)
 }
 
+// The house that's seen at a place in the window, or else one that was only just missed.
+pub fn Scene.house_at(self, place: Vec2, world: World) -> Int? {
+  (at, between) = (world.camera.point_under(place), world.progress())
+  houses = @buildings.houses_over(at, between, @light(world, 1))
+  if world.followed?.house is some(in_ring) and houses.has(in_ring) { return in_ring }
+  houses.last() else @buildings.house_within(max(world.camera.height * 0.03, 4), at, between)
+}
+
 // Things are drawn between where they were at the last two steps, so that they move smoothly.
 pub fn Scene.draw(self, canvas: HTMLCanvasElement, world: World) {
   var frame = Frame.new(canvas)
