@@ -185,6 +185,25 @@ test "the page counts the timber, and names a house that's tapped" {
   expect tab.count(css(".caption")) == 0
 }
 
+test "the keys can look up and down, and choose the house that's in the middle" {
+  set_time_limit(5m)
+  tab = open_town()
+  tab.press("p")
+  for _ in 0..6 { tab.press("i") }
+
+  var captions = List<Text>()
+  for way in ["shift+down", "shift+down", "shift+up"] {
+    for key in [way, "m"] {
+      tab.press(key)
+      wait(250ms)
+    }
+
+    captions.extend(tab.texts(css(".caption")))
+  }
+
+  expect captions.size == 3 and captions[0] != captions[1] and captions[0] == captions[2]
+}
+
 test "the first screen has quarters of houses, rafts, canoes, fish, birds and kites" {
   set_time_limit(5m)
   tab = open_town()
