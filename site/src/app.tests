@@ -204,6 +204,35 @@ test "the keys can look up and down, and choose the house that's in the middle" 
   expect captions.size == 3 and captions[0] != captions[1] and captions[0] == captions[2]
 }
 
+// The page starts afresh, paused and close up, and then gets these keys.
+fn reload_and_press(tab: BrowserTab, keys: [Text]) {
+  tab.reload()
+  for key in ["p", "i", "i", "i"] { tab.press(key) }
+  wait(500ms)
+  for key in keys {
+    tab.press(key)
+    wait(250ms)
+  }
+}
+
+test "in every direction, the keys reach the same house as a tap" {
+  set_time_limit(5m)
+  tab = open_town()
+  for (key, x, y) in [
+    ("left", 320.0, 200.0), ("right", 480.0, 200.0), ("shift+up", 400.0, 160.0),
+    ("shift+down", 400.0, 240.0),
+  ] {
+    reload_and_press(tab, [])
+    tab.point_at(css("canvas"), x, y)
+    tab.click(css("canvas"))
+    wait(250ms)
+    tapped = tab.texts(css(".caption"))
+
+    reload_and_press(tab, [key, "m"])
+    expect tapped.size == 1 and tab.texts(css(".caption")) == tapped
+  }
+}
+
 test "the first screen has quarters of houses, rafts, canoes, fish, birds and kites" {
   set_time_limit(5m)
   tab = open_town()
