@@ -19,8 +19,8 @@ Left alone, a year takes between four and eight minutes.
 |-|-|-|
 | Set the river | Drag up or down, or use the slider. Close up, drag the surface itself | ↑ ↓ |
 | Hand it back to the seasons | The toolbar | S |
-| Look around | Scroll or pinch, and drag. Time slows as you close in | I O ← → |
-| Follow one house | Tap it | F |
+| Look around | Scroll or pinch, and drag. Time slows as you close in | I O ← →, and Shift with ↑ ↓ |
+| Follow one house | Tap it | M for the one in the middle, F for any |
 | See the town again | The toolbar | Esc |
 | Pause, or hurry | The toolbar | P H |
 

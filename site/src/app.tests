@@ -185,34 +185,27 @@ test "the page counts the timber, and names a house that's tapped" {
   expect tab.count(css(".caption")) == 0
 }
 
+// The page starts afresh, paused and close up, and then gets these keys.
+fn reload_and_press(tab: BrowserTab, keys: Str) {
+  tab.reload()
+  for key in ["p", "i", "i", "i"] { tab.press(key) }
+  wait(500ms)
+  for key in keys.words() {
+    tab.press(key)
+    wait(250ms)
+  }
+}
+
 test "the keys can look up and down, and choose the house that's in the middle" {
   set_time_limit(5m)
   tab = open_town()
-  tab.press("p")
-  for _ in 0..6 { tab.press("i") }
-
   var captions = List<Text>()
-  for way in ["shift+down", "shift+down", "shift+up"] {
-    for key in [way, "m"] {
-      tab.press(key)
-      wait(250ms)
-    }
-
+  for keys in ["m", "shift+down m", "shift+down shift+up m"] {
+    reload_and_press(tab, keys)
     captions.extend(tab.texts(css(".caption")))
   }
 
   expect captions.size == 3 and captions[0] != captions[1] and captions[0] == captions[2]
-}
-
-// The page starts afresh, paused and close up, and then gets these keys.
-fn reload_and_press(tab: BrowserTab, keys: [Text]) {
-  tab.reload()
-  for key in ["p", "i", "i", "i"] { tab.press(key) }
-  wait(500ms)
-  for key in keys {
-    tab.press(key)
-    wait(250ms)
-  }
 }
 
 test "in every direction, the keys reach the same house as a tap" {
@@ -222,13 +215,14 @@ test "in every direction, the keys reach the same house as a tap" {
     ("left", 320.0, 200.0), ("right", 480.0, 200.0), ("shift+up", 400.0, 160.0),
     ("shift+down", 400.0, 240.0),
   ] {
-    reload_and_press(tab, [])
+    reload_and_press(tab, "")
     tab.point_at(css("canvas"), x, y)
-    tab.click(css("canvas"))
+    tab.pointer_down()
+    tab.pointer_up()
     wait(250ms)
     tapped = tab.texts(css(".caption"))
 
-    reload_and_press(tab, [key, "m"])
+    reload_and_press(tab, "{key} m")
     expect tapped.size == 1 and tab.texts(css(".caption")) == tapped
   }
 }

@@ -16,21 +16,27 @@ type Action =
   | pause
   | hurry
   | visit
+  | choose
   | zoom_in
   | zoom_out
   | pull_back
   | left
   | right
+  | up
+  | down
 
 const commands: List<Command<Action>> = [
   Command { id: Action.raise, label: "Raise the river", keys: "up" },
   Command { id: Action.lower, label: "Lower the river", keys: "down" },
   Command { id: Action.left, label: "Look upstream", keys: "left" },
   Command { id: Action.right, label: "Look downstream", keys: "right" },
+  Command { id: Action.up, label: "Look up", keys: "shift+up" },
+  Command { id: Action.down, label: "Look down", keys: "shift+down" },
   Command { id: Action.seasons, label: "Let the seasons run", keys: "s" },
   Command { id: Action.pause, label: "Pause", keys: "p" },
   Command { id: Action.hurry, label: "Hurry", keys: "h" },
   Command { id: Action.visit, label: "Follow a house", keys: "f" },
+  Command { id: Action.choose, label: "Follow the house in the middle", keys: "m" },
   Command { id: Action.zoom_in, label: "Zoom in", keys: "i" },
   Command { id: Action.zoom_out, label: "Zoom out", keys: "o" },
   Command { id: Action.pull_back, label: "See the town", keys: "escape" },
@@ -65,10 +71,13 @@ fn perform(chosen: Action) {
     :lower => @wishes.push(:nudge_river(-20))
     :left => @wishes.push(:pan(vec2(0.1, 0)))
     :right => @wishes.push(:pan(vec2(-0.1, 0)))
+    :up => @wishes.push(:pan(vec2(0, 0.1)))
+    :down => @wishes.push(:pan(vec2(0, -0.1)))
     :seasons => @wishes.push(:toggle_seasons)
     :pause => @is_paused = not @is_paused
     :hurry => @is_hurrying = not @is_hurrying
     :visit => @wishes.push(:follow(Random.below(1_000_000)))
+    :choose => @tapped = vec2(0.5, 0.5)
     :zoom_in => @wishes.push(:zoom(vec2(0.5, 0.5), 1.5))
     :zoom_out => @wishes.push(:zoom(vec2(0.5, 0.5), 1 / 1.5))
     :pull_back => @wishes.push(:pull_back)
