@@ -55,3 +55,14 @@ test "a frame can't be laid out again while it's standing" {
   var frame = two_on_stilts()
   expect not frame.lay_out([:bed(1)])
 }
+
+test "a limb that has poles can't be swung far in one go" {
+  var frame = two_on_stilts()
+  frame.aim_spare(1, :joint(0))
+  frame.lash(second_spare, 1)
+  frame.lash(second_leg, 40)
+  for meters in 25..=70 { frame.lean(1, up(meters * meter)) }
+
+  frame.aim_spare(1, :joint(0))
+  expect frame.limb(second_spare).span == Point { x: 500, y: 0 }
+}
