@@ -1,3 +1,6 @@
+import ../rules/frame { Joint }
+import ../rules/limb { Limb }
+
 // Runs until the condition holds, and returns false if it doesn't within five minutes.
 fn run_until(edit valley: Valley, goal: Level, condition: fn(Valley) -> Bool) -> Bool {
   for _ in 0..300 * steps_per_second {
@@ -8,14 +11,22 @@ fn run_until(edit valley: Valley, goal: Level, condition: fn(Valley) -> Bool) ->
   false
 }
 
-// The frame allows any safe move, so it's up to the builders that nothing leaps.
+// The frame allows any number of safe moves in a step, so it's up to the builders that nothing
+// leaps.
 fn checked_step(edit valley: Valley, goal: Level) {
   before = house_positions(valley)
   porters = valley.town.porters.map(porter => porter.at)
+  joints = copy valley.town.frame.joints
   valley.step(goal)
   if valley.joints != valley.town.frame.positions() { panic("the valley's joints are out of date") }
   for id, porter in valley.town.porters {
     if not porter.at.is_within(7 * meter, porters[id]) { panic("porter {id} leapt") }
+  }
+
+  for id, joint in valley.town.frame.joints {
+    if not valley.is_settled and has_leapt(joints[id], joint) {
+      panic("a limb of joint {id} leapt")
+    }
   }
 
   for house, at in house_positions(valley) {
@@ -23,6 +34,16 @@ fn checked_step(edit valley: Valley, goal: Level) {
       panic("house {house} leapt")
     }
   }
+}
+
+// A joint's two limbs may have changed roles.
+fn has_leapt(was: Joint, now: Joint) -> Bool {
+  not (is_near(was.bearing, now.bearing) and is_near(was.spare, now.spare))
+    and not (is_near(was.bearing, now.spare) and is_near(was.spare, now.bearing))
+}
+
+fn is_near(was: Limb, now: Limb) -> Bool {
+  was.poles == 0 or (now.anchor == was.anchor and now.span.is_within(7 * meter, was.span))
 }
 
 fn house_positions(valley: Valley) -> List<Point> {

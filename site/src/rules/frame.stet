@@ -139,6 +139,18 @@ spec fn poles_on(joint: Joint, anchor: Anchor) -> Int {
     + (if joint.spare.anchor == anchor { joint.spare.poles } else { 0 })
 }
 
+// No limb that has poles has swung more than 7 m about its anchor, which is a porter's stride.
+pub spec fn no_limb_leapt(before: Frame, after: Frame) -> Bool {
+  every id, was in before.joints {
+    stays_near(was.bearing, after.joints[id].bearing)
+      and stays_near(was.spare, after.joints[id].spare)
+  }
+}
+
+spec fn stays_near(was: Limb, now: Limb) -> Bool {
+  was.poles == 0 or (now.anchor == was.anchor and now.span.is_within(700, was.span))
+}
+
 // The doorsteps, the water and every other joint are as they were.
 pub spec fn only_joint_changed(before: Frame, after: Frame, id: Size) -> Bool {
   identical(after, Frame { ..before, joints: after.joints })

@@ -160,6 +160,7 @@ pub fn Town.flow_to(edit self, level: Int) {
 pub fn Town.lean(edit self, joint: Size, span: Point) {
   claim only_frame_changed(old self, self) and no_pole_changed_place(old @frame, @frame)
   claim frame.has_leaned(old @frame, @frame, joint, span)
+  claim frame.no_limb_leapt(old @frame, @frame)
 
   @frame.lean(joint, span)
 }
@@ -167,6 +168,7 @@ pub fn Town.lean(edit self, joint: Size, span: Point) {
 pub fn Town.aim_spare(edit self, joint: Size, anchor: Anchor) {
   claim only_frame_changed(old self, self) and no_pole_changed_place(old @frame, @frame)
   claim frame.has_aimed(old @frame, @frame, joint, anchor)
+  claim frame.no_limb_leapt(old @frame, @frame)
 
   @frame.aim_spare(joint, anchor)
 }
