@@ -101,10 +101,9 @@ fn lean_toward(edit town: Town, id: Size, goal: Point, pace: Int) -> Int {
 // that limb needs.
 fn change_support(edit town: Town, plan: Plan, id: Size) -> Int {
   anchor = next_anchor(town.frame, plan, id) else return 0
-  town.aim_spare(id, anchor)
 
   // What's left of an old limb has to be cleared away first.
-  if town.frame.joints[id].spare.anchor != anchor { return 0 }
+  if not town.aim_spare(id, anchor) { return 0 }
   town.shift_weight(id)
   spare = town.frame.joints[id].spare
   if spare.anchor == anchor { poles_for(spare.span) } else { 0 }

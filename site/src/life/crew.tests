@@ -50,7 +50,7 @@ test "a visitor comes down the leg that's there now, and not the one that they w
   var (town, crew) = hamlet()
   _ = town.lay_out([:bed(0), :joint(0)])
   keep_asking(edit town, edit crew, leg, 20)
-  town.lean(0, Point { x: 0, y: 5000 })
+  for meters in 1..=50 { town.lean(0, Point { x: 0, y: meters * meter }) }
   town.aim_spare(0, :bed(4))
   keep_asking(edit town, edit crew, LimbId { joint: 0, role: :spare }, 24)
 

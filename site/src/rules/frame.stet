@@ -198,17 +198,20 @@ pub fn Frame.flow_to(edit self, level: Int) {
 pub spec fn has_leaned(before: Frame, after: Frame, id: Size, span: Point) -> Bool {
   was = before.joints[id]
   wanted = Limb { ..was.bearing, span }
-  is_safe = wanted.is_sound() and clears(wanted, before.doorsteps, before.water)
+  is_safe = wanted.is_sound()
+    and clears(wanted, before.doorsteps, before.water)
+    and was.bearing.can_move_to(wanted.anchor, span)
   only_joint_changed(before, after, id)
     and after.joints[id] == (if is_safe { Joint { ..was, bearing: wanted } } else { was })
 }
 
-// Slides a joint along its poles or leans them, if they reach and it stays dry.
+// Slides a joint along its poles or leans them a little, if they reach and it stays dry.
 pub fn Frame.lean(edit self, id: Size, span: Point) {
   claim has_leaned(old self, self, id, span)
   claim @timber() == old @timber() and no_pole_changed_place(old self, self)
 
   leaning = Limb { ..@joints[id].bearing, span }
+  if not @joints[id].bearing.can_move_to(leaning.anchor, span) { return }
   if leaning.is_sound() and clears(leaning, @doorsteps, @water) {
     // In a browser, changing the numbers in place is much quicker than storing a new record.
     @joints[id].bearing.span.x = span.x
@@ -216,23 +219,24 @@ pub fn Frame.lean(edit self, id: Size, span: Point) {
   }
 }
 
-pub spec fn has_aimed(before: Frame, after: Frame, id: Size, anchor: Anchor) -> Bool {
+pub spec fn has_aimed(before: Frame, after: Frame, id: Size, anchor: Anchor, moved: Bool) -> Bool {
   was = before.joints[id]
-  if was.spare.poles > 0 and was.spare.anchor != anchor { return identical(after, before) }
   spare = Limb { ..was.spare, anchor, span: before.position(id).minus(before.base(anchor)) }
-  only_joint_changed(before, after, id) and after.joints[id] == Joint { ..was, spare }
+  if not was.spare.can_move_to(anchor, spare.span) { return not moved and identical(after, before) }
+  moved and only_joint_changed(before, after, id) and after.joints[id] == Joint { ..was, spare }
 }
 
-// Points a joint's spare limb from an anchor to the joint. Poles have to be carried, so it can only
-// move to another anchor while it has none.
-pub fn Frame.aim_spare(edit self, id: Size, anchor: Anchor) {
+// Points a joint's spare limb from an anchor to the joint. Returns false if its poles would have to
+// be carried there.
+pub fn Frame.aim_spare(edit self, id: Size, anchor: Anchor) -> ignorable Bool {
   require can_anchor(id, anchor, @doorsteps)
-  claim has_aimed(old self, self, id, anchor)
+  claim has_aimed(old self, self, id, anchor, result)
   claim @timber() == old @timber() and no_pole_changed_place(old self, self)
 
-  spare = @joints[id].spare
-  if spare.poles > 0 and spare.anchor != anchor { return }
-  @joints[id].spare = Limb { anchor, span: @position(id).minus(@base(anchor)), poles: spare.poles }
+  (spare, span) = (@joints[id].spare, @position(id).minus(@base(anchor)))
+  if not spare.can_move_to(anchor, span) { return false }
+  @joints[id].spare = Limb { anchor, span, poles: spare.poles }
+  true
 }
 
 pub spec fn has_shifted(before: Frame, after: Frame, id: Size) -> Bool {

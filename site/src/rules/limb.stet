@@ -4,6 +4,9 @@ import ./point { Point, meter }
 
 pub const pole_length = 12 * meter
 
+// How far a limb's tip can swing about its anchor in one move.
+const swing = 7 * meter
+
 // What a limb rests on: the bed at one of the town's doorsteps, or the tip of another limb.
 pub type Anchor = bed(Size) | joint(Size)
 
@@ -25,6 +28,11 @@ pub fn Limb.is_sound(self) -> Bool {
   claim result == (@span.y >= 0 and @poles * 1200 * 1200 >= @span.x * @span.x + @span.y * @span.y)
 
   @span.y >= 0 and @poles >= poles_for(@span)
+}
+
+// Poles have to be carried, so a limb that has any keeps its anchor, and only swings a little.
+pub fn Limb.can_move_to(self, anchor: Anchor, span: Point) -> Bool {
+  @poles == 0 or (anchor == @anchor and span.is_within(swing, @span))
 }
 
 // How much of the span its poles cover, while it's being put up or taken down.

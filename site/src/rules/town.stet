@@ -165,9 +165,9 @@ pub fn Town.lean(edit self, joint: Size, span: Point) {
   @frame.lean(joint, span)
 }
 
-pub fn Town.aim_spare(edit self, joint: Size, anchor: Anchor) {
+pub fn Town.aim_spare(edit self, joint: Size, anchor: Anchor) -> ignorable Bool {
   claim only_frame_changed(old self, self) and no_pole_changed_place(old @frame, @frame)
-  claim frame.has_aimed(old @frame, @frame, joint, anchor)
+  claim frame.has_aimed(old @frame, @frame, joint, anchor, result)
   claim frame.no_limb_leapt(old @frame, @frame)
 
   @frame.aim_spare(joint, anchor)

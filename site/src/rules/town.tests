@@ -62,7 +62,7 @@ test "the river lifts the rafts, as far as the lowest house allows" {
   town.step_to(0, Point { x: 600, y: 0 })
   town.end_step()
   town.put_down(0, leg)
-  town.lean(0, Point { x: 0, y: 1000 })
+  for y in [500, 1000] { town.lean(0, Point { x: 0, y }) }
   town.flow_to(600)
   expect town.place_of(:raft(0)) == Point { x: 0, y: 600 }
   town.flow_to(5000)
