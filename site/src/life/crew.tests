@@ -65,3 +65,36 @@ test "a visitor comes down the leg that's there now, and not the one that they w
 
   expect path.count(at => at == Point { x: 0, y: 0 }) == 1 and path.has(Point { x: 2000, y: 0 })
 }
+
+test "a porter who's on the river goes down with it" {
+  var (town, crew) = found_town(List.filled_by(260, k => Point { x: k * meter, y: 500 }))
+  for level in 0..=40 {
+    town.flow_to(level * meter)
+    crew.walk(edit town, [])
+    town.end_step()
+  }
+
+  crew.even_out(edit town)
+  for level in reverse 0..20 {
+    town.flow_to(level * 2 * meter)
+    crew.walk(edit town, [])
+    town.end_step()
+    expect town.porters[crew.errands[0].porter].at.y - town.frame.water < meter
+  }
+}
+
+test "a porter who's climbing a leg leans with it" {
+  var (town, crew) = hamlet()
+  keep_asking(edit town, edit crew, leg, 48)
+  for meters in 1..=50 { town.lean(0, Point { x: 0, y: meters * meter }) }
+
+  crew.visit(edit town, 0)
+  for step in 1..=25 {
+    town.lean(0, Point { x: -2 * meter * step, y: 50 * meter })
+    crew.walk(edit town, town.frame.positions())
+    town.end_step()
+    at = town.porters[crew.errands[0].porter].at
+    leg_x = town.frame.limb(leg).span.x * (at.y - 500) / (50 * meter)
+    expect at.y <= 500 or (at.x - leg_x).abs() < 2 * meter
+  }
+}
