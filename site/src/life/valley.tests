@@ -1,5 +1,6 @@
 import ../rules/frame { Joint }
 import ../rules/limb { Limb }
+import ./footing
 
 // Runs until the condition holds, and returns false if it doesn't within five minutes.
 fn run_until(edit valley: Valley, goal: Level, condition: fn(Valley) -> Bool) -> Bool {
@@ -23,6 +24,7 @@ fn checked_step(edit valley: Valley, goal: Level) {
     if not porter.at.is_within(7 * meter, porters[id]) { panic("porter {id} leapt") }
   }
 
+  expect footing.flyers(valley.town, porters) == []
   for id, joint in valley.town.frame.joints {
     if not valley.is_settled and has_leapt(joints[id], joint) {
       panic("a limb of joint {id} leapt")
