@@ -1,8 +1,9 @@
 // The porters' errands. Each porter lives on a raft, goes out to one limb with poles or for them,
-// and comes back the same way.
-import ../rules/frame { Frame, LimbId }
+// and comes back.
+import ../rules/frame { LimbId }
 import ../rules/point { Point, meter }
 import ../rules/town { Raft, Site, Town, full_load }
+import ./way { Way }
 
 const houses_per_raft = 250
 const poles_per_house = 5
@@ -16,16 +17,12 @@ const nearby = [0, 1, -1, 2, -2]
 // A limb near `x` needs this many more poles, or has some to spare if `poles` is negative.
 pub data Order { limb: LimbId, poles: Int, x: Int, is_urgent: Bool = false }
 
-type Stop = home | surface(x: Int) | joint(Size) | site
-
-// The porter is on the way to `route[next]`.
 pub type Errand {
   pub readonly porter: Size,
   raft: Size,
   site: Site,
   poles: Int,
-  route: List<Stop>,
-  next: Size = 1,
+  way: Way = Way(),
   is_returning: Bool = false,
 }
 
@@ -125,30 +122,9 @@ fn Crew.send(edit self, edit town: Town, raft: Size, site: Site, wanted: Int) ->
   if wanted > 0 { town.pick_up(porter, :raft(raft), wanted) }
   poles = min(wanted, town.porters[porter].load)
 
-  var route: List<Stop> = [:home, :site]
-  if site is :limb(limb) {
-    @promised[slot(limb)] += poles
-    route = route_to(town.frame, limb)
-  }
-
-  @errands.push(Errand { porter, raft, site, poles, route })
+  if site is :limb(limb) { @promised[slot(limb)] += poles }
+  @errands.push(Errand { porter, raft, site, poles })
   poles
-}
-
-// The way to a limb is over the water to the leg that it's on, and from there along the timber.
-fn route_to(frame: Frame, id: LimbId) -> List<Stop> {
-  var route: List<Stop> = [:site], limb = frame.limb(id)
-  while limb.anchor is :joint(below) {
-    limb = frame.joints[below].bearing
-    if limb.poles > 0 { route.push(:joint(below)) }
-  }
-
-  foot = frame.base(limb.anchor)
-  depth = (frame.water - foot.y).clamp(0, max(limb.span.y, 0))
-  route.push(:surface(foot.x + limb.span.x * depth / max(limb.span.y, 1)))
-  route.push(:home)
-  route.reverse()
-  route
 }
 
 // ## On the way
@@ -173,37 +149,16 @@ pub fn Crew.walk(edit self, edit town: Town, joints: [Point]) {
 
 // Returns true when the porter is home again.
 fn Errand.advance(edit self, edit town: Town, joints: [Point], edit promised: [Int]) -> Bool {
-  stop = @route[@next]
-  goal = match stop {
-    :home => town.place_of(:raft(@raft))
-    :surface(x) => Point { x, y: town.frame.water }
-    :joint(id) => joints[id]
-    :site => town.place_of(@site)
-  }
+  goal: Site = if @is_returning { :raft(@raft) } else { @site }
+  if not @way.step(edit town, @porter, goal, joints) { return false }
 
-  // Each has their own pace, which strings a crowd out into a line.
-  at = town.porters[@porter].at.toward(goal, 450 + @porter * 37 % 250)
-  town.step_to(@porter, at)
-  if not at.is_within(0, goal) { return false }
+  // Poles that were picked up in this step can't be put down until the next.
+  town.put_down(@porter, goal)
+  if town.porters[@porter].load > 0 { return false }
 
-  if stop == :home {
-    town.put_down(@porter, :raft(@raft))
-    return true
-  }
-
-  if stop == :site {
-    town.put_down(@porter, @site)
-    if @poles < 0 { town.pick_up(@porter, @site, -@poles) }
-    if @site is :limb(limb) { promised[slot(limb)] -= @poles }
-    @is_returning = true
-  }
-
-  // The leg that they came up may have been taken down since, so they look again at the last fork.
-  if @is_returning and stop is :joint(joint) and @route[@next - 1] is :surface(_) {
-    @route = route_to(town.frame, LimbId { joint, role: :bearing })
-    @next = @route.size - 1
-  }
-
-  @next = if @is_returning { @next - 1 } else { @next + 1 }
+  if @is_returning { return true }
+  if @poles < 0 { town.pick_up(@porter, @site, -@poles) }
+  if @site is :limb(limb) { promised[slot(limb)] -= @poles }
+  @is_returning = true
   false
 }

@@ -55,15 +55,16 @@ test "a visitor comes down the leg that's there now, and not the one that they w
   keep_asking(edit town, edit crew, LimbId { joint: 0, role: :spare }, 24)
 
   crew.visit(edit town, 1)
-  town.shift_weight(0)
   var path = List<Point>()
   while crew.errands.first()?.porter is some(porter) {
     crew.walk(edit town, town.frame.positions())
     town.end_step()
-    path.push(town.porters[porter].at)
+    place = town.porters[porter].at
+    if place == town.frame.position(1) and not path.has(place) { town.shift_weight(0) }
+    path.push(place)
   }
 
-  expect path.count(at => at == Point { x: 0, y: 0 }) == 1 and path.has(Point { x: 2000, y: 0 })
+  expect path.count(at => at == town.frame.doorsteps[0]) == 1 and path.has(town.frame.doorsteps[4])
 }
 
 test "a porter who's on the river goes down with it" {
@@ -97,4 +98,29 @@ test "a porter who's climbing a leg leans with it" {
     leg_x = town.frame.limb(leg).span.x * (at.y - 500) / (50 * meter)
     expect at.y <= 500 or (at.x - leg_x).abs() < 2 * meter
   }
+}
+
+test "poles are fetched from an old bough whose end hangs in the river" {
+  var (town, crew) = hamlet()
+  _ = town.lay_out([:bed(0), :bed(1)])
+  keep_asking(edit town, edit crew, leg, 1)
+  town.lean(0, Point { x: 0, y: 700 })
+  town.aim_spare(1, :joint(0))
+  bough = LimbId { joint: 1, role: :spare }
+  keep_asking(edit town, edit crew, bough, 1)
+
+  town.lean(0, point.zero)
+  expect town.place_of(:limb(bough)).y < town.frame.water
+  keep_asking(edit town, edit crew, bough, 0)
+  expect town.poles_at(:limb(bough)) == 0 and crew.errands.is_empty()
+}
+
+test "a pole gets to a doorstep that's only one stride from the raft" {
+  var (town, crew) = hamlet()
+  _ = town.lay_out([:bed(10)])
+  town.flow_to(300)
+  crew.walk(edit town, [])
+  town.end_step()
+  keep_asking(edit town, edit crew, leg, 1)
+  expect town.poles_at(:limb(leg)) == 1
 }

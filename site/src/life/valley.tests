@@ -16,17 +16,16 @@ fn run_until(edit valley: Valley, goal: Level, condition: fn(Valley) -> Bool) ->
 // leaps.
 fn checked_step(edit valley: Valley, goal: Level) {
   before = house_positions(valley)
-  porters = valley.town.porters.map(porter => porter.at)
-  joints = copy valley.town.frame.joints
+  was = copy valley.town
   valley.step(goal)
   if valley.joints != valley.town.frame.positions() { panic("the valley's joints are out of date") }
   for id, porter in valley.town.porters {
-    if not porter.at.is_within(7 * meter, porters[id]) { panic("porter {id} leapt") }
+    if not porter.at.is_within(7 * meter, was.porters[id].at) { panic("porter {id} leapt") }
   }
 
-  expect footing.flyers(valley.town, porters) == []
+  expect footing.flyers(was, valley.town) == []
   for id, joint in valley.town.frame.joints {
-    if not valley.is_settled and has_leapt(joints[id], joint) {
+    if not valley.is_settled and has_leapt(was.frame.joints[id], joint) {
       panic("a limb of joint {id} leapt")
     }
   }
