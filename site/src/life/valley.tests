@@ -109,6 +109,16 @@ test "all ten thousand houses become a few trees, and most settle at a new doors
   expect List.filled_by(10_000, k => valley.plan.street.houses[k] != k).count(moved => moved) > 5000
 }
 
+test "no house is flung about when the river is let down from under a full-grown grove" {
+  set_time_limit(5m)
+  var valley = Valley(3)
+  for (goal, steps) in [(highest_flood, 750), (0, 60), (highest_flood, 200)] {
+    for _ in 0..steps { valley.step(goal) }
+  }
+
+  for _ in 0..30 { checked_step(edit valley, 0) }
+}
+
 // ## Who settles beside whom
 
 // Houses whose weight came down one leg at the same moment.
