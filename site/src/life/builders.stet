@@ -8,14 +8,16 @@ import ./crew { Order }
 import ./plan { Plan }
 import ./shape
 
-// How far the top of a leg can move in one step.
+// How far the top of a leg can move in one step, and how far a joint can on all the limbs under it.
 const climb = 240
+const longest_ride = 9 * meter
 
-// `headings` has the angle of each joint's bough.
-pub type Builders { headings: List<F64> }
+// `headings` has the angle of each joint's bough, and `rides` how far each joint may have gone in
+// this step.
+pub type Builders { headings: List<F64>, rides: List<Int> }
 
 pub fn Builders.new(houses: Size) -> Builders {
-  Builders { headings: List.filled(2 * houses, 0.0) }
+  Builders { headings: List.filled(2 * houses, 0.0), rides: List.filled(2 * houses, 0) }
 }
 
 // Builds one joint for a river at `level`. `joints` has where each joint was before this step.
@@ -35,6 +37,7 @@ pub fn Builders.work_on(
     (goal, pace) = (Point { x: span.x, y: max(span.y, 0) }, climb)
   }
 
+  pace = @allow_ride(id, town.frame.joints[id].bearing, goal, pace)
   bearing = shortfall(lean_toward(edit town, id, goal, pace), town.frame.joints[id].bearing)
   if bearing != 0 {
     // The river waits for the legs, so they come first.
@@ -47,6 +50,14 @@ pub fn Builders.work_on(
   if spare != 0 {
     orders.push(Order { limb: LimbId { joint: id, role: :spare }, poles: spare, x: joints[id].x })
   }
+}
+
+// Returns as much of a limb's pace as the limbs below have left for it.
+fn Builders.allow_ride(edit self, id: Size, limb: Limb, goal: Point, pace: Int) -> Int {
+  carried = if limb.anchor is :joint(below) { @rides[below] } else { 0 }
+  allowed = min(pace, longest_ride - carried)
+  @rides[id] = carried + min(allowed, (goal.x - limb.span.x).abs() + (goal.y - limb.span.y).abs())
+  allowed
 }
 
 // The span that a joint's bough should have.
