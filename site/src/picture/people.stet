@@ -59,7 +59,7 @@ pub fn People.draw(self, edit pass: RenderPass, between: F32, light: Light) {
   pass.draw_quads(
     @stacks,
     :premultiplied,
-    stack => Quad.square(vec2(stack.x, light.water + 6), 11),
+    stack => stack.quad(light),
     (pixel, stack) => raft_color(
       pixel.position_2d() - vec2(stack.x, light.surface(stack.x)),
       stack,
@@ -121,6 +121,8 @@ fn figure(at: Vec2, number: u32, light: Light) -> Rgba {
   coat(edit paint, paint_of(number) + 0.15, line(at, vec2(-0.2, 0), vec2(0.35, 0), 0.3, light.blur))
   paint
 }
+
+fn Stack.quad(self, light: Light) -> Quad { Quad.square(vec2(@x, light.water + 6), 11) }
 
 // The stack is a meter high for every 180 poles.
 fn raft_color(at: Vec2, stack: Stack, light: Light) -> Rgba {

@@ -1,0 +1,13 @@
+import shading { Camera2d }
+
+// Whether any of a raft lies along the top edge of its quad, at this time.
+fn is_cut_off(stack: Stack, seconds: F64) -> Bool {
+  light = Light(seconds, Camera2d { top_left: vec2(0, 0), size: vec2(1, -1) }, 0.01, 0, 0)
+  quad = stack.quad(light)
+  top = quad.center.y + quad.down.y.abs() - light.surface(stack.x)
+  List.filled_by(23, k => vec2(F32(k) - 11, top)).any(at => raft_color(at, stack, light).a > 0)
+}
+
+test "the tallest stack of the first dozen years is drawn whole" {
+  expect not is_cut_off(Stack { x: 0, poles: 3176 }, 0.0)
+}
