@@ -11,3 +11,9 @@ fn is_cut_off(stack: Stack, seconds: F64) -> Bool {
 test "the tallest stack of the first dozen years is drawn whole" {
   expect not is_cut_off(Stack { x: 0, poles: 3176 }, 0.0)
 }
+
+type Poles = Int where 0 <= it <= 50_000
+
+test "so is any stack that the town's timber could make, on any wave" (poles: Poles, tenths: u8) {
+  expect not is_cut_off(Stack { x: 0, poles: F32(poles) }, F64(tenths) / 10.0)
+}
