@@ -122,11 +122,16 @@ fn figure(at: Vec2, number: u32, light: Light) -> Rgba {
   paint
 }
 
-fn Stack.quad(self, light: Light) -> Quad { Quad.square(vec2(@x, light.water + 6), 11) }
+fn Stack.height(self) -> F32 { @poles / 180 }
 
-// The stack is a meter high for every 180 poles.
+// There's room for the pennant or the stack, whichever is taller, on the crest of a wave.
+fn Stack.quad(self, light: Light) -> Quad {
+  radius = max(@height() / 2 + 4, 11)
+  Quad.square(vec2(@x, light.water - 5 + radius), radius)
+}
+
 fn raft_color(at: Vec2, stack: Stack, light: Light) -> Rgba {
-  (height, layer) = (stack.poles / 180, floor(at.y / 0.7))
+  (height, layer) = (stack.height(), floor(at.y / 0.7))
   jog = noise(vec2(stack.x, layer * 3))
   seam = band(fract(at.y / 0.7 + 0.5) - 0.5, 0.12, light.blur / 0.7)
   pile = box(at - vec2(jog * 4 - 2, 0.7 + height / 2), 6, height / 2, light.blur)
