@@ -5,6 +5,7 @@ import ./life/seasons { Seasons }
 import ./life/valley { Valley, steps_per_second, ticks_per_step }
 import ./picture/paint { in_meters }
 import ./rules/point { meter }
+import ./rules/town { Town }
 
 // What a visitor can ask for. Places are in the window, and river levels are in meters.
 pub type Wish =
@@ -40,6 +41,9 @@ pub type World {
 pub fn World.new(take valley: Valley) -> World { World { valley } }
 
 pub fn World.advance(edit self, real_seconds: F64, speed: F64 = 1.0) {
+  // A new town would come with new timber.
+  claim never uses Town.new
+
   // Time slows as the camera closes in, or the porters would only be a blur. A slow computer falls
   // behind, so that its frames don't get ever longer.
   seconds = min(real_seconds * speed * F64(@camera.height / 360).clamp(0.2, 1.0), 0.3)
@@ -78,6 +82,9 @@ pub fn World.river_setting(self) -> Int {
 // ## Wishes
 
 pub fn World.grant(edit self, wish: Wish) {
+  // Nothing that a visitor does moves a pole, a house, the water or the clock by itself.
+  claim identical(@valley, old @valley)
+
   match wish {
     :hold_river(meters) => @hold_river(meters * meter)
     :nudge_river(meters) => @hold_river(@river_setting() + meters * meter)
@@ -124,6 +131,8 @@ fn World.pan(edit self, by: Vec2) {
 }
 
 pub fn World.follow(edit self, house: Int?) {
+  claim identical(@valley, old @valley)
+
   @followed = house.map(number => @find(number))
   if house is not none { @camera.close_in() }
 }

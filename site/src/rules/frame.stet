@@ -91,6 +91,11 @@ pub fn Frame.base(self, anchor: Anchor) -> Point {
 pub fn Frame.working_end(self, id: LimbId) -> Point {
   claim if @limb(id).is_sound() { result == @base(@limb(id).anchor).plus(@limb(id).span) }
 
+  // Nobody can work on a part of a limb that its poles don't reach.
+  spec across = result.x - @base(@limb(id).anchor).x
+  spec up = result.y - @base(@limb(id).anchor).y
+  claim across * across + up * up <= @limb(id).poles * 1200 * 1200
+
   @base(@limb(id).anchor).plus(@limb(id).built_span())
 }
 
@@ -294,10 +299,21 @@ pub spec fn is_laid_out(before: Frame, after: Frame, anchors: [Anchor]) -> Bool 
     }
 }
 
+pub spec fn can_lay_out(frame: Frame, anchors: [Anchor]) -> Bool {
+  frame.timber() == 0 and every id, anchor in anchors {
+    match anchor {
+      :bed(doorstep) =>
+        doorstep < frame.doorsteps.size and frame.doorsteps[doorstep].y >= frame.water + 100
+      :joint(below) => below < id
+    }
+  }
+}
+
 // Starts over with a joint for each anchor. Returns false, and changes nothing, unless every pole
 // has been taken down and every anchor is a dry doorstep or an earlier joint.
 pub fn Frame.lay_out(edit self, anchors: [Anchor]) -> Bool {
   claim @timber() == old @timber()
+  claim result == can_lay_out(old self, anchors)
   claim if result { @timber() == 0 } else { identical(self, old self) }
   claim if result { is_laid_out(old self, self, anchors) }
 

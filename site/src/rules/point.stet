@@ -6,9 +6,17 @@ pub data Point { x: Int, y: Int }
 
 pub const zero = Point { x: 0, y: 0 }
 
-pub fn Point.plus(self, other: Point) -> Point { Point { x: @x + other.x, y: @y + other.y } }
+pub fn Point.plus(self, other: Point) -> Point {
+  claim result.x - @x == other.x and result.y - @y == other.y
 
-pub fn Point.minus(self, other: Point) -> Point { Point { x: @x - other.x, y: @y - other.y } }
+  Point { x: @x + other.x, y: @y + other.y }
+}
+
+pub fn Point.minus(self, other: Point) -> Point {
+  claim result.plus(other) == self
+
+  Point { x: @x - other.x, y: @y - other.y }
+}
 
 pub fn Point.length_squared(self) -> Int { @x * @x + @y * @y }
 

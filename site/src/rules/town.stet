@@ -37,6 +37,9 @@ pub fn Town.new(take doorsteps: List<Point>, take rafts: List<Raft>, porters_at:
 }
 
 pub fn Town.place_of(self, site: Site) -> Point {
+  claim if site is :raft(id) { result.x == @rafts[id].x and result.y == @frame.water }
+  claim if site is :limb(id) { result == @frame.working_end(id) }
+
   match site {
     :raft(id) => Point { x: @rafts[id].x, y: @frame.water }
     :limb(id) => @frame.working_end(id)
@@ -105,7 +108,7 @@ pub fn Town.step_to(edit self, porter: Size, place: Point) {
 // The porter takes as many of the wanted poles as they can carry and the site can spare.
 pub fn Town.pick_up(edit self, porter: Size, site: Site, wanted: Size) {
   spec to_spare = if site is :limb(id) { (old @frame).idle_poles(id) } else { old @poles_at(site) }
-  spec count = min(wanted, min(to_spare, full_load - old @porters[porter].load))
+  spec count = min(wanted, min(to_spare, 4 - old @porters[porter].load))
   claim if old @can_reach(porter, site) {
     only_handed_over(old self, self, porter, site, count)
   } else {
@@ -182,6 +185,7 @@ pub fn Town.shift_weight(edit self, joint: Size) {
 
 pub fn Town.lay_out(edit self, anchors: [Anchor]) -> Bool {
   claim only_frame_changed(old self, self)
+  claim result == frame.can_lay_out(old @frame, anchors)
   claim if result {
     (old @frame).timber() == 0 and frame.is_laid_out(old @frame, @frame, anchors)
   } else {
