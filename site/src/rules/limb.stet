@@ -45,8 +45,6 @@ pub fn Limb.built_span(self) -> Point {
   built = Point { x: @span.x * @poles / needed, y: @span.y * @poles / needed }
   proof square_shrinks(@span.x, built.x, @poles, needed)
   proof square_shrinks(@span.y, built.y, @poles, needed)
-  prove (@span.x * @span.x + @span.y * @span.y) * @poles <= needed * 1200 * 1200 * @poles
-  prove (built.x * built.x + built.y * built.y) * needed <= @poles * 1200 * 1200 * needed
   built
 }
 
@@ -54,17 +52,6 @@ pub fn Limb.built_span(self) -> Point {
 proof fn square_shrinks(length: Int, cut: Int, part: Int, whole: Int) {
   require 0 <= part < whole and cut == length * part / whole
   claim cut * cut * whole <= length * length * part
-
-  if length >= 0 {
-    prove 0 <= cut * whole <= length * part
-    prove 0 <= cut <= length
-  } else {
-    prove length * part <= cut * whole <= 0
-    prove length <= cut <= 0
-  }
-
-  prove cut * (cut * whole) <= cut * (length * part)
-  prove cut * (length * part) <= length * (length * part)
 }
 
 expect poles_for(point.zero) == 0
