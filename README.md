@@ -3,7 +3,7 @@
 Ten thousand houses crowd a riverbank, and own 50,000 poles between them. When the river rises they
 climb on stilts. When the poles run out, neighbors tie themselves onto one leg and send divers for
 the other, again and again, until the town is four or five enormous trees. When the river falls they
-climb down to new doorsteps, so a flood in which they shared leaves a new patchwork of colors.
+climb down to new doorsteps, so a large flood leaves a new patchwork of colors.
 
 It's written in Stet, and needs a browser that has WebGPU.
 
@@ -11,9 +11,24 @@ It's written in Stet, and needs a browser that has WebGPU.
     stet test    # runs the tests
     stet prove   # proves the claims
 
+## Open questions for the owner
+
+- **Should a small flood reshuffle the colors?** Houses move only among those that they shared with.
+  In a new town, a 28 m flood moves none, and one of up to 60 m changes the color at under 1% of the
+  doorsteps. At 100 m, the seasons' smallest, it's about a sixth. More would mean settling among
+  strangers, or beginning with smaller quarters of color.
+- **When has the timber run out?** The whole town starts sharing once any five neighboring rafts are
+  down to their reserve, though a quarter of the poles may still be spare elsewhere. It keeps the
+  habit until it has settled. It could wait for every raft, and the river would wait with it.
+- **Should timber be carried back between floods?** It drifts upstream until that half of the rafts
+  holds two thirds of it, which adds a minute or two to a great flood's year.
+- **Should weight count?** A limb needs poles for its length, whatever its slope or its load, so a
+  bough is drawn thicker than its poles would make it.
+
 ## What you can do
 
-Left alone, a year takes between four and eight minutes.
+Left alone, a year takes about five to eight minutes. A river that's handed back to the seasons goes
+on the way it was pulled, or else the way it was going.
 
 | To | Use | Keys |
 |-|-|-|
@@ -30,15 +45,16 @@ A limb is a bundle of poles, and one that's twice as long takes four times as ma
 sharing pays. Each house sits on a joint, and so does each fork of a tree.
 
 **These are proved,** for calls that don't panic. They're claims in site/src/rules, whose types no
-other code can change except through their methods. Those on who moves the clock are in
-life/valley.stet and app.stet.
+other code can change except through their methods. Those on who may move the clock or found a town
+are in life/valley.stet, world.stet and app.stet.
 
 - **The timber never changes.** The poles that are standing, on rafts and being carried always add
   up to what the town began with.
-- **Every pole is carried.** Poles pass only between a porter and a raft or limb that's within 4 m of
-  them. A stride moves one porter and nothing else, and a handover moves only the poles. A limb may
-  lean, or move with the joint that it's tied to, but its poles stay on the same anchor. How fast it
-  leans is only tested, as is the point at which a raft or a half-built limb is reached.
+- **Every pole is carried.** Poles pass only between a porter and a place within 4 m of them: a raft
+  on the surface, or a point on a limb that its poles reach. A stride moves one porter and nothing
+  else, and a handover moves only the poles. A limb that has poles keeps its anchor, moves with it,
+  and swings about it by at most 7 m in one move. That it swings no farther in a whole step is only
+  tested.
 - **Carrying takes time.** In one step of the town's clock, a porter goes at most 7 m, and can't put
   down a pole that they've just picked up. The clock moves once in twelve ticks, and only
   `World.advance` runs those. That this comes to five steps a second is only tested.
@@ -46,7 +62,7 @@ life/valley.stet and app.stet.
   poles for their length, and that ends on a doorstep.
 - **The water stays at least a meter below every joint.** The town's river goes to the level that
   it's asked for, or else to exactly a meter below the top of a leg. That the seasons and the visitor's
-  hand ask for the right level is only tested.
+  hand ask for the right level is only tested. No claim limits the river's speed in any other way.
 - **One trade of doorsteps loses no house and doubles none,** and each of its two parties stays
   together. That those are the houses that sheltered together is only tested.
 
@@ -69,7 +85,10 @@ street, and that numbers and indexes are in range.
   house is drawn in the same place. That's tried for one 60 m flood at full size, and for villages at
   many frame rates. These tests run the shader's functions on the CPU, over the scene's real buffers,
   so they leave out the calls that hand those to the GPU.
-- Nobody shares until timber runs short, and no house leaps.
+- Nobody shares until timber first runs short, and no house goes more than 10 m in a step.
+- Porters don't fly. Each is in the river, or within a stride of the bank or some timber. One who
+  loses their hold catches it again in the next step, or dives.
+- A tap follows the house that's seen there, and the keys can reach the same one.
 - The doorsteps are on the bank, each near the next, and porters fill their orders.
 - The finished picture and the page. Tests look in it for the sky, water, houses, stilts, trunks,
   doorsteps, rafts, porters, canoes, fish, birds, kites, lit windows and both markers, and read the
@@ -78,9 +97,9 @@ street, and that numbers and indexes are in range.
 **These were only looked at:** laundry, smoke, lanterns, divers, rain, rainbows and reflections. It
 has only been drawn by a software GPU, so its frame rate on a real one is unknown.
 
-A porter isn't held to the timber, and may cross a little air when a limb goes from under them. The
-rafts, canoes and houses themselves aren't counted as timber. The picture runs a step behind, so a
-pole that's just been taken may still be drawn under its house for that step.
+The rafts, canoes and houses themselves aren't counted as timber. The picture runs a step behind, so
+a pole that's just been taken may still be drawn under its house for that step. Porters are drawn in
+lanes, which can put a diver up to 14 m to the side of where they are.
 
 ## The code
 
@@ -89,7 +108,7 @@ It's all in site/src.
 - **rules/** has the proved state, in whole centimeters. It refuses any unsafe move.
 - **life/** proposes the moves, and needs no proofs. Start at valley.stet. plan.stet chooses who
   will share with whom, sharing.stet when, shape.stet what a tree looks like, builders.stet leans
-  the limbs, and crew.stet sends the porters.
+  the limbs, crew.stet sends the porters, and way.stet guides them.
 - **picture/** draws it, starting at scene.stet. There are no images, as shaders cut out each shape.
 - world.stet joins the valley to the camera and the visitor's wishes, and app.stet is the page.
 

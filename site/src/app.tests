@@ -177,7 +177,8 @@ test "the page counts the timber, and names a house that's tapped" {
     == ["Year 1 · Dry season", "River 0 m", "Legs 0", "0 poles up", "0 carried", "50,000 spare"]
 
   tab.point_at(css("canvas"), 400.0, 260.0)
-  tab.click(css("canvas"))
+  tab.pointer_down()
+  tab.pointer_up()
   wait(500ms)
   expect tab.has_text(css(".caption"), "is at its doorstep.")
   tab.click("See the town")

@@ -35,8 +35,8 @@ pub fn canoe(at: Vec2, owner: u32, light: Light) -> Rgba {
   paint
 }
 
-// The canoes of people who are off duty. Each circles the leg that its owner's house stands on, so
-// they gather as the legs grow fewer.
+// The canoes of people who are off duty. Each circles the leg under one of the town's joints,
+// which are evenly chosen, so they gather as the legs grow fewer.
 pub type Fleet { boats: List<Boat> }
 
 data Boat { owner: u32, before: F32, mooring: F32 }
