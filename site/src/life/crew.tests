@@ -124,3 +124,25 @@ test "a pole gets to a doorstep that's only one stride from the raft" {
   keep_asking(edit town, edit crew, leg, 1)
   expect town.poles_at(:limb(leg)) == 1
 }
+
+test "a porter stays on a limb when the weight is shifted onto it" {
+  var (town, crew) = hamlet()
+  keep_asking(edit town, edit crew, leg, 12)
+  for meters in 1..=40 { town.lean(0, Point { x: 0, y: meters * meter }) }
+  new_leg = LimbId { joint: 0, role: :spare }
+  town.aim_spare(0, :bed(8))
+  keep_asking(edit town, edit crew, new_leg, 24)
+
+  // The new leg slopes at 45°, from a doorstep 40 m away.
+  _ = crew.dispatch(edit town, [Order { limb: new_leg, poles: 1, x: 0 }])
+  while crew.errands.first()?.porter is some(porter) {
+    crew.walk(edit town, town.frame.positions())
+    town.end_step()
+    at = town.porters[porter].at
+    expect at.y <= 500 or (at.x + at.y - 4500).abs() < meter
+    if at.y > 15 * meter and town.frame.limb(leg).anchor == :bed(0) { town.shift_weight(0) }
+    if at.y <= 500 and town.frame.limb(leg).anchor == :bed(8) { break }
+  }
+
+  expect town.frame.limb(leg).anchor == :bed(8)
+}
