@@ -23,10 +23,16 @@ pub fn Way.step(edit self, edit town: Town, porter: Size, site: Site, joints: [P
 // A step `to` a place, toward the `end` of one stretch of the way, where the `next` limb is.
 data Move { to: Point, end: Point, hold: LimbId?, next: LimbId? }
 
-// Goes up the limb if the site is above it, and otherwise down. It's none if they have no hold, or
-// the limb has sunk or gone from under them.
+// The limb that they hold may have changed roles with its joint's other one.
 fn Way.climb(self, frame: Frame, at: Point, pace: Int, site: Site, joints: [Point]) -> Move? {
   held = try @hold
+  other = LimbId { ..held, role: if held.role == :spare { :bearing } else { :spare } }
+  climb_on(held, frame, at, pace, site, joints) else climb_on(other, frame, at, pace, site, joints)
+}
+
+// Goes up the limb if the site is above it, and otherwise down. It's none if the limb has sunk, or
+// gone from under them.
+fn climb_on(held: LimbId, frame: Frame, at: Point, pace: Int, site: Site, joints: [Point]) -> Move? {
   ladder = ladder_of(frame, held, joints)
   rung = ladder.nearest(at)
   has_sunk = max(ladder.foot.y, ladder.top.y) <= frame.water
