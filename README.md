@@ -14,20 +14,20 @@ It's written in Stet, and needs a browser that has WebGPU.
 ## Open questions for the owner
 
 - **Should a small flood reshuffle the colors?** Houses move only among those that they shared with.
-  In a new town, a 28 m flood moves none, and one of up to 60 m changes the color at under 1% of the
-  doorsteps. At 100 m, the seasons' smallest, it's about a sixth. More would mean settling among
+  In a new town, a 28 m flood moves none, and one of 60 m changes the color at about 3% of the
+  doorsteps. At 100 m, the seasons' smallest, it's about a fifth. More would mean settling among
   strangers, or beginning with smaller quarters of color.
-- **When has the timber run out?** The whole town starts sharing once any five neighboring rafts are
-  down to their reserve, though a quarter of the poles may still be spare elsewhere. It keeps the
-  habit until it has settled. It could wait for every raft, and the river would wait with it.
+- **When has the timber run out?** The whole town starts sharing once the rafts near any one limb are
+  down to their reserve, though thousands of poles may still be spare elsewhere. It keeps the habit
+  until it has settled. It could wait for every raft, and the river would wait with it.
 - **Should timber be carried back between floods?** It drifts upstream until that half of the rafts
-  holds two thirds of it, which adds a minute or two to a great flood's year.
+  holds two thirds of it, which adds about a minute to a great flood's year.
 - **Should weight count?** A limb needs poles for its length, whatever its slope or its load, so a
   bough is drawn thicker than its poles would make it.
 
 ## What you can do
 
-Left alone, a year takes about five to eight minutes. A river that's handed back to the seasons goes
+Left alone, a year takes five to nine minutes. A river that's handed back to the seasons goes
 on the way it was pulled, or else the way it was going.
 
 | To | Use | Keys |
