@@ -32,7 +32,14 @@ fn Way.climb(self, frame: Frame, at: Point, pace: Int, site: Site, joints: [Poin
 
 // Goes up the limb if the site is above it, and otherwise down. It's none if the limb has sunk, or
 // gone from under them.
-fn climb_on(held: LimbId, frame: Frame, at: Point, pace: Int, site: Site, joints: [Point]) -> Move? {
+fn climb_on(
+  held: LimbId,
+  frame: Frame,
+  at: Point,
+  pace: Int,
+  site: Site,
+  joints: [Point],
+) -> Move? {
   ladder = ladder_of(frame, held, joints)
   rung = ladder.nearest(at)
   has_sunk = max(ladder.foot.y, ladder.top.y) <= frame.water
