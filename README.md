@@ -11,20 +11,6 @@ It's written in Stet, and needs a browser that has WebGPU.
     stet test    # runs the tests
     stet prove   # proves the claims
 
-## Open questions for the owner
-
-- **Should a small flood reshuffle the colors?** Houses move only among those that they shared with.
-  In a new town, a 28 m flood moves none, and one of 60 m changes the color at about 3% of the
-  doorsteps. At 100 m, the seasons' smallest, it's about a fifth. More would mean settling among
-  strangers, or beginning with smaller quarters of color.
-- **When has the timber run out?** The whole town starts sharing once the rafts near any one limb are
-  down to their reserve, though thousands of poles may still be spare elsewhere. It keeps the habit
-  until it has settled. It could wait for every raft, and the river would wait with it.
-- **Should timber be carried back between floods?** It drifts upstream until that half of the rafts
-  holds two thirds of it, which adds about a minute to a great flood's year.
-- **Should weight count?** A limb needs poles for its length, whatever its slope or its load, so a
-  bough is drawn thicker than its poles would make it.
-
 ## What you can do
 
 Left alone, a year takes five to nine minutes. A river that's handed back to the seasons goes
@@ -42,7 +28,11 @@ on the way it was pulled, or else the way it was going.
 ## The rules
 
 A limb is a bundle of poles, and one that's twice as long takes four times as many. That's why
-sharing pays. Each house sits on a joint, and so does each fork of a tree.
+sharing pays. Weight doesn't count: a limb needs poles for its length, whatever its slope or its
+load. Each house sits on a joint, and so does each fork of a tree.
+
+Houses move only among those that they shared with, so a small flood may leave the colors as they
+were.
 
 **These are proved,** for calls that don't panic. They're claims in site/src/rules, whose types no
 other code can change except through their methods. Those on who may move the clock or found a town
