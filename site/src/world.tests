@@ -1,3 +1,5 @@
+import ./life/seasons { Season }
+
 fn small_world() -> World { World(Valley(1, houses: 100)) }
 
 test "an upward drag takes the river to the pointer, and a sideways one moves the view" {
@@ -104,4 +106,24 @@ test "left alone for six years, the page's own town rides out each flood and is 
     expect valley.spare_poles() == 50_000
     expect List.filled_by(10_000, k => street[k] != street_before[k]).count(moved => moved) > 5000
   }
+}
+
+// Runs the seasons until this one begins, and returns how many steps that took.
+fn steps_until(edit world: World, season: Season) -> Int {
+  start = world.valley.town.steps
+  while world.seasons.season != season {
+    world.advance(0.2)
+    if world.valley.town.steps - start > 3000 { panic("{season.name} never came") }
+  }
+
+  world.valley.town.steps - start
+}
+
+test "the first year has 85 seconds of high water, and its ebb is over within 170" {
+  set_time_limit(5m)
+  var world = World(Valley(1))
+  _ = steps_until(edit world, :high_water)
+  expect steps_until(edit world, :ebb) == 85 * steps_per_second
+  expect steps_until(edit world, :dry) <= 170 * steps_per_second
+  expect world.seasons.year == 2
 }
