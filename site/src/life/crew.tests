@@ -146,3 +146,33 @@ test "a porter stays on a limb when the weight is shifted onto it" {
 
   expect town.frame.limb(leg).anchor == :bed(8)
 }
+
+// How far the river goes in each step.
+type Flow = Int where -220 <= it <= 140
+type Doorstep = Int where 0 <= it < 20
+
+test "whichever way the river is going, a diver gets to the bed and back without waiting for it" (
+  flow: Flow,
+  doorstep: Doorstep,
+) {
+  var (town, crew) = hamlet()
+  keep_asking(edit town, edit crew, leg, 48)
+  for meters in 1..=80 { town.lean(0, Point { x: 0, y: meters * meter }) }
+  town.flow_to(60 * meter)
+  keep_asking(edit town, edit crew, leg, 48)
+
+  new_leg = LimbId { joint: 0, role: :spare }
+  town.aim_spare(0, :bed(doorstep))
+  _ = crew.dispatch(edit town, [Order { limb: new_leg, poles: 1, x: 0 }])
+
+  // The slowest porter goes 4.5 m in a step, and no doorstep is over 50 m away and 80 m down.
+  steps_each_way = (50 + 80) * meter / 450
+  for step in 1..=2 * steps_each_way {
+    town.flow_to(max(town.frame.water + flow, 0))
+    crew.walk(edit town, town.frame.positions())
+    town.end_step()
+    if step == steps_each_way { expect town.poles_at(:limb(new_leg)) == 1 }
+  }
+
+  expect crew.errands.is_empty()
+}
