@@ -67,11 +67,13 @@ fn cross_water(town: Town, at: Point, pace: Int, site: Site, joints: [Point]) ->
 }
 
 // They keep to the surface, and dive for it if need be, until it's time to swim down to the goal or
-// walk up the bank to it.
+// walk up the bank to it. A falling river leaves them just above it at each step, so what counts is
+// where the step would end.
 fn paddle(at: Point, goal: Point, pace: Int, water: Int) -> Point {
   (across, depth) = (goal.x - at.x, water - at.y)
-  if across.abs() <= max(pace, depth) and at.y <= max(water, goal.y) {
-    return at.toward(goal, pace)
+  if across.abs() <= max(pace, depth) {
+    straight = at.toward(goal, pace)
+    if straight.y <= max(water, goal.y) { return straight }
   }
 
   rise = depth.clamp(-stride, pace)
