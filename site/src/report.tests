@@ -71,3 +71,15 @@ test "what's said of a house on any tick doesn't depend on when it was chosen" (
     expect Report.of(world).household == Report.of(newcomer).household
   }
 }
+
+test "in the page's first flood, nobody shares or hears of a shortage until 5,000 poles are left" {
+  set_time_limit(5m)
+  var world = World(Valley(1)), now = Report.of(world)
+  while now.largest == 1 and not now.story().contains("run out") {
+    world.advance(0.2)
+    now = Report.of(world)
+  }
+
+  expect now.spare <= 5000
+  expect now.story() == "The spare timber has run out, so neighbors lean together."
+}
