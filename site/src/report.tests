@@ -1,3 +1,5 @@
+import ./shortage { Witness }
+
 test "the report follows a village from its doorsteps into one tree" {
   var world = World(Valley(1, houses: 100))
   world.grant(:follow(12))
@@ -82,4 +84,22 @@ test "in the page's first flood, nobody shares or hears of a shortage until 5,00
 
   expect now.spare <= 5000
   expect now.story() == "The spare timber has run out, so neighbors lean together."
+}
+
+type Houses = Int where 20 <= it <= 300
+
+test "on every tick of any flood, a village's sharing and its story agree with the count" (
+  seed: u8,
+  houses: Houses,
+  drags: [(Meters, u8); 4],
+) {
+  set_time_limit(5m)
+  var world = World(Valley(seed, houses: houses)), witness = Witness()
+  for (meters, steps) in drags {
+    world.grant(:hold_river(meters))
+    for _ in 0..Int(steps) * valley.ticks_per_step {
+      world.advance(one_tick)
+      witness.look_at(world)
+    }
+  }
 }

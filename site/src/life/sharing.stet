@@ -14,6 +14,13 @@ pub fn next_thrift(thrift: F64, is_short: Bool) -> F64 {
 }
 
 pub fn decide(edit plan: Plan, frame: Frame, level: Int, thrift: F64) {
+  // Without thrift, no halves that are apart come together.
+  claim every id, was in old plan.groups {
+    if thrift == 0.0 and was.halves is not none and was.bond == :apart {
+      plan.groups[id].bond == :apart
+    }
+  }
+
   for id in 0..plan.groups.size {
     bond = next_bond(plan, frame, id, level, thrift)
     if bond != plan.groups[id].bond { plan.set_bond(id, bond) }

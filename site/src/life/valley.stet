@@ -37,6 +37,7 @@ pub type Valley {
   builders: Builders,
   rng: Rng,
 }
+  claim if @is_settled { @thrift == 0.0 }
 
 pub fn Valley.new(seed: Int, houses: Size = bank.house_count) -> Valley {
   doorsteps = bank.doorsteps(houses)
@@ -60,6 +61,12 @@ pub fn Valley.run_tick(edit self, goal: Level) {
   // The town's clock moves once in twelve ticks, so no helper can win its porters an extra stride.
   claim Town.end_step.calls.size == (if old @tick == 11 { 1 } else { 0 })
   claim @tick == (old @tick + 1) % 12
+
+  // Nobody is keen to share until a tenth of the timber, or less, has been left spare.
+  spec may_share = old @thrift != 0.0 or old @spare_poles() * 10 <= old @town.timber
+  claim may_share or @thrift == 0.0
+  claim before sharing.decide(_, _, _, thrift) { may_share or thrift == 0.0 }
+  claim never uses Plan.set_bond except [sharing.decide]
 
   match @tick {
     0 => @decide(goal)
