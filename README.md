@@ -31,6 +31,11 @@ A limb is a bundle of poles, and one that's twice as long takes four times as ma
 sharing pays. Weight doesn't count: a limb needs poles for its length, whatever its slope or its
 load. Each house sits on a joint, and so does each fork of a tree.
 
+Nobody shares until the spare timber has run out, which is never while more than a tenth of it is on
+the rafts: 5,000 poles, in the page's town. Until then, a place that's short is sent poles from any
+raft that has them, and the river waits. Sharing then stays the custom until the town settles. The
+page says that the timber has run out until the count next passes 5,000, and not again in that flood.
+
 Houses move only among those that they shared with, so a small flood may leave the colors as they
 were.
 

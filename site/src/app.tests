@@ -245,13 +245,17 @@ test "as the river rises, porters take poles up the stilts, and a followed house
   set_time_limit(5m)
   tab = open_town()
   tab.type("River", "260")
-  wait(8500ms)
+  wait(4500ms)
   draw(tab)
-  expect tab.is_visible("The spare timber has run out, so neighbors lean together.")
+  expect tab.is_visible("People lash on poles, and the houses shin upward.")
   expect count(tab, 380, 266, 60, 2, color => is_warm(color) and color.r < 130) > 20  // stilts
   expect count(tab, 380, 266, 60, 2, is_pale) > 1  // porters
   expect count(tab, 740, 44, 40, 1, is_white) > 15  // the dashed line
 
+  wait(4s)
+  expect tab.is_visible("The spare timber has run out, so neighbors lean together.")
+  spare = tab.texts(css("span.spare"))[0].replace(",", "").cut(' ').0.to_int()
+  expect spare is some(poles) and poles <= 5000
   tab.click("Pause")
   tab.point_at(css("canvas"), 400.0, 220.0)
   tab.click(css("canvas"))
@@ -269,7 +273,7 @@ test "a great flood leaves four trees over the old doorsteps, and their windows 
   expect tab.is_visible("River 260 m") and tab.is_visible("Legs 4")
   expect tab.is_visible("The town stands as a grove.")
   expect is_water(pixel(tab, 240, 275))
-  for trunk in [165, 325, 467, 628] { expect is_warm(pixel(tab, trunk, 235)) }
+  for trunk in [157, 319, 465, 627] { expect count(tab, trunk, 235, 9, 1, is_warm) > 6 }
   expect count(tab, 320, 300, 10, 1, color => color.r > color.b - 25) > 6  // a trunk underwater
   expect count(tab, 400, 150, 20, 3, is_red) > 9                           // houses
   expect count(tab, 515, 335, 30, 3, color => color.r > 55) > 20           // doorsteps

@@ -1,5 +1,6 @@
 // What the page says about the world.
 import ./life/seasons { Season }
+import ./life/sharing { Supply }
 import ./life/valley { Valley }
 import ./rules/point { meter }
 import ./world { World }
@@ -23,7 +24,7 @@ pub data Report {
   spare: Int,
   is_falling: Bool,
   is_settled: Bool,
-  has_run_short: Bool,
+  supply: Supply,
   household: Text?,
 }
 
@@ -51,7 +52,7 @@ pub fn Report.of(world: World) -> Report {
     spare: valley.spare_poles(),
     is_falling: world.seasons.is_falling,
     is_settled: valley.is_settled,
-    has_run_short: valley.thrift > 0.0,
+    supply: valley.supply,
     household: world.followed.map(followed => describe(followed.house, valley)),
   }
 }
@@ -88,8 +89,11 @@ pub fn Report.story(self) -> Str {
   }
 
   match @largest {
-    1 if not @has_run_short => "People lash on poles, and the houses shin upward."
-    1..=11 => "The spare timber has run out, so neighbors lean together."
+    1..=11 => match @supply {
+      :ample => "People lash on poles, and the houses shin upward."
+      :run_out => "The spare timber has run out, so neighbors lean together."
+      :eased => "Sharing is the custom now, and neighbors lean together."
+    }
     12..=199 => "Pairs join into dozens, and divers go down for the freed poles."
     200..=1499 => "Dozens join into hundreds."
     else => "The town stands as a grove."

@@ -103,3 +103,19 @@ test "on every tick of any flood, a village's sharing and its story agree with t
     }
   }
 }
+
+test "once poles are spare again, the sharing is told of in other words until the town settles" {
+  var world = World(Valley(1, houses: 100)), stories = List<Text>()
+  for meters in [40, 8, 40, 0, 40] {
+    world.grant(:hold_river(meters))
+    for _ in 0..100 * 60 {
+      world.advance(one_tick)
+      story = Report.of(world).story()
+      if story.contains("lean together") and stories.last() != story { stories.push(story) }
+    }
+  }
+
+  run_out = "The spare timber has run out, so neighbors lean together."
+  custom = "Sharing is the custom now, and neighbors lean together."
+  expect stories == [run_out, custom, run_out, custom]
+}

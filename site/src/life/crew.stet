@@ -11,8 +11,8 @@ const poles_per_house = 5
 // Each raft keeps its last poles for spare limbs, since tying houses together is what frees more.
 const reserve = 50
 
-// An order goes only to the nearest few rafts, counted from the nearest.
-const nearby = [0, 1, -1, 2, -2]
+// Once the timber has run out, an order goes only to this many of the nearest rafts.
+const nearby = 5
 
 // A limb near `x` needs this many more poles, or has some to spare if `poles` is negative.
 pub data Order { limb: LimbId, poles: Int, x: Int, is_urgent: Bool = false }
@@ -53,27 +53,34 @@ fn slot(limb: LimbId) -> Size { 2 * limb.joint + Int(limb.role) }
 
 // Sends porters for the orders that nobody is seeing to yet. Returns whether any had to wait for
 // lack of timber.
-pub fn Crew.dispatch(edit self, edit town: Town, orders: [Order]) -> Bool {
+pub fn Crew.dispatch(
+  edit self,
+  edit town: Town,
+  orders: [Order],
+  from_any_raft: Bool = false,
+) -> Bool {
+  tries = if from_any_raft { 2 * town.rafts.size } else { nearby }
   var is_short = false
   for urgency in [true, false] {
     for order in orders {
-      if order.is_urgent == urgency and not @fill(edit town, order) { is_short = true }
+      if order.is_urgent == urgency and not @fill(edit town, order, tries) { is_short = true }
     }
   }
 
   is_short
 }
 
-// Returns false if the order needs timber and no raft nearby has any for it.
-fn Crew.fill(edit self, edit town: Town, order: Order) -> Bool {
+// Tries the nearest raft, and then those to each side by turns. Returns false if the order needs
+// timber and none of them has any for it.
+fn Crew.fill(edit self, edit town: Town, order: Order, tries: Int) -> Bool {
   var open = order.poles - @promised[slot(order.limb)]
   if open * order.poles <= 0 { return true }
 
   nearest = nearest_raft(town, order.x)
-  kept = if open < 0 { -1 } else if order.limb.role == :bearing { reserve } else { 0 }
+  kept = if open < 0 { -1 } else if order.limb.role == :bearing { reserve_in(town) } else { 0 }
   var found_timber = false
-  for offset in nearby {
-    raft = nearest + offset
+  for turn in 0..tries {
+    raft = if turn % 2 == 0 { nearest - turn / 2 } else { nearest + (turn + 1) / 2 }
     if not 0 <= raft < town.rafts.size or town.rafts[raft].poles <= kept { continue }
     found_timber = true
     while open != 0 and town.rafts[raft].poles > kept and @has_porter(town, raft) {
@@ -86,6 +93,9 @@ fn Crew.fill(edit self, edit town: Town, order: Order) -> Bool {
 
   found_timber
 }
+
+// A small village keeps less, or its timber could never run out and it would never share.
+fn reserve_in(town: Town) -> Int { min(reserve, town.timber / 10) }
 
 // Passes timber along the river to rafts that are running low.
 pub fn Crew.even_out(edit self, edit town: Town) {

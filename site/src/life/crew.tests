@@ -28,10 +28,21 @@ test "several porters fill an order between them, once, and later fetch the pole
 test "the last poles go only to spare limbs" {
   var (town, crew) = hamlet()
   keep_asking(edit town, edit crew, leg, 100)
-  expect town.poles_at(:raft(0)) == 48
+  expect town.poles_at(:raft(0)) == 8
   expect crew.dispatch(edit town, [Order { limb: leg, poles: 1, x: 0 }])
   keep_asking(edit town, edit crew, LimbId { joint: 0, role: :spare }, 100)
   expect town.poles_at(:raft(0)) == 0
+}
+
+test "a place that's short can be sent timber from the far end of the town" {
+  var (town, crew) = found_town(List.filled_by(2000, k => Point { x: k * 10, y: 500 }))
+  _ = town.lay_out([:bed(0)])
+  keep_asking(edit town, edit crew, leg, 10_000)
+  expect town.rafts.map(raft => raft.poles) == [50, 50, 50, 1250, 1250, 1250, 1250, 1250]
+
+  expect not crew.dispatch(edit town, [Order { limb: leg, poles: 5200, x: 0 }], from_any_raft: true)
+  keep_asking(edit town, edit crew, leg, 10_000)
+  expect town.rafts.map(raft => raft.poles) == [50, 50, 50, 250, 250, 250, 250, 250]
 }
 
 test "timber is passed to a raft that's running low" {

@@ -3,14 +3,15 @@ import ../rules/frame { Frame }
 import ./plan { Bond, Plan }
 import ./shape
 
-// Thrift is how keen the town is to share. It has none until the timber first runs out. Sharing
-// then becomes the custom, and grows keener still for as long as the shortage lasts.
-pub fn next_thrift(thrift: F64, is_short: Bool) -> F64 {
-  if thrift >= 1.0 {
-    return if is_short { min(thrift + 0.002, 2.0) } else { thrift }
-  }
+// How the spare timber has lasted in this flood. Once it has run out, the shortage has eased for
+// good when more than a tenth is spare again.
+pub type Supply = ample | run_out | eased
 
-  if is_short or thrift > 0.0 { thrift + 0.03 } else { 0.0 }
+// Thrift is how keen the town is to share, once the timber has run out. Sharing first becomes the
+// custom, and then grows keener still for as long as any place is short.
+pub fn next_thrift(thrift: F64, is_short: Bool) -> F64 {
+  if thrift < 1.0 { return thrift + 0.03 }
+  if is_short { min(thrift + 0.002, 2.0) } else { thrift }
 }
 
 pub fn decide(edit plan: Plan, frame: Frame, level: Int, thrift: F64) {

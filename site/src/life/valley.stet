@@ -6,7 +6,7 @@ import ./bank
 import ./builders { Builders }
 import ./crew { Crew, Order, found_town }
 import ./plan { Plan }
-import ./sharing
+import ./sharing { Supply }
 
 pub const steps_per_second = 5
 pub const highest_flood = 260 * meter
@@ -30,14 +30,16 @@ pub type Valley {
   pub readonly plan: Plan,
   pub readonly crew: Crew,
   pub readonly joints: List<Point> = [],
-  pub readonly thrift: F64 = 0.0,
+  pub readonly supply: Supply = :ample,
+  thrift: F64 = 0.0,
   pub readonly is_settled: Bool = true,
   is_short_of_timber: Bool = false,
   pub readonly tick: Int = 0,
   builders: Builders,
   rng: Rng,
 }
-  claim if @is_settled { @thrift == 0.0 }
+  claim if @is_settled { @supply == :ample }
+  claim if @supply == :ample { @thrift == 0.0 }
 
 pub fn Valley.new(seed: Int, houses: Size = bank.house_count) -> Valley {
   doorsteps = bank.doorsteps(houses)
@@ -63,10 +65,14 @@ pub fn Valley.run_tick(edit self, goal: Level) {
   claim @tick == (old @tick + 1) % 12
 
   // Nobody is keen to share until a tenth of the timber, or less, has been left spare.
-  spec may_share = old @thrift != 0.0 or old @spare_poles() * 10 <= old @town.timber
-  claim may_share or @thrift == 0.0
+  spec may_share = old @supply != :ample or old @spare_poles() * 10 <= old @town.timber
+  claim may_share or @supply == :ample
   claim before sharing.decide(_, _, _, thrift) { may_share or thrift == 0.0 }
   claim never uses Plan.set_bond except [sharing.decide]
+
+  // The timber is only out while the count shows it, and only once in a flood.
+  claim if @supply == :run_out { @spare_poles() * 10 <= @town.timber }
+  claim if old @supply != :ample and not @is_settled { @supply is :eased or @supply == old @supply }
 
   match @tick {
     0 => @decide(goal)
@@ -78,6 +84,7 @@ pub fn Valley.run_tick(edit self, goal: Level) {
     else => if not @is_settled { @build(@tick - 1, goal) }
   }
 
+  if @supply == :run_out and not @is_timber_low() { @supply = :eased }
   @tick = (@tick + 1) % ticks_per_step
 }
 
@@ -90,7 +97,9 @@ fn Valley.expected_level(self, goal: Level) -> Int { goal.clamp(@water(), @water
 fn Valley.decide(edit self, goal: Level) {
   if @is_settled and goal == 0 { return }
   @is_settled = false
-  @thrift = sharing.next_thrift(@thrift, replace(edit @is_short_of_timber, false))
+  is_short = replace(edit @is_short_of_timber, false)
+  if @supply == :ample and is_short and @is_timber_low() { @supply = :run_out }
+  if @supply != :ample { @thrift = sharing.next_thrift(@thrift, is_short) }
   if goal < @water() {
     @plan.trade_doorsteps(@town.frame.doorsteps)
     @thrift = min(@thrift, 1.0)
@@ -107,7 +116,9 @@ fn Valley.build(edit self, stretch: Int, goal: Level) {
     @builders.work_on(id, edit @town, @plan, level, @joints, edit orders)
   }
 
-  if @crew.dispatch(edit @town, orders) { @is_short_of_timber = true }
+  if @crew.dispatch(edit @town, orders, from_any_raft: @supply == :ample) {
+    @is_short_of_timber = true
+  }
 }
 
 fn Valley.flow(edit self, goal: Level) {
@@ -132,7 +143,9 @@ fn Valley.walk(edit self, goal: Level) {
 fn Valley.settle(edit self) {
   if not @town.lay_out(@plan.resting_anchors()) { panic("the town settled with poles standing") }
   @joints = @town.frame.positions()
-  (@thrift, @is_settled) = (0.0, true)
+  (@supply, @thrift, @is_settled) = (:ample, 0.0, true)
 }
 
 pub fn Valley.spare_poles(self) -> Int { @town.rafts.sum(raft => raft.poles) }
+
+fn Valley.is_timber_low(self) -> Bool { @spare_poles() <= @town.timber / 10 }

@@ -72,6 +72,20 @@ test "nobody shares legs while there's timber to spare" {
   expect not is_everyone_home(valley) and leg_count(valley) == 200
 }
 
+// Some rafts run short from 28 m up, and 38 m takes nearly every pole that the others have.
+test "the page's town reaches a low flood, and shares only if its timber has run out" {
+  set_time_limit(5m)
+  level = each(20, 24, 28, 32, 38, 40) * meter
+  var valley = Valley(1), fewest_spare = 50_000
+  for _ in 0..60 * steps_per_second {
+    valley.step(level)
+    fewest_spare = min(fewest_spare, valley.spare_poles())
+    expect fewest_spare <= 5000 or leg_count(valley) == 10_000
+  }
+
+  expect valley.water() == level and (leg_count(valley) < 10_000) == (level == 40 * meter)
+}
+
 test "a great flood makes one tree of a village, which comes down in a new order" {
   set_time_limit(120s)
   var valley = Valley(each(1, 2), houses: 400)
@@ -97,6 +111,13 @@ test "however the river is dragged about, the town can still climb and still com
   expect run_until(edit valley, 100 * meter, now => now.water() == 100 * meter)
   expect run_until(edit valley, 0, now => now.is_settled)
   expect is_everyone_home(valley)
+}
+
+test "a village's reserve of poles never keeps it from sharing, with one raft or several" {
+  set_time_limit(120s)
+  var valley = Valley(1, houses: each(40, 60, 99, 500, 1750))
+  expect run_until(edit valley, 60 * meter, now => now.water() == 60 * meter)
+  expect run_until(edit valley, 0, now => now.is_settled)
 }
 
 test "all ten thousand houses become a few trees, and most settle at a new doorstep" {
