@@ -127,3 +127,13 @@ test "the first year has 85 seconds of high water, and its ebb is over within 17
   expect steps_until(edit world, :dry) <= 170 * steps_per_second
   expect world.seasons.year == 2
 }
+
+fn stacks(world: World) -> List<Int> { world.valley.town.rafts.map(raft => Int(raft.poles)) }
+
+test "the first flood's timber is back on its own rafts before the second year's rains" {
+  set_time_limit(5m)
+  var world = World(Valley(1))
+  for season in [Season.ebb, :dry] { _ = steps_until(edit world, season) }
+  expect steps_until(edit world, :rains) <= 40 * steps_per_second
+  expect stacks(world).filter(poles => not 1000 <= poles <= 1500) == []
+}
