@@ -137,3 +137,24 @@ test "the first flood's timber is back on its own rafts before the second year's
   expect steps_until(edit world, :rains) <= 40 * steps_per_second
   expect stacks(world).filter(poles => not 1000 <= poles <= 1500) == []
 }
+
+// Each pull holds the river at a level, or hands it back to the seasons, for a number of steps.
+test "whatever was done to the river, the rains after a dry season find the rafts as they began" (
+  seed: u8,
+  pulls: [(u8?, u8); 3],
+) {
+  set_time_limit(5m)
+  var world = World(Valley(seed, houses: 750))
+  world.grant(:hold_river(60))
+  for _ in 0..100 { world.advance(0.2) }
+  for (meters, steps) in pulls {
+    world.grant(if meters is some(level) { :hold_river(level) } else { :toggle_seasons })
+    for _ in 0..steps { world.advance(0.2) }
+  }
+
+  world.grant(:hold_river(0))
+  world.grant(:toggle_seasons)
+  _ = steps_until(edit world, :dry)
+  expect steps_until(edit world, :rains) <= 40 * steps_per_second
+  expect stacks(world).filter(poles => not 1000 <= poles <= 1500) == []
+}
