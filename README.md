@@ -36,6 +36,10 @@ the rafts: 5,000 poles, in the page's town. Until then, a place that's short is 
 raft that has them, and the river waits. Sharing then stays the custom until the town settles. The
 page says that the timber has run out until the count next passes 5,000, and not again in that flood.
 
+Once the town has settled, porters pass timber from raft to raft until each has the 1,250 poles that
+it began with. The dry season lasts 20 s, or until they've finished. A visitor can raise the river
+at any time, and the porters then leave off.
+
 Houses move only among those that they shared with, so a small flood may leave the colors as they
 were.
 

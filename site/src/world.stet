@@ -60,8 +60,10 @@ pub fn World.advance(edit self, real_seconds: F64, speed: F64 = 1.0) {
 }
 
 fn World.run_tick(edit self) {
+  claim if old @seasons.season == :dry and @seasons.season != :dry { old @valley.is_timber_home() }
+
   if @valley.tick == 0 {
-    @seasons.step(@valley.water(), @valley.is_settled)
+    @seasons.step(@valley.water(), @valley.is_settled, @valley.is_timber_home())
     @skyline = F32(@valley.joints.max_by(at => at.y)?.y else 0) / meter
   }
 

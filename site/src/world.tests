@@ -1,4 +1,5 @@
 import ./life/seasons { Season }
+import ./shortage { Witness }
 
 fn small_world() -> World { World(Valley(1, houses: 100)) }
 
@@ -72,13 +73,21 @@ test "the town takes five steps a second at any frame rate, and none while it's 
   expect [0.0, 1.0, 3.0].map(speed => steps_taken(rate, speed)) == [0, 50, 150]
 }
 
+fn stacks(world: World) -> List<Int> { world.valley.town.rafts.map(raft => Int(raft.poles)) }
+
 // Lets the seasons run for a year. Returns the river's crest in meters, the fewest legs that the
 // town stood on, and how many seconds it all took.
 fn watch_a_year(edit world: World) -> (Int, Int, F64) {
   (year, start) = (world.seasons.year, world.time)
-  var crest = 0, fewest_legs = Int.max_value()
+  var crest = 0, fewest_legs = Int.max_value(), witness = Witness()
   while world.seasons.year == year {
+    was_dry = world.seasons.season == :dry
     world.advance(0.2)
+    witness.look_at(world)
+    if was_dry and world.seasons.season == :rains {
+      expect world.time - start < 40.1 and stacks(world) == List.filled(40, 1250)
+    }
+
     if world.time - start > 600.0 { panic("year {year} is stuck in {world.seasons.season.name}") }
     legs = world.valley.town.frame.joints.count(joint => joint.bearing.anchor is :bed(_))
     (crest, fewest_legs) = (max(crest, world.valley.water() / meter), min(fewest_legs, legs))
@@ -87,10 +96,10 @@ fn watch_a_year(edit world: World) -> (Int, Int, F64) {
   (crest, fewest_legs, world.time - start)
 }
 
-test "left alone for six years, the page's own town rides out each flood and is reshuffled by it" {
-  set_time_limit(15m)
+test "left alone for twelve years, the page's town rides out each flood and is reshuffled by it" {
+  set_time_limit(25m)
   var world = World(Valley(1))
-  for expected_crest in [260, 180, 260, 100, 240, 260] {
+  for expected_crest in [260, 180, 260, 100, 240, 260, 180, 260, 100, 240, 260, 180] {
     street_before = copy world.valley.plan.street.houses
     (crest, fewest_legs, seconds) = watch_a_year(edit world)
     expect crest == expected_crest and 240.0 < seconds < 480.0
@@ -103,7 +112,7 @@ test "left alone for six years, the page's own town rides out each flood and is 
     }
 
     expect street.filter_map(house => places.get(house)) == valley.town.frame.doorsteps
-    expect valley.spare_poles() == 50_000
+    expect valley.spare_poles() + valley.town.porters.sum(porter => Int(porter.load)) == 50_000
     expect List.filled_by(10_000, k => street[k] != street_before[k]).count(moved => moved) > 5000
   }
 }
@@ -127,8 +136,6 @@ test "the first year has 85 seconds of high water, and its ebb is over within 17
   expect steps_until(edit world, :dry) <= 170 * steps_per_second
   expect world.seasons.year == 2
 }
-
-fn stacks(world: World) -> List<Int> { world.valley.town.rafts.map(raft => Int(raft.poles)) }
 
 test "the first flood's timber is back on its own rafts before the second year's rains" {
   set_time_limit(5m)
@@ -157,4 +164,33 @@ test "whatever was done to the river, the rains after a dry season find the raft
   _ = steps_until(edit world, :dry)
   expect steps_until(edit world, :rains) <= 40 * steps_per_second
   expect stacks(world).filter(poles => not 1000 <= poles <= 1500) == []
+}
+
+// Sets the river to 260 m, and returns how many steps it then takes to reach a level.
+fn steps_to_rise(take start: World, meters: Int) -> Int {
+  var world = start, witness = Witness(), steps = 0
+  world.grant(:hold_river(260))
+  while world.valley.water() < meters * meter {
+    world.advance(0.2)
+    witness.look_at(world)
+    steps += 1
+    if steps > 1000 { panic("the river never reached {meters} m") }
+  }
+
+  steps
+}
+
+test "a visitor can raise the river at once, before the timber has been carried home" {
+  set_time_limit(10m)
+  var world = World(Valley(1))
+  in_a_new_town = [1, 4, 20].map(meters => steps_to_rise(world, meters))
+  for season in [Season.ebb, :dry] { _ = steps_until(edit world, season) }
+  expect [1, 4, 20].map(meters => steps_to_rise(world, meters)) == in_a_new_town
+  expect steps_to_rise(world, 260) < 120 * steps_per_second
+
+  // When the carrying is at its busiest, the porters need up to two seconds to get back.
+  for _ in 0..15 { world.advance(0.2) }
+  expect not world.valley.is_timber_home()
+  expect [1, 4].map(meters => steps_to_rise(world, meters)) == in_a_new_town[..2]
+  expect steps_to_rise(world, 20) <= in_a_new_town[2] + 2 * steps_per_second
 }

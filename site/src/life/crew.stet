@@ -14,6 +14,9 @@ const reserve = 50
 // Once the timber has run out, an order goes only to this many of the nearest rafts.
 const nearby = 5
 
+// When timber is going home, this many porters can leave for the next raft in each step.
+const convoy = 14
+
 // A limb near `x` needs this many more poles, or has some to spare if `poles` is negative.
 pub data Order { limb: LimbId, poles: Int, x: Int, is_urgent: Bool = false }
 
@@ -26,10 +29,12 @@ pub type Errand {
   is_returning: Bool = false,
 }
 
-// `idle` lists the porters on each raft, and `promised` counts the poles on order for each limb.
+// `idle` lists the porters on each raft, and `shares` has the poles that each began with.
+// `promised` counts the poles on order for each limb.
 pub type Crew {
   pub readonly errands: List<Errand> = [],
   idle: List<List<Size>>,
+  shares: List<Size>,
   promised: List<Int>,
 }
 
@@ -44,7 +49,9 @@ pub fn found_town(doorsteps: [Point]) -> (Town, Crew) {
   }
 
   // There are fewer than two joints for each house, and two limbs for each joint.
-  (Town(doorsteps, rafts, porters), Crew { idle, promised: List.filled(4 * doorsteps.size, 0) })
+  promised = List.filled(4 * doorsteps.size, 0)
+  crew = Crew { idle, shares: rafts.map(raft => raft.poles), promised }
+  (Town(doorsteps, rafts, porters), crew)
 }
 
 fn slot(limb: LimbId) -> Size { 2 * limb.joint + Int(limb.role) }
@@ -108,6 +115,30 @@ pub fn Crew.even_out(edit self, edit town: Town) {
       }
     }
   }
+}
+
+// Passes timber from raft to raft, once the limbs are bare, until each has its share again. The
+// trips are short, so that the porters are soon back if the river rises.
+pub fn Crew.bring_home(edit self, edit town: Town) {
+  var held = town.rafts.map(raft => Int(raft.poles))
+  for errand in @errands {
+    if errand.site is :raft(to) { held[to] += town.porters[errand.porter].load }
+  }
+
+  // What all the rafts upstream of a gap have beyond their shares has to cross it.
+  var surplus = 0
+  for right in 1..town.rafts.size {
+    surplus += held[right - 1] - @shares[right - 1]
+    (from, to) = if surplus > 0 { (right - 1, right) } else { (right, right - 1) }
+    var open = min(surplus.abs(), convoy * full_load)
+    while open > 0 and town.rafts[from].poles > 0 and @has_porter(town, from) {
+      open -= @send(edit town, from, :raft(to), min(open, full_load))
+    }
+  }
+}
+
+pub fn Crew.is_timber_home(self, town: Town) -> Bool {
+  town.rafts.map(raft => raft.poles) == @shares
 }
 
 // Sends someone to call on a house, empty-handed.

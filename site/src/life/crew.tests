@@ -57,6 +57,30 @@ test "timber is passed to a raft that's running low" {
   expect town.poles_at(:raft(1)) >= 400 and crew.errands.is_empty()
 }
 
+test "timber goes home from wherever it was left, to rafts of any size" {
+  var (town, crew) = found_town(List.filled_by(1100, k => Point { x: k * 15, y: 500 }))
+  _ = town.lay_out([:bed(0)])
+  keep_asking(edit town, edit crew, leg, 3000)
+
+  // Poles that came from the upstream end are fetched by rafts farther down.
+  x = each(80, 160) * meter
+  for _ in 0..400 {
+    _ = crew.dispatch(edit town, [Order { limb: leg, poles: -town.poles_at(:limb(leg)), x }])
+    crew.walk(edit town, town.frame.positions())
+    town.end_step()
+  }
+
+  expect town.poles_at(:limb(leg)) == 0 and not crew.is_timber_home(town)
+  for _ in 0..200 {
+    crew.bring_home(edit town)
+    crew.walk(edit town, town.frame.positions())
+    town.end_step()
+  }
+
+  expect town.rafts.map(raft => raft.poles) == [1250, 1250, 1250, 1250, 500]
+  expect crew.is_timber_home(town) and crew.errands.is_empty()
+}
+
 test "a visitor comes down the leg that's there now, and not the one that they went up" {
   var (town, crew) = hamlet()
   _ = town.lay_out([:bed(0), :joint(0)])

@@ -22,11 +22,11 @@ pub type Seasons {
 
 pub fn Seasons.new() -> Seasons { Seasons {} }
 
-pub fn Seasons.step(edit self, water: Int, is_settled: Bool) {
+pub fn Seasons.step(edit self, water: Int, is_settled: Bool, is_timber_home: Bool) {
   @age += 1
   crest = crests[(@year - 1) % crests.size] * meter
   match @season {
-    :dry => if @age >= dry_steps { @begin(:rains) }
+    :dry => if @age >= dry_steps and is_timber_home { @begin(:rains) }
     :rains => {
       @aim_at(max(min(@goal + 28 + water / 80, crest), water))
       if water >= crest { @begin(:high_water) }

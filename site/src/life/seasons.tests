@@ -2,17 +2,31 @@ test "a year goes from dry weather to a flood and back" {
   var seasons = Seasons(), seen = List<(Season, Int)>()
   while seasons.year == 1 {
     before = seasons.season
-    seasons.step(seasons.goal, seasons.goal == 0)
+    seasons.step(seasons.goal, seasons.goal == 0, true)
     if seasons.season != before { seen.push((seasons.season, seasons.goal)) }
   }
 
   expect seen == [(:rains, 0), (:high_water, 26_000), (:ebb, 26_000), (:dry, 0)]
 }
 
+test "the rains wait for the timber to come home, but a visitor doesn't" {
+  var seasons = Seasons()
+  for _ in 0..1000 { seasons.step(0, true, false) }
+  expect (seasons.season, seasons.goal) == (:dry, 0)
+
+  var held = copy seasons
+  held.hold_at(5000, 0)
+  held.step(0, true, false)
+  expect held.goal == 5000
+
+  seasons.step(0, true, true)
+  expect seasons.season == :rains
+}
+
 test "a river that's held stays put, and goes on the same way once it's let go" {
   var seasons = Seasons()
   seasons.hold_at(99_999, 5000)
-  for _ in 0..1000 { seasons.step(5000, false) }
+  for _ in 0..1000 { seasons.step(5000, false, true) }
   expect seasons.goal == 26_000
   seasons.let_run(5000, false)
   expect seasons.season == :rains
@@ -26,21 +40,21 @@ test "taking hold of a low river and letting it go doesn't skip a year" {
   var seasons = Seasons()
   seasons.hold_at(0, 0)
   seasons.let_run(0, true)
-  seasons.step(0, true)
+  seasons.step(0, true, true)
   expect (seasons.season, seasons.year) == (:dry, 1)
 }
 
 test "a river that has come down to where it was pulled goes on ebbing once it's let go" {
   var seasons = Seasons()
   seasons.hold_at(5000, 5400)
-  for water in [5400, 5200, 5000, 5000] { seasons.step(water, false) }
+  for water in [5400, 5200, 5000, 5000] { seasons.step(water, false, true) }
   seasons.let_run(5000, false)
   expect seasons.season == :ebb
 }
 
 // A river with no town to wait for, which goes toward the goal at a meter a step.
 fn flow(edit seasons: Seasons, edit water: Int) {
-  seasons.step(water, water == 0)
+  seasons.step(water, water == 0, true)
   water = Int(seasons.goal).clamp(water - meter, water + meter)
 }
 

@@ -95,7 +95,11 @@ pub fn Valley.step(edit self, goal: Level) {
 fn Valley.expected_level(self, goal: Level) -> Int { goal.clamp(@water(), @water() + forecast) }
 
 fn Valley.decide(edit self, goal: Level) {
-  if @is_settled and goal == 0 { return }
+  if @is_settled and goal == 0 {
+    @crew.bring_home(edit @town)
+    return
+  }
+
   @is_settled = false
   is_short = replace(edit @is_short_of_timber, false)
   if @supply == :ample and is_short and @is_timber_low() { @supply = :run_out }
@@ -147,5 +151,8 @@ fn Valley.settle(edit self) {
 }
 
 pub fn Valley.spare_poles(self) -> Int { @town.rafts.sum(raft => raft.poles) }
+
+// Whether every raft holds just the poles that it began with.
+pub fn Valley.is_timber_home(self) -> Bool { @crew.is_timber_home(@town) }
 
 fn Valley.is_timber_low(self) -> Bool { @spare_poles() <= @town.timber / 10 }

@@ -17,3 +17,20 @@ type Poles = Int where 0 <= it <= 50_000
 test "so is any stack that the town's timber could make, on any wave" (poles: Poles, tenths: u8) {
   expect not is_cut_off(Stack { x: 0, poles: F32(poles) }, F64(tenths) / 10.0)
 }
+
+test "every pole that's going home is drawn on a canoe" {
+  var valley = Valley(1, houses: 750)
+  for _ in 0..200 { valley.step(60 * meter) }
+  while not valley.is_settled { valley.step(0) }
+
+  var people = People(valley), most_seen: F32 = 0
+  for _ in 0..200 {
+    valley.step(0)
+    people.update(valley)
+    seen = people.walkers.items().filter(walker => walker.is_afloat).sum(walker => walker.load)
+    expect seen == F32(valley.town.timber - valley.spare_poles())
+    most_seen = max(most_seen, seen)
+  }
+
+  expect most_seen > 100 and valley.is_timber_home()
+}
