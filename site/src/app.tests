@@ -186,6 +186,17 @@ test "the page counts the timber, and names a house that's tapped" {
   expect tab.count(css(".caption")) == 0
 }
 
+test "a right-click follows no house, where a click with the main button does" {
+  set_time_limit(5m)
+  tab = open_town()
+  tab.right_click(css("canvas"))
+  wait(500ms)
+  expect tab.texts(css(".caption")) == []
+  tab.click(css("canvas"))
+  wait(500ms)
+  expect tab.texts(css(".caption")) == ["Loach House, no. 5,256, is at its doorstep."]
+}
+
 // The page starts afresh, paused and close up, and then gets these keys.
 fn reload_and_press(tab: BrowserTab, keys: Str) {
   tab.reload()
