@@ -2,6 +2,7 @@
 import browser
 import gpu
 import graphics
+import extra/gestures { Pointers }
 import widgets/tooltips
 import ./controls
 import ./life/valley { Valley }
@@ -14,6 +15,9 @@ import ./world { World }
 // Only the passing of time moves the town's clock, whatever a visitor does.
 claim never uses Town.end_step except [Valley.run_tick]
 claim never uses Valley.run_tick except [World.advance]
+
+// A tap or a drag only starts with the main button, which is also what a finger or a pen's tip is.
+claim before Pointers.press(_, event) { event.button == 0 }
 
 var screen: HTMLCanvasElement? = none
 var has_gpu: Bool? = none
