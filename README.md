@@ -25,6 +25,8 @@ on the way it was pulled, or else the way it was going.
 | See the town again | The toolbar | Esc |
 | Pause, or hurry | The toolbar | P H |
 
+Tap and drag with the main button, a finger or a pen's tip. The other buttons do nothing here.
+
 ## The rules
 
 A limb is a bundle of poles, and one that's twice as long takes four times as many. That's why

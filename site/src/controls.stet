@@ -88,8 +88,9 @@ fn fraction(x: F64, y: F64, event: PointerEvent) -> Vec2 {
   vec2(F32(x / max(event.width, 1.0)), F32(y / max(event.height, 1.0)))
 }
 
-// A pinch lasts until its last finger has gone.
+// A finger and a pen's tip are button 0 too. A pinch lasts until its last finger has gone.
 fn press(event: PointerEvent) {
+  if event.button != 0 { return }
   @pointers.press(event)
   @is_pinching = @pointers.count() > 1
 }
