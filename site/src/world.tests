@@ -61,6 +61,30 @@ test "the camera stays with a house through a flood, and on to its new doorstep"
   expect world.valley.is_settled
 }
 
+fn pass_time(edit world: World, seconds: Int, speed: F64 = 1.0) {
+  for _ in 0..seconds * 10 { world.advance(0.1, speed: speed) }
+}
+
+test "seeing the town glides back from its far end to the middle, and then lets the view be moved" {
+  var world = World(Valley(1))
+  houses = world.valley.plan.street.houses
+  farthest = houses.min_by(house => world.valley.town.frame.doorsteps[house].x)
+  world.grant(:follow(farthest else panic("there are houses")))
+  pass_time(edit world, 5)
+  expect world.camera.center.x < -700
+
+  world.grant(:pull_back)
+  world.advance(0.1)
+  expect world.camera.center.x < -500
+  for _ in 0..49 { world.advance(0.1) }
+  expect world.camera.center.x.abs() < 10
+
+  world.grant(:pan(vec2(0.1, 0)))
+  upstream = world.camera.center.x
+  pass_time(edit world, 5)
+  expect upstream < -60 and world.camera.center.x == upstream
+}
+
 // How many steps the town takes in ten seconds.
 fn steps_taken(frames_a_second: Int, speed: F64) -> Int {
   var world = small_world()
