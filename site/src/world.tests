@@ -85,6 +85,51 @@ test "seeing the town glides back from its far end to the middle, and then lets 
   expect upstream < -60 and world.camera.center.x == upstream
 }
 
+type Look = sideways(i8) | up(i8) | zoom(across: u8, is_in: Bool) | visit(u8) | see_town | wait
+
+fn look(edit world: World, how: Look) {
+  match how {
+    :sideways(by) => world.grant(:pan(vec2(F32(by) / 100, 0)))
+    :up(by) => world.grant(:pan(vec2(0, F32(by) / 100)))
+    :zoom(across, is_in) =>
+      world.grant(:zoom(vec2(F32(across) / 255, 0.5), if is_in { 3 } else { 0.5 }))
+    :visit(house) => world.grant(:follow(house))
+    :see_town => world.grant(:pull_back)
+    :wait => pass_time(edit world, 1, speed: 0.0)
+  }
+}
+
+test "after any looking around, seeing the town ends in the view of one who never looked away" (
+  looks: List<Look>,
+  is_upright: Bool,
+  up: i8,
+) {
+  var world = small_world()
+  world.camera.aspect = if is_upright { 0.5 } else { 2 }
+  var untouched = copy world
+  for how in looks + [:see_town, :up(up)] { look(edit world, how) }
+  pass_time(edit world, 5, speed: 0.0)
+  pass_time(edit untouched, 5, speed: 0.0)
+  expect (world.camera.center - untouched.camera.center).length() < 10
+  expect (world.camera.height - untouched.camera.height).abs() < 10
+}
+
+test "a look to the side is kept, even if the view was still gliding back" (
+  tenths: u8,
+  is_left: Bool,
+) {
+  var world = small_world()
+  for how in [Look.visit(0), :wait, :see_town] { look(edit world, how) }
+  for _ in 0..tenths % 50 { world.advance(0.1) }
+  look(edit world, :sideways(if is_left { 10 } else { -10 }))
+  chosen = world.camera.center.x
+  pass_time(edit world, 5)
+
+  // A view that's still widening is pushed in from the valley's end.
+  edge = 900 - world.camera.view().size.x / 2
+  expect (world.camera.center.x - max(chosen, -edge)).abs() < 1
+}
+
 // How many steps the town takes in ten seconds.
 fn steps_taken(frames_a_second: Int, speed: F64) -> Int {
   var world = small_world()
