@@ -10,10 +10,12 @@ const side: F32 = 900
 const closest: F32 = 45
 
 // `aspect` is the window's width over its height. Until it's zoomed, the camera frames the town.
+// Once it's pulled back it `is_centering` too, until it's moved sideways.
 pub type Camera {
   pub readonly center: Vec2 = vec2(0, 105),
   pub readonly height: F32 = 400,
   is_zoomed: Bool = false,
+  is_centering: Bool = false,
   pub aspect: F32 = 1.6,
   wanted_height: F32 = 400,
 }
@@ -43,12 +45,14 @@ pub fn Camera.glide(edit self, seconds: F32, skyline: F32, subject: Vec2?) {
     bottom = mix(@center.y - @height / 2, floor, ease)
     @height = mix(@height, height_to_frame(skyline), ease)
     @center.y = bottom + @height / 2
+    if @is_centering { @center.x = mix(@center.x, 0, ease) }
   }
 
   @keep_in_bounds()
 }
 
 pub fn Camera.pan(edit self, by: Vec2) {
+  if by.x != 0 { @is_centering = false }
   @center -= vec2(by.x, if @is_zoomed { by.y } else { 0 }) * @view().size
   @keep_in_bounds()
 }
@@ -64,7 +68,7 @@ pub fn Camera.zoom(edit self, place: Vec2, scale: F32) {
 
 pub fn Camera.close_in(edit self) { (@is_zoomed, @wanted_height) = (true, min(@height, 130)) }
 
-pub fn Camera.pull_back(edit self) { @is_zoomed = false }
+pub fn Camera.pull_back(edit self) { (@is_zoomed, @is_centering) = (false, true) }
 
 fn Camera.keep_in_bounds(edit self) {
   room = max(side - @height * @aspect / 2, 0)
