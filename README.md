@@ -42,6 +42,8 @@ Once the town has settled, porters pass timber from raft to raft until each has 
 it began with. The dry season lasts 20 s, or until they've finished. A visitor can raise the river
 at any time, and the porters then leave off.
 
+In one step, the river rises at most 1.4 m and falls at most 2.2 m.
+
 Houses move only among those that they shared with, so a small flood may leave the colors as they
 were.
 
@@ -63,7 +65,9 @@ are in life/valley.stet, world.stet and app.stet.
   poles for their length, and that ends on a doorstep.
 - **The water stays at least a meter below every joint.** The town's river goes to the level that
   it's asked for, or else to exactly a meter below the top of a leg. That the seasons and the visitor's
-  hand ask for the right level is only tested. No claim limits the river's speed in any other way.
+  hand ask for the right level is only tested.
+- **The river keeps to its speed.** It moves once in a step at most, by no more than 1.4 m up or
+  2.2 m down.
 - **One trade of doorsteps loses no house and doubles none,** and each of its two parties stays
   together. That those are the houses that sheltered together is only tested.
 

@@ -64,6 +64,10 @@ pub fn Valley.run_tick(edit self, goal: Level) {
   claim Town.end_step.calls.size == (if old @tick == 11 { 1 } else { 0 })
   claim @tick == (old @tick + 1) % 12
 
+  // The river moves once in a step at most, and only within the limits that `flow` claims.
+  claim Valley.flow.calls.size <= (if old @tick == 9 { 1 } else { 0 })
+  claim never uses Town.flow_to except [Valley.flow]
+
   // Nobody is keen to share until a tenth of the timber, or less, has been left spare.
   spec may_share = old @supply != :ample or old @spare_poles() * 10 <= old @town.timber
   claim may_share or @supply == :ample
@@ -126,6 +130,8 @@ fn Valley.build(edit self, stretch: Int, goal: Level) {
 }
 
 fn Valley.flow(edit self, goal: Level) {
+  claim old @town.frame.water - 220 <= @town.frame.water <= old @town.frame.water + 140
+
   @town.flow_to(goal.clamp(@water() - fastest_fall, @water() + fastest_rise))
   @joints = @town.frame.positions()
   is_packed_up = @crew.errands.is_empty() and @spare_poles() == @town.timber

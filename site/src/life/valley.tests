@@ -18,6 +18,7 @@ fn checked_step(edit valley: Valley, goal: Level) {
   before = house_positions(valley)
   was = copy valley.town
   valley.step(goal)
+  expect -220 <= valley.water() - was.frame.water <= 140
   if valley.joints != valley.town.frame.positions() { panic("the valley's joints are out of date") }
   for id, porter in valley.town.porters {
     if not porter.at.is_within(7 * meter, was.porters[id].at) { panic("porter {id} leapt") }
@@ -138,6 +139,21 @@ test "no house is flung about when the river is let down from under a full-grown
   }
 
   for _ in 0..30 { checked_step(edit valley, 0) }
+}
+
+// The second rise finds the houses still high, so nothing but its own limit holds the river back.
+test "the river rises at most 1.4 m in a step and falls at most 2.2 m, even under a tall town" {
+  set_time_limit(5m)
+  var valley = Valley(1), changes = List<Int>()
+  for (goal, seconds) in [(highest_flood, 150), (0, 10), (highest_flood, 10)] {
+    for _ in 0..seconds * steps_per_second {
+      before = valley.water()
+      valley.step(goal)
+      changes.push(valley.water() - before)
+    }
+  }
+
+  expect changes.max() == 140 and changes.min() == -220
 }
 
 // ## Who settles beside whom
