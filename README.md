@@ -13,7 +13,7 @@ It's written in Stet, and needs a browser that has WebGPU.
 
 ## What you can do
 
-Left alone, a year takes five to nine minutes. A river that's handed back to the seasons goes
+Left alone, a year takes about four to six minutes. A river that's handed back to the seasons goes
 on the way it was pulled, or else the way it was going.
 
 | To | Use | Keys |
@@ -22,7 +22,7 @@ on the way it was pulled, or else the way it was going.
 | Hand it back to the seasons | The toolbar | S |
 | Look around | Scroll or pinch, and drag. Time slows as you close in | I O ← →, and Shift with ↑ ↓ |
 | Follow one house | Tap it | M for the one in the middle, F for any |
-| See the town again | The toolbar | Esc |
+| See the town again, from its middle | The toolbar | Esc |
 | Pause, or hurry | The toolbar | P H |
 
 Tap and drag with the main button, a finger or a pen's tip. The other buttons do nothing here.
@@ -48,8 +48,8 @@ Houses move only among those that they shared with, so a small flood may leave t
 were.
 
 **These are proved,** for calls that don't panic. They're claims in site/src/rules, whose types no
-other code can change except through their methods. Those on who may move the clock or found a town
-are in life/valley.stet, world.stet and app.stet.
+other code can change except through their methods. Those on what may happen when are in
+life/valley.stet, life/sharing.stet, world.stet and app.stet.
 
 - **The timber never changes.** The poles that are standing, on rafts and being carried always add
   up to what the town began with.
@@ -68,6 +68,13 @@ are in life/valley.stet, world.stet and app.stet.
   hand ask for the right level is only tested.
 - **The river keeps to its speed.** It moves once in a step at most, by no more than 1.4 m up or
   2.2 m down.
+- **Sharing waits for the timber to run out.** The town decides to join no two legs until, in that
+  flood, a tenth of the timber or less has been spare. It holds that the timber is out only while
+  the count is that low, and only once in a flood. That the builders follow its decisions, that it
+  ever does share, and the page's words for all this, are only tested.
+- **The rains wait for the timber.** The seasons don't end a dry season until the crew says that the
+  timber is home. That every raft then has 1,250 poles is only tested.
+- **Only the main button starts a tap or a drag.** That it does start one is only tested.
 - **One trade of doorsteps loses no house and doubles none,** and each of its two parties stays
   together. That those are the houses that sheltered together is only tested.
 
@@ -80,8 +87,11 @@ street, and that numbers and indexes are in range.
 **These are only tested.**
 
 - The town gets anywhere at all: it reaches each crest, shares legs and comes home, with each house
-  on its own doorstep and most on a new one. The page's own town is left alone for six years, and a
-  village is tried with the river dragged about at random.
+  on its own doorstep and most on a new one. The page's own town is left alone for twelve years, and
+  a village is tried with the river dragged about at random.
+- The pace of the page's town. In those years a dry season takes at most 40 s and a year at most
+  eight minutes, and the first ebb takes at most 170 s. A river that's raised while timber is going
+  home starts at once, and passes 20 m at most two seconds late.
 - Houses whose weight came down one leg settle side by side, with no stranger among them, and one
   that moves takes the doorstep of a house that it sheltered with. That's tried for one flood at full
   size, and for lesser and random floods of a village.
@@ -90,10 +100,12 @@ street, and that numbers and indexes are in range.
   house is drawn in the same place. That's tried for one 60 m flood at full size, and for villages at
   many frame rates. These tests run the shader's functions on the CPU, over the scene's real buffers,
   so they leave out the calls that hand those to the GPU.
-- Nobody shares until timber first runs short, and no house goes more than 10 m in a step.
+- No house goes more than 10 m in a step.
 - Porters don't fly. Each is in the river, or within a stride of the bank or some timber. One who
-  loses their hold catches it again in the next step, or dives.
+  loses their hold catches it again in the next step, or dives. Divers don't wait for a moving
+  river.
 - A tap follows the house that's seen there, and the keys can reach the same one.
+- "See the town" glides back to the middle, until the view is moved sideways.
 - The doorsteps are on the bank, each near the next, and porters fill their orders.
 - The finished picture and the page. Tests look in it for the sky, water, houses, stilts, trunks,
   doorsteps, rafts, porters, canoes, fish, birds, kites, lit windows and both markers, and read the
