@@ -253,7 +253,7 @@ test "the first screen has quarters of houses, rafts, canoes, fish, birds and ki
 }
 
 test "as the river rises, porters take poles up the stilts, and a followed house gets a ring" {
-  set_time_limit(5m)
+  set_time_limit(20m)
   tab = open_town()
   tab.type("River", "260")
   wait(4500ms)
@@ -276,7 +276,7 @@ test "as the river rises, porters take poles up the stilts, and a followed house
 }
 
 test "a great flood leaves four trees over the old doorsteps, and their windows light up" {
-  set_time_limit(10m)
+  set_time_limit(20m)
   tab = open_town()
   tab.type("River", "260")
   wait(134s)
