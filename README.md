@@ -36,7 +36,8 @@ load. Each house sits on a joint, and so does each fork of a tree.
 Nobody shares until the spare timber has run out, which is never while more than a tenth of it is on
 the rafts: 5,000 poles, in the page's town. Until then, a place that's short is sent poles from any
 raft that has them, and the river waits. Sharing then stays the custom until the town settles. The
-page says that the timber has run out until the count next passes 5,000, and not again in that flood.
+page says that the timber has run out only beside a count of 5,000 or fewer. Once the count has
+passed that again, it uses other words for the rest of the flood.
 
 Once the town has settled, porters pass timber from raft to raft until each has the 1,250 poles that
 it began with. The dry season lasts 20 s, or until they've finished. A visitor can raise the river
