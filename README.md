@@ -22,10 +22,51 @@ on the way it was pulled, or else the way it was going.
 | Hand it back to the seasons | The toolbar | S |
 | Look around | Scroll or pinch, and drag. Time slows as you close in | I O ← →, and Shift with ↑ ↓ |
 | Follow one house | Tap it | M for the one in the middle, F for any |
+| Find a house by its number | Type it in the field at the top | Tab to the field, and Enter |
+| Fold the diary, or follow a partner | Press its heading, or the partner's name | Tab to it, and Enter |
 | See the town again, from its middle | The toolbar | Esc |
 | Pause, or hurry | The toolbar | P H |
 
 Tap and drag with the main button, a finger or a pen's tip. The other buttons do nothing here.
+
+## Following a house
+
+A house's **party** is every house whose weight now comes down the same leg, itself included. A house
+is **at rest** when it's alone on its doorstep.
+
+**It's picked out.** Unless the followed house is at rest, its party and their limbs are in full
+color and in front, by night too, and the rest of the town is faded. So that a tie can be watched,
+the party that it's about to join is picked out as well, and so is any limb of theirs that's going up
+or being fetched. Porters on an errand to one of these limbs stay bright, there and back. A tap
+follows the house that's seen there, faded or not.
+
+**It's kept in view.** The view glides to hold all of that clear of the panels, and comes no closer
+than 130 m from top to bottom. If the widest view can't hold it all, it keeps the house in sight. A
+house at rest is shown with its marked doorstep. Once the visitor zooms, the view keeps their zoom
+and stays on the house, until they choose another. Time slows close up, except while the followed
+house is at rest.
+
+"See the town", moving the view, or a tap on no house ends the following. A pinch or the wheel only
+zooms, even if it strays a little, but two fingers that slide together move the view.
+
+**Every house keeps a diary,** followed or not. A flood lasts from the river's first rise until the
+town has settled, however it's dragged meanwhile. A house gets one entry for each flood in which it
+isn't always at rest, and keeps its last five, newest first. The entry appears when the house first
+stirs, and is brought up to date at each step. It gives:
+
+- the year in which the flood began, and its highest level, rounded down as the page's gauge is;
+- the house's first partner (the lowest number, if it joined several at once) and the size of its
+  largest party, or else that it stood on its own legs;
+- once the town has settled, how far it moved from the doorstep that it had before the flood, each
+  way to the nearest meter, or else that it came back to the same one.
+
+A gold diamond marks the doorstep that the followed house had before its newest entry.
+
+**A house can be found by its number,** from 1 to 10,000, written as 5256 or as 5,256. Spaces around
+it are ignored. Anything else gets a short message, and changes nothing. No key is a shortcut in that
+field, not even Esc.
+
+Watching changes nothing: whoever is followed, the town takes the same steps.
 
 ## The rules
 
