@@ -1,4 +1,5 @@
 // What the page says about the world.
+import ./life/parties { Parties }
 import ./life/seasons { Season }
 import ./life/sharing { Supply }
 import ./life/valley { Valley }
@@ -59,12 +60,9 @@ pub fn Report.of(world: World) -> Report {
 
 fn describe(house: Int, valley: Valley) -> Text {
   (groups, joint) = (valley.plan.groups, valley.plan.joint_of(house))
-  var party = joint
-  while groups[party].parent is some(fork) and groups[fork].shares_a_leg() { party = fork }
-
   doorstep = valley.town.frame.doorsteps[groups[joint].patch.first]
   lift = (valley.joints[joint].y - doorstep.y) / meter
-  others = groups[party].patch.size - 1
+  others = Parties(valley).size_at(joint) - 1
   name = "{families[house % families.size]} House, no. {(house + 1).with_commas()},"
   if others == 1 { return "{name} shares its legs with a neighbor." }
   if others > 1 {

@@ -1,3 +1,4 @@
+import ./life/census { Census }
 import ./shortage { Witness }
 
 test "the report follows a village from its doorsteps into one tree" {
@@ -118,4 +119,21 @@ test "once poles are spare again, the sharing is told of in other words until th
   run_out = "The spare timber has run out, so neighbors lean together."
   custom = "Sharing is the custom now, and neighbors lean together."
   expect stories == [run_out, custom, run_out, custom]
+}
+
+test "the caption counts those who are really on the same leg, at every step of a flood" {
+  var world = World(Valley(1, houses: 100))
+  world.grant(:follow(12))
+  for meters in [120, 0] {
+    world.grant(:hold_river(meters))
+    for _ in 0..1500 {
+      world.advance(0.2)
+      caption = Report.of(world).household else panic("it's followed")
+      match Census(world.valley).party_of(12).size - 1 {
+        0 => expect not caption.contains("shares")
+        1 => expect caption.ends_with("shares its legs with a neighbor.")
+        others => expect caption.ends_with("shares its legs with {others} others.")
+      }
+    }
+  }
 }

@@ -80,6 +80,28 @@ pub fn Frame.positions(self) -> List<Point> {
   found
 }
 
+// The joint at the top of the leg that a joint's weight comes down.
+pub spec fn Frame.leg_under(self, id: Size) -> Size {
+  require id < @joints.size
+  claim result <= id and @joints[result].bearing.anchor is :bed(_)
+  decreases id
+
+  if @joints[id].bearing.anchor is :joint(below) { @leg_under(below) } else { id }
+}
+
+// The leg under every joint, in one pass.
+pub fn Frame.legs(self) -> List<Size> {
+  claim result.size == @joints.size
+  claim every id in 0..@joints.size { result[id] == @leg_under(id) }
+
+  var found = List<Size>()
+  for id, joint in @joints {
+    found.push(if joint.bearing.anchor is :joint(below) { found[below] } else { id })
+  }
+
+  found
+}
+
 pub fn Frame.base(self, anchor: Anchor) -> Point {
   match anchor {
     :bed(doorstep) => @doorsteps[doorstep]

@@ -1,0 +1,45 @@
+// Who is standing with whom just now. A party is every house whose weight comes down one leg. This
+// goes by the limbs that were really built, which the plan may be ahead of or behind.
+import ./valley { Valley }
+
+// A leg is known by the joint at its top, and `legs` has the one under each joint. The other lists
+// have an item for each leg: how many houses it carries, their two lowest numbers, and whether
+// there's just one, which is on its doorstep.
+pub type Parties {
+  pub readonly legs: List<Size>,
+  sizes: List<Int>,
+  lowest: List<Int>,
+  next_lowest: List<Int>,
+  are_at_rest: List<Bool>,
+}
+
+const nobody = 1 << 30
+
+pub fn Parties.new(valley: Valley) -> Parties {
+  (frame, plan) = (valley.town.frame, valley.plan)
+  legs = frame.legs()
+  var sizes = List.filled(legs.size, 0), are_at_rest = List.filled(legs.size, false)
+  var lowest = List.filled(legs.size, nobody), next_lowest = List.filled(legs.size, nobody)
+  for id, leg in legs {
+    house = plan.house_on(id) else continue
+    sizes[leg] += 1
+    next_lowest[leg] = min(next_lowest[leg], max(lowest[leg], house))
+    lowest[leg] = min(lowest[leg], house)
+    are_at_rest[leg] =
+      sizes[leg] == 1 and valley.joints[id] == frame.doorsteps[plan.groups[id].patch.first]
+  }
+
+  Parties { legs, sizes, lowest, next_lowest, are_at_rest }
+}
+
+// These three ask about the house that's on a joint.
+pub fn Parties.size_at(self, joint: Size) -> Int { @sizes[@legs[joint]] }
+
+pub fn Parties.is_at_rest(self, joint: Size) -> Bool { @are_at_rest[@legs[joint]] }
+
+// The lowest number among the others in its party.
+pub fn Parties.partner_of(self, house: Int, joint: Size) -> Int? {
+  leg = @legs[joint]
+  if @sizes[leg] == 1 { return none }
+  if @lowest[leg] == house { @next_lowest[leg] } else { @lowest[leg] }
+}
