@@ -1,6 +1,7 @@
-// The valley, its seasons and the camera, which all move on together.
+// The valley, its seasons, its diaries and the camera, which all move on together.
 import shading { Vec2, exp, mix, vec2 }
 import ./camera { Camera }
+import ./life/diaries { Diaries }
 import ./life/seasons { Seasons }
 import ./life/valley { Valley, steps_per_second, ticks_per_step }
 import ./picture/paint { in_meters }
@@ -29,6 +30,7 @@ pub data Followed { house: Int, from: Vec2, to: Vec2 }
 pub type World {
   pub readonly valley: Valley,
   pub readonly seasons: Seasons = Seasons(),
+  pub readonly diaries: Diaries,
   pub camera: Camera = Camera(),
   pub readonly time: F64 = 0.0,
   pub readonly rain: F32 = 0,
@@ -38,7 +40,7 @@ pub type World {
   skyline: F32 = 180,
 }
 
-pub fn World.new(take valley: Valley) -> World { World { valley } }
+pub fn World.new(take valley: Valley) -> World { World { diaries: Diaries(valley), valley } }
 
 pub fn World.advance(edit self, real_seconds: F64, speed: F64 = 1.0) {
   // A new town would come with new timber.
@@ -68,9 +70,9 @@ fn World.run_tick(edit self) {
   }
 
   @valley.run_tick(@seasons.goal)
-  if @valley.tick == 0 and @followed is some(was) {
-    @followed = Followed { ..@find(was.house), from: was.to }
-  }
+  if @valley.tick != 0 { return }
+  @diaries.write_up(@valley, @seasons.year)
+  if @followed is some(was) { @followed = Followed { ..@find(was.house), from: was.to } }
 }
 
 // How much of the present step has passed, from 0 to 1.
@@ -85,7 +87,10 @@ pub fn World.river_setting(self) -> Int {
 
 pub fn World.grant(edit self, wish: Wish) {
   // Nothing that a visitor does moves a pole, a house, the water or the clock by itself.
-  claim identical(@valley, old @valley)
+  claim identical(@valley, old @valley) and identical(@diaries, old @diaries)
+
+  // Looking leaves the river's course alone too.
+  claim if wish is :follow(_) | :zoom(_, _) | :pan(_) | :pull_back { @seasons == old @seasons }
 
   match wish {
     :hold_river(meters) => @hold_river(meters * meter)
@@ -133,7 +138,7 @@ fn World.pan(edit self, by: Vec2) {
 }
 
 pub fn World.follow(edit self, house: Int?) {
-  claim identical(@valley, old @valley)
+  claim identical(self, World { ..old self, followed: @followed, camera: @camera })
 
   @followed = house.map(number => @find(number))
   if house is not none { @camera.close_in() }

@@ -263,3 +263,26 @@ test "a visitor can raise the river at once, before the timber has been carried 
   expect [1, 4].map(meters => steps_to_rise(world, meters)) == in_a_new_town[..2]
   expect steps_to_rise(world, 20) <= in_a_new_town[2] + 2 * steps_per_second
 }
+
+// No frame is longer than a tick, so this stops just as the step ends.
+fn run_to_step(edit world: World, step: Int) {
+  while world.valley.town.steps < step { world.advance(1.0 / 60.0) }
+}
+
+test "whoever is watched, and however, the town takes the same steps and keeps the same diaries" (
+  seed: u8,
+  looks: [(Look, u8); 12],
+) {
+  set_time_limit(5m)
+  var world = World(Valley(seed, houses: 50))
+  var unwatched = copy world
+  for (how, steps) in looks {
+    look(edit world, how)
+    step = world.valley.town.steps + steps
+    run_to_step(edit world, step)
+    run_to_step(edit unwatched, step)
+    expect world.valley.town == unwatched.valley.town and world.seasons == unwatched.seasons
+    expect world.valley.plan.groups == unwatched.valley.plan.groups
+    expect world.diaries == unwatched.diaries
+  }
+}
