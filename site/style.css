@@ -27,8 +27,21 @@ canvas:active { cursor: grabbing; }
 .carried { color: #9fe8df; }
 .spare { color: #ffe39a; }
 
+.household { flex-basis: 100%; display: flex; flex-direction: column; align-items: end; gap: 6px; font-size: 0.8rem; }
+.household .panel { pointer-events: auto; }
+.diary { width: 21rem; margin: 0; border: 0; }
+.diary summary { padding: 0; font-size: inherit; }
+.diary p, .diary ol { margin: 4px 0 0; }
+.diary ol { max-height: calc(100dvh - 290px); padding: 0; overflow-y: auto; list-style: none; }
+.diary li { margin: 0; }
+.diary li + li { margin-top: 6px; padding-top: 6px; border-top: 1px solid rgb(255 248 236 / 0.2); }
+.diary button { font: inherit; color: #ffe39a; text-decoration: underline; }
+
 .caption, .hint { position: fixed; bottom: 62px; left: 50%; translate: -50%; width: max-content; max-width: calc(100% - 24px); margin: 0; padding: 4px 12px; font-size: 0.8rem; text-align: center; pointer-events: none; }
 .hint { animation: fade-away 2s 25s forwards; }
 .hint.is-covered { visibility: hidden; }
 @keyframes fade-away { to { opacity: 0; } }
-@media (max-width: 640px) { .masthead .panel { width: 100%; } }
+@media (max-width: 640px) {
+  .masthead .panel { width: 100%; }
+  .diary ol { max-height: 16dvh; }
+}

@@ -80,7 +80,7 @@ view Page() {
     if @has_gpu == false {
       <p class="notice">"This page needs a browser that has WebGPU."</p>
     } else if @latest is some(latest) {
-      <Readout now={latest}/>
+      <Readout now={latest} on.follow={controls.follow(value)}/>
       <controls.Toolbar report={latest}/>
     }
     <tooltips.Tooltips/>

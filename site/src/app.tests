@@ -294,3 +294,26 @@ test "a great flood leaves four trees over the old doorsteps, and their windows 
   expect is_dark(pixel(tab, 20, 120))
   expect count(tab, 400, 150, 20, 5, color => color.r > 200) > 5  // windows
 }
+
+// ## Following a household
+
+fn heading(tab: BrowserTab) -> List<Text> { tab.texts(css(".diary summary")) }
+
+test "a diary is empty at first, can be folded away, and goes when the following ends" {
+  set_time_limit(5m)
+  tab = open_town()
+  tab.click(css("canvas"))
+  wait(500ms)
+  empty = "Its diary is empty. No flood has stirred it from its doorstep yet."
+  expect heading(tab) == ["Diary of Loach House, no. 5,256"] and tab.is_visible(empty)
+
+  tab.press_in(css(".diary summary"), "enter")
+  wait(500ms)
+  expect not tab.is_visible(empty)
+  tab.click(css(".diary summary"))
+  expect tab.is_visible(empty)
+
+  tab.click("See the town")
+  wait(500ms)
+  expect heading(tab) == []
+}

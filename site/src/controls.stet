@@ -61,6 +61,8 @@ pub fn take_wishes() -> List<Wish> { replace(edit @wishes, []) }
 // A tap isn't a wish, since only the scene knows which house is under it.
 pub fn take_tap() -> Vec2? { @tapped.take() }
 
+pub fn follow(house: Int) { @wishes.push(:follow(house)) }
+
 pub fn press_key(event: KeyEvent) {
   if @listener.press(event, commands) is some(chosen) { perform(chosen) }
 }
@@ -76,7 +78,7 @@ fn perform(chosen: Action) {
     :seasons => @wishes.push(:toggle_seasons)
     :pause => @is_paused = not @is_paused
     :hurry => @is_hurrying = not @is_hurrying
-    :visit => @wishes.push(:follow(Random.below(1_000_000)))
+    :visit => follow(Random.below(1_000_000))
     :choose => @tapped = vec2(0.5, 0.5)
     :zoom_in => @wishes.push(:zoom(vec2(0.5, 0.5), 1.5))
     :zoom_out => @wishes.push(:zoom(vec2(0.5, 0.5), 1 / 1.5))

@@ -1,7 +1,8 @@
 // The words and figures that lie over the picture.
+import ./diary_panel { DiaryPanel }
 import ./report { Report, season_name }
 
-pub view Readout(now: Report) {
+pub view Readout(now: Report, on.follow: Int) {
   <header class="masthead">
     <div class="panel">
       <h1>"The Town That Shares Legs"</h1>
@@ -23,6 +24,11 @@ pub view Readout(now: Report) {
         <span class="carried">"{now.carried.with_commas()} carried"</span>
         <span class="spare">"{now.spare.with_commas()} spare"</span>
       </p>
+    </div>
+    <div class="household">
+      if now.diary is some(diary) {
+        <DiaryPanel house={diary.house} entries={diary.entries} on.follow={on.follow(value)}/>
+      }
     </div>
   </header>
   if now.caption() is some(caption) { <p class="caption panel">{caption}</p> }

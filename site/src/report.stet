@@ -3,13 +3,12 @@ import ./life/parties { Parties }
 import ./life/seasons { Season }
 import ./life/sharing { Supply }
 import ./life/valley { Valley }
+import ./names { name_of }
+import ./rules/diary { Entry }
 import ./rules/point { meter }
 import ./world { World }
 
-const families: List<Text> = [
-  "Heron", "Reed", "Otter", "Teal", "Sedge", "Minnow", "Willow", "Egret", "Loach", "Alder",
-  "Dipper",
-]
+pub data HouseDiary { house: Int, entries: List<Entry> }
 
 // `water` and `goal` are in meters. `largest` is the most houses that are on one leg. Each of the
 // three counts of poles is made separately.
@@ -27,6 +26,7 @@ pub data Report {
   is_settled: Bool,
   supply: Supply,
   household: Text?,
+  diary: HouseDiary?,
 }
 
 pub fn Report.of(world: World) -> Report {
@@ -55,6 +55,10 @@ pub fn Report.of(world: World) -> Report {
     is_settled: valley.is_settled,
     supply: valley.supply,
     household: world.followed.map(followed => describe(followed.house, valley)),
+    diary: world.followed.map(followed => HouseDiary {
+      house: followed.house,
+      entries: world.diaries.entries_of(followed.house),
+    }),
   }
 }
 
@@ -63,7 +67,7 @@ fn describe(house: Int, valley: Valley) -> Text {
   doorstep = valley.town.frame.doorsteps[groups[joint].patch.first]
   lift = (valley.joints[joint].y - doorstep.y) / meter
   others = Parties(valley).size_at(joint) - 1
-  name = "{families[house % families.size]} House, no. {(house + 1).with_commas()},"
+  name = "{name_of(house)},"
   if others == 1 { return "{name} shares its legs with a neighbor." }
   if others > 1 {
     return "{name} shares its legs with {others.with_commas()} others."
