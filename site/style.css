@@ -29,6 +29,10 @@ canvas:active { cursor: grabbing; }
 
 .household { flex-basis: 100%; display: flex; flex-direction: column; align-items: end; gap: 6px; font-size: 0.8rem; }
 .household .panel { pointer-events: auto; }
+.masthead .household .finder { display: flex; flex-wrap: wrap; align-items: center; gap: 0 2px; width: 12rem; padding: 4px; }
+.finder input { flex: 1; width: 0; margin: 0; }
+.finder button { color: inherit; }
+.finder p { flex-basis: 100%; padding: 4px 6px 2px; color: #ffe39a; }
 .diary { width: 21rem; margin: 0; border: 0; }
 .diary summary { padding: 0; font-size: inherit; }
 .diary p, .diary ol { margin: 4px 0 0; }

@@ -317,3 +317,59 @@ test "a diary is empty at first, can be folded away, and goes when the following
   wait(500ms)
   expect heading(tab) == []
 }
+
+fn find(tab: BrowserTab, text: Str) {
+  tab.type("House number", text)
+  tab.press("enter")
+  wait(500ms)
+}
+
+const loach: List<Text> = ["Diary of Loach House, no. 5,256"]
+
+test "a house is found by its number, and anything else gets a message and changes nothing" {
+  set_time_limit(5m)
+  tab = open_town()
+  message = "Try a number from 1 to 10,000."
+  for text in ["5256", "5,256"] {
+    tab.click("See the town")
+    wait(500ms)
+    expect heading(tab) == []
+    find(tab, text)
+    expect heading(tab) == loach
+  }
+
+  for text in ["0", "10001", "52.5", "heron"] {
+    find(tab, "5256")
+    expect not tab.is_visible(message)
+    find(tab, text)
+    expect tab.is_visible(message) and heading(tab) == loach
+  }
+
+  expect tab.attribute("Hurry", "aria-pressed") == "false"
+  tab.type("House number", "10000")
+  tab.click("Find")
+  wait(500ms)
+  expect heading(tab) == ["Diary of Heron House, no. 10,000"] and not tab.is_visible(message)
+}
+
+// A row of pixels across the followed house and its neighbors.
+fn middle_row(tab: BrowserTab) -> List<TestColor> {
+  draw(tab)
+  List.filled_by(40, k => pixel(tab, 200 + 10 * k, 200))
+}
+
+test "no key is a shortcut in the number's field" {
+  set_time_limit(10m)
+  tab = open_town()
+  tab.click("Pause")
+  find(tab, "5256")
+  wait(15s)
+  before = middle_row(tab)
+  for key in "h e r o n i i p s f m escape up left shift+up".words() {
+    tab.press_in("House number", key)
+  }
+
+  expect middle_row(tab) == before and heading(tab) == loach
+  expect ["Pause", "Hurry", "Let the seasons run"].map(tool => tab.attribute(tool, "aria-pressed") else "")
+    == ["true", "false", "true"]
+}

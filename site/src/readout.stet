@@ -1,5 +1,6 @@
 // The words and figures that lie over the picture.
 import ./diary_panel { DiaryPanel }
+import ./finder { Finder }
 import ./report { Report, season_name }
 
 pub view Readout(now: Report, on.follow: Int) {
@@ -26,6 +27,7 @@ pub view Readout(now: Report, on.follow: Int) {
       </p>
     </div>
     <div class="household">
+      <Finder on.find={on.follow(value)}/>
       if now.diary is some(diary) {
         <DiaryPanel house={diary.house} entries={diary.entries} on.follow={on.follow(value)}/>
       }
