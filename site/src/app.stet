@@ -2,8 +2,11 @@
 import browser
 import gpu
 import graphics
+import page
+import shading { vec2 }
 import extra/gestures { Pointers }
 import widgets/tooltips
+import ./area { Area }
 import ./controls
 import ./life/valley { Valley }
 import ./picture/scene { Scene }
@@ -61,6 +64,7 @@ task play {
 
     wishes = controls.take_wishes()
     for wish in wishes { world.grant(wish) }
+    if world.followed is not none { world.camera.keep_clear_of(panels()) }
     world.advance(seconds, speed: controls.speed)
     if @latest is none or not wishes.is_empty() or now - reported_at > 200.0 {
       (@latest, reported_at) = (Report.of(world), now)
@@ -72,6 +76,17 @@ task play {
       shown.draw(canvas, world)
     }
   }
+}
+
+// The parts of the window that are covered while a house is followed.
+fn panels() -> List<Area> {
+  (width, height) = Window.size()
+  window = vec2(F32(max(width, 1)), F32(max(height, 1)))
+  [".title", ".figures", ".finder", ".diary", ".caption", ".toolbar"].filter_map(selector => {
+    box = try page.rect(selector)
+    corner = vec2(F32(box.x), F32(box.y))
+    Area { low: corner / window, high: (corner + vec2(F32(box.width), F32(box.height))) / window }
+  })
 }
 
 view Page() {

@@ -5,7 +5,7 @@ import ./report { Report, season_name }
 
 pub view Readout(now: Report, on.follow: Int) {
   <header class="masthead">
-    <div class="panel">
+    <div class="panel title">
       <h1>"The Town That Shares Legs"</h1>
       <p class="story">{now.story()}</p>
     </div>

@@ -1,7 +1,9 @@
 // The valley, its seasons, its diaries and the camera, which all move on together.
 import shading { Vec2, exp, mix, vec2 }
-import ./camera { Camera }
+import ./area { Area }
+import ./camera { Camera, Subject }
 import ./life/diaries { Diaries }
+import ./life/parties { Parties }
 import ./life/seasons { Seasons }
 import ./life/valley { Valley, steps_per_second, ticks_per_step }
 import ./picture/paint { in_meters }
@@ -24,7 +26,7 @@ pub type Wish =
 type Grip = river | view
 
 // The camera goes after the house, `from` one place `to` another in the course of this step.
-pub data Followed { house: Int, from: Vec2, to: Vec2 }
+pub data Followed { house: Int, is_at_rest: Bool, from: Subject, to: Subject }
 
 // `unspent` is the part of a tick that has passed since the last one.
 pub type World {
@@ -46,9 +48,8 @@ pub fn World.advance(edit self, real_seconds: F64, speed: F64 = 1.0) {
   // A new town would come with new timber.
   claim never uses Town.new
 
-  // Time slows as the camera closes in, or the porters would only be a blur. A slow computer falls
-  // behind, so that its frames don't get ever longer.
-  seconds = min(real_seconds * speed * F64(@camera.height / 360).clamp(0.2, 1.0), 0.3)
+  // A slow computer falls behind, so that its frames don't get ever longer.
+  seconds = min(real_seconds * speed * @pace(), 0.3)
   @time += seconds
   @unspent += seconds * steps_per_second * ticks_per_step
   while @unspent >= 1.0 {
@@ -58,7 +59,13 @@ pub fn World.advance(edit self, real_seconds: F64, speed: F64 = 1.0) {
 
   is_raining = @seasons.goal > @valley.water() or @seasons.season == :rains
   @rain = mix(@rain, if is_raining { 1 } else { 0 }, 1 - exp(F32(-seconds) / 9))
-  @camera.glide(F32(real_seconds), @skyline, @followed.map(followed => followed.place(@progress())))
+  @camera.glide(F32(real_seconds), @skyline, @followed.map(followed => followed.subject(@progress())))
+}
+
+// Time slows as the camera closes in, or the porters would only be a blur. But a followed house
+// that's at rest has nothing to show, so nobody is kept waiting on it.
+fn World.pace(self) -> F64 {
+  if @followed?.is_at_rest == true { 1.0 } else { F64(@camera.height / 360).clamp(0.2, 1.0) }
 }
 
 fn World.run_tick(edit self) {
@@ -140,13 +147,40 @@ fn World.pan(edit self, by: Vec2) {
 pub fn World.follow(edit self, house: Int?) {
   claim identical(self, World { ..old self, followed: @followed, camera: @camera })
 
+  if house is not none and house != @followed?.house { @camera.start_framing() }
   @followed = house.map(number => @find(number))
-  if house is not none { @camera.close_in() }
 }
 
 fn World.find(self, house: Int) -> Followed {
-  at = in_meters(@valley.joints[@valley.plan.joint_of(house)])
-  Followed { house, from: at, to: at }
+  (frame, joint) = (@valley.town.frame, @valley.plan.joint_of(house))
+  (parties, at) = (Parties(@valley), in_meters(@valley.joints[joint]))
+  var extent = Area.of(at)
+  if parties.spotlight_on(joint) is some(spotlight) {
+    for id, leg in parties.legs {
+      if not spotlight.is_on(u32(leg)) { continue }
+      extent = extent.including(in_meters(@valley.joints[id]))
+      for limb in [frame.joints[id].bearing, frame.joints[id].spare] {
+        if limb.poles > 0 and limb.anchor is :bed(foot) {
+          extent = extent.including(in_meters(frame.doorsteps[foot]))
+        }
+      }
+    }
+  } else if @old_doorstep(house) is some(doorstep) {
+    extent = extent.including(doorstep)
+  }
+
+  subject = Subject { house: at, extent }
+  Followed { house, is_at_rest: parties.is_at_rest(joint), from: subject, to: subject }
 }
 
-pub fn Followed.place(self, progress: F32) -> Vec2 { @from.mix(@to, progress) }
+// The doorstep that a house had before its newest entry.
+pub fn World.old_doorstep(self, house: Int) -> Vec2? {
+  @diaries.entries_of(house).first().map(entry => in_meters(entry.doorstep))
+}
+
+fn Followed.subject(self, progress: F32) -> Subject {
+  Subject {
+    house: @from.house.mix(@to.house, progress),
+    extent: @from.extent.mix(@to.extent, progress),
+  }
+}

@@ -48,9 +48,10 @@ test "after any zooms, an upward drag sets the river unless it's close up and of
   expect (world.seasons.season == :by_hand) == (is_at_surface or not is_close_up)
 }
 
-test "the camera stays with a house through a flood, and on to its new doorstep" {
+test "once zoomed, the camera stays with a house through a flood, and on to its new doorstep" {
   var world = small_world()
   world.grant(:follow(42))
+  world.grant(:zoom(vec2(0.5, 0.5), 3))
   for level in [80, 0] {
     world.grant(:hold_river(level))
     for _ in 0..2000 { world.advance(0.1, speed: 3.0) }

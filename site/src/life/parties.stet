@@ -3,15 +3,21 @@
 import ./valley { Valley }
 
 // A leg is known by the joint at its top, and `legs` has the one under each joint. The other lists
-// have an item for each leg: how many houses it carries, their two lowest numbers, and whether
-// there's just one, which is on its doorstep.
+// have an item for each leg: how many houses it carries, their two lowest numbers, whether there's
+// just one, which is on its doorstep, and the leg that they're about to be joined with, if any.
 pub type Parties {
   pub readonly legs: List<Size>,
   sizes: List<Int>,
   lowest: List<Int>,
   next_lowest: List<Int>,
   are_at_rest: List<Bool>,
+  joining: List<Size?>,
 }
+
+// The legs of the parties that are picked out. They're the same, unless a tie is being made.
+pub data Spotlight { leg: u32, joining: u32 }
+
+pub fn Spotlight.is_on(self, leg: u32) -> Bool { leg == @leg or leg == @joining }
 
 const nobody = 1 << 30
 
@@ -20,7 +26,13 @@ pub fn Parties.new(valley: Valley) -> Parties {
   legs = frame.legs()
   var sizes = List.filled(legs.size, 0), are_at_rest = List.filled(legs.size, false)
   var lowest = List.filled(legs.size, nobody), next_lowest = List.filled(legs.size, nobody)
+  var joining: List<Size?> = List.filled(legs.size, none)
   for id, leg in legs {
+    if plan.groups[id].bond == :joining and plan.groups[id].halves is some((one, other)) {
+      joining[legs[one]] = legs[other]
+      joining[legs[other]] = legs[one]
+    }
+
     house = plan.house_on(id) else continue
     sizes[leg] += 1
     next_lowest[leg] = min(next_lowest[leg], max(lowest[leg], house))
@@ -29,10 +41,10 @@ pub fn Parties.new(valley: Valley) -> Parties {
       sizes[leg] == 1 and valley.joints[id] == frame.doorsteps[plan.groups[id].patch.first]
   }
 
-  Parties { legs, sizes, lowest, next_lowest, are_at_rest }
+  Parties { legs, sizes, lowest, next_lowest, are_at_rest, joining }
 }
 
-// These three ask about the house that's on a joint.
+// These ask about the house that's on a joint.
 pub fn Parties.size_at(self, joint: Size) -> Int { @sizes[@legs[joint]] }
 
 pub fn Parties.is_at_rest(self, joint: Size) -> Bool { @are_at_rest[@legs[joint]] }
@@ -42,4 +54,14 @@ pub fn Parties.partner_of(self, house: Int, joint: Size) -> Int? {
   leg = @legs[joint]
   if @sizes[leg] == 1 { return none }
   if @lowest[leg] == house { @next_lowest[leg] } else { @lowest[leg] }
+}
+
+// What's picked out while it's followed.
+pub fn Parties.spotlight_on(self, joint: Size) -> Spotlight? {
+  claim (result is none) == @is_at_rest(joint)
+  claim if result is some(spotlight) { spotlight.leg == @legs[joint] }
+
+  if @is_at_rest(joint) { return none }
+  leg = @legs[joint]
+  Spotlight { leg: u32(leg), joining: u32(@joining[leg] else leg) }
 }

@@ -1,0 +1,202 @@
+// The view and the pace while a house is followed.
+import shading { Vec2, vec2 }
+import ./area { Area }
+import ./life/census { Census }
+import ./life/seasons { Season }
+import ./life/valley { Valley }
+import ./picture/paint { in_meters }
+import ./world { World }
+
+const loach = 5255
+
+// Each panel is its left, top, right and bottom in pixels, as on the page with one entry showing.
+data Screen { size: Vec2, panels: List<(F32, F32, F32, F32)> }
+
+const desktop = Screen {
+  size: vec2(1280, 720),
+  panels: [
+    (12, 12, 420, 68), (932, 12, 1268, 74), (1076, 80, 1268, 120), (932, 126, 1268, 250),
+    (440, 632, 840, 658), (426, 668, 854, 708),
+  ],
+}
+
+const phone = Screen {
+  size: vec2(390, 844),
+  panels: [
+    (12, 12, 378, 68), (12, 74, 378, 136), (186, 142, 378, 182), (12, 188, 378, 300),
+    (12, 738, 378, 782), (36, 792, 354, 832),
+  ],
+}
+
+fn Screen.areas(self) -> List<Area> {
+  @panels.map(((left, top, right, bottom)) => Area {
+    low: vec2(left, top) / @size,
+    high: vec2(right, bottom) / @size,
+  })
+}
+
+fn Screen.open(self, houses: Size = 10_000) -> World {
+  var world = World(Valley(1, houses: houses))
+  world.camera.aspect = @size.x / @size.y
+  world.camera.keep_clear_of(@areas())
+  world
+}
+
+// Whether a place in the valley is in the window, and under no panel.
+fn Screen.shows(self, at: Vec2, world: World) -> Bool {
+  view = world.camera.view()
+  place = (at - view.top_left) / view.size
+  0 < place.x < 1 and 0 < place.y < 1 and @areas().all(panel => panel.nearest(place) != place)
+}
+
+// The corners of a box that any house fits in.
+fn corners_of(floor: Vec2) -> List<Vec2> {
+  [vec2(-3, 0), vec2(3, 0), vec2(-3, 8), vec2(3, 8)].map(corner => floor + corner)
+}
+
+fn Screen.shows_house(self, house: Int, world: World) -> Bool {
+  floor = in_meters(world.valley.joints[world.valley.plan.joint_of(house)])
+  corners_of(floor).all(at => @shows(at, world))
+}
+
+fn Screen.shows_party(self, house: Int, world: World) -> Bool {
+  (census, frame) = (Census(world.valley), world.valley.town.frame)
+  foot = frame.base(frame.joints[census.households[house].leg].bearing.anchor)
+  @shows(in_meters(foot), world) and census.party_of(house).all(member => {
+    corners_of(in_meters(census.households[member].at)).all(at => @shows(at, world))
+  })
+}
+
+// A full-grown tree can be wider than a phone's widest view.
+fn Screen.shows_tree(self, house: Int, world: World) -> Bool {
+  @shows_party(house, world) or (self == phone and world.camera.height > 1090)
+}
+
+fn pause(edit world: World) {
+  for _ in 0..40 { world.advance(0.1, speed: 0.0) }
+}
+
+// Returns how many of the visitor's seconds it took.
+fn run_until(edit world: World, condition: fn(World) -> Bool) -> F64 {
+  var seconds = 0.0
+  while not condition(world) {
+    world.advance(0.1)
+    seconds += 0.1
+    if seconds > 900.0 { panic("it never happened") }
+  }
+
+  seconds
+}
+
+fn largest_party(world: World) -> Int {
+  world.diaries.entries_of(loach).first()?.largest_party else 0
+}
+
+test "Loach House stirs within 45 s, its party is kept in view, and its year is under ten minutes" {
+  set_time_limit(10m)
+  screen = each(desktop, phone)
+  var world = screen.open()
+  world.grant(:follow(loach))
+  var seconds = run_until(edit world, now => largest_party(now) == 1)
+  expect seconds < 45.0
+
+  seconds += run_until(edit world, now => largest_party(now) == 2)
+  expect 55 <= world.valley.water() / 100 <= 65 and screen.shows_party(loach, world)
+
+  seconds += run_until(edit world, now => {
+    expect screen.shows_house(loach, now)
+    now.seasons.season == :ebb
+  })
+
+  expect Census(world.valley).party_of(loach).size == 2324
+  expect screen.shows_tree(loach, world)
+
+  seconds += run_until(edit world, now => {
+    expect screen.shows_house(loach, now)
+    now.seasons.year == 2
+  })
+
+  expect seconds < 600.0
+  old_doorstep = in_meters(world.valley.town.frame.doorsteps[loach])
+  expect world.old_doorstep(loach) == old_doorstep and screen.shows(old_doorstep, world)
+}
+
+test "a zoom is kept through the ebb, on the house, until another is chosen" {
+  set_time_limit(10m)
+  var world = desktop.open()
+  world.grant(:follow(loach))
+  _ = run_until(edit world, now => now.seasons.season == :ebb)
+  for _ in 0..2 { world.grant(:zoom(vec2(0.5, 0.5), 1.5)) }
+  height = world.camera.height
+  world.grant(:follow(loach))
+  pause(edit world)
+  _ = run_until(edit world, now => {
+    expect (now.camera.height - height).abs() < 0.01 and desktop.shows_house(loach, now)
+    now.seasons.year == 2
+  })
+
+  world.grant(:follow(loach - 1))
+  pause(edit world)
+  expect world.camera.height < height - 50
+}
+
+test "the trees at the town's ends are held clear of the panels, and the view never jumps back" {
+  set_time_limit(10m)
+  screen = each(desktop, phone)
+  var world = screen.open()
+  _ = run_until(edit world, now => now.seasons.season == :ebb)
+  for house in [0, 9999] {
+    world.grant(:follow(house))
+    pause(edit world)
+    expect screen.shows_house(house, world)
+    expect screen.shows_tree(house, world)
+
+    center = world.camera.center
+    world.grant(:pan(vec2(0, 0)))
+    expect world.followed is none and (world.camera.center - center).length() < 0.01
+    pause(edit world)
+    view = world.camera.view()
+    expect view.top_left.y + view.size.y > -95.1
+    expect world.camera.center.x.abs() < max(900 - view.size.x / 2, 0) + 0.1
+  }
+}
+
+test "any house's party is brought into view, at any moment of a flood and after any zoom" (
+  house: u8,
+  meters: u8,
+  steps: [u8; 2],
+  scale: u8,
+  is_phone: Bool,
+) {
+  screen = if is_phone { phone } else { desktop }
+  var world = screen.open(houses: 256)
+  for k, level in [Int(meters), 0] {
+    world.grant(:hold_river(level))
+    for _ in 0..steps[k] { world.advance(0.2) }
+  }
+
+  world.grant(:zoom(vec2(0.2, 0.7), (F32(scale) + 1) / 32))
+  world.grant(:follow(house))
+  pause(edit world)
+  expect screen.shows_party(house, world)
+}
+
+// How many steps the town takes in ten of the visitor's seconds.
+fn steps_taken(take start: World, speed: F64) -> Int {
+  var world = start
+  before = world.valley.town.steps
+  for _ in 0..600 { world.advance(1.0 / 60.0, speed: speed) }
+  world.valley.town.steps - before
+}
+
+test "close up, time slows unless the followed house is at rest, and can be paused or hurried" {
+  var world = desktop.open(houses: 100)
+  world.grant(:hold_river(0))
+  world.grant(:follow(0))
+  world.grant(:zoom(vec2(0.5, 0.5), 100))
+  expect [0.0, 1.0, 3.0].map(speed => steps_taken(world, speed)) == [0, 50, 150]
+
+  world.grant(:hold_river(20))
+  _ = run_until(edit world, now => not now.diaries.entries_of(0).is_empty())
+  expect [0.0, 1.0, 3.0].map(speed => steps_taken(world, speed)) == [0, 10, 30]
+}
