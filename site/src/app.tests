@@ -370,6 +370,37 @@ test "no key is a shortcut in the number's field" {
   }
 
   expect middle_row(tab) == before and heading(tab) == loach
-  expect ["Pause", "Hurry", "Let the seasons run"].map(tool => tab.attribute(tool, "aria-pressed") else "")
-    == ["true", "false", "true"]
+  expect ["Pause", "Hurry", "Let the seasons run"].map(
+    tool => tab.attribute(tool, "aria-pressed") else ""
+  ) == ["true", "false", "true"]
+}
+
+test "a lopsided pinch keeps the following, and a slide of one finger or two ends it" {
+  set_time_limit(5m)
+  (tab, canvas) = (open_town(), css("canvas"))
+  find(tab, "5256")
+  tab.finger_down(canvas, 100.0, 250.0)
+  tab.finger_down(canvas, 160.0, 250.0, finger: 2)
+  tab.finger_move(canvas, 360.0, 230.0, finger: 2)
+  tab.finger_up(finger: 2)
+  tab.finger_move(canvas, 108.0, 250.0)
+  tab.finger_up()
+  wait(500ms)
+  expect heading(tab) == loach
+
+  for fingers in [1, 2] {
+    find(tab, "5256")
+    expect heading(tab) == loach
+    for finger in 1..=fingers {
+      tab.finger_down(canvas, 100.0 * F64(finger), 250.0, finger: finger)
+    }
+
+    for finger in reverse 1..=fingers {
+      tab.finger_move(canvas, 100.0 * F64(finger) + 80.0, 250.0, finger: finger)
+    }
+
+    for finger in 1..=fingers { tab.finger_up(finger: finger) }
+    wait(500ms)
+    expect heading(tab) == []
+  }
 }

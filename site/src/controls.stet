@@ -42,12 +42,18 @@ const commands: List<Command<Action>> = [
   Command { id: Action.pull_back, label: "See the town", keys: "escape" },
 ]
 
+// How far the middle of a pinch has gone, in pixels, and how much it has spread.
+data Pinch { dx: F64 = 0.0, dy: F64 = 0.0, scale: F64 = 1.0 }
+
+// No pinch keeps its middle still, so it only counts as a slide if it goes far and hardly spreads.
+fn Pinch.is_a_slide(self) -> Bool { @dx.abs() + @dy.abs() > 60.0 and 0.87 < @scale < 1.15 }
+
 var wishes: List<Wish> = []
 var tapped: Vec2? = none
 var is_paused = false
 var is_hurrying = false
 var pointers = gestures.Pointers.new()
-var is_pinching = false
+var pinch: Pinch? = none
 var listener = shortcuts.Listener()
 
 pub live speed = if @is_paused { 0.0 } else if @is_hurrying { 3.0 } else { 1.0 }
@@ -94,15 +100,17 @@ fn fraction(x: F64, y: F64, event: PointerEvent) -> Vec2 {
 fn press(event: PointerEvent) {
   if event.button != 0 { return }
   @pointers.press(event)
-  @is_pinching = @pointers.count() > 1
+  @pinch = if @pointers.count() > 1 { Pinch {} } else { none }
 }
 
 fn pass_on(motion: Motion, event: PointerEvent) {
   (place, by) = (fraction(motion.x, motion.y, event), fraction(motion.dx, motion.dy, event))
-  if motion.pointer_count == 1 and not @is_pinching {
+  if motion.pointer_count > 0 and @pinch is some(was) {
+    now = Pinch { dx: was.dx + motion.dx, dy: was.dy + motion.dy, scale: was.scale * motion.scale }
+    @wishes.push(if now.is_a_slide() { :pan(by) } else { :stray(by) })
+    @pinch = now
+  } else if motion.pointer_count > 0 {
     @wishes.push(:drag(place, by))
-  } else if by != Vec2.zero() {
-    @wishes.push(:pan(by))
   }
 
   if motion.scale != 1.0 { @wishes.push(:zoom(place, F32(motion.scale))) }

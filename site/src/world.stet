@@ -10,7 +10,8 @@ import ./picture/paint { in_meters }
 import ./rules/point { meter }
 import ./rules/town { Town }
 
-// What a visitor can ask for. Places are in the window, and river levels are in meters.
+// What a visitor can ask for. Places are in the window, and river levels are in meters. A
+// pinch may `stray` as it zooms, which moves the view unless a house is followed.
 pub type Wish =
   | hold_river(Int)
   | nudge_river(Int)
@@ -18,6 +19,7 @@ pub type Wish =
   | drag(place: Vec2, by: Vec2)
   | let_go
   | pan(Vec2)
+  | stray(Vec2)
   | zoom(place: Vec2, scale: F32)
   | follow(Int)
   | pull_back
@@ -59,7 +61,11 @@ pub fn World.advance(edit self, real_seconds: F64, speed: F64 = 1.0) {
 
   is_raining = @seasons.goal > @valley.water() or @seasons.season == :rains
   @rain = mix(@rain, if is_raining { 1 } else { 0 }, 1 - exp(F32(-seconds) / 9))
-  @camera.glide(F32(real_seconds), @skyline, @followed.map(followed => followed.subject(@progress())))
+  @camera.glide(
+    F32(real_seconds),
+    @skyline,
+    @followed.map(followed => followed.subject(@progress())),
+  )
 }
 
 // Time slows as the camera closes in, or the porters would only be a blur. But a followed house
@@ -97,7 +103,9 @@ pub fn World.grant(edit self, wish: Wish) {
   claim identical(@valley, old @valley) and identical(@diaries, old @diaries)
 
   // Looking leaves the river's course alone too.
-  claim if wish is :follow(_) | :zoom(_, _) | :pan(_) | :pull_back { @seasons == old @seasons }
+  claim if wish is :follow(_) | :zoom(_, _) | :pan(_) | :stray(_) | :pull_back {
+    @seasons == old @seasons
+  }
 
   match wish {
     :hold_river(meters) => @hold_river(meters * meter)
@@ -108,6 +116,7 @@ pub fn World.grant(edit self, wish: Wish) {
     :drag(place, by) => @drag(place, by)
     :let_go => @grip = none
     :pan(by) => @pan(by)
+    :stray(by) => if @followed is none { @pan(by) }
     :zoom(place, scale) => @camera.zoom(place, scale)
     :follow(number) => @follow(number % @valley.plan.street.houses.size)
     :pull_back => {
