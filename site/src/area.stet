@@ -13,7 +13,9 @@ pub fn Area.including(self, point: Vec2) -> Area {
   Area { low: @low.min(point), high: @high.max(point) }
 }
 
-pub fn Area.grown_by(self, margin: F32) -> Area { Area { low: @low - margin, high: @high + margin } }
+pub fn Area.grown_by(self, margin: F32) -> Area {
+  Area { low: @low - margin, high: @high + margin }
+}
 
 pub fn Area.mix(self, other: Area, share: F32) -> Area {
   Area { low: @low.mix(other.low, share), high: @high.mix(other.high, share) }
@@ -24,7 +26,10 @@ pub fn Area.nearest(self, point: Vec2) -> Vec2 { point.max(@low).min(@high) }
 
 // The largest rectangles in this one that don't overlap `other`.
 pub fn Area.without(self, other: Area) -> List<Area> {
-  if not (Area { low: @low.max(other.low), high: @high.min(other.high) }).has_room() { return [self] }
+  if not (Area { low: @low.max(other.low), high: @high.min(other.high) }).has_room() {
+    return [self]
+  }
+
   [
     Area { ..self, high: vec2(other.low.x, @high.y) },
     Area { ..self, high: vec2(@high.x, other.low.y) },

@@ -29,6 +29,8 @@ pub view Finder(on.find: Int) {
       on.keydown={event.stop_propagation()}
     />
     <button id="find" class="icon ghost" aria-label="Find"><Icon name={icons.search}/></button>
-    if @is_refused { <p role="alert">"Try a number from 1 to {house_count.with_commas()}."</p> }
+    if @is_refused {
+      <p role="alert">"Try a number from 1 to {house_count.with_commas()}."</p>
+    }
   </form>
 }

@@ -22,7 +22,7 @@ pub fn Census.new(valley: Valley) -> Census {
     doorstep = doorsteps.get(house) else panic("every house has a doorstep")
     var leg = joint
     while frame.joints[leg].bearing.anchor is :joint(below) { leg = below }
-    census.households.push(Household { joint, at: frame.position(joint), doorstep, leg })
+    census.households.push(Household { joint, at: valley.joints[joint], doorstep, leg })
     census.parties.get_or_insert(leg, []).push(house)
   }
 
@@ -35,4 +35,15 @@ pub fn Census.party_of(self, house: Int) -> read List<Int> {
 
 pub fn Census.is_at_rest(self, house: Int) -> Bool {
   @party_of(house).size == 1 and @households[house].at == @households[house].doorstep
+}
+
+// The house's party and those who are leaning together with it, in order, or none if it's at rest.
+pub fn Census.picked_with(self, house: Int, valley: Valley) -> List<Int>? {
+  if @is_at_rest(house) { return none }
+  for group in valley.plan.groups {
+    houses = valley.plan.street.houses[group.patch.first..group.patch.first + group.patch.size]
+    if group.bond == :joining and houses.has(house) { return houses.sorted() }
+  }
+
+  @party_of(house)
 }

@@ -29,6 +29,11 @@ pub type Errand {
   is_returning: Bool = false,
 }
 
+// The limb that they've been sent to with poles or for them. Paying a call isn't work.
+pub fn Errand.workplace(self) -> LimbId? {
+  if @poles != 0 and @site is :limb(limb) { limb } else { none }
+}
+
 // `idle` lists the porters on each raft, and `shares` has the poles that each began with.
 // `promised` counts the poles on order for each limb.
 pub type Crew {

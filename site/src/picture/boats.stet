@@ -6,6 +6,7 @@ import ../life/bank { house_count }
 import ../life/builders { foot_under }
 import ../life/valley { Valley }
 import ./house { lamplight, paint_of }
+import ./layer { Layer }
 import ./light { Light }
 import ./paint { band, box, coat, disc, in_meters, line, trait_of }
 
@@ -67,12 +68,12 @@ pub fn Fleet.update(edit self, valley: Valley) {
   }
 }
 
-pub fn Fleet.draw(self, edit pass: RenderPass, between: F32, light: Light) {
+pub fn Fleet.draw(self, edit pass: RenderPass, layer: Layer, between: F32, light: Light) {
   pass.draw_quads(
     gpu.Buffer.of(@boats),
     :premultiplied,
     boat => boat.quad(between, light),
-    (pixel, boat) => boat.color_at((pixel.uv - 0.5) * 12, light),
+    (pixel, boat) => layer.tint(boat.color_at((pixel.uv - 0.5) * 12, light), light),
   )
 }
 

@@ -1,12 +1,13 @@
 // The houses and their limbs, in order from the back of the bank to the front.
 import gpu
 import graphics { RenderPass }
-import shading { Quad, Vec2, Vec4, vec2 }
+import shading { Quad, Rgba, Vec2, Vec4, vec2 }
 import ../life/plan { Plan }
 import ../life/valley { Valley }
 import ../rules/limb { Anchor, Limb, poles_for }
 import ./house
 import ./kites
+import ./layer { Layer }
 import ./light { Light }
 import ./paint { in_meters }
 import ./piece { Kind, Piece, Spot }
@@ -78,8 +79,10 @@ pub fn Buildings.update(edit self, valley: Valley) {
   @pieces = gpu.Buffer.of(pieces_of(valley, @far_to_near, @pose_before, @pose))
 }
 
+pub fn Buildings.joint_of(self, number: Int) -> u32 { @joints_by_house[number] }
+
 pub fn Buildings.floor_of(self, number: Int, between: F32) -> Vec2 {
-  @place(@joints_by_house[number], between)
+  @place(@joint_of(number), between)
 }
 
 fn Buildings.place(self, index: u32, between: F32) -> Vec2 {
@@ -174,13 +177,24 @@ fn slots_of(plan: Plan) -> List<Slot> {
 
 // ## Drawing
 
-pub fn Buildings.draw(self, edit pass: RenderPass, between: F32, light: Light) {
-  pass.draw_quads(
-    @doorsteps,
-    :premultiplied,
-    step => Quad.rectangle(step.at, vec2(2.6, 1) + light.blur * 2, 0),
-    (pixel, step) => house.doorstep_at(pixel.position_2d() - step.at, step.house, light),
-  )
+pub fn Buildings.draw(
+  self,
+  edit pass: RenderPass,
+  layer: Layer,
+  legs: gpu.Buffer<u32>,
+  between: F32,
+  light: Light,
+) {
+  if layer.tone == :bright {
+    @draw_footings(edit pass, layer, legs, light)
+  } else {
+    pass.draw_quads(
+      @doorsteps,
+      :premultiplied,
+      step => step.quad(light),
+      (pixel, step) => layer.tint(step.color_at(pixel.position_2d(), light), light),
+    )
+  }
 
   (pieces, places, before) = (@pieces, @places, @places_before)
   pass.draw(
@@ -188,22 +202,60 @@ pub fn Buildings.draw(self, edit pass: RenderPass, between: F32, light: Light) {
     4,
     pieces.size,
     :premultiplied,
-    (number, k) => corner_of(pieces.items()[k], number, before, places, between, light),
-    (_, spot, k) => pieces.items()[k].color_at(spot, light),
+    (number, k) => {
+      if not is_in(layer, pieces.items()[k], legs) { return none }
+      corner_of(pieces.items()[k], number, before, places, between, light)
+    },
+    (_, spot, k) => {
+      // What's picked out is in front, so it isn't in the shade of the rest.
+      depth = if layer.tone == :bright { 0 } else { spot.depth }
+      layer.tint(pieces.items()[k].color_at(Spot { ..spot, depth }, light), light)
+    },
   )
-}
-
-pub fn Buildings.draw_kites(self, edit pass: RenderPass, between: F32, light: Light) {
-  (places, before) = (@places, @places_before)
   pass.draw_quads(
     @flyers,
     :premultiplied,
     flyer => kites.quad(place_of(flyer.tip, before, places, between) + roof, flyer.houses, light),
     (pixel, flyer) => {
+      if not is_in(layer, flyer, legs) { return none }
       from_roof = pixel.position_2d() - place_of(flyer.tip, before, places, between) - roof
-      kites.color_at(from_roof, flyer.houses, light)
+      layer.tint(kites.color_at(from_roof, flyer.houses, light), light)
     },
   )
+}
+
+// The doorsteps that a layer's legs stand on. Other houses may hide the bank there, and the legs
+// would then seem to end in the air.
+fn Buildings.draw_footings(
+  self,
+  edit pass: RenderPass,
+  layer: Layer,
+  legs: gpu.Buffer<u32>,
+  light: Light,
+) {
+  doorsteps = @doorsteps
+  pass.draw_quads(
+    @pieces,
+    :premultiplied,
+    piece => {
+      if piece.kind != :leg or not is_in(layer, piece, legs) { return Quad.square(Vec2.zero(), 0) }
+      doorsteps.items()[piece.base - legs.size].quad(light)
+    },
+    (pixel, piece) => doorsteps.items()[piece.base - legs.size]
+      .color_at(pixel.position_2d(), light),
+  )
+}
+
+fn Doorstep.quad(self, light: Light) -> Quad {
+  Quad.rectangle(@at, vec2(2.6, 1) + light.blur * 2, 0)
+}
+
+fn Doorstep.color_at(self, at: Vec2, light: Light) -> Rgba {
+  house.doorstep_at(at - @at, @house, light)
+}
+
+inline fn is_in(layer: Layer, piece: Piece, legs: gpu.Buffer<u32>) -> Bool {
+  layer.has(piece.joint(legs.size), legs)
 }
 
 inline fn corner_of(

@@ -1,8 +1,9 @@
 // These run the page's loop without a browser. On each frame they take the scene's own buffers
 // through the shader's own functions, to find where each thing would be drawn.
-import shading { Camera2d, Rgba }
+import shading { Camera2d }
+import ../life/census { Census }
 import ../rules/point { meter }
-import ../world { World }
+import ../world { Wish, World }
 import ./scene { Scene }
 
 // Places that are this close, in meters, are the same but for rounding.
@@ -62,23 +63,25 @@ fn is_same_paint(one: Rgba, other: Rgba) -> Bool {
 }
 
 // Each frame lasts `seconds`. `floors` has where each house was in the last one, and `colors` how
-// it looked in the first.
+// it looked in the first. `pictured` is the valley as the scene last took it in.
 type Film {
   world: World,
   scene: Scene,
+  pictured: Valley,
   seconds: F64,
   floors: List<Vec2> = [],
   colors: List<Rgba> = [],
 }
 
 fn Film.new(take valley: Valley, seconds: F64) -> Film {
-  Film { scene: Scene(valley), world: World(valley), seconds }
+  Film { scene: Scene(valley), pictured: valley, world: World(valley), seconds }
 }
 
 // Checks that each house is drawn once, supported, dry, in its own color and near where it was.
 fn Film.next_frame(edit self) {
   @world.advance(@seconds)
   @scene.catch_up(@world.valley)
+  if @pictured.town.steps != @world.valley.town.steps { @pictured = @world.valley }
   (buildings, light) = (@scene.buildings, @scene.light(@world, 1000))
   all = buildings.pieces.items().map(piece => drawn(buildings, piece, @world.progress(), light))
   houses = all.filter(one => one.piece.kind == :house).sorted_by(one => one.piece.houses)
@@ -104,6 +107,46 @@ fn Film.next_frame(edit self) {
   if @world.followed is some(followed) {
     in_ring = @scene.ring_floor(followed, @world.progress())
     expect (in_ring - @floors[followed.house]).length() < slack
+  }
+
+  @check_layers(all)
+}
+
+// Checks that the true party is picked out, and that it stands on limbs that are picked out too.
+fn Film.check_layers(self, all: [Drawn]) {
+  layers = @scene.layers(@world)
+  expected = if @world.followed is some(followed) {
+    Census(@pictured).picked_with(followed.house, @pictured)
+  } else {
+    none
+  }
+
+  party = expected else {
+    expect layers.map(layer => layer.tone) == [:plain]
+    return
+  }
+
+  expect layers.map(layer => layer.tone) == [:faded, :bright]
+  bright = all.filter(one => is_in(layers[1], one.piece, @scene.legs))
+  expect all.count(one => is_in(layers[0], one.piece, @scene.legs)) == all.size - bright.size
+  houses = bright.filter(one => one.piece.kind == :house)
+  expect houses.map(one => Int(one.piece.houses)).sorted() == party
+  footing = footing_of(@scene.buildings, bright)
+  expect bright.all(one => footing.bears(one.origin))
+
+  // A limb is theirs if it's tied to one of the joints under them, or is a leg of one.
+  var theirs = Set<Int>()
+  for one in houses {
+    var anchor = Anchor.joint(one.piece.tip)
+    while anchor is :joint(id) {
+      theirs.add(id)
+      anchor = @pictured.town.frame.joints[id].bearing.anchor
+    }
+  }
+
+  for one in all.filter(other => other.piece.kind != :house) {
+    joint = if one.piece.kind == :leg { one.piece.tip } else { one.piece.base }
+    expect is_in(layers[1], one.piece, @scene.legs) == theirs.has(joint)
   }
 }
 
@@ -172,6 +215,46 @@ test "so is a village at any frame rate, however the river is dragged about" (
   }
 }
 
+test "whoever is chosen and whenever, their true party is picked out, on limbs that reach the bed" (
+  seed: u8,
+  frame: FrameMilliseconds,
+  drags: [(Meters, u8, u8); 4],
+) {
+  set_time_limit(5m)
+  var film = Film(Valley(seed, houses: 60), F64(frame) / 1000.0)
+  for (meters, frames, house) in drags {
+    film.world.grant(:hold_river(meters))
+    film.world.grant(:follow(house))
+    film.world.grant(:zoom(vec2(0.5, 0.5), 0.01))
+    for _ in 0..=frames { film.next_frame() }
+  }
+}
+
+test "so it is for one house through two floods, until the view is moved or the town is seen" {
+  set_time_limit(5m)
+  var film = Film(Valley(1, houses: 200), 0.3)
+  for ending in [Wish.pull_back, :pan(vec2(0.1, 0))] {
+    film.world.grant(:follow(77))
+    film.flood_to(120)
+    film.run_until(60, now => now.water() == 60 * meter)
+    expect film.scene.layers(film.world).size == 2
+    film.world.grant(ending)
+    expect film.scene.layers(film.world).size == 1
+  }
+}
+
+test "at the end of high water, Loach House's tree is picked out, and no other" {
+  set_time_limit(5m)
+  var world = World(Valley(1))
+  while world.seasons.season != :ebb { world.advance(0.2) }
+  var film = Film(world.valley, 1.0 / 60.0)
+  film.world.grant(:follow(5255))
+  film.next_frame()
+  bright = film.scene.buildings.pieces.items()
+    .filter(piece => is_in(film.scene.layers(film.world)[1], piece, film.scene.legs))
+  expect bright.count(piece => piece.kind == :house) == 2324
+}
+
 // ## Tapping
 
 // Returns the house that's followed after a tap on this place in the valley.
@@ -229,4 +312,32 @@ test "a tap follows whichever house is seen there, at any moment of a flood" (
   highest = film.floors.max_by(at => (at.y * meter).to_int_clamped()) else panic("there are houses")
   expect film.tap(highest + vec2(0, 10)) is not none
   expect film.tap(highest + vec2(0, 40)) is none
+}
+
+test "while a party is picked out, a tap finds it in front, and finds faded houses elsewhere" (
+  seed: u8,
+  frames: u8,
+  chosen: u8,
+) {
+  set_time_limit(5m)
+  var film = Film(Valley(seed, houses: 60), 0.3)
+  film.world.grant(:hold_river(100))
+  for _ in 0..=frames { film.next_frame() }
+
+  film.world.grant(:follow(chosen))
+  (buildings, light) = (copy film.scene.buildings, film.scene.light(film.world, 1000))
+  houses = film.scene.layers(film.world)
+    .flat_map(
+      layer => buildings.pieces.items().filter(piece => is_in(layer, piece, film.scene.legs))
+    )
+    .filter(piece => piece.kind == :house)
+    .map(piece => drawn(buildings, piece, film.world.progress(), light))
+  in_order = houses + houses.filter(one => one.piece.houses == chosen % 60)
+  for aimed_at in houses {
+    on_wall = aimed_at.origin + vec2(0, 1.5)
+    seen =
+      in_order.last_where(one => one.cover_at(on_wall, light) > 0.6) else panic("walls are solid")
+    film.world.grant(:follow(chosen))
+    if seen.cover_at(on_wall, light) > 0.99 { expect film.tap(on_wall) == Int(seen.piece.houses) }
+  }
 }

@@ -3,9 +3,11 @@ import gpu
 import graphics { RenderPass }
 import shading { Quad, Rgba, Vec2, floor, fract, noise, rgb, saturate, sin, vec2 }
 import ../life/valley { Valley }
+import ../rules/frame { Frame, LimbId }
 import ../rules/point { meter }
 import ./boats
 import ./house { lamplight, paint_of }
+import ./layer { Layer }
 import ./light { Light }
 import ./paint { band, box, coat, disc, in_meters, line, trait_of }
 import ./timber { rope }
@@ -13,8 +15,9 @@ import ./timber { rope }
 // Poles that aren't in use are drawn paler, so that they show against those that are.
 const loose_wood = rgb(0.8, 0.5, 0.17)
 
-// A porter goes `from` one place `to` another in the course of a step.
-data Walker { number: u32, from: Vec2, to: Vec2, load: F32, is_afloat: Bool }
+// A porter goes `from` one place `to` another in the course of a step. One who is working on a
+// limb is picked out with that limb's `joint`.
+data Walker { number: u32, from: Vec2, to: Vec2, load: F32, is_afloat: Bool, joint: u32? }
 data Stack { x: F32, poles: F32 }
 
 pub type People { walkers: gpu.Buffer<Walker>, stacks: gpu.Buffer<Stack>, last_seen: List<Vec2> }
@@ -41,11 +44,17 @@ fn walkers_of(valley: Valley, edit last_seen: List<Vec2>) -> gpu.Buffer<Walker> 
       to,
       load: F32(valley.town.porters[errand.porter].load),
       is_afloat,
+      joint: errand.workplace().map(limb => joint_of(limb, valley.town.frame)),
     }
   })
 
   last_seen = now
   gpu.Buffer.of(walkers)
+}
+
+// As for a Piece, a bough goes with the joint that it's tied to.
+fn joint_of(limb: LimbId, frame: Frame) -> u32 {
+  u32(if frame.limb(limb).anchor is :joint(below) { below } else { limb.joint })
 }
 
 fn stacks_of(valley: Valley) -> gpu.Buffer<Stack> {
@@ -55,27 +64,46 @@ fn stacks_of(valley: Valley) -> gpu.Buffer<Stack> {
   }))
 }
 
-pub fn People.draw(self, edit pass: RenderPass, between: F32, light: Light) {
+pub fn People.draw_rafts(self, edit pass: RenderPass, layer: Layer, light: Light) {
   pass.draw_quads(
     @stacks,
     :premultiplied,
     stack => stack.quad(light),
-    (pixel, stack) => raft_color(
-      pixel.position_2d() - vec2(stack.x, light.surface(stack.x)),
-      stack,
-      light,
-    ),
+    (pixel, stack) => {
+      at = pixel.position_2d() - vec2(stack.x, light.surface(stack.x))
+      layer.tint(raft_color(at, stack, light), light)
+    },
   )
+}
+
+pub fn People.draw(
+  self,
+  edit pass: RenderPass,
+  layer: Layer,
+  legs: gpu.Buffer<u32>,
+  between: F32,
+  light: Light,
+) {
   pass.draw_quads(
     @walkers,
     :premultiplied,
-    walker => Quad {
-      center: walker.place(between, light),
-      across: walker.heading() * 7,
-      down: walker.heading().perpendicular() * 3.5,
+    walker => {
+      // One who's in the other layer covers no pixels.
+      along = walker.heading() * (if walker.is_in(layer, legs) { 1 } else { 0 })
+      Quad {
+        center: walker.place(between, light),
+        across: along * 7,
+        down: along.perpendicular() * 3.5,
+      }
     },
-    (pixel, walker) => walker.color_at(pixel.position_2d() - walker.place(between, light), light),
+    (pixel, walker) => {
+      layer.tint(walker.color_at(pixel.position_2d() - walker.place(between, light), light), light)
+    },
   )
+}
+
+inline fn Walker.is_in(self, layer: Layer, legs: gpu.Buffer<u32>) -> Bool {
+  if @joint is some(joint) { layer.has(joint, legs) } else { layer.tone != :bright }
 }
 
 // Each keeps to their own lane, or they'd all be in one line. Divers spread out the most.

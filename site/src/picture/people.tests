@@ -1,4 +1,7 @@
 import shading { Camera2d }
+import ../life/census { Census }
+import ../life/parties { Parties }
+import ./layer { layers_for }
 
 // Whether any of a raft lies along the top edge of its quad, at this time.
 fn is_cut_off(stack: Stack, seconds: F64) -> Bool {
@@ -33,4 +36,28 @@ test "every pole that's going home is drawn on a canoe" {
   }
 
   expect most_seen > 100 and valley.is_timber_home()
+}
+
+test "porters stay bright while they work on a followed party's limbs, and the rest are faded" {
+  var valley = Valley(1, houses: 200), seen = Set<(Bool, Bool)>()
+  for _ in 0..300 {
+    valley.step(120 * meter)
+    (parties, census, frame) = (Parties(valley), Census(valley), valley.town.frame)
+    picked = census.picked_with(77, valley) else continue
+    their_legs = picked.map(house => census.households[house].leg)
+    layers = layers_for(parties.spotlight_on(census.households[77].joint))
+    legs = gpu.Buffer.of(parties.legs.map(leg => u32(leg)))
+    for k, walker in People(valley).walkers.items() {
+      // While the river rises, every limb of a party belongs to one of its own joints.
+      limb = valley.crew.errands[k].workplace()
+      is_theirs = limb is some(id) and their_legs.has(parties.legs[id.joint])
+      expect layers.map(layer => walker.is_in(layer, legs)) == [not is_theirs, is_theirs]
+      if limb is some(id) and id.role == :spare {
+        seen.add((is_theirs, frame.limb(id).anchor is :bed(_)))
+      }
+    }
+  }
+
+  // There was work on new boughs and on legs that were given up, both theirs and others'.
+  expect seen.size == 4
 }

@@ -33,6 +33,12 @@ pub fn Piece.corner(self, number: Size, base: Vec2, joint: Vec2, light: Light) -
   @limb_corner(corner, base, if @is_spare { base + vec2(@across, @up) } else { joint }, light)
 }
 
+// The joint whose party it's picked out with. A bough goes with the joint that it's tied to, so
+// it's never shown without what it stands on.
+pub fn Piece.joint(self, joint_count: Size) -> u32 {
+  if @base < joint_count { @base } else { @tip }
+}
+
 pub fn Piece.color_at(self, spot: Spot, light: Light) -> Rgba {
   if @kind == :house { house_color(spot, @houses, light) } else { limb_color(spot, light) }
 }

@@ -49,13 +49,18 @@ pub fn Diary.note(edit self, flood: Flood, is_at_rest: Bool, party: Int, partner
       and every k in 1..@entries.size { @entries[k] == before[k - 1] }
   }
 
-  // After that its first partner stands, its largest party never shrinks, and the past isn't touched.
+  // After that its first partner stands, its largest party never shrinks, and the past isn't
+  // touched.
   claim if was_open {
     @entries.size == before.size
       and @entries[0] == Entry {
         ..before[0],
         flood,
-        first_partner: if before[0].first_partner is none { partner } else { before[0].first_partner },
+        first_partner: if before[0].first_partner is none {
+          partner
+        } else {
+          before[0].first_partner
+        },
         largest_party: max(before[0].largest_party, party),
       }
       and every k in 1..@entries.size { @entries[k] == before[k] }
