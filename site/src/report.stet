@@ -54,7 +54,7 @@ pub fn Report.of(world: World) -> Report {
     is_falling: world.seasons.is_falling,
     is_settled: valley.is_settled,
     supply: valley.supply,
-    household: world.followed.map(followed => describe(followed.house, valley)),
+    household: world.followed.map(followed => describe(followed.house, valley, world.parties)),
     diary: world.followed.map(followed => HouseDiary {
       house: followed.house,
       entries: world.diaries.entries_of(followed.house),
@@ -62,11 +62,11 @@ pub fn Report.of(world: World) -> Report {
   }
 }
 
-fn describe(house: Int, valley: Valley) -> Text {
+fn describe(house: Int, valley: Valley, parties: Parties) -> Text {
   (groups, joint) = (valley.plan.groups, valley.plan.joint_of(house))
   doorstep = valley.town.frame.doorsteps[groups[joint].patch.first]
   lift = (valley.joints[joint].y - doorstep.y) / meter
-  others = Parties(valley).size_at(joint) - 1
+  others = parties.size_at(joint) - 1
   name = "{name_of(house)},"
   if others == 1 { return "{name} shares its legs with a neighbor." }
   if others > 1 {

@@ -127,7 +127,8 @@ test "the caption counts those who are really on the same leg, at every step of 
   for meters in [120, 0] {
     world.grant(:hold_river(meters))
     for _ in 0..1500 {
-      world.advance(0.2)
+      step = world.valley.town.steps
+      while world.valley.town.steps == step { world.advance(one_tick) }
       caption = Report.of(world).household else panic("it's followed")
       match Census(world.valley).party_of(12).size - 1 {
         0 => expect not caption.contains("shares")
@@ -135,5 +136,19 @@ test "the caption counts those who are really on the same leg, at every step of 
         others => expect caption.ends_with("shares its legs with {others} others.")
       }
     }
+  }
+}
+
+test "paused on any tick, the diary is as far along as the caption and the gauge" {
+  var world = World(Valley(1, houses: 100))
+  world.grant(:follow(12))
+  world.grant(:hold_river(120))
+  while world.valley.water() < 120 * meter {
+    world.advance(one_tick)
+    now = Report.of(world)
+    entry = now.diary?.entries.first()
+    is_sharing = (now.household else "").contains("shares")
+    expect is_sharing == (entry?.first_partner is not none)
+    if entry is some(newest) { expect newest.flood.crest / meter == now.water }
   }
 }

@@ -30,10 +30,12 @@ type Grip = river | view
 // The camera goes after the house, `from` one place `to` another in the course of this step.
 pub data Followed { house: Int, is_at_rest: Bool, from: Subject, to: Subject }
 
-// `unspent` is the part of a tick that has passed since the last one.
+// `unspent` is the part of a tick that has passed since the last one. `parties` and `diaries` are as
+// of when the houses last moved, so all that the page says agrees, on whatever tick it's paused.
 pub type World {
   pub readonly valley: Valley,
   pub readonly seasons: Seasons = Seasons(),
+  pub readonly parties: Parties,
   pub readonly diaries: Diaries,
   pub camera: Camera = Camera(),
   pub readonly time: F64 = 0.0,
@@ -44,7 +46,7 @@ pub type World {
   skyline: F32 = 180,
 }
 
-pub fn World.new(take valley: Valley) -> World { World { diaries: Diaries(valley), valley } }
+pub fn World.new(take valley: Valley) -> World { World { parties: Parties(valley), diaries: Diaries(valley), valley } }
 
 pub fn World.advance(edit self, real_seconds: F64, speed: F64 = 1.0) {
   // A new town would come with new timber.
@@ -83,9 +85,12 @@ fn World.run_tick(edit self) {
   }
 
   @valley.run_tick(@seasons.goal)
-  if @valley.tick != 0 { return }
-  @diaries.write_up(@valley, @seasons.year)
-  if @followed is some(was) { @followed = Followed { ..@find(was.house), from: was.to } }
+  if @valley.has_just_moved() {
+    @parties = Parties(@valley)
+    @diaries.write_up(@valley, @parties, @seasons.year)
+  }
+
+  if @valley.tick == 0 and @followed is some(was) { @followed = Followed { ..@find(was.house), from: was.to } }
 }
 
 // How much of the present step has passed, from 0 to 1.
@@ -162,10 +167,10 @@ pub fn World.follow(edit self, house: Int?) {
 
 fn World.find(self, house: Int) -> Followed {
   (frame, joint) = (@valley.town.frame, @valley.plan.joint_of(house))
-  (parties, at) = (Parties(@valley), in_meters(@valley.joints[joint]))
+  at = in_meters(@valley.joints[joint])
   var extent = Area.of(at)
-  if parties.spotlight_on(joint) is some(spotlight) {
-    for id, leg in parties.legs {
+  if @parties.spotlight_on(joint) is some(spotlight) {
+    for id, leg in @parties.legs {
       if not spotlight.is_on(u32(leg)) { continue }
       extent = extent.including(in_meters(@valley.joints[id]))
       for limb in [frame.joints[id].bearing, frame.joints[id].spare] {
@@ -179,7 +184,7 @@ fn World.find(self, house: Int) -> Followed {
   }
 
   subject = Subject { house: at, extent }
-  Followed { house, is_at_rest: parties.is_at_rest(joint), from: subject, to: subject }
+  Followed { house, is_at_rest: @parties.is_at_rest(joint), from: subject, to: subject }
 }
 
 // The doorstep that a house had before its newest entry.

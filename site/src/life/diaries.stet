@@ -15,8 +15,8 @@ pub fn Diaries.new(valley: Valley) -> Diaries {
 
 pub fn Diaries.entries_of(self, house: Int) -> [Entry] { @by_house[house].entries }
 
-// This has to see the end of every step, as the town may be settled for just one.
-pub fn Diaries.write_up(edit self, valley: Valley, year: Int) {
+// This has to see every step, as the town may be settled for just one.
+pub fn Diaries.write_up(edit self, valley: Valley, parties: Parties, year: Int) {
   if valley.is_settled {
     if @flood.take() is not none { @settle(valley) }
     return
@@ -25,7 +25,6 @@ pub fn Diaries.write_up(edit self, valley: Valley, year: Int) {
   so_far = @flood else Flood { year, crest: 0 }
   flood = Flood { ..so_far, crest: max(so_far.crest, valley.water()) }
   @flood = flood
-  parties = Parties(valley)
   for id in 0..parties.legs.size {
     house = valley.plan.house_on(id) else continue
     @by_house[house].note(

@@ -92,6 +92,9 @@ pub fn Valley.run_tick(edit self, goal: Level) {
   @tick = (@tick + 1) % ticks_per_step
 }
 
+// Whether the houses and the river have just reached their places for this step.
+pub fn Valley.has_just_moved(self) -> Bool { @tick == 10 }
+
 pub fn Valley.step(edit self, goal: Level) {
   for _ in 0..ticks_per_step { @run_tick(goal) }
 }
