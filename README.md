@@ -41,7 +41,7 @@ or being fetched. Porters on an errand to one of these limbs stay bright, there 
 follows the house that's seen there, faded or not.
 
 **It's kept in view.** The view glides to hold all of that clear of the panels, and comes no closer
-than 130 m from top to bottom. If the widest view can't hold it all, it keeps the house in sight. A
+than 90 m from top to bottom. If the widest view can't hold it all, it keeps the house in sight. A
 house at rest is shown with its marked doorstep. Once the visitor zooms, the view keeps their zoom
 and stays on the house, until they choose another. Time slows close up, except while the followed
 house is at rest.

@@ -12,7 +12,7 @@ const closest: F32 = 45
 const widest = ceiling - floor
 
 // A followed party is shown from no closer than this, and with this much room around its joints.
-const closest_framing: F32 = 130
+const closest_framing: F32 = 90
 const margin: F32 = 14
 
 // The window, measured from its middle with y running up.
