@@ -36,9 +36,11 @@ canvas:active { cursor: grabbing; }
 .diary { width: 21rem; margin: 0; border: 0; }
 .diary summary { padding: 0; font-size: inherit; }
 .diary p, .diary ol { margin: 4px 0 0; }
-.diary ol { max-height: calc(100dvh - 290px); padding: 0; overflow-y: auto; list-style: none; }
+.diary ol { max-height: calc(100dvh - 300px); padding: 0; overflow-y: auto; list-style: none; }
 .diary li { margin: 0; }
 .diary li + li { margin-top: 6px; padding-top: 6px; border-top: 1px solid rgb(255 248 236 / 0.2); }
+.diary .legend { font-size: 0.72rem; }
+.legend i { display: inline-block; width: 8px; height: 8px; margin: 0 6px 0 2px; border: 2px solid #ffd23c; rotate: 45deg; }
 .diary button { font: inherit; color: #ffe39a; text-decoration: underline; }
 
 .caption, .hint { position: fixed; bottom: 62px; left: 50%; translate: -50%; width: max-content; max-width: calc(100% - 24px); margin: 0; padding: 4px 12px; font-size: 0.8rem; text-align: center; pointer-events: none; }

@@ -404,3 +404,25 @@ test "a lopsided pinch keeps the following, and a slide of one finger or two end
     expect heading(tab) == []
   }
 }
+
+fn is_gold(color: TestColor) -> Bool { color.r > 190 and color.g > 165 and color.b < 90 }
+
+test "a followed house's old doorstep is marked under water, and the town is faded, until it's left" {
+  set_time_limit(10m)
+  tab = open_town()
+  tab.type("River", "20")
+  wait(10s)
+  tab.click("Pause")
+  find(tab, "1")
+  wait(4s)
+  draw(tab)
+  expect tab.texts(css(".diary li"))
+    == ["The flood of year 1 has reached 20 m so far. The house has stood on its own legs."]
+  expect is_water(pixel(tab, 160, 269)) and count(tab, 184, 200, 1, 140, is_gold) > 3  // the mark
+  expect count(tab, 176, 130, 16, 1, is_red) > 5                                       // the house
+  expect count(tab, 400, 100, 1, 100, is_red) == 0                                     // the town
+
+  tab.press_in("Pause", "shift+down")
+  draw(tab)
+  expect count(tab, 184, 200, 1, 140, is_gold) == 0 and count(tab, 400, 100, 1, 100, is_red) > 5
+}

@@ -24,6 +24,7 @@ pub view DiaryPanel(house: Int, entries: [Entry], on.follow: Int) {
           </li>
         }
       </ol>
+      <p class="legend"><i aria-hidden="true"></i>"A diamond marks its doorstep before the newest entry."</p>
     }
   </details>
 }

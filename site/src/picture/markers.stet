@@ -1,4 +1,5 @@
-// Marks that answer the visitor: where the river has been asked to go, and which house is followed.
+// Marks that answer the visitor: where the river has been asked to go, which house is followed, and
+// where it used to live.
 import gpu
 import graphics { RenderPass }
 import shading { Quad, Vec2, fract, rgb, saturate, sin, vec2 }
@@ -7,6 +8,7 @@ import ./light { Light }
 import ./paint { band, coat }
 
 const chalk = rgb(0.9, 1, 1)
+const gold = rgb(1, 0.7, 0.04)
 const shadow = rgb(0, 0.03, 0.08)
 
 // A dashed line, which fades as the river reaches it.
@@ -40,6 +42,23 @@ pub fn draw_ring(edit pass: RenderPass, number: u32, floor: Vec2, light: Light) 
       var paint = shadow.opaque() * (band(pixels_off, 2.5, 2) * 0.7)
       coat(edit paint, chalk, band(pixels_off, 1.1, 1))
       paint + house.color_at(pixel.position_2d() - floor, number, 1, light) * (1 - paint.a)
+    },
+  )
+}
+
+// A diamond around the doorstep, which is drawn over the water so that it shows at any depth.
+pub fn draw_old_doorstep(edit pass: RenderPass, doorstep: Vec2, light: Light) {
+  radius = max(2.4, light.blur * 10)
+  pass.draw_quads(
+    gpu.Buffer.of([doorstep]),
+    :premultiplied,
+    at => Quad.square(at, radius * 1.6),
+    (pixel, at) => {
+      offset = (pixel.position_2d() - at).abs()
+      pixels_off = (offset.x + offset.y - radius) / light.blur
+      var paint = shadow.opaque() * (band(pixels_off, 3.5, 2) * 0.7)
+      coat(edit paint, gold, band(pixels_off, 2, 1))
+      paint
     },
   )
 }

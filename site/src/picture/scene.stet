@@ -119,6 +119,10 @@ pub fn Scene.draw(self, canvas: HTMLCanvasElement, world: World) {
 
     @draw_traffic(edit pass, front, between, front.lit_by(light))
     if world.followed is some(followed) {
+      if world.old_doorstep(followed.house) is some(doorstep) {
+        markers.draw_old_doorstep(edit pass, doorstep, light)
+      }
+
       markers.draw_ring(
         edit pass,
         u32(followed.house),
