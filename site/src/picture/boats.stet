@@ -9,21 +9,15 @@ import ./house { lamplight, paint_of }
 import ./layer { Layer }
 import ./light { Light }
 import ./paint { band, box, coat, disc, in_meters, line, trait_of }
+import ./person
 
-pub const skin = rgb(0.3, 0.13, 0.06)
+const spar = rgb(0.3, 0.13, 0.06)
 
 // A canoe and its paddler, who faces along the x axis.
 pub fn canoe(at: Vec2, owner: u32, light: Light) -> Rgba {
   blur = light.blur
-  var paint =
-    (paint_of(owner) + 0.15).opaque() * line(at, vec2(-1, 0.3), vec2(-0.9, 1.1), 0.28, blur)
-  coat(edit paint, skin, disc(at - vec2(-0.85, 1.6), 0.25, blur))
-  coat(
-    edit paint,
-    rgb(0.85, 0.7, 0.35),
-    box(at - vec2(-0.85, 1.9), saturate(2.1 - at.y) * 1.6, 0.2, blur),
-  )
-
+  stroke = sin(light.time * 5 + F32(owner)) * 0.8
+  var paint = person.color_at(at - vec2(-1, 0.45), owner, person.paddling(stroke), blur)
   sheer = (at.x / 3).powi(4)
   hull = band(at.x, 3, blur) * band(at.y - 0.15 - sheer * 0.75, 0.38 * saturate(1.1 - sheer), blur)
   coat(
@@ -31,8 +25,7 @@ pub fn canoe(at: Vec2, owner: u32, light: Light) -> Rgba {
     rgb(0.07, 0.03, 0.015).mix(paint_of(owner), saturate((at.y - sheer * 0.4 - 0.3) * 6) * 0.7),
     hull,
   )
-  stroke = sin(light.time * 5 + F32(owner)) * 0.8
-  coat(edit paint, skin, line(at, vec2(-0.4, 1.3), vec2(stroke - 0.7, -0.5), 0.07, blur))
+  coat(edit paint, spar, line(at, vec2(-0.5, 1.3), vec2(stroke - 0.2, -0.5), 0.07, blur))
   paint
 }
 
@@ -99,7 +92,7 @@ fn Boat.color_at(self, at: Vec2, light: Light) -> Rgba {
       paint_of(@owner).mix(rgb(1, 0.95, 0.85), band(at.y - 2.2, 0.35, light.blur)),
       sail,
     )
-    coat(edit paint, skin, box(at - vec2(0, 3), 0.07, 2.8, light.blur))
+    coat(edit paint, spar, box(at - vec2(0, 3), 0.07, 2.8, light.blur))
   }
 
   paint = (paint.rgb() * (light.ambient + lamplight * (light.night * 0.05))).with_alpha(paint.a)

@@ -6,10 +6,11 @@ import ../life/valley { Valley }
 import ../rules/frame { Frame, LimbId }
 import ../rules/point { meter }
 import ./boats
-import ./house { lamplight, paint_of }
+import ./house { lamplight }
 import ./layer { Layer }
 import ./light { Light }
-import ./paint { band, box, coat, disc, in_meters, line, trait_of }
+import ./paint { band, box, coat, disc, in_meters, trait_of }
+import ./person
 import ./timber { rope }
 
 // Poles that aren't in use are drawn paler, so that they show against those that are.
@@ -125,10 +126,23 @@ fn Walker.heading(self) -> Vec2 {
 fn Walker.color_at(self, offset: Vec2, light: Light) -> Rgba {
   heading = @heading()
   at = vec2(offset.dot(heading), heading.cross(offset) * (if heading.x < 0 { -1 } else { 1 }))
-  var paint = if @is_afloat { boats.canoe(at, @number, light) } else { figure(at, @number, light) }
-  coat(edit paint, loose_wood, box(at - vec2(0, 0.6), 6, 0.08 * @load.sqrt(), light.blur))
-
   depth = if @is_afloat { 0 } else { light.water - @to.y }
+  var paint = loose_wood.opaque() * box(at - vec2(0, 0.6), 6, 0.08 * @load.sqrt(), light.blur)
+
+  // A diver goes headfirst, and a climber stays upright.
+  body = if depth > 0 {
+    vec2(-at.y, at.x)
+  } else {
+    vec2(if heading.x < 0 { -offset.x } else { offset.x }, offset.y)
+  }
+
+  figure = if @is_afloat {
+    boats.canoe(at, @number, light)
+  } else {
+    person.color_at(body, @number, person.climbing(@number, light), light.blur)
+  }
+
+  paint = if @is_afloat { paint + figure * (1 - paint.a) } else { figure + paint * (1 - figure.a) }
   paint = (paint.rgb() * light.ambient).mix(light.murk(depth) * paint.a, saturate(depth) * 0.35)
     .with_alpha(paint.a)
   if @number % 3 == 0 {
@@ -136,17 +150,6 @@ fn Walker.color_at(self, offset: Vec2, light: Light) -> Rgba {
     coat(edit paint, lamp, disc(at - vec2(1.6, 0.3), 0.25, light.blur) * light.night)
   }
 
-  paint
-}
-
-// Someone climbing or swimming, headfirst along the x axis.
-fn figure(at: Vec2, number: u32, light: Light) -> Rgba {
-  kick = sin(light.time * 16 + F32(number)) * 0.35
-  spread = vec2(at.x, at.y.abs())
-  legs = line(spread, vec2(-0.3, 0.1), vec2(-1.2, 0.3 + kick), 0.12, light.blur)
-  arms = line(spread, vec2(0.4, 0.2), vec2(0.9 + kick, 0.65), 0.09, light.blur)
-  var paint = boats.skin.opaque() * max(max(legs, arms), disc(at - vec2(0.9, 0), 0.28, light.blur))
-  coat(edit paint, paint_of(number) + 0.15, line(at, vec2(-0.2, 0), vec2(0.35, 0), 0.3, light.blur))
   paint
 }
 
