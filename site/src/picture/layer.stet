@@ -1,7 +1,7 @@
 // While a party is picked out, the town is drawn in two layers: all the rest, faded, and then the
 // party in front of it.
 import gpu
-import shading { Rgba, gray, rgb }
+import shading { Rgb, Rgba, gray, rgb }
 import ../life/parties { Spotlight }
 import ./light { Light }
 
@@ -29,7 +29,12 @@ pub fn Layer.lit_by(self, light: Light) -> Light {
 // What's faded is as solid as before, so a tap still finds the one that's seen.
 pub fn Layer.tint(self, paint: Rgba, light: Light) -> Rgba {
   if @tone != :faded { return paint }
-  drained = paint.rgb().mix(gray(paint.r * 0.3 + paint.g * 0.55 + paint.b * 0.15), 0.5)
-  mist = rgb(0.3, 0.37, 0.45) * light.ambient
+
+  // Lamps are dimmed, and the mist stays cool even at dusk, so that thin timber shows against it.
+  dimmed = paint.rgb().min(light.ambient + 0.25)
+  drained = dimmed.mix(gray(brightness(dimmed)), 0.55)
+  mist = rgb(0.3, 0.37, 0.45) * light.ambient.mix(gray(brightness(light.ambient)), 0.7)
   drained.mix(mist * paint.a, 0.66).with_alpha(paint.a)
 }
+
+fn brightness(color: Rgb) -> F32 { color.r * 0.3 + color.g * 0.55 + color.b * 0.15 }
