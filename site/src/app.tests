@@ -272,7 +272,7 @@ test "as the river rises, porters take poles up the stilts, and a followed house
   tab.click(css("canvas"))
   wait(5s)
   draw(tab)
-  expect count(tab, 412, 192, 10, 1, is_white) > 0  // the ring
+  expect count(tab, 402, 189, 10, 1, is_white) > 0  // the ring, which is kept clear of the diary
 }
 
 test "a great flood leaves four trees over the old doorsteps, and their windows light up" {
@@ -418,11 +418,11 @@ test "a followed house's old doorstep is marked under water, and the town is fad
   draw(tab)
   expect tab.texts(css(".diary li"))
     == ["The flood of year 1 has reached 20 m so far. The house has stood on its own legs."]
-  expect is_water(pixel(tab, 160, 269)) and count(tab, 184, 200, 1, 140, is_gold) > 3  // the mark
-  expect count(tab, 176, 130, 16, 1, is_red) > 5                                       // the house
-  expect count(tab, 400, 100, 1, 100, is_red) == 0                                     // the town
+  expect is_water(pixel(tab, 370, 260)) and count(tab, 391, 180, 1, 100, is_gold) > 3  // the mark
+  expect count(tab, 383, 128, 16, 1, is_red) > 5                                       // the house
+  expect count(tab, 430, 60, 1, 100, is_red) == 0                                      // the town
 
   tab.press_in("Pause", "shift+down")
   draw(tab)
-  expect count(tab, 184, 200, 1, 140, is_gold) == 0 and count(tab, 400, 100, 1, 100, is_red) > 5
+  expect count(tab, 391, 180, 1, 100, is_gold) == 0 and count(tab, 430, 60, 1, 100, is_red) > 5
 }

@@ -53,8 +53,8 @@ pub fn Camera.is_close_up(self, skyline: F32) -> Bool {
   @is_zoomed and @wanted_height < height_to_frame(skyline) * 0.99
 }
 
-// Chooses the gap between these parts of the window that has room for the largest square, since
-// trees are about as wide as they're tall.
+// Chooses the largest gap between these parts of the window. A long strip is little use to a tree,
+// so no side counts for more than one and a half times the other.
 pub fn Camera.keep_clear_of(edit self, panels: [Area]) {
   var gaps: List<Area> = [whole_window]
   for panel in panels {
@@ -64,7 +64,7 @@ pub fn Camera.keep_clear_of(edit self, panels: [Area]) {
 
   @clear = gaps.max_by(gap => {
     size = gap.size() * vec2(@aspect, 1) * 1000
-    (min(size.x, size.y).to_int_clamped(), max(size.x, size.y).to_int_clamped())
+    (min(size.x, size.y * 1.5) * min(size.y, size.x * 1.5)).to_int_clamped()
   }) else whole_window
 }
 

@@ -67,7 +67,7 @@ fn Screen.shows_party(self, house: Int, world: World) -> Bool {
   })
 }
 
-// A full-grown tree can be wider than a phone's widest view.
+// A full-grown tree can be too large for a phone's widest view.
 fn Screen.shows_tree(self, house: Int, world: World) -> Bool {
   @shows_party(house, world) or (self == phone and world.camera.height > 1090)
 }
