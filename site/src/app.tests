@@ -1,4 +1,6 @@
-import test_tabs { BrowserTab, TestColor, css, open_blank_tab, open_tab, wait }
+import test_tabs {
+  BoundingBox, BrowserTab, TestColor, becomes_true, css, open_blank_tab, open_tab, wait,
+}
 
 with test_tabs
 
@@ -425,4 +427,55 @@ test "a followed house's old doorstep is marked under water, and the town is fad
   tab.press_in("Pause", "shift+down")
   draw(tab)
   expect count(tab, 391, 180, 1, 100, is_gold) == 0 and count(tab, 430, 60, 1, 100, is_red) > 5
+}
+
+// Checks the picture of two houses on one leg. `houses` is where their floors meet, `foot` is where
+// the leg stands, and a meter is `scale` pixels.
+fn check_pair(tab: BrowserTab, houses: (Int, Int), foot: (Int, Int), scale: Int) {
+  wait(4s)
+  draw(tab)
+  (x, y) = houses
+  for left in [x - 3 * scale, x] {
+    expect count(tab, left, y - scale / 2, 3 * scale, 1, is_red) > scale
+  }
+
+  expect count(tab, foot.0 - scale, foot.1 - 2 * scale, 2 * scale, 1, is_warm) > 0
+  expect count(tab, x - 16 * scale, y, 8 * scale, 1, is_red) == 0
+
+  pair = BoundingBox {
+    x: F64(x - 5 * scale),
+    y: F64(y - 6 * scale),
+    width: F64(10 * scale),
+    height: F64(foot.1 - y + 7 * scale),
+  }
+
+  expect tab.bounding_boxes(css(".panel")).all(panel => not panel.overlaps(pair))
+}
+
+test "Loach House's first tie can be seen on a desk or a phone, and leads to its partner" {
+  set_time_limit(30m)
+  tab = open_town()
+  tab.resize(1280, 720)
+  wait(40s)
+  find(tab, "5256")
+  expect becomes_true(120s, () => tab.has_text(css(".caption"), "shares its legs with a neighbor."))
+  tab.click("Pause")
+  wait(500ms)
+  expect tab.texts(css(".diary li")) == [
+    "The flood of year 1 has reached 60 m so far. The house's first partner was Egret House, no. 5,255, and its largest party so far is 2 houses.",
+  ]
+
+  check_pair(tab, (634, 313), (629, 406), 8)
+  tab.resize(390, 844)
+  check_pair(tab, (188, 480), (183, 591), 9)
+  expect tab.bounding_boxes(css(".panel"))
+    .all(panel => 0.0 <= panel.x and panel.x + panel.width <= 390.0)
+
+  tab.finger_down(css("canvas"), 166.0, 466.0)
+  tab.finger_up()
+  wait(500ms)
+  expect heading(tab) == ["Diary of Egret House, no. 5,255"]
+  tab.press_in("Loach House, no. 5,256", "enter")
+  wait(500ms)
+  expect heading(tab) == loach
 }
