@@ -24,7 +24,9 @@ pub view DiaryPanel(house: Int, entries: [Entry], on.follow: Int) {
           </li>
         }
       </ol>
-      <p class="legend"><i aria-hidden="true"></i>"A diamond marks its doorstep before the newest entry."</p>
+      <p class="legend">
+        <i aria-hidden="true"></i>"A diamond marks its doorstep before the newest entry."
+      </p>
     }
   </details>
 }

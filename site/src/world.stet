@@ -30,8 +30,8 @@ type Grip = river | view
 // The camera goes after the house, `from` one place `to` another in the course of this step.
 pub data Followed { house: Int, is_at_rest: Bool, from: Subject, to: Subject }
 
-// `unspent` is the part of a tick that has passed since the last one. `parties` and `diaries` are as
-// of when the houses last moved, so all that the page says agrees, on whatever tick it's paused.
+// `unspent` is the part of a tick that has passed since the last one. `parties` and `diaries` are
+// as of when the houses last moved, so all that the page says agrees, on whatever tick it's paused.
 pub type World {
   pub readonly valley: Valley,
   pub readonly seasons: Seasons = Seasons(),
@@ -46,7 +46,9 @@ pub type World {
   skyline: F32 = 180,
 }
 
-pub fn World.new(take valley: Valley) -> World { World { parties: Parties(valley), diaries: Diaries(valley), valley } }
+pub fn World.new(take valley: Valley) -> World {
+  World { parties: Parties(valley), diaries: Diaries(valley), valley }
+}
 
 pub fn World.advance(edit self, real_seconds: F64, speed: F64 = 1.0) {
   // A new town would come with new timber.
@@ -90,7 +92,9 @@ fn World.run_tick(edit self) {
     @diaries.write_up(@valley, @parties, @seasons.year)
   }
 
-  if @valley.tick == 0 and @followed is some(was) { @followed = Followed { ..@find(was.house), from: was.to } }
+  if @valley.tick == 0 and @followed is some(was) {
+    @followed = Followed { ..@find(was.house), from: was.to }
+  }
 }
 
 // How much of the present step has passed, from 0 to 1.

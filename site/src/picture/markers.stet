@@ -5,7 +5,7 @@ import graphics { RenderPass }
 import shading { Quad, Vec2, fract, rgb, saturate, sin, vec2 }
 import ./house
 import ./light { Light }
-import ./paint { band, coat }
+import ./paint { band, coat, inside }
 
 const chalk = rgb(0.9, 1, 1)
 const gold = rgb(1, 0.7, 0.04)
@@ -52,11 +52,14 @@ pub fn draw_old_doorstep(edit pass: RenderPass, doorstep: Vec2, light: Light) {
   pass.draw_quads(
     gpu.Buffer.of([doorstep]),
     :premultiplied,
-    at => Quad.square(at, radius * 1.6),
+    at => Quad.square(at, radius * 1.8),
     (pixel, at) => {
       offset = (pixel.position_2d() - at).abs()
       pixels_off = (offset.x + offset.y - radius) / light.blur
-      var paint = shadow.opaque() * (band(pixels_off, 3.5, 2) * 0.7)
+
+      // A dark ground keeps it from being lost among yellow houses.
+      var paint =
+        shadow.opaque() * (inside(pixels_off - 6, 2) * 0.6 + band(pixels_off, 5, 2) * 0.35)
       coat(edit paint, gold, band(pixels_off, 2, 1))
       paint
     },
