@@ -1,5 +1,6 @@
 // Who is standing with whom just now. A party is every house whose weight comes down one leg. This
 // goes by the limbs that were really built, which the plan may be ahead of or behind.
+import ./plan { Plan }
 import ./valley { Valley }
 
 // A leg is known by the joint at its top, and `legs` has the one under each joint. The other lists
@@ -21,13 +22,29 @@ pub fn Spotlight.is_on(self, leg: u32) -> Bool { leg == @leg or leg == @joining 
 
 const nobody = 1 << 30
 
+// How many of the first `count` joints have a house on them, and this leg under them.
+spec fn houses_on(leg: Int, legs: [Size], count: Int, plan: Plan) -> Int {
+  range_list(0, count).count(id => legs[id] == leg and plan.groups[id].halves is none)
+}
+
 pub fn Parties.new(valley: Valley) -> Parties {
+  // A party's size is the number of houses whose weight comes down its leg.
+  spec count = valley.town.frame.joints.size
+  claim result.legs.size == count and result.sizes.size == count
+  claim every id in 0..count { result.legs[id] == valley.town.frame.leg_under(id) }
+  claim every leg in 0..count {
+    result.sizes[leg] == houses_on(leg, result.legs, count, valley.plan)
+  }
+
   (frame, plan) = (valley.town.frame, valley.plan)
   legs = frame.legs()
   var sizes = List.filled(legs.size, 0), are_at_rest = List.filled(legs.size, false)
   var lowest = List.filled(legs.size, nobody), next_lowest = List.filled(legs.size, nobody)
   var joining: List<Size?> = List.filled(legs.size, none)
   for id, leg in legs {
+    invariant sizes.size == legs.size
+    invariant every other in 0..legs.size { sizes[other] == houses_on(other, legs, id, plan) }
+
     if plan.groups[id].bond == :joining and plan.groups[id].halves is some((one, other)) {
       joining[legs[one]] = legs[other]
       joining[legs[other]] = legs[one]
