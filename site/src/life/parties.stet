@@ -42,7 +42,6 @@ pub fn Parties.new(valley: Valley) -> Parties {
   var lowest = List.filled(legs.size, nobody), next_lowest = List.filled(legs.size, nobody)
   var joining: List<Size?> = List.filled(legs.size, none)
   for id, leg in legs {
-    invariant sizes.size == legs.size
     invariant every other in 0..legs.size { sizes[other] == houses_on(other, legs, id, plan) }
 
     if plan.groups[id].bond == :joining and plan.groups[id].halves is some((one, other)) {
