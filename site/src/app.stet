@@ -72,7 +72,7 @@ task play {
 
     if replace(edit @has_new_gpu, false) { scene = Scene(world.valley) }
     if edit scene is some(shown) {
-      shown.catch_up(world.valley)
+      shown.catch_up(world)
       shown.draw(canvas, world)
     }
   }

@@ -92,6 +92,9 @@ pub fn Valley.run_tick(edit self, goal: Level) {
   @tick = (@tick + 1) % ticks_per_step
 }
 
+// Whether this step's changes have begun, and the houses haven't moved yet.
+pub fn Valley.is_building(self) -> Bool { 0 < @tick < 10 }
+
 // Whether the houses and the river have just reached their places for this step.
 pub fn Valley.has_just_moved(self) -> Bool { @tick == 10 }
 

@@ -80,7 +80,7 @@ fn Film.new(take valley: Valley, seconds: F64) -> Film {
 // Checks that each house is drawn once, supported, dry, in its own color and near where it was.
 fn Film.next_frame(edit self) {
   @world.advance(@seconds)
-  @scene.catch_up(@world.valley)
+  @scene.catch_up(@world)
   if @pictured.town.steps != @world.valley.town.steps { @pictured = @world.valley }
   (buildings, light) = (@scene.buildings, @scene.light(@world, 1000))
   all = buildings.pieces.items().map(piece => drawn(buildings, piece, @world.progress(), light))

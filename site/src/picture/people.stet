@@ -53,9 +53,14 @@ fn walkers_of(valley: Valley, edit last_seen: List<Vec2>) -> gpu.Buffer<Walker> 
   gpu.Buffer.of(walkers)
 }
 
-// As for a Piece, a bough goes with the joint that it's tied to.
+// As for a Piece, a spare bough goes with the joint that it's tied to, which may be another
+// party's.
 fn joint_of(limb: LimbId, frame: Frame) -> u32 {
-  u32(if frame.limb(limb).anchor is :joint(below) { below } else { limb.joint })
+  if limb.role == :spare and frame.joints[limb.joint].spare.anchor is :joint(below) {
+    return u32(below)
+  }
+
+  u32(limb.joint)
 }
 
 fn stacks_of(valley: Valley) -> gpu.Buffer<Stack> {

@@ -48,11 +48,14 @@ pub fn Scene.new(valley: Valley) -> Scene {
   }
 }
 
-pub fn Scene.catch_up(edit self, valley: Valley) {
+pub fn Scene.catch_up(edit self, world: World) {
+  valley = world.valley
   if replace(edit @steps, valley.town.steps) == valley.town.steps { return }
   @water_before = replace(edit @water, valley.water())
   @buildings.update(valley)
-  @parties = Parties(valley)
+
+  // A long frame can end in the middle of a step, with limbs changed since the world counted.
+  @parties = if valley.is_building() { Parties(valley) } else { world.parties }
   @legs = legs_of(@parties)
   @people.update(valley)
   @fleet.update(valley)
