@@ -29,14 +29,14 @@ canvas:active { cursor: grabbing; }
 
 .household { flex-basis: 100%; display: flex; flex-direction: column; align-items: end; gap: 6px; font-size: 0.8rem; }
 .household .panel { pointer-events: auto; }
-.masthead .household .finder { display: flex; flex-wrap: wrap; align-items: center; gap: 0 2px; width: 12rem; padding: 4px; }
-.finder input { flex: 1; width: 0; margin: 0; }
+.masthead .household .finder { display: flex; align-items: center; gap: 2px; width: auto; padding: 4px; }
+.finder input { width: 9.4rem; margin: 0; }
 .finder button { color: inherit; }
-.finder p { flex-basis: 100%; padding: 4px 6px 2px; color: #ffe39a; }
+.finder p { order: -1; width: 7.5rem; padding: 0 6px; line-height: 1.15; color: #ffe39a; }
 .diary { width: 21rem; margin: 0; border: 0; }
 .diary summary { padding: 0; font-size: inherit; }
 .diary p, .diary ol { margin: 4px 0 0; }
-.diary ol { max-height: calc(100dvh - 300px); padding: 0; overflow-y: auto; list-style: none; }
+.diary ol { max-height: max(100dvh - 300px, 3rem); padding: 0; overflow-y: auto; list-style: none; }
 .diary li { margin: 0; }
 .diary li + li { margin-top: 6px; padding-top: 6px; border-top: 1px solid rgb(255 248 236 / 0.2); }
 .diary .legend { font-size: 0.72rem; }
@@ -51,3 +51,6 @@ canvas:active { cursor: grabbing; }
   .masthead .panel { width: 100%; }
   .diary ol { max-height: 16dvh; }
 }
+
+/* A phone would zoom the whole page in on a field with smaller text. */
+@media (pointer: coarse) { .finder input { font-size: 16px; } }

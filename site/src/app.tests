@@ -479,3 +479,30 @@ test "Loach House's first tie can be seen on a desk or a phone, and leads to its
   wait(500ms)
   expect heading(tab) == loach
 }
+
+test "a diary shows its last five floods, newest first, and is scrolled without moving the river" {
+  set_time_limit(20m)
+  tab = open_town()
+  for meters in 3..=8 {
+    tab.type("River", "{meters}")
+    expect becomes_true(30s, () => tab.is_visible("River {meters} m"))
+    wait(2s)
+    tab.type("River", "0")
+    expect becomes_true(60s, () => tab.is_visible("Ten thousand houses, each on its doorstep."))
+  }
+
+  find(tab, "1")
+  rest = "The house stood on its own legs. It came back to the same doorstep."
+  expect tab.texts(css(".diary li"))
+    == [8, 7, 6, 5, 4].map(meters => "The flood of year 1 reached {meters} m. {rest}")
+  tab.press_in(css(".diary ol"), "up")
+  wait(500ms)
+  expect tab.value("River") == "0"
+
+  for (width, height) in [(1280, 720), (390, 844), (844, 390)] {
+    tab.resize(width, height)
+    find(tab, "0")
+    diary = tab.bounding_box(css(".diary"))
+    expect tab.bounding_boxes(css(".caption, .toolbar")).all(panel => not panel.overlaps(diary))
+  }
+}

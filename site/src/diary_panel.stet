@@ -9,7 +9,12 @@ pub view DiaryPanel(house: Int, entries: [Entry], on.follow: Int) {
     if entries.is_empty() {
       <p>"Its diary is empty. No flood has stirred it from its doorstep yet."</p>
     } else {
-      <ol tabindex="0" aria-label="Floods, newest first">
+      // The arrow keys scroll a long diary, and leave the river alone.
+      <ol
+        tabindex="0"
+        aria-label="Floods, newest first"
+        on.keydown={if event.target_is_self and event.key is "ArrowUp" | "ArrowDown" { event.stop_propagation() }}
+      >
         for k, entry in entries key k {
           <li>
             "{flood_sentence(entry)} "
