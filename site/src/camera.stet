@@ -46,6 +46,8 @@ pub fn Camera.view(self) -> Camera2d {
 
 pub fn Camera.point_under(self, place: Vec2) -> Vec2 { @view().top_left + place * @view().size }
 
+pub fn Camera.place_of(self, point: Vec2) -> Vec2 { (point - @view().top_left) / @view().size }
+
 fn height_to_frame(skyline: F32) -> F32 { max((skyline - floor) * 1.08 + 85, 400) }
 
 // Whether it's zoomed in from the view of the whole town, by more than rounding.

@@ -181,6 +181,14 @@ test "any house's party is brought into view, at any moment of a flood and after
   expect screen.shows_party(house, world)
 }
 
+test "a zoom in any corner stays on the followed house" {
+  var world = desktop.open(houses: 256)
+  world.grant(:follow(200))
+  pause(edit world)
+  world.grant(:zoom(vec2(F32(each(0, 1)), F32(each(0, 1))), 2))
+  expect desktop.shows_house(200, world) and world.camera.height < 46
+}
+
 // How many steps the town takes in ten of the visitor's seconds.
 fn steps_taken(take start: World, speed: F64) -> Int {
   var world = start

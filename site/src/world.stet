@@ -126,7 +126,7 @@ pub fn World.grant(edit self, wish: Wish) {
     :let_go => @grip = none
     :pan(by) => @pan(by)
     :stray(by) => if @followed is none { @pan(by) }
-    :zoom(place, scale) => @camera.zoom(place, scale)
+    :zoom(place, scale) => @zoom(place, scale)
     :follow(number) => @follow(number % @valley.plan.street.houses.size)
     :pull_back => {
       @followed = none
@@ -160,6 +160,12 @@ fn World.drag(edit self, place: Vec2, by: Vec2) {
 fn World.pan(edit self, by: Vec2) {
   @followed = none
   @camera.pan(by)
+}
+
+// A followed house stays where it is, wherever the pointer may be.
+fn World.zoom(edit self, place: Vec2, scale: F32) {
+  house = @followed.map(followed => @camera.place_of(followed.subject(@progress()).house))
+  @camera.zoom(house else place, scale)
 }
 
 pub fn World.follow(edit self, house: Int?) {
