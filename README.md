@@ -31,20 +31,20 @@ Tap and drag with the main button, a finger or a pen's tip. The other buttons do
 
 ## Following a house
 
-A house's **party** is every house whose weight now comes down the same leg, itself included. A house
-is **at rest** when it's alone on its doorstep.
+A house's **party** is every house whose weight now comes down the same leg, itself included. A
+house is **at rest** when it's alone on its doorstep.
 
 **It's picked out.** Unless the followed house is at rest, its party and their limbs are in full
 color and in front, by night too, and the rest of the town is faded. So that a tie can be watched,
-the party that it's about to join is picked out as well, and so is any limb of theirs that's going up
-or being fetched. Porters on an errand to one of these limbs stay bright, there and back. A tap
+the party that it's about to join is picked out as well, and so is any limb of theirs that's going
+up or being fetched. Porters on an errand to one of these limbs stay bright, there and back. A tap
 follows the house that's seen there, faded or not.
 
 **It's kept in view.** The view glides to hold all of that clear of the panels, and comes no closer
-than 90 m from top to bottom. If the widest view can't hold it all, it keeps the house in sight. A
-house at rest is shown with its marked doorstep. Once the visitor zooms, the view keeps their zoom
-and stays on the house, until they choose another. Time slows close up, except while the followed
-house is at rest.
+than 90 m from top to bottom. If the widest view can't hold it all, as with a great tree on a phone,
+it keeps the house in sight. A house at rest is shown with its marked doorstep. Once the visitor
+zooms, the view keeps their zoom and stays on the house, until they choose another. Time slows close
+up, except while the followed house is at rest.
 
 "See the town", moving the view, or a tap on no house ends the following. A pinch or the wheel only
 zooms, even if it strays a little, but two fingers that slide together move the view.
@@ -63,8 +63,8 @@ stirs, and is brought up to date at each step. It gives:
 A gold diamond marks the doorstep that the followed house had before its newest entry.
 
 **A house can be found by its number,** from 1 to 10,000, written as 5256 or as 5,256. Spaces around
-it are ignored. Anything else gets a short message, and changes nothing. No key is a shortcut in that
-field, not even Esc.
+it are ignored. Anything else gets a short message, and changes nothing. No key is a shortcut in
+that field, not even Esc.
 
 Watching changes nothing: whoever is followed, the town takes the same steps.
 
@@ -91,7 +91,8 @@ were.
 
 **These are proved,** for calls that don't panic. They're claims in site/src/rules, whose types no
 other code can change except through their methods. Those on what may happen when are in
-life/valley.stet, life/sharing.stet, world.stet and app.stet.
+life/valley.stet, life/sharing.stet, world.stet and app.stet, and the one on parties is in
+life/parties.stet.
 
 - **The timber never changes.** The poles that are standing, on rafts and being carried always add
   up to what the town began with.
@@ -106,8 +107,8 @@ life/valley.stet, life/sharing.stet, world.stet and app.stet.
 - **Every joint has support reaching the riverbed,** through a chain of limbs that each have enough
   poles for their length, and that ends on a doorstep.
 - **The water stays at least a meter below every joint.** The town's river goes to the level that
-  it's asked for, or else to exactly a meter below the top of a leg. That the seasons and the visitor's
-  hand ask for the right level is only tested.
+  it's asked for, or else to exactly a meter below the top of a leg. That the seasons and the
+  visitor's hand ask for the right level is only tested.
 - **The river keeps to its speed.** It moves once in a step at most, by no more than 1.4 m up or
   2.2 m down.
 - **Sharing waits for the timber to run out.** The town decides to join no two legs until, in that
@@ -119,8 +120,18 @@ life/valley.stet, life/sharing.stet, world.stet and app.stet.
 - **Only the main button starts a tap or a drag.** That it does start one is only tested.
 - **One trade of doorsteps loses no house and doubles none,** and each of its two parties stays
   together. That those are the houses that sheltered together is only tested.
+- **A party's size is the true one:** the number of houses whose limbs lead down to the same leg,
+  which stands on the riverbed. Who its partners are, who is at rest, and what's then picked out are
+  only tested.
+- **A diary keeps what it's told.** It gains one entry when it's told that the house has stirred in
+  a flood, and keeps the last five. A first partner is never replaced, a largest party never
+  shrinks, and an entry is never changed once the town has settled. That it's told the truth, and is
+  put into the right words, is only tested.
+- **Choosing a house, zooming or moving the view** doesn't itself change the town, the seasons or
+  any diary. That the town then goes on to take the same steps is only tested.
 
-The proofs stop at joints. That each house has a joint of its own, and is drawn there, is only tested.
+The proofs stop at joints. That each house has a joint of its own, and is drawn there, is only
+tested.
 
 **These are checked as it runs,** and would be a panic: that the town can be laid out afresh when it
 settles, that a spare limb is aimed at a doorstep or an earlier joint, that a trade is within the
@@ -135,30 +146,41 @@ street, and that numbers and indexes are in range.
   eight minutes, and the first ebb takes at most 170 s. A river that's raised while timber is going
   home starts at once, and passes 20 m at most two seconds late.
 - Houses whose weight came down one leg settle side by side, with no stranger among them, and one
-  that moves takes the doorstep of a house that it sheltered with. That's tried for one flood at full
-  size, and for lesser and random floods of a village.
+  that moves takes the doorstep of a house that it sheltered with. That's tried for one flood at
+  full size, and for lesser and random floods of a village.
 - On every frame, between steps and through trades, each house is drawn once, in its own color, with
   its floor above the waves, and on a doorstep or on drawn limbs that lead down to one. A followed
-  house is drawn in the same place. That's tried for one 60 m flood at full size, and for villages at
-  many frame rates. These tests run the shader's functions on the CPU, over the scene's real buffers,
-  so they leave out the calls that hand those to the GPU.
+  house is drawn in the same place. That's tried for one 60 m flood at full size, and for villages
+  at many frame rates. These tests run the shader's functions on the CPU, over the scene's real
+  buffers, so they leave out the calls that hand those to the GPU.
 - No house goes more than 10 m in a step.
 - Porters don't fly. Each is in the river, or within a stride of the bank or some timber. One who
   loses their hold catches it again in the next step, or dives. Divers don't wait for a moving
   river.
 - A tap follows the house that's seen there, and the keys can reach the same one.
+- Each diary agrees with a film of the floods, for villages with the river dragged at random, and is
+  the same whoever is watched. At full size, a few houses' first year, six low floods and one
+  dragged flood are tried. Paused on any tick, the diary agrees with the caption and the gauge.
+- On every frame of a village's floods, the picked-out houses are the followed one's party and any
+  that it's joining, and they stand on picked-out limbs that lead down to a doorstep. Porters on
+  those limbs are bright while the river rises. At full size, one tie and one tree are tried.
+- The view holds the party clear of the panels, at 1280 × 720 and at 390 × 844, and keeps a zoom.
+  Followed from the start, no. 5,256 stirs within 45 s, and its year takes under ten minutes.
+- Every house is found by its number, and typing there sets off no shortcuts.
 - "See the town" glides back to the middle, until the view is moved sideways.
 - The doorsteps are on the bank, each near the next, and porters fill their orders.
 - The finished picture and the page. Tests look in it for the sky, water, houses, stilts, trunks,
-  doorsteps, rafts, porters, canoes, fish, birds, kites, lit windows and both markers, and read the
-  figures.
+  doorsteps, rafts, porters, canoes, fish, birds, kites, lit windows, the three markers and the
+  faded town, and read the figures and the diary.
 
-**These were only looked at:** laundry, smoke, lanterns, divers, rain, rainbows and reflections. It
-has only been drawn by a software GPU, so its frame rate on a real one is unknown.
+**These were only looked at:** laundry, smoke, lanterns, divers, rain, rainbows, reflections, and
+a picked-out party by night. It has only been drawn by a software GPU, so its frame rate on a real
+one is unknown.
 
 The rafts, canoes and houses themselves aren't counted as timber. The picture runs a step behind, so
 a pole that's just been taken may still be drawn under its house for that step. Porters are drawn in
-lanes, which can put a diver up to 14 m to the side of where they are.
+lanes, which can put a diver up to 14 m to the side of where they are. Houses are drawn on their
+joints, so two that have just been tied may overlap.
 
 ## The code
 
@@ -167,9 +189,14 @@ It's all in site/src.
 - **rules/** has the proved state, in whole centimeters. It refuses any unsafe move.
 - **life/** proposes the moves, and needs no proofs. Start at valley.stet. plan.stet chooses who
   will share with whom, sharing.stet when, shape.stet what a tree looks like, builders.stet leans
-  the limbs, crew.stet sends the porters, and way.stet guides them.
+  the limbs, crew.stet sends the porters, and way.stet guides them. parties.stet finds who is
+  standing with whom, and diaries.stet writes it down.
 - **picture/** draws it, starting at scene.stet. There are no images, as shaders cut out each shape.
+  layer.stet picks out a party and fades the rest.
 - world.stet joins the valley to the camera and the visitor's wishes, and app.stet is the page.
 
 The page uses Stet's look, icons, tooltips, shortcuts and extra/gestures. It leaves extra/zoomable,
 which scales markup, because here the GPU draws afresh at each zoom and a drag may move the river.
+It leaves toasts, since a phone's keyboard would cover the message about a wrong number, and the
+combobox, since a number needs no list to pick from. The diary folds by the browser's own
+`<details>`, as it lies over the picture, where extra/panes would take room from it.
