@@ -13,7 +13,11 @@ pub view DiaryPanel(house: Int, entries: [Entry], on.follow: Int) {
       <ol
         tabindex="0"
         aria-label="Floods, newest first"
-        on.keydown={if event.target_is_self and event.key is "ArrowUp" | "ArrowDown" { event.stop_propagation() }}
+        on.keydown={
+          if event.target_is_self and event.key is "ArrowUp" | "ArrowDown" {
+            event.stop_propagation()
+          }
+        }
       >
         for k, entry in entries key k {
           <li>
