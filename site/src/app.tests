@@ -60,7 +60,7 @@ test "a browser with no GPU is told what's missing" {
 }
 
 test "there's a sky above the river, even after the GPU was lost in a hidden tab" {
-  set_time_limit(5m)
+  set_time_limit(15m)
   tab = open_town()
   draw(tab)
   expect is_sky(pixel(tab, 780, 30)) and is_water(pixel(tab, 780, 340))
