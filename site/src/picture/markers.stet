@@ -5,7 +5,7 @@ import graphics { RenderPass }
 import shading { Quad, Vec2, fract, rgb, saturate, sin, vec2 }
 import ./house
 import ./light { Light }
-import ./paint { band, coat, inside }
+import ./paint { band, coat }
 
 const chalk = rgb(0.9, 1, 1)
 const gold = rgb(1, 0.7, 0.04)
@@ -57,9 +57,8 @@ pub fn draw_old_doorstep(edit pass: RenderPass, doorstep: Vec2, light: Light) {
       offset = (pixel.position_2d() - at).abs()
       pixels_off = (offset.x + offset.y - radius) / light.blur
 
-      // A dark ground keeps it from being lost among yellow houses.
-      var paint =
-        shadow.opaque() * (inside(pixels_off - 6, 2) * 0.6 + band(pixels_off, 5, 2) * 0.35)
+      // A dark edge sets it off from yellow houses. Its middle is clear, as a leg may stand there.
+      var paint = shadow.opaque() * (band(pixels_off - 1.5, 5, 2) * 0.9)
       coat(edit paint, gold, band(pixels_off, 2, 1))
       paint
     },
