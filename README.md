@@ -24,6 +24,7 @@ on the way it was pulled, or else the way it was going.
 | Follow one house | Tap it | M for the one in the middle, F for any |
 | Find a house by its number | Type it in the field at the top | Tab to the field, and Enter |
 | Fold the diary, or follow a partner | Press its heading, or the partner's name | Tab to it, and Enter |
+| Have a house keep its doorstep | The switch in its diary | Tab to it, and Space |
 | See the town again, from its middle | The toolbar | Esc |
 | Pause, or hurry | The toolbar | P H |
 
@@ -67,6 +68,26 @@ it are ignored. Anything else gets a short message, and changes nothing. No key 
 that field, not even Esc.
 
 Watching changes nothing: whoever is followed, the town takes the same steps.
+
+## Keeping a doorstep
+
+Every house has a switch in its diary, "Keep its doorstep". It starts off, can be turned at any
+time, and stays as it was left, whoever is followed and from year to year. Any number may be on.
+
+**While it's on, the house ends each flood on the doorstep that it had before that flood,** and a
+sentence beside the switch promises so. In a settled town, that's the doorstep that it has now. It
+climbs and shares its legs like any other house. Once the switch is off, it may move again.
+
+Houses move because two parties that sheltered together trade doorsteps, as the river starts to
+fall. A trade that would move a kept house is called off, and all the others go ahead. So a kept
+house's closest companions often come home with it, and a great flood still reshuffles the rest.
+
+**It's too late for this flood** if the house has already traded its doorstep away when the switch
+is turned on. That can only be once the river has begun to fall, if only for a moment. The sentence
+then says so at once. The house settles on the doorstep that it has traded for, and is promised that
+one from the next flood.
+
+Until a switch is turned on, the floods are just what they would be without any switches.
 
 ## The rules
 
