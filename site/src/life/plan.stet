@@ -145,7 +145,10 @@ pub fn Plan.set_bond(edit self, id: Size, bond: Bond) {
     bond == :together and @rng.chance(min(F64(@groups[id].patch.size) / 400.0, 0.6))
 }
 
-// Makes the trades that have been decided on, as the river starts to fall.
+pub fn Plan.keep_doorstep(edit self, house: Int, is_on: Bool) { @street.keep(house, is_on) }
+
+// Makes the trades that have been decided on, as the river starts to fall. Any that the street
+// refuses are forgotten.
 pub fn Plan.trade_doorsteps(edit self, doorsteps: [Point]) {
   if not @groups.any(group => group.will_trade) { return }
 
@@ -154,8 +157,9 @@ pub fn Plan.trade_doorsteps(edit self, doorsteps: [Point]) {
     if not replace(edit @groups[id].will_trade, false) { continue }
     (earlier, later) = @groups[id].halves else continue
     patch = @groups[id].patch
-    @street.trade(patch.first, @groups[later].patch.first, patch.first + patch.size)
-    @groups[id].halves = (later, earlier)
+    if @street.trade(patch.first, @groups[later].patch.first, patch.first + patch.size) {
+      @groups[id].halves = (later, earlier)
+    }
   }
 
   @survey(doorsteps)

@@ -29,3 +29,17 @@ test "trades give houses new doorsteps, and leave each on its own joint" {
   expect plan.street.houses != Street(900).houses
   expect houses_by_joint(plan) == before
 }
+
+test "trades leave kept houses at their doorsteps, and each house on its own joint" (
+  seed: u8,
+  kept: [u8; 3],
+) {
+  doorsteps = bank.doorsteps(900)
+  var plan = Plan(doorsteps, seed)
+  before = houses_by_joint(plan)
+  for house in kept { plan.keep_doorstep(Int(house) * 3, true) }
+  for id in 0..plan.groups.size { plan.set_bond(id, :together) }
+  plan.trade_doorsteps(doorsteps)
+  expect kept.all(house => plan.street.houses[Int(house) * 3] == Int(house) * 3)
+  expect plan.street.houses != Street(900).houses and houses_by_joint(plan) == before
+}

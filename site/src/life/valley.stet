@@ -58,6 +58,10 @@ pub fn Valley.new(seed: Int, houses: Size = bank.house_count) -> Valley {
 
 pub fn Valley.water(self) -> Int { @town.frame.water }
 
+pub fn Valley.keep_doorstep(edit self, house: Int, is_on: Bool) {
+  @plan.keep_doorstep(house, is_on)
+}
+
 // Does the next part of a step, with the river heading for `goal`.
 pub fn Valley.run_tick(edit self, goal: Level) {
   // The town's clock moves once in twelve ticks, so no helper can win its porters an extra stride.

@@ -241,3 +241,25 @@ test "a river that rises and falls several times parts nobody from their compani
   var valley = Valley(seed, houses: 150)
   _ = houses_moved_by(edit valley, drags.map(((goal, steps)) => (goal, Int(steps))))
 }
+
+test "nor does a house that keeps its doorstep part anyone from their companions" (
+  seed: u8,
+  kept: [u8; 3],
+  drags: [(Level, u8); 4],
+) {
+  set_time_limit(120s)
+  var valley = Valley(seed, houses: 150)
+  for house in kept { valley.keep_doorstep(house % 150, true) }
+  _ = houses_moved_by(edit valley, drags.map(((goal, steps)) => (goal, Int(steps))))
+  expect kept.all(house => homes_now(valley)[house % 150] == house % 150)
+}
+
+test "a village in which every house is kept still becomes one tree, and comes down as it was" {
+  set_time_limit(120s)
+  var valley = Valley(1, houses: 400)
+  for house in 0..400 { valley.keep_doorstep(house, true) }
+  expect run_until(edit valley, highest_flood, now => now.water() == highest_flood)
+  expect leg_count(valley) == 1
+  expect run_until(edit valley, 0, now => now.is_settled)
+  expect house_positions(valley) == valley.town.frame.doorsteps
+}
