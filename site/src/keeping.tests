@@ -1,6 +1,231 @@
 // Houses that keep their doorsteps, and the floods of a town in which none does.
+import ./life/census { Census }
 import ./life/valley { Valley }
+import ./picture/paint { in_meters }
+import ./report { Report }
+import ./rules/point { Point, meter }
+import ./rules/street { Keeping }
 import ./world { World }
+
+const loach = 5255
+
+// What the page would show for a house, if it were followed now.
+fn keeping_of(world: World, house: Int) -> Keeping? {
+  var onlooker = copy world
+  onlooker.grant(:follow(house))
+  Report.of(onlooker).diary?.keeping
+}
+
+fn run_until(edit world: World, condition: fn(World) -> Bool) {
+  deadline = world.time + 600.0
+  while not condition(world) {
+    world.advance(0.2)
+    if world.time > deadline { panic("it never happened") }
+  }
+}
+
+fn places_of(world: World) -> List<Point> { Census(world.valley).households.map(one => one.at) }
+
+// Runs to the end of the year, and returns how many doorsteps then have another house, and how
+// many of those have one from a quarter of another color.
+fn finish_year(edit world: World, began_with: [Int]) -> (Int, Int) {
+  year = world.seasons.year
+  run_until(edit world, now => now.seasons.year > year)
+  pairs = List.filled_by(10_000, k => (began_with[k], world.valley.plan.street.houses[k]))
+  (
+    pairs.count(((was, now)) => was != now),
+    pairs.count(((was, now)) => was / 667 % 7 != now / 667 % 7),
+  )
+}
+
+fn run_year(edit world: World) -> (Int, Int) {
+  finish_year(edit world, copy world.valley.plan.street.houses)
+}
+
+// How far a house moved in each flood, newest first, and none for one that's going on.
+fn moves_of(world: World, house: Int) -> List<Point?> {
+  world.diaries.entries_of(house).map(entry => entry.settled_at.map(at => at.minus(entry.doorstep)))
+}
+
+const came_back: Point? = point.zero
+
+// Year 1 takes Loach House 7 m upstream and 93 m downhill, unless it's kept.
+fn is_first_move(move: Point?) -> Bool {
+  move is some(by) and by.is_within(71, Point { x: -7 * meter, y: -93 * meter })
+}
+
+// ## The page's town
+
+test "kept from before the rains or from high water, Loach House shares a tree and comes back" {
+  set_time_limit(10m)
+  var world = World(Valley(1))
+  street = copy world.valley.plan.street.houses
+  if each(false, true) {
+    run_until(edit world, now => now.seasons.season == :high_water)
+    for _ in 0..50 { world.advance(0.2) }
+  }
+
+  expect keeping_of(world, loach) == :off
+  world.grant(:keep_doorstep(loach, true))
+  expect keeping_of(world, loach) == :promised
+  expect finish_year(edit world, street).0 > 5000
+
+  [entry] = world.diaries.entries_of(loach) else panic("it hasn't just one entry")
+  expect entry.flood.crest == 260 * meter and entry.first_partner is not none
+  expect entry.largest_party > 2000 and moves_of(world, loach) == [came_back]
+  expect world.old_doorstep(loach) == in_meters(places_of(world)[loach])
+}
+
+test "three kept houses come back three years running, while the town's colors are reshuffled" {
+  set_time_limit(15m)
+  var world = World(Valley(1))
+  for house in [0, loach, 9999] {
+    world.grant(:follow(house))
+    world.grant(:keep_doorstep(house, true))
+  }
+
+  world.grant(:pull_back)
+  for _ in 0..3 {
+    (moved, recolored) = run_year(edit world)
+    expect moved > 5000 and recolored > 4000
+  }
+
+  for house in [0, loach, 9999] {
+    expect moves_of(world, house) == [came_back, came_back, came_back]
+    expect keeping_of(world, house) == :promised
+  }
+
+  expect keeping_of(world, loach - 1) == :off
+}
+
+test "a house that's kept after a flood stays put, and comes back to its new doorstep" {
+  set_time_limit(10m)
+  var world = World(Valley(1))
+  _ = run_year(edit world)
+  (places, first) = (places_of(world), world.diaries.entries_of(loach)[0])
+  world.grant(:keep_doorstep(loach, true))
+  expect keeping_of(world, loach) == :promised
+  run_until(edit world, now => now.seasons.season == :rains)
+  expect places_of(world)[loach] == places[loach] and world.diaries.entries_of(loach) == [first]
+  expect is_first_move(moves_of(world, loach)[0])
+
+  _ = run_year(edit world)
+  [second, oldest] = world.diaries.entries_of(loach) else panic("it hasn't two entries")
+  expect oldest == first and second.flood.crest == 180 * meter
+  expect second.doorstep == places[loach] and second.settled_at == places[loach]
+}
+
+test "in the ebb it's too late for Loach House, which is then promised its new doorstep" {
+  set_time_limit(10m)
+  var world = World(Valley(1))
+  run_until(edit world, now => now.valley.water() == 260 * meter)
+  run_until(edit world, now => now.valley.water() < 260 * meter)
+  world.grant(:keep_doorstep(loach, true))
+  expect keeping_of(world, loach) == :too_late
+
+  _ = run_year(edit world)
+  expect keeping_of(world, loach) == :promised
+  _ = run_year(edit world)
+  [second, first] = moves_of(world, loach) else panic("it hasn't two entries")
+  expect second == came_back and is_first_move(first)
+}
+
+test "a low flood brings one kept house back on its own legs, and doesn't stir another" {
+  set_time_limit(5m)
+  var world = World(Valley(1))
+  for house in [0, loach] { world.grant(:keep_doorstep(house, true)) }
+  world.grant(:hold_river(20))
+  for _ in 0..300 { world.advance(0.2) }
+  world.grant(:hold_river(0))
+  run_until(edit world, now => now.valley.is_settled)
+
+  expect moves_of(world, 0) == [came_back] and world.diaries.entries_of(0)[0].first_partner is none
+  expect moves_of(world, loach) == [] and keeping_of(world, loach) == :promised
+}
+
+// ## A village, with its switches turned on any tick
+
+const village = 150
+
+// It notes where each house stood when the town was last settled, and holds every promise to that.
+// `said` has what was last said of each house whose switch is on.
+type Notary { homes: List<Point>, said: Map<Int, Keeping> = Map(), has_fallen: Bool = false }
+
+fn Notary.turn(edit self, edit world: World, house: Int) {
+  is_on = not @said.has(house)
+  world.grant(:keep_doorstep(house, is_on))
+  keeping = keeping_of(world, house) else panic("it's followed")
+  is_traded_away = Census(world.valley).households[house].doorstep != @homes[house]
+  expect keeping == (if not is_on { :off } else if is_traded_away { :too_late } else { :promised })
+  expect keeping != :too_late or @has_fallen
+  if is_on { @said[house] = keeping } else { @said.swap_remove(house) }
+}
+
+fn Notary.watch_a_tick(edit self, edit world: World) {
+  was_settled = world.valley.is_settled
+  world.advance(1.0 / 60.0)
+  if world.seasons.goal < world.valley.water() { @has_fallen = true }
+  if world.valley.is_settled and not was_settled {
+    places = places_of(world)
+    for house, keeping in copy @said {
+      expect (places[house] == @homes[house]) == (keeping == :promised)
+      @said[house] = :promised
+    }
+
+    (@homes, @has_fallen) = (places, false)
+  }
+
+  expect world.valley.plan.street.kept.size == @said.size
+  for house, keeping in @said { expect world.valley.plan.street.keeping_of(house) == keeping }
+}
+
+fn Notary.let_down(edit self, edit world: World) {
+  world.grant(:hold_river(0))
+  deadline = world.time + 300.0
+  while not world.valley.is_settled and world.time < deadline { @watch_a_tick(edit world) }
+  expect world.valley.is_settled
+}
+
+// Only a few houses are turned, so that their switches often go off again.
+type Few = Int where 0 <= it < 5
+type Pull = hold(meters: u8) | hold_high | drop | let_down
+
+test "however the river is dragged and the switches are turned, each promise is kept" (
+  seed: u8,
+  deeds: [(Pull, u8, Few); 12],
+) {
+  set_time_limit(5m)
+  var world = World(Valley(seed, houses: village))
+  var notary = Notary { homes: places_of(world) }
+  for (pull, pause, few) in deeds {
+    match pull {
+      :hold(meters) => world.grant(:hold_river(meters))
+      :hold_high => {
+        world.grant(:hold_river(100))
+        for _ in 0..3000 { notary.watch_a_tick(edit world) }
+      }
+      :drop => world.grant(:hold_river(0))
+      :let_down => notary.let_down(edit world)
+    }
+
+    for _ in 0..pause { notary.watch_a_tick(edit world) }
+    notary.turn(edit world, few * 37)
+  }
+
+  notary.let_down(edit world)
+}
+
+test "a house whose switch is off again may move again" {
+  var world = World(Valley(1, houses: village))
+  for is_on in [true, false] {
+    world.grant(:keep_doorstep(70, is_on))
+    world.grant(:hold_river(120))
+    run_until(edit world, now => now.valley.water() == 120 * meter)
+    world.grant(:hold_river(0))
+    run_until(edit world, now => now.valley.is_settled)
+    expect (moves_of(world, 70)[0] == came_back) == is_on
+  }
+}
 
 // ## With every switch off
 
@@ -23,8 +248,14 @@ fn digest_of_a_year(edit world: World) -> Int {
 }
 
 // The digests were taken before there were any switches.
-test "until a switch is turned on, the floods are exactly as they were" {
+test "the floods are exactly as they were, even if a switch went on and off before the rains" {
   set_time_limit(10m)
   var world = World(Valley(1))
+  if each(false, true) {
+    for is_on in [true, false] { world.grant(:keep_doorstep(loach, is_on)) }
+  }
+
+  expect keeping_of(world, loach) == :off
   for digest in [391_443_235, 885_030_607] { expect digest_of_a_year(edit world) == digest }
+  expect is_first_move(moves_of(world, loach)[1])
 }

@@ -6,9 +6,10 @@ import ./life/valley { Valley }
 import ./names { name_of }
 import ./rules/diary { Entry }
 import ./rules/point { meter }
+import ./rules/street { Keeping }
 import ./world { World }
 
-pub data HouseDiary { house: Int, entries: List<Entry> }
+pub data HouseDiary { house: Int, entries: List<Entry>, keeping: Keeping }
 
 // `water` and `goal` are in meters. `largest` is the most houses that are on one leg. Each of the
 // three counts of poles is made separately.
@@ -58,6 +59,7 @@ pub fn Report.of(world: World) -> Report {
     diary: world.followed.map(followed => HouseDiary {
       house: followed.house,
       entries: world.diaries.entries_of(followed.house),
+      keeping: valley.plan.street.keeping_of(followed.house),
     }),
   }
 }

@@ -23,6 +23,7 @@ pub type Wish =
   | zoom(place: Vec2, scale: F32)
   | follow(Int)
   | pull_back
+  | keep_doorstep(house: Int, is_on: Bool)
 
 // What a drag has hold of.
 type Grip = river | view
@@ -109,12 +110,20 @@ pub fn World.river_setting(self) -> Int {
 
 pub fn World.grant(edit self, wish: Wish) {
   // Nothing that a visitor does moves a pole, a house, the water or the clock by itself.
-  claim identical(@valley, old @valley) and identical(@diaries, old @diaries)
+  claim identical(@diaries, old @diaries)
+  claim if wish is :keep_doorstep(house, is_on) {
+    valley.only_switch_turned(old @valley, @valley, house, is_on)
+  } else {
+    identical(@valley, old @valley)
+  }
 
   // Looking leaves the river's course alone too.
   claim if wish is :follow(_) | :zoom(_, _) | :pan(_) | :stray(_) | :pull_back {
     @seasons == old @seasons
   }
+
+  // So does a switch, which doesn't end the following or move the view either.
+  claim if wish is :keep_doorstep(_, _) { identical(self, World { ..old self, valley: @valley }) }
 
   match wish {
     :hold_river(meters) => @hold_river(meters * meter)
@@ -132,6 +141,7 @@ pub fn World.grant(edit self, wish: Wish) {
       @followed = none
       @camera.pull_back()
     }
+    :keep_doorstep(house, is_on) => @valley.keep_doorstep(house, is_on)
   }
 }
 

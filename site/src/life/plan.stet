@@ -52,8 +52,9 @@ pub fn Plan.new(doorsteps: [Point], seed: Int) -> Plan {
   plan
 }
 
-// Forgets the last flood's groups, and chooses new ones.
+// Forgets the last flood's groups and trades, and chooses new groups.
 pub fn Plan.draw_up(edit self, doorsteps: [Point]) {
+  @street.settle()
   @groups.clear()
   @draft += 1
   var left = doorsteps.size
@@ -145,7 +146,16 @@ pub fn Plan.set_bond(edit self, id: Size, bond: Bond) {
     bond == :together and @rng.chance(min(F64(@groups[id].patch.size) / 400.0, 0.6))
 }
 
-pub fn Plan.keep_doorstep(edit self, house: Int, is_on: Bool) { @street.keep(house, is_on) }
+pub spec fn only_switch_turned(before: Plan, after: Plan, house: Int, is_on: Bool) -> Bool {
+  identical(after, Plan { ..before, street: after.street })
+    and street.only_switch_turned(before.street, after.street, house, is_on)
+}
+
+pub fn Plan.keep_doorstep(edit self, house: Int, is_on: Bool) {
+  claim only_switch_turned(old self, self, house, is_on)
+
+  @street.keep(house, is_on)
+}
 
 // Makes the trades that have been decided on, as the river starts to fall. Any that the street
 // refuses are forgotten.

@@ -58,7 +58,14 @@ pub fn Valley.new(seed: Int, houses: Size = bank.house_count) -> Valley {
 
 pub fn Valley.water(self) -> Int { @town.frame.water }
 
+pub spec fn only_switch_turned(before: Valley, after: Valley, house: Int, is_on: Bool) -> Bool {
+  identical(after, Valley { ..before, plan: after.plan })
+    and plan.only_switch_turned(before.plan, after.plan, house, is_on)
+}
+
 pub fn Valley.keep_doorstep(edit self, house: Int, is_on: Bool) {
+  claim only_switch_turned(old self, self, house, is_on)
+
   @plan.keep_doorstep(house, is_on)
 }
 

@@ -1,20 +1,57 @@
 // Which house belongs at each doorstep, and which houses are keeping theirs.
 
-pub type Street { pub readonly houses: List<Int>, pub readonly kept: Set<Int> = Set() }
+// A house's switch is off, or else it's promised the doorstep that it had before this flood, unless
+// it had already traded that away.
+pub type Keeping = off | promised | too_late
+
+// `settled` has the houses as they were when the town last settled, and `kept` has those whose
+// switches are on.
+pub type Street {
+  pub readonly houses: List<Int>,
+  pub readonly settled: List<Int>,
+  pub readonly kept: Set<Int> = Set(),
+}
+  claim @settled.size == @houses.size
 
 pub fn Street.new(count: Size) -> Street {
-  claim result.houses.size == count and result.kept.is_empty()
+  claim result.houses.size == count and result.settled == result.houses and result.kept.is_empty()
   claim every doorstep, house in result.houses { house == doorstep }
 
-  Street { houses: List.filled_by(count, house => Int(house)) }
+  houses = List.filled_by(count, house => Int(house))
+  Street { houses, settled: houses }
 }
 
-// Turns one house's switch on or off, which moves nothing.
-pub fn Street.keep(edit self, house: Int, is_on: Bool) {
-  claim identical(self, Street { ..old self, kept: @kept })
-  claim every any_house: Int {
-    @kept.has(any_house) == (if any_house == house { is_on } else { (old @kept).has(any_house) })
+// A flood is over, so these are the doorsteps that the houses have before the next one.
+pub fn Street.settle(edit self) {
+  claim identical(self, Street { ..old self, settled: @settled }) and @settled == @houses
+
+  @settled = @houses
+}
+
+pub fn Street.keeping_of(self, house: Int) -> Keeping {
+  spec is_home = every at, was in @settled { was != house or @houses[at] == house }
+  claim (result == :off) == (not @kept.has(house))
+  claim (result == :promised) == (@kept.has(house) and is_home)
+
+  if not @kept.has(house) { return :off }
+  for at, was in @settled {
+    if was == house and @houses[at] != house { return :too_late }
   }
+
+  :promised
+}
+
+// One house's switch is on or off, and every other switch and every house is as it was.
+pub spec fn only_switch_turned(before: Street, after: Street, house: Int, is_on: Bool) -> Bool {
+  identical(after, Street { ..before, kept: after.kept })
+    and after.kept.has(house) == is_on
+    and every other: Int {
+      other == house or after.kept.has(other) == before.kept.has(other)
+    }
+}
+
+pub fn Street.keep(edit self, house: Int, is_on: Bool) {
+  claim only_switch_turned(old self, self, house, is_on)
 
   if is_on { @kept.add(house) } else { @kept.swap_remove(house) }
 }
@@ -60,4 +97,14 @@ test "a kept house in either party calls their trade off, until its switch is of
 
   street.keep(house, false)
   expect street.trade(1, 3, 6) and street.houses == [0, 3, 4, 5, 1, 2, 6]
+}
+
+test "it's too late for a house that has traded its doorstep away, until the town has settled" {
+  var street = Street(4)
+  expect street.trade(0, 1, 2)
+  for house in [1, 2] { street.keep(house, true) }
+  expect [0, 1, 2].map(house => street.keeping_of(house)) == [:off, :too_late, :promised]
+
+  street.settle()
+  expect [0, 1, 2].map(house => street.keeping_of(house)) == [:off, :promised, :promised]
 }
