@@ -36,7 +36,10 @@ canvas:active { cursor: grabbing; }
 .diary { width: 21rem; margin: 0; border: 0; }
 .diary summary { padding: 0; font-size: inherit; }
 .diary p, .diary ol { margin: 4px 0 0; }
-.diary ol { max-height: max(100dvh - 300px, 3rem); padding: 0; overflow-y: auto; list-style: none; }
+.keeping { display: flex; align-items: center; gap: 10px; margin-top: 2px; }
+.keeping label { display: flex; flex: none; align-items: center; gap: 6px; min-height: 32px; margin: 0; font-size: inherit; }
+.diary .keeping p { margin: 0; font-size: 0.72rem; line-height: 1.15; color: #ffe39a; }
+.diary ol { max-height: max(100dvh - 334px, 3rem); padding: 0; overflow-y: auto; list-style: none; }
 .diary li { margin: 0; }
 .diary li + li { margin-top: 6px; padding-top: 6px; border-top: 1px solid rgb(255 248 236 / 0.2); }
 .diary .legend { font-size: 0.72rem; }

@@ -467,11 +467,11 @@ test "Loach House's first tie can be seen on a desk or a phone, and leads to its
 
   check_pair(tab, (634, 313), (629, 406), 8)
   tab.resize(390, 844)
-  check_pair(tab, (188, 480), (183, 591), 9)
+  check_pair(tab, (188, 497), (183, 608), 9)
   expect tab.bounding_boxes(css(".panel"))
     .all(panel => 0.0 <= panel.x and panel.x + panel.width <= 390.0)
 
-  tab.finger_down(css("canvas"), 166.0, 466.0)
+  tab.finger_down(css("canvas"), 166.0, 483.0)
   tab.finger_up()
   wait(500ms)
   expect heading(tab) == ["Diary of Egret House, no. 5,255"]
@@ -480,9 +480,7 @@ test "Loach House's first tie can be seen on a desk or a phone, and leads to its
   expect heading(tab) == loach
 }
 
-test "a diary shows its last five floods, newest first, and is scrolled without moving the river" {
-  set_time_limit(20m)
-  tab = open_town()
+fn run_six_low_floods(tab: BrowserTab) {
   for meters in 3..=8 {
     tab.type("River", "{meters}")
     expect becomes_true(30s, () => tab.is_visible("River {meters} m"))
@@ -490,7 +488,12 @@ test "a diary shows its last five floods, newest first, and is scrolled without 
     tab.type("River", "0")
     expect becomes_true(60s, () => tab.is_visible("Ten thousand houses, each on its doorstep."))
   }
+}
 
+test "a diary shows its last five floods, newest first, and is scrolled without moving the river" {
+  set_time_limit(20m)
+  tab = open_town()
+  run_six_low_floods(tab)
   find(tab, "1")
   rest = "The house stood on its own legs. It came back to the same doorstep."
   expect tab.texts(css(".diary li"))
@@ -504,5 +507,114 @@ test "a diary shows its last five floods, newest first, and is scrolled without 
     find(tab, "0")
     diary = tab.bounding_box(css(".diary"))
     expect tab.bounding_boxes(css(".caption, .toolbar")).all(panel => not panel.overlaps(diary))
+  }
+}
+
+// ## Keeping a doorstep
+
+const keep = "Keep its doorstep"
+const promise = "The house will come back to its doorstep."
+
+// Whether the switch is on, and the sentence beside it.
+fn keeping(tab: BrowserTab) -> (Bool, Text) {
+  wait(250ms)
+  (tab.is_checked(keep), tab.texts(css("#promise")).join(""))
+}
+
+test "each house has its own switch, which a click or a tap turns while paused, and which stays" {
+  set_time_limit(5m)
+  tab = open_town()
+  tab.click("Pause")
+  find(tab, "5256")
+  expect keeping(tab) == (false, "") and tab.count(css(".diary li")) == 0
+  tab.click(keep)
+  expect keeping(tab) == (true, promise)
+
+  find(tab, "5255")
+  expect keeping(tab) == (false, "")
+  tab.click("See the town")
+  find(tab, "5256")
+  expect keeping(tab) == (true, promise)
+  tab.tap(keep)
+  expect keeping(tab) == (false, "") and heading(tab) == loach
+
+  // The shortcuts still work from the switch.
+  tab.press_in(keep, "p")
+  expect tab.attribute("Pause", "aria-pressed") == "false"
+}
+
+test "the switch answers at once, however often it's turned between two frames" {
+  set_time_limit(5m)
+  tab = open_town()
+  find(tab, "5256")
+  for is_on in [true, false, true] {
+    tab.click(keep)
+    expect tab.is_checked(keep) == is_on
+  }
+
+  expect keeping(tab) == (true, promise)
+}
+
+test "in one flood, a house that's kept in time comes back, and another is told that it's too late" {
+  set_time_limit(30m)
+  tab = open_town()
+  tab.type("River", "100")
+  expect becomes_true(120s, () => tab.is_visible("River 100 m"))
+  find(tab, "5256")
+  tab.click(keep)
+  expect keeping(tab) == (true, promise)
+
+  find(tab, "1")
+  tab.type("River", "0")
+  wait(2s)
+  tab.click("Pause")
+  tab.click(keep)
+  expect keeping(tab) == (true, "Too late for this flood. The wish holds from the next.")
+
+  tab.click("Pause")
+  tab.click("See the town")
+  expect becomes_true(180s, () => tab.is_visible("Ten thousand houses, each on its doorstep."))
+  for (number, ending) in [("1", "It moved"), ("5256", "It came back to the same doorstep.")] {
+    find(tab, number)
+    expect tab.has_text(css(".diary li"), ending) and keeping(tab) == (true, promise)
+  }
+}
+
+fn is_inside(box: BoundingBox, outer: BoundingBox) -> Bool {
+  outer.x <= box.x
+    and box.x + box.width <= outer.x + outer.width
+    and outer.y <= box.y
+    and box.y + box.height <= outer.y + outer.height
+}
+
+test "above five entries the switch is seen whole, covers no house, and is turned by Tab and Space" {
+  set_time_limit(30m)
+  tab = open_town()
+  run_six_low_floods(tab)
+  tab.click("Pause")
+
+  // The ring around the house is centered at `x` and `y`.
+  for (width, height, x, y) in [(1280, 720, 640, 340), (390, 844, 195, 553)] {
+    tab.resize(width, height)
+    find(tab, "1")
+    for _ in 0..3 { tab.press("tab") }
+    expect tab.is_focused(keep) and tab.count(css(".diary li")) == 5
+    tab.press("space")
+    expect keeping(tab) == (true, promise) and heading(tab) == ["Diary of Heron House, no. 1"]
+
+    diary = tab.bounding_box(css(".diary"))
+    expect is_inside(diary, BoundingBox { x: 0.0, y: 0.0, width: F64(width), height: F64(height) })
+    for part in tab.bounding_boxes(css(".keeping label, #promise")) {
+      expect is_inside(part, diary) and not part.overlaps(tab.bounding_box(css(".diary ol")))
+    }
+
+    wait(4s)
+    draw(tab)
+    expect count(tab, x - 55, y, 16, 1, is_white) > 0 and count(tab, x + 39, y, 16, 1, is_white) > 0
+    ring = BoundingBox { x: F64(x - 55), y: F64(y - 55), width: 110.0, height: 110.0 }
+    expect tab.bounding_boxes(css(".panel")).all(panel => not panel.overlaps(ring))
+
+    tab.press("space")
+    expect keeping(tab) == (false, "")
   }
 }

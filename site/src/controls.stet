@@ -69,6 +69,19 @@ pub fn take_tap() -> Vec2? { @tapped.take() }
 
 pub fn follow(house: Int) { @wishes.push(:follow(house)) }
 
+pub fn keep_doorstep(house: Int, is_on: Bool) { @wishes.push(:keep_doorstep(house, is_on)) }
+
+// How a house's switch has been turned since the last frame, which isn't in the report yet.
+pub fn wished_switch(house: Int) -> Bool? {
+  @wishes
+    .filter_map(wish => if wish is :keep_doorstep(own, is_on) and own == house {
+      is_on
+    } else {
+      none
+    })
+    .last()
+}
+
 pub fn press_key(event: KeyEvent) {
   if @listener.press(event, commands) is some(chosen) { perform(chosen) }
 }

@@ -1,11 +1,14 @@
 // The followed house's diary, in plain sentences.
+import ./doorstep_switch { DoorstepSwitch }
 import ./names { name_of }
 import ./rules/diary { Entry }
 import ./rules/point { meter }
+import ./rules/street { Keeping }
 
-pub view DiaryPanel(house: Int, entries: [Entry], on.follow: Int) {
+pub view DiaryPanel(house: Int, entries: [Entry], keeping: Keeping, on.follow: Int) {
   <details class="diary panel" open>
     <summary>"Diary of {name_of(house)}"</summary>
+    <DoorstepSwitch house={house} keeping={keeping}/>
     if entries.is_empty() {
       <p>"Its diary is empty. No flood has stirred it from its doorstep yet."</p>
     } else {

@@ -15,7 +15,7 @@ data Screen { size: Vec2, panels: List<(F32, F32, F32, F32)> }
 const desktop = Screen {
   size: vec2(1280, 720),
   panels: [
-    (12, 12, 420, 68), (932, 12, 1268, 74), (1076, 80, 1268, 120), (932, 126, 1268, 250),
+    (12, 12, 420, 68), (932, 12, 1268, 74), (1076, 80, 1268, 120), (932, 126, 1268, 284),
     (440, 632, 840, 658), (426, 668, 854, 708),
   ],
 }
@@ -23,7 +23,7 @@ const desktop = Screen {
 const phone = Screen {
   size: vec2(390, 844),
   panels: [
-    (12, 12, 378, 68), (12, 74, 378, 136), (186, 142, 378, 182), (12, 188, 378, 300),
+    (12, 12, 378, 68), (12, 74, 378, 136), (186, 142, 378, 182), (12, 188, 378, 334),
     (12, 738, 378, 782), (36, 792, 354, 832),
   ],
 }

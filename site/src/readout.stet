@@ -29,7 +29,12 @@ pub view Readout(now: Report, on.follow: Int) {
     <div class="household">
       <Finder on.find={on.follow(value)}/>
       if now.diary is some(diary) {
-        <DiaryPanel house={diary.house} entries={diary.entries} on.follow={on.follow(value)}/>
+        <DiaryPanel
+          house={diary.house}
+          entries={diary.entries}
+          keeping={diary.keeping}
+          on.follow={on.follow(value)}
+        />
       }
     </div>
   </header>
