@@ -141,6 +141,13 @@ life/parties.stet.
 - **Only the main button starts a tap or a drag.** That it does start one is only tested.
 - **One trade of doorsteps loses no house and doubles none,** and each of its two parties stays
   together. That those are the houses that sheltered together is only tested.
+- **A promised doorstep is never given away.** However much time passes, a house whose switch is on
+  keeps its place in the street, and one that's been promised the doorstep that it had before the
+  flood stays promised. It's only too late for a house whose doorstep has already changed hands, and
+  never in a settled town. A trade is refused just when it has a kept house in it. That the house
+  then climbs down to that doorstep, and what its diary and the sentence say, are only tested.
+- **Turning a switch** changes that switch and nothing else in the world, and time turns none. That
+  the page turns the followed house's switch is only tested.
 - **A party's size is the true one:** the number of houses whose limbs lead down to the same leg,
   which stands on the riverbed. Who its partners are, who is at rest, and what's then picked out are
   only tested.
@@ -187,6 +194,13 @@ street, and that numbers and indexes are in range.
   those limbs are bright while the river rises. At full size, one tie and one tree are tried.
 - The view holds the party clear of the panels, at 1280 × 720 and at 390 × 844, and keeps a zoom.
   Followed from the start, no. 5,256 stirs within 45 s, and its year takes under ten minutes.
+- Kept houses come back, and their diaries say so. That's tried for villages with the river dragged
+  and the switches turned on any tick, and at full size for up to three houses and three years, in
+  each of which over 5,000 houses still move and over 4,000 doorsteps change color.
+- With every switch off, the first two years are step for step what they were before there were
+  switches.
+- The switch can be clicked, tapped or turned by Space, and is seen whole above five entries, at
+  1280 × 720 and at 390 × 844.
 - Every house is found by its number, and typing there sets off no shortcuts.
 - "See the town" glides back to the middle, until the view is moved sideways.
 - The doorsteps are on the bank, each near the next, and porters fill their orders.
@@ -220,4 +234,5 @@ The page uses Stet's look, icons, tooltips, shortcuts and extra/gestures. It lea
 which scales markup, because here the GPU draws afresh at each zoom and a drag may move the river.
 It leaves toasts, since a phone's keyboard would cover the message about a wrong number, and the
 combobox, since a number needs no list to pick from. The diary folds by the browser's own
-`<details>`, as it lies over the picture, where extra/panes would take room from it.
+`<details>`, as it lies over the picture, where extra/panes would take room from it. Its switch is
+the browser's own too.

@@ -8,6 +8,7 @@ import ./life/seasons { Seasons }
 import ./life/valley { Valley, steps_per_second, ticks_per_step }
 import ./picture/paint { in_meters }
 import ./rules/point { meter }
+import ./rules/street
 import ./rules/town { Town }
 
 // What a visitor can ask for. Places are in the window, and river levels are in meters. A
@@ -54,6 +55,9 @@ pub fn World.new(take valley: Valley) -> World {
 pub fn World.advance(edit self, real_seconds: F64, speed: F64 = 1.0) {
   // A new town would come with new timber.
   claim never uses Town.new
+
+  // However much time passes, nobody loses a doorstep that they've been promised.
+  claim street.promises_held(old @valley.plan.street, @valley.plan.street)
 
   // A slow computer falls behind, so that its frames don't get ever longer.
   seconds = min(real_seconds * speed * @pace(), 0.3)

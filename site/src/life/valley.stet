@@ -1,6 +1,7 @@
 // The whole simulation, which knows nothing of pictures.
 import random { Rng }
 import ../rules/point { Point, meter }
+import ../rules/street
 import ../rules/town { Town }
 import ./bank
 import ./builders { Builders }
@@ -40,6 +41,9 @@ pub type Valley {
 }
   claim if @is_settled { @supply == :ample }
   claim if @supply == :ample { @thrift == 0.0 }
+
+  // So it's never too late to keep a doorstep in a settled town.
+  claim if @is_settled { @plan.street.settled == @plan.street.houses }
 
 pub fn Valley.new(seed: Int, houses: Size = bank.house_count) -> Valley {
   doorsteps = bank.doorsteps(houses)
@@ -88,6 +92,10 @@ pub fn Valley.run_tick(edit self, goal: Level) {
   // The timber is only out while the count shows it, and only once in a flood.
   claim if @supply == :run_out { @spare_poles() * 10 <= @town.timber }
   claim if old @supply != :ample and not @is_settled { @supply is :eased or @supply == old @supply }
+
+  // A promise is of the doorstep from before the flood, until the town has settled.
+  claim street.promises_held(old @plan.street, @plan.street)
+  claim @is_settled or @plan.street.settled == old @plan.street.settled
 
   match @tick {
     0 => @decide(goal)
@@ -168,6 +176,8 @@ fn Valley.walk(edit self, goal: Level) {
 }
 
 fn Valley.settle(edit self) {
+  proved require @plan.street.settled == @plan.street.houses
+
   if not @town.lay_out(@plan.resting_anchors()) { panic("the town settled with poles standing") }
   @joints = @town.frame.positions()
   (@supply, @thrift, @is_settled) = (:ample, 0.0, true)

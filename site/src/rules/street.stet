@@ -21,9 +21,26 @@ pub fn Street.new(count: Size) -> Street {
   Street { houses, settled: houses }
 }
 
+// No switch has been turned and no kept house has lost its doorstep. Each house that was promised
+// the doorstep that it had before the flood has that one, and is still promised it.
+pub spec fn promises_held(before: Street, after: Street) -> Bool {
+  identical(after.kept, before.kept)
+    and after.houses.size == before.houses.size
+    and (every at, house in before.houses {
+      not before.kept.has(house) or after.houses[at] == house
+    })
+    and (every at, house in before.settled {
+      before.keeping_of(house) != :promised or after.houses[at] == house
+    })
+    and every house: Int {
+      before.keeping_of(house) != :promised or after.keeping_of(house) == :promised
+    }
+}
+
 // A flood is over, so these are the doorsteps that the houses have before the next one.
 pub fn Street.settle(edit self) {
   claim identical(self, Street { ..old self, settled: @settled }) and @settled == @houses
+  claim promises_held(old self, self)
 
   @settled = @houses
 }
@@ -74,6 +91,7 @@ pub fn Street.trade(edit self, first: Size, middle: Size, end: Size) -> Bool {
   }
 
   claim every at, house in old @houses { first <= at < end or @houses[at] == house }
+  claim promises_held(old self, self)
 
   if @houses[first..end].any(house => @kept.has(house)) { return false }
   @houses[first..middle].reverse()
