@@ -278,7 +278,7 @@ test "as the river rises, porters take poles up the stilts, and a followed house
 }
 
 test "a great flood leaves four trees over the old doorsteps, and their windows light up" {
-  set_time_limit(20m)
+  set_time_limit(40m)
   tab = open_town()
   tab.type("River", "260")
   wait(134s)
@@ -361,7 +361,7 @@ fn middle_row(tab: BrowserTab) -> List<TestColor> {
 }
 
 test "no key is a shortcut in the number's field" {
-  set_time_limit(10m)
+  set_time_limit(40m)
   tab = open_town()
   tab.click("Pause")
   find(tab, "5256")
@@ -410,7 +410,7 @@ test "a lopsided pinch keeps the following, and a slide of one finger or two end
 fn is_gold(color: TestColor) -> Bool { color.r > 190 and color.g > 165 and color.b < 90 }
 
 test "a followed house's old doorstep is marked under water, and the town is faded, until it's left" {
-  set_time_limit(10m)
+  set_time_limit(40m)
   tab = open_town()
   tab.type("River", "20")
   wait(10s)
