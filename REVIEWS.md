@@ -1,0 +1,71 @@
+# Reviews
+
+## 2027-01-08, of commit 3922e5d
+
+I found three bugs. No promise of a doorstep was ever broken.
+
+**What I tried.**
+
+- On the full town, without the page: 90 random runs that dragged the river, handed it back and
+  turned on switches. Each step was checked for 50,000 poles, dry houses, the river's speed and
+  leaping houses, and each flood for its promises. Every run then reached 260 m and came home. I
+  also ran 16 years with no house kept and with three, and five years with four to twenty kept.
+- On the page, in Chromium: a 260 m flood that fell and rose again, with four switches turned on at
+  different times and the poles added up on every frame. Also a double click on the switch, Esc and
+  F from it, turning it while the GPU was lost, 150 random steps, the river's controls at 60 frames
+  a second, and pictures in eight window sizes.
+
+### Bugs, worst first
+
+**1. Raising the river with the slider's arrow key can turn it back.**
+
+- *Input:* in a new town, leave the seasons running until the rains reach about 108 m. Press → once
+  on the River slider, and then press "Let the seasons run". In a page test, that's `wait(75s)` at
+  4 frames a second, `set_frame_rate(60)`, `wait(2s)` and `press_in("River", "right")`.
+- *Right answer:* the river was rising and was pulled up, so the rains go on. README.md says that a
+  river "goes on the way it was pulled, or else the way it was going", and that it can only be too
+  late for a switch once the river has begun to fall.
+- *What it did:* the slider went from 108 to 109, and the page said "The houses climb down". Once
+  handed back, the season was "The ebb", and the river was at 93 m five seconds later. So year 1's
+  great flood was called off at 109 m. The page said that they climb down after 7 of 20 such presses
+  between 65 and 127 m.
+- *It can cost a wish too.* In another run I pressed → eight times from 106 m, each followed by ↑
+  and "Let the seasons run", and never asked for a lower river. Nos. 2,000, 4,000, 8,000 and 10,000
+  were then told "Too late for this flood", with the river still short of its crest.
+
+**2. On a small phone held sideways, the caption and the toolbar cover the diary and its switch.**
+
+- *Input:* hold the river at 100 m, set it to 0 m, and pause three seconds later. Find no. 5,256
+  and turn on its switch. Look at it in windows of 667 × 375, 640 × 360, 667 × 331 and 568 × 320.
+- *Right answer:* the entry, the switch and its sentence can be read. The ticket for the diary says
+  that all of it works on a phone. The tickets' cases name only 1280 × 720 and 390 × 844, and those
+  are fine.
+- *What it did:* at all four sizes the caption or the toolbar lies over the entry, so that parts of
+  it can't be read. At 667 × 331, which stands for the first phone with a browser's bar showing, the
+  caption also covers the switch and its name. At 568 × 320 it hides all of "Too late for this
+  flood". In a settled town, 667 × 375 was fine.
+
+**3. It can be "too late for this flood" though the river has never fallen.**
+
+- *Input:* hold the river at 100 m until it has been there for a few seconds. Press ↓, and then ↑ a
+  tenth of a second later. Find no. 1 and turn on its switch. It depends on the moment: in one of
+  four tries the gauge read 100 m on every frame, and in the others the river did dip.
+- *Right answer:* if the river didn't move, the house is promised its doorstep, as it was just
+  before. README.md says that too late "can only be once the river has begun to fall".
+- *What it did:* with the gauge never off 100 m, it said "Too late for this flood", and "The houses
+  climb down".
+
+### For the owner to decide
+
+- **A moment's dip makes it too late for nearly every house.** After one step down to 259 m in year
+  1's high water, 9,206 houses have traded their doorsteps away, though nothing has climbed down.
+  An upward drag does the same if it starts below the surface, as the river first heads for the
+  pointer. One that took a second, from 45 m to over 200 m with the river at 100 m, made it dip to
+  97 m, and it was then too late for all six houses that I asked. Should a wish still be granted then?
+- **Ten kept houses can stop most of the reshuffling.** In year 1, 7,610 doorsteps change color with
+  none kept, and 5,910 with the ticket's three. With every 1,000th house kept it's 1,140, and with
+  every 500th it's 692. Over 6,000 houses still move, but mostly within their own color. Is ten
+  still "a few"?
+- **A year doesn't end if its flood ends by hand.** Take the river down to 0 m in year 1's ebb, let
+  the town settle, and hand it back. Year 1 is played again, and the diary has two entries for
+  "the flood of year 1", both at 260 m.
