@@ -110,56 +110,57 @@ In one step, the river rises at most 1.4 m and falls at most 2.2 m.
 Houses move only among those that they shared with, so a small flood may leave the colors as they
 were.
 
-**These are proved,** for calls that don't panic. They're claims in site/src/rules, whose types no
-other code can change except through their methods. Those on what may happen when are in
-life/valley.stet, life/sharing.stet, world.stet and app.stet, and the one on parties is in
-life/parties.stet.
+**These are proved,** for calls that don't panic. A *step* is one move of the town's clock, and a
+*leg* is a limb that stands on the riverbed.
 
 - **The timber never changes.** The poles that are standing, on rafts and being carried always add
   up to what the town began with.
 - **Every pole is carried.** Poles pass only between a porter and a place within 4 m of them: a raft
-  on the surface, or a point on a limb that its poles reach. A stride moves one porter and nothing
-  else, and a handover moves only the poles. A limb that has poles keeps its anchor, moves with it,
-  and swings about it by at most 7 m in one move. That it swings no farther in a whole step is only
-  tested.
-- **Carrying takes time.** In one step of the town's clock, a porter goes at most 7 m, and can't put
-  down a pole that they've just picked up. The clock moves once in twelve ticks, and only
-  `World.advance` runs those. That this comes to five steps a second is only tested.
+  on the surface, or a point on a limb that its poles reach. Nothing else moves when a porter walks
+  or hands poles over. A limb that has poles stays tied to whatever it stands on, and its tip swings
+  at most 7 m at a time. That it swings no farther in a whole step is only tested.
+- **Carrying takes time.** In one step, a porter goes at most 7 m, and can't put down a pole that
+  they've just picked up. Nothing but the passing of time moves the clock. That there are five steps
+  a second is only tested.
 - **Every joint has support reaching the riverbed,** through a chain of limbs that each have enough
   poles for their length, and that ends on a doorstep.
-- **The water stays at least a meter below every joint.** The town's river goes to the level that
-  it's asked for, or else to exactly a meter below the top of a leg. That the seasons and the
-  visitor's hand ask for the right level is only tested.
+- **The water stays at least a meter below every joint.** In each step the river goes to the level
+  that it's sent to, or else stops exactly a meter below the top of a leg. That it's sent the way
+  that the seasons or the visitor asked is only tested.
 - **The river keeps to its speed.** It moves once in a step at most, by no more than 1.4 m up or
   2.2 m down.
-- **Sharing waits for the timber to run out.** The town decides to join no two legs until, in that
-  flood, a tenth of the timber or less has been spare. It holds that the timber is out only while
-  the count is that low, and only once in a flood. That the builders follow its decisions, that it
-  ever does share, and the page's words for all this, are only tested.
-- **The rains wait for the timber.** The seasons don't end a dry season until the crew says that the
-  timber is home. That every raft then has 1,250 poles is only tested.
+- **Sharing waits for the timber to run out.** In each flood, the town doesn't decide to join any
+  legs until the spare timber has been down to a tenth. It counts the timber as run out only while
+  that little is spare, and only once in a flood. That no legs are joined without its deciding so,
+  and that it ever does share, are only tested.
+- **The rains wait for the timber.** The seasons don't end a dry season until the porters report
+  that the timber is home. That every raft then has 1,250 poles is only tested.
 - **Only the main button starts a tap or a drag.** That it does start one is only tested.
-- **One trade of doorsteps loses no house and doubles none,** and each of its two parties stays
-  together. That those are the houses that sheltered together is only tested.
-- **A promised doorstep is never given away.** However much time passes, a house whose switch is on
-  keeps its place in the street, and one that's been promised the doorstep that it had before the
-  flood stays promised. It's only too late for a house whose doorstep has already changed hands, and
-  never in a settled town. A trade is refused just when it has a kept house in it. That the house
-  then climbs down to that doorstep, and what its diary and the sentence say, are only tested.
-- **Turning a switch** changes that switch and nothing else in the world, and time turns none. That
-  the page turns the followed house's switch is only tested.
-- **A party's size is the true one:** the number of houses whose limbs lead down to the same leg,
-  which stands on the riverbed. Who its partners are, who is at rest, and what's then picked out are
-  only tested.
+- **A trade of doorsteps loses no house and doubles none,** and each of its two parties stays
+  together. It's called off just when it has a kept house in it. That the houses in a trade are
+  those that sheltered together is only tested.
+- **A promised doorstep is never given away.** However much time passes, a house keeps the doorstep
+  that it's been promised, so long as its switch stays on. It's only too late for a house that has
+  already traded its doorstep away, and never in a settled town. That the house then climbs down to
+  its doorstep is only tested.
+- **Turning a switch** changes that switch and nothing else in the world, and no switch turns by
+  itself. That the page turns the followed house's switch is only tested.
+- **A party is counted rightly.** When it's counted, its size is the number of houses whose limbs
+  lead down to the same leg. That the count is kept up to date, who the partners are, who is at
+  rest, and what's picked out are only tested.
 - **A diary keeps what it's told.** It gains one entry when it's told that the house has stirred in
   a flood, and keeps the last five. A first partner is never replaced, a largest party never
-  shrinks, and an entry is never changed once the town has settled. That it's told the truth, and is
-  put into the right words, is only tested.
+  shrinks, and an entry never changes once the diary is told that the town has settled. That it's
+  told the truth is only tested.
 - **Choosing a house, zooming or moving the view** doesn't itself change the town, the seasons or
-  any diary. That the town then goes on to take the same steps is only tested.
+  any diary. That a drag of the view isn't taken for a drag of the river, and that the town then
+  goes on to take the same steps, are only tested.
 
-The proofs stop at joints. That each house has a joint of its own, and is drawn there, is only
-tested.
+These rules share three gaps, which are only tested:
+
+- that each house has a joint of its own, and is drawn there, since the proofs stop at joints;
+- that the town counts as settled just when a flood is really over;
+- that the page's words and figures say what's so, including the promise and the diary.
 
 **These are checked as it runs,** and would be a panic: that the town can be laid out afresh when it
 settles, that a spare limb is aimed at a doorstep or an earlier joint, that a trade is within the
@@ -229,6 +230,9 @@ It's all in site/src.
 - **picture/** draws it, starting at scene.stet. There are no images, as shaders cut out each shape.
   layer.stet picks out a party and fades the rest.
 - world.stet joins the valley to the camera and the visitor's wishes, and app.stet is the page.
+
+Most claims are in rules/, whose types other code can only change through their methods. The rest
+are in life/valley.stet, life/sharing.stet, life/parties.stet, world.stet and app.stet.
 
 The page uses Stet's look, icons, tooltips, shortcuts and extra/gestures. It leaves extra/zoomable,
 which scales markup, because here the GPU draws afresh at each zoom and a drag may move the river.
