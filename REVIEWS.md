@@ -13,7 +13,7 @@ I found three bugs. No promise of a doorstep was ever broken.
 - On the page, in Chromium: a 260 m flood that fell and rose again, with four switches turned on at
   different times and the poles added up on every frame. Also a double click on the switch, Esc and
   F from it, turning it while the GPU was lost, 150 random steps, the river's controls at 60 frames
-  a second, and pictures in eight window sizes.
+  a second, and pictures in ten window sizes.
 
 ### Bugs, worst first
 
@@ -60,8 +60,9 @@ I found three bugs. No promise of a doorstep was ever broken.
 - **A moment's dip makes it too late for nearly every house.** After one step down to 259 m in year
   1's high water, 9,206 houses have traded their doorsteps away, though nothing has climbed down.
   An upward drag does the same if it starts below the surface, as the river first heads for the
-  pointer. One that took a second, from 45 m to over 200 m with the river at 100 m, made it dip to
-  97 m, and it was then too late for all six houses that I asked. Should a wish still be granted then?
+  pointer. One that took a second, from about 70 m to 217 m with the river at 100 m, made it dip to
+  97 m, and it was then too late for all six houses that I asked. Should a wish still be granted
+  after such a dip?
 - **Ten kept houses can stop most of the reshuffling.** In year 1, 7,610 doorsteps change color with
   none kept, and 5,910 with the ticket's three. With every 1,000th house kept it's 1,140, and with
   every 500th it's 692. Over 6,000 houses still move, but mostly within their own color. Is ten
