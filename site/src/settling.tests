@@ -1,0 +1,63 @@
+// How soon a flood is over, once every house is home.
+import ./life/valley { Valley, steps_per_second }
+import ./report { Report }
+import ./rules/point { meter }
+import ./world { World }
+
+fn hold_for(edit world: World, meters: Int, steps: Int) {
+  world.grant(:hold_river(meters))
+  for _ in 0..steps { world.advance(0.2) }
+}
+
+fn is_any_house_out(world: World) -> Bool {
+  for id in 0..world.valley.joints.size {
+    if world.valley.plan.house_on(id) is not none and not world.parties.is_at_rest(id) {
+      return true
+    }
+  }
+
+  false
+}
+
+// Lets the river down, and returns how long the town takes to settle after its last house is home.
+fn seconds_to_settle(edit world: World) -> F64 {
+  world.grant(:hold_river(0))
+  var home_at = world.time
+  deadline = world.time + 600.0
+  while not world.valley.is_settled {
+    if world.time > deadline { panic("it never settled") }
+    was_out = is_any_house_out(world)
+    world.advance(0.2)
+    if was_out { home_at = world.time }
+  }
+
+  world.time - home_at
+}
+
+test "four seconds at 260 m are over in 25, and the next flood gets an entry of its own" {
+  set_time_limit(5m)
+  var world = World(Valley(1))
+  hold_for(edit world, 260, 4 * steps_per_second)
+  hold_for(edit world, 0, 25 * steps_per_second)
+  expect Report.of(world).story() == "Ten thousand houses, each on its doorstep."
+
+  hold_for(edit world, 0, 35 * steps_per_second)
+  hold_for(edit world, 10, 30 * steps_per_second)
+  _ = seconds_to_settle(edit world)
+  [newer, _] = world.diaries.entries_of(0) else panic("it hasn't two entries")
+  expect newer.flood.crest == 10 * meter
+}
+
+test "a small flood is over within 20 s of its last house getting home, and its timber goes back" {
+  set_time_limit(5m)
+  (meters, seconds) = each((31, 60), (20, 60), (35, 60), (38, 60), (45, 60), (260, 6), (260, 15))
+  var world = World(Valley(1))
+  hold_for(edit world, meters, seconds * steps_per_second)
+  expect seconds_to_settle(edit world) <= 20.0
+
+  world.grant(:toggle_seasons)
+  deadline = world.time + 40.0
+  while world.seasons.season == :dry and world.time < deadline { world.advance(0.2) }
+  expect world.seasons.season == :rains
+  expect world.valley.town.rafts.map(raft => Int(raft.poles)) == List.filled(40, 1250)
+}
