@@ -1,4 +1,5 @@
 // How soon a flood is over, once every house is home.
+import random
 import ./life/valley { Valley, steps_per_second }
 import ./report { Report }
 import ./rules/point { meter }
@@ -60,4 +61,20 @@ test "a small flood is over within 20 s of its last house getting home, and its 
   while world.seasons.season == :dry and world.time < deadline { world.advance(0.2) }
   expect world.seasons.season == :rains
   expect world.valley.town.rafts.map(raft => Int(raft.poles)) == List.filled(40, 1250)
+}
+
+// It takes the whole town for a porter to be a minute from home, so these are drawn by hand. With
+// no dry season between them, the floods leave the rafts more and more uneven.
+test "so is any flood, however the river is dragged and whatever the last one left" {
+  set_time_limit(10m)
+  seed = each(1, 2, 3)
+  var world = World(Valley(seed)), rng = random.new(seed)
+  for _ in 0..8 {
+    for _ in 0..=rng.below(3) {
+      meters = [rng.below(50), rng.between(28, 45), 260][rng.below(3)]
+      hold_for(edit world, meters, rng.between(1, 20 * steps_per_second))
+    }
+
+    expect seconds_to_settle(edit world) <= 20.0
+  }
 }
