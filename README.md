@@ -101,6 +101,9 @@ raft that has them, and the river waits. Sharing then stays the custom until the
 page says that the timber has run out only beside a count of 5,000 or fewer. Once the count has
 passed that again, it uses other words for the rest of the flood.
 
+The town settles within 20 s of its last house getting home, as soon as every pole is on a raft.
+Porters who are far from their own rafts leave their poles on the nearest, and paddle back later.
+
 Once the town has settled, porters pass timber from raft to raft until each has the 1,250 poles that
 it began with. The dry season lasts 20 s, or until they've finished. A visitor can raise the river
 at any time, and the porters then leave off.
@@ -173,7 +176,8 @@ street, and that numbers and indexes are in range.
   a village is tried with the river dragged about at random.
 - The pace of the page's town. In those years a dry season takes at most 40 s and a year at most
   eight minutes, and the first ebb takes at most 170 s. A river that's raised while timber is going
-  home starts at once, and passes 20 m at most two seconds late.
+  home starts at once, and passes 20 m at most two seconds late. The town settles within 20 s of its
+  last house getting home, in seven small floods and two dozen that are dragged at random.
 - Houses whose weight came down one leg settle side by side, with no stranger among them, and one
   that moves takes the doorstep of a house that it sheltered with. That's tried for one flood at
   full size, and for lesser and random floods of a village.

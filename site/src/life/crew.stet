@@ -11,8 +11,12 @@ const poles_per_house = 5
 // Each raft keeps its last poles for spare limbs, since tying houses together is what frees more.
 const reserve = 50
 
-// Once the timber has run out, an order goes only to this many of the nearest rafts.
+// An order goes only to this many of the nearest rafts, unless it needs timber and that hasn't run
+// out yet.
 const nearby = 5
+
+// While the town is packing up, it only waits for porters who are this near their own rafts.
+const short_trip = 100 * meter
 
 // When timber is going home, this many porters can leave for the next raft in each step.
 const convoy = 14
@@ -33,6 +37,9 @@ pub type Errand {
 pub fn Errand.workplace(self) -> LimbId? {
   if @poles != 0 and @site is :limb(limb) { limb } else { none }
 }
+
+// Whether they've nothing left to do but paddle back from another raft to their own.
+pub fn Errand.is_done(self) -> Bool { @is_returning and @site is :raft(_) }
 
 // `idle` lists the porters on each raft, and `shares` has the poles that each began with.
 // `promised` counts the poles on order for each limb.
@@ -70,12 +77,15 @@ pub fn Crew.dispatch(
   edit town: Town,
   orders: [Order],
   from_any_raft: Bool = false,
+  is_packing_up: Bool = false,
 ) -> Bool {
-  tries = if from_any_raft { 2 * town.rafts.size } else { nearby }
   var is_short = false
   for urgency in [true, false] {
     for order in orders {
-      if order.is_urgent == urgency and not @fill(edit town, order, tries) { is_short = true }
+      tries = if from_any_raft and order.poles > 0 { 2 * town.rafts.size } else { nearby }
+      if order.is_urgent == urgency and not @fill(edit town, order, tries, is_packing_up) {
+        is_short = true
+      }
     }
   }
 
@@ -84,7 +94,7 @@ pub fn Crew.dispatch(
 
 // Tries the nearest raft, and then those to each side by turns. Returns false if the order needs
 // timber and none of them has any for it.
-fn Crew.fill(edit self, edit town: Town, order: Order, tries: Int) -> Bool {
+fn Crew.fill(edit self, edit town: Town, order: Order, tries: Int, is_packing_up: Bool) -> Bool {
   var open = order.poles - @promised[slot(order.limb)]
   if open * order.poles <= 0 { return true }
 
@@ -99,8 +109,9 @@ fn Crew.fill(edit self, edit town: Town, order: Order, tries: Int) -> Bool {
       open -= @send(edit town, raft, :limb(order.limb), open.clamp(-full_load, full_load))
     }
 
-    // For a small job, it's quicker to wait for a porter than to send one from farther off.
-    if open.abs() <= 3 * full_load { break }
+    // For a small job, it's quicker to wait for a porter than to send one from farther off. But at
+    // the end of a flood, all of a raft's porters may be far away.
+    if open.abs() <= (if is_packing_up { 0 } else { 3 * full_load }) { break }
   }
 
   found_timber
@@ -144,6 +155,23 @@ pub fn Crew.bring_home(edit self, edit town: Town) {
 
 pub fn Crew.is_timber_home(self, town: Town) -> Bool {
   town.rafts.map(raft => raft.poles) == @shares
+}
+
+// Anyone who is taking poles to a limb, or has a long way back from one, makes for the nearest raft
+// instead. They leave any poles there, and go on to their own.
+pub fn Crew.cut_trips_short(edit self, town: Town) {
+  for edit errand in @errands {
+    :limb(limb) = errand.site else continue
+    x = town.porters[errand.porter].at.x
+    if errand.is_returning {
+      if (town.rafts[errand.raft].x - x).abs() <= short_trip { continue }
+    } else {
+      if errand.poles <= 0 { continue }
+      @promised[slot(limb)] -= errand.poles
+    }
+
+    (errand.site, errand.poles, errand.is_returning) = (:raft(nearest_raft(town, x)), 0, false)
+  }
 }
 
 // Sends someone to call on a house, empty-handed.

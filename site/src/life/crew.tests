@@ -45,6 +45,25 @@ test "a place that's short can be sent timber from the far end of the town" {
   expect town.rafts.map(raft => raft.poles) == [50, 50, 50, 250, 250, 250, 250, 250]
 }
 
+test "poles on a long trip are left at the nearest raft, and the limb can be sent others later" {
+  var (town, crew) = found_town(List.filled_by(2000, k => Point { x: k * 50, y: 500 }))
+  _ = town.lay_out([:bed(0)])
+
+  // The rafts are 125 m apart, and the porter from the last goes 232 m in 35 steps.
+  _ = crew.dispatch(edit town, [Order { limb: leg, poles: 4, x: 1000 * meter }])
+  for step in 0..200 {
+    if step >= 35 { crew.cut_trips_short(town) }
+    if step == 65 { expect crew.errands.size == 1 and crew.errands[0].is_done() }
+    crew.walk(edit town, town.frame.positions())
+    town.end_step()
+  }
+
+  expect town.rafts.map(raft => raft.poles) == [1250, 1250, 1250, 1250, 1250, 1254, 1250, 1246]
+  expect crew.errands.is_empty()
+  keep_asking(edit town, edit crew, leg, 4)
+  expect town.poles_at(:limb(leg)) == 4
+}
+
 test "timber is passed to a raft that's running low" {
   var (town, crew) = found_town(List.filled_by(260, k => Point { x: k * 20, y: 500 }))
   expect town.poles_at(:raft(1)) == 50

@@ -24,8 +24,9 @@ const stretches = 8
 
 pub type Level = Int where 0 <= it <= highest_flood
 
-// `joints` has the position of each of the frame's joints. The town is settled from when the last
-// pole of a flood is back on a raft until the river next rises.
+// `joints` has the position of each of the frame's joints. The town is packing up once the river is
+// down and every house is home. It's settled from when the last pole of a flood is back on a raft
+// until the river next rises.
 pub type Valley {
   pub readonly town: Town,
   pub readonly plan: Plan,
@@ -33,6 +34,7 @@ pub type Valley {
   pub readonly joints: List<Point> = [],
   pub readonly supply: Supply = :ample,
   thrift: F64 = 0.0,
+  pub readonly is_packing_up: Bool = false,
   pub readonly is_settled: Bool = true,
   is_short_of_timber: Bool = false,
   pub readonly tick: Int = 0,
@@ -139,7 +141,7 @@ fn Valley.decide(edit self, goal: Level) {
   }
 
   sharing.decide(edit @plan, @town.frame, @expected_level(goal), @thrift)
-  @crew.even_out(edit @town)
+  if @is_packing_up { @crew.cut_trips_short(@town) } else { @crew.even_out(edit @town) }
 }
 
 fn Valley.build(edit self, stretch: Int, goal: Level) {
@@ -149,7 +151,12 @@ fn Valley.build(edit self, stretch: Int, goal: Level) {
     @builders.work_on(id, edit @town, @plan, level, @joints, edit orders)
   }
 
-  if @crew.dispatch(edit @town, orders, from_any_raft: @supply == :ample) {
+  if @crew.dispatch(
+    edit @town,
+    orders,
+    from_any_raft: @supply == :ample,
+    is_packing_up: @is_packing_up,
+  ) {
     @is_short_of_timber = true
   }
 }
@@ -159,15 +166,27 @@ fn Valley.flow(edit self, goal: Level) {
 
   @town.flow_to(goal.clamp(@water() - fastest_fall, @water() + fastest_rise))
   @joints = @town.frame.positions()
-  is_packed_up = @crew.errands.is_empty() and @spare_poles() == @town.timber
-  if @expected_level(goal) == 0 and is_packed_up {
+  @is_packing_up = @expected_level(goal) == 0 and @is_every_house_home()
+  if @is_packing_up
+      and @crew.errands.all(errand => errand.is_done())
+      and @spare_poles() == @town.timber {
     @plan.draw_up(@town.frame.doorsteps)
     @settle()
   }
 }
 
+fn Valley.is_every_house_home(self) -> Bool {
+  for id, group in @plan.groups {
+    if group.halves is none and @joints[id] != @town.frame.doorsteps[group.patch.first] {
+      return false
+    }
+  }
+
+  true
+}
+
 fn Valley.walk(edit self, goal: Level) {
-  // Nobody pays calls while the town is packing up, as that waits for everyone to be home.
+  // Nobody pays calls at the end of a flood, as the town can't settle while anyone is on a limb.
   if @is_settled or goal > 0 {
     for _ in 0..@joints.size.ceil_div(2000) { @crew.visit(edit @town, @rng.below(@joints.size)) }
   }
@@ -180,7 +199,7 @@ fn Valley.settle(edit self) {
 
   if not @town.lay_out(@plan.resting_anchors()) { panic("the town settled with poles standing") }
   @joints = @town.frame.positions()
-  (@supply, @thrift, @is_settled) = (:ample, 0.0, true)
+  (@supply, @thrift, @is_packing_up, @is_settled) = (:ample, 0.0, false, true)
 }
 
 pub fn Valley.spare_poles(self) -> Int { @town.rafts.sum(raft => raft.poles) }
