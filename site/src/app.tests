@@ -618,3 +618,53 @@ test "above five entries the switch is seen whole, covers no house, and is turne
     expect keeping(tab) == (false, "")
   }
 }
+
+// ## On a phone
+
+fn open_phone(width: Int, height: Int) -> BrowserTab {
+  tab = open_blank_tab()
+  tab.add_gpu()
+  tab.add_touch_screen()
+  tab.resize(width, height)
+  tab.set_frame_rate(4)
+  tab.set_gpu_drawing(false)
+  tab.visit("/")
+  wait(250ms)
+  tab
+}
+
+// One finger goes on the middle of a panel's part, and slides by `by`. The other goes on the
+// picture, and slides 100 pixels down.
+fn pinch_across(tab: BrowserTab, part: Str, by: (F64, F64), is_panel_first: Bool) {
+  (box, canvas) = (tab.bounding_box(part), css("canvas"))
+  (x, y) = (box.width / 2.0, box.height / 2.0)
+  if is_panel_first { tab.finger_down(part, x, y) }
+  tab.finger_down(canvas, 195.0, 620.0, finger: 2)
+  if not is_panel_first { tab.finger_down(part, x, y) }
+  tab.finger_move(part, x + by.0, y + by.1)
+  tab.finger_move(canvas, 195.0, 720.0, finger: 2)
+  for finger in [1, 2] { tab.finger_up(finger: finger) }
+  wait(500ms)
+}
+
+test "a pinch with one finger on the diary leaves high water alone, and one finger then drags it" {
+  set_time_limit(30m)
+  tab = open_phone(390, 844)
+  expect becomes_true(180s, () => tab.is_visible("Year 1 · High water"))
+  wait(10s)
+  find(tab, "5256")
+  for is_diary_first in [true, false] {
+    pinch_across(tab, css(".diary li"), (0.0, -50.0), is_diary_first)
+    expect tab.texts(css(".figures span"))[..2] == ["Year 1 · High water", "River 260 m"]
+    expect heading(tab) == loach
+  }
+
+  tab.tap(keep)
+  expect keeping(tab) == (true, promise)
+
+  tab.click("See the town")
+  tab.finger_down(css("canvas"), 195.0, 620.0)
+  tab.finger_move(css("canvas"), 195.0, 720.0)
+  tab.finger_up()
+  expect not are_seasons_running(tab)
+}
