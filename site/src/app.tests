@@ -668,3 +668,48 @@ test "a pinch with one finger on the diary leaves high water alone, and one fing
   tab.finger_up()
   expect not are_seasons_running(tab)
 }
+
+test "whichever panel a pinch has a finger on, it leaves the river and the following alone" {
+  set_time_limit(10m)
+  tab = open_phone(390, 844)
+  tab.click("Pause")
+  find(tab, "5256")
+
+  // A finger goes through the other panels to the picture.
+  for part in [
+    css(".finder"), css(".diary summary"), keep, css(".diary > p"), css(".toolbar"), "River",
+    "Let the seasons run", "See the town",
+  ] {
+    for is_panel_first in [true, false] {
+      for by in [(0.0, -50.0), (-30.0, 0.0)] {
+        pinch_across(tab, part, by, is_panel_first)
+        expect are_seasons_running(tab) and tab.value("River") == "0" and heading(tab) == loach
+      }
+    }
+  }
+
+  // Nor is it a tap on the picture if neither finger moves, or a slide if both are on panels.
+  for (first, second) in [
+    (css(".diary > p"), css("canvas")), (css("canvas"), css(".diary > p")),
+    ("River", css(".diary > p")), (css(".diary > p"), "River"),
+  ] {
+    tab.finger_down(first, 30.0, 8.0)
+    wait(500ms)
+    tab.finger_down(second, 30.0, 8.0, finger: 2)
+    for finger in [1, 2] { tab.finger_up(finger: finger) }
+    expect are_seasons_running(tab) and heading(tab) == loach
+  }
+}
+
+test "one finger sets the slider with a tap, or as it slides" {
+  set_time_limit(5m)
+  tab = open_phone(390, 844)
+  tab.tap("River")
+  expect not are_seasons_running(tab) and tab.value("River") == "130"
+
+  tab.click("Let the seasons run")
+  expect are_seasons_running(tab)
+  tab.finger_down("River", 20.0, 8.0)
+  tab.finger_move("River", 200.0, 8.0)
+  expect not are_seasons_running(tab) and tab.value("River") == "260"
+}
