@@ -30,6 +30,10 @@ on the way it was pulled, or else the way it was going.
 
 Tap and drag with the main button, a finger or a pen's tip. The other buttons do nothing here.
 
+A pinch never moves the river. One with a finger on the diary, the finder or the toolbar does
+nothing, except that a pinch wholly on the diary may magnify the page. So a finger on the slider
+only sets the river once it has slid a few pixels, or been lifted.
+
 ## Following a house
 
 A house's **party** is every house whose weight now comes down the same leg, itself included. A
@@ -191,6 +195,8 @@ street, and that numbers and indexes are in range.
   loses their hold catches it again in the next step, or dives. Divers don't wait for a moving
   river.
 - A tap follows the house that's seen there, and the keys can reach the same one.
+- A pinch leaves the river and the following alone, whichever panel a finger is on and whichever
+  lands first.
 - Each diary agrees with a film of the floods, for villages with the river dragged at random, and is
   the same whoever is watched. At full size, a few houses' first year, six low floods and one
   dragged flood are tried. Paused on any tick, the diary agrees with the caption and the gauge.

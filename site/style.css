@@ -11,7 +11,7 @@ canvas:active { cursor: grabbing; }
 
 .toolbar { position: fixed; bottom: 12px; left: 50%; translate: -50%; display: flex; align-items: center; gap: 2px; padding: 4px 6px 4px 14px; }
 .toolbar label { display: flex; align-items: center; gap: 8px; margin-right: 6px; }
-.toolbar input { width: clamp(56px, 18vw, 190px); }
+.toolbar input { width: clamp(56px, 18vw, 190px); touch-action: none; }
 .toolbar button { color: inherit; }
 .toolbar button[aria-pressed="true"] { color: #1c1405; background: #f0b65c; }
 

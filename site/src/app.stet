@@ -8,6 +8,7 @@ import extra/gestures { Pointers }
 import widgets/tooltips
 import ./area { Area }
 import ./controls
+import ./fingers
 import ./life/valley { Valley }
 import ./picture/scene { Scene }
 import ./readout { Readout }
@@ -90,7 +91,7 @@ fn panels() -> List<Area> {
 }
 
 view Page() {
-  <main class="dark" on.keydown={controls.press_key(event)}>
+  <main class="dark" on.mount={fingers.watch()} on.keydown={controls.press_key(event)}>
     <controls.Picture on.ready={@screen = value}/>
     if @has_gpu == false {
       <p class="notice">"This page needs a browser that has WebGPU."</p>

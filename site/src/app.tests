@@ -697,8 +697,16 @@ test "whichever panel a pinch has a finger on, it leaves the river and the follo
     wait(500ms)
     tab.finger_down(second, 30.0, 8.0, finger: 2)
     for finger in [1, 2] { tab.finger_up(finger: finger) }
-    expect are_seasons_running(tab) and heading(tab) == loach
+    expect are_seasons_running(tab) and tab.value("River") == "0" and heading(tab) == loach
   }
+
+  // The first finger may be well on its way before the second lands.
+  tab.finger_down(css(".diary > p"), 30.0, 8.0)
+  tab.finger_move(css(".diary > p"), 30.0, -42.0)
+  tab.finger_down(css("canvas"), 195.0, 620.0, finger: 2)
+  tab.finger_move(css("canvas"), 195.0, 720.0, finger: 2)
+  for finger in [1, 2] { tab.finger_up(finger: finger) }
+  expect are_seasons_running(tab) and heading(tab) == loach
 }
 
 test "one finger sets the slider with a tap, or as it slides" {

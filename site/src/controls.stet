@@ -4,6 +4,7 @@ import icons { Icon }
 import shading { Vec2, vec2 }
 import extra/gestures { Motion }
 import widgets/shortcuts { Command }
+import ./fingers
 import ./life/valley { highest_flood }
 import ./report { Report }
 import ./rules/point { meter }
@@ -41,6 +42,9 @@ const commands: List<Command<Action>> = [
   Command { id: Action.zoom_out, label: "Zoom out", keys: "o" },
   Command { id: Action.pull_back, label: "See the town", keys: "escape" },
 ]
+
+// A finger that's moved this many meters along the slider hasn't just trembled.
+const finger_slack = 20
 
 // How far the middle of a pinch has gone, in pixels, and how much it has spread.
 data Pinch { dx: F64 = 0.0, dy: F64 = 0.0, scale: F64 = 1.0 }
@@ -117,6 +121,7 @@ fn press(event: PointerEvent) {
 }
 
 fn pass_on(motion: Motion, event: PointerEvent) {
+  if event.touch and fingers.are_astray { return }
   (place, by) = (fraction(motion.x, motion.y, event), fraction(motion.dx, motion.dy, event))
   if motion.pointer_count > 0 and @pinch is some(was) {
     now = Pinch { dx: was.dx + motion.dx, dy: was.dy + motion.dy, scale: was.scale * motion.scale }
@@ -130,7 +135,7 @@ fn pass_on(motion: Motion, event: PointerEvent) {
 }
 
 fn lift(event: PointerEvent) {
-  if @pointers.lift(event) { @tapped = fraction(event.x, event.y, event) }
+  if @pointers.lift(event) and not (event.touch and fingers.are_astray) { @tapped = fraction(event.x, event.y, event) }
   @wishes.push(:let_go)
 }
 
@@ -151,20 +156,8 @@ pub view Picture(on.ready: HTMLCanvasElement) {
 }
 
 pub view Toolbar(report: Report) {
-  level = @wished_level else report.goal
-
   <div class="toolbar panel">
-    <label>
-      "River"
-      <input
-        type="range"
-        min="0"
-        max={highest_flood / meter}
-        value={level}
-        on.input={@wishes.push(:hold_river(value))}
-        on.keydown={if event.key.starts_with("Arrow") { event.stop_propagation() }}
-      />
-    </label>
+    <RiverSlider level={@wished_level else report.goal}/>
     <Tool does={:seasons} is_on={report.season != :by_hand}>
       <Icon name={icons.cloud_sun_rain}/>
     </Tool>
@@ -173,6 +166,49 @@ pub view Toolbar(report: Report) {
     <Tool does={:visit}><Icon name={icons.house}/></Tool>
     <Tool does={:pull_back}><Icon name={icons.maximize}/></Tool>
   </div>
+}
+
+// A finger may be the first of a pinch, so it only sets the river once it has slid a few pixels, or
+// been lifted. Until then, `touched` has the levels where it landed and where it is.
+view RiverSlider(level: Int) {
+  var touched: (Int, Int)? = none
+  var is_sliding = false
+  live shown: Int = @touched?.1 else level
+
+  fn move_to(meters: Int) {
+    if fingers.are_astray { return }
+    landed = @touched?.0 else meters
+    if (meters - landed).abs() > finger_slack { @is_sliding = true }
+    if fingers.count > 0 and not @is_sliding {
+      @touched = (landed, meters)
+    } else {
+      @touched = none
+      @wishes.push(:hold_river(meters))
+    }
+  }
+
+  fn let_go() {
+    if @touched.take() is some((_, meters)) and not fingers.are_astray {
+      @wishes.push(:hold_river(meters))
+    }
+
+    @is_sliding = false
+  }
+
+  <label>
+    "River"
+    <input
+      type="range"
+      min="0"
+      max={highest_flood / meter}
+      value={@shown}
+      on.input={move_to(value)}
+      on.change={let_go()}
+      on.pointerup={let_go()}
+      on.pointercancel={let_go()}
+      on.keydown={if event.key.starts_with("Arrow") { event.stop_propagation() }}
+    />
+  </label>
 }
 
 view Tool(does: Action, is_on: Bool? = none, children: view()) {
