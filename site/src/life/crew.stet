@@ -16,7 +16,7 @@ const reserve = 50
 const nearby = 5
 
 // While the town is packing up, it only waits for porters who are this near their own rafts.
-const short_trip = 100 * meter
+const short_trip = 50 * meter
 
 // When timber is going home, this many porters can leave for the next raft in each step.
 const convoy = 14
