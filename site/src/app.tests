@@ -132,6 +132,48 @@ fn are_seasons_running(tab: BrowserTab) -> Bool {
   tab.attribute("Let the seasons run", "aria-pressed") == "true"
 }
 
+fn gauge(tab: BrowserTab) -> Int {
+  words = tab.texts(css(".figures span"))[1].words().list()
+  words[1].to_int() else panic("the gauge has a number")
+}
+
+// Presses a key on the slider, and hands the river back. It has to go on in `season`, and its gauge
+// mustn't go against `way`, which is 1 for up and -1 for down.
+fn press_and_hand_back(tab: BrowserTab, key: Str, season: Str, way: Int) {
+  var level = gauge(tab)
+  tab.press_in("River", key)
+  for frame in 0..30 {
+    if frame == 15 { tab.click("Let the seasons run") }
+    wait(17ms)
+    was = replace(edit level, gauge(tab))
+    expect (level - was) * way >= 0
+  }
+
+  expect tab.is_visible("Year 1 · {season}")
+}
+
+test "an arrow key on the slider turns back neither the rains nor the ebb" {
+  set_time_limit(30m)
+  tab = open_town()
+  for (from, key, season, way) in [(65, "right", "The rains", 1), (240, "left", "The ebb", -1)] {
+    tab.set_frame_rate(4)
+    expect becomes_true(300s, () => {
+      tab.is_visible("Year 1 · {season}") and (gauge(tab) - from) * way >= 0
+    })
+
+    tab.set_frame_rate(60)
+    for moment in 0..20 {
+      wait(400ms + 17ms * moment)
+      press_and_hand_back(tab, key, season, way)
+    }
+
+    tab.set_frame_rate(4)
+    if way > 0 {
+      expect becomes_true(120s, () => tab.is_visible("River 260 m"))
+    }
+  }
+}
+
 test "the last finger of a pinch doesn't take hold of the river" {
   set_time_limit(5m)
   tab = open_town()
