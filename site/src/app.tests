@@ -1,3 +1,4 @@
+import random
 import test_tabs {
   BoundingBox, BrowserTab, TestColor, becomes_true, css, open_blank_tab, open_tab, wait,
 }
@@ -171,6 +172,25 @@ test "an arrow key on the slider turns back neither the rains nor the ebb" {
     if way > 0 {
       expect becomes_true(120s, () => tab.is_visible("River 260 m"))
     }
+  }
+}
+
+test "however fast the river is going, it goes on the way that any of the slider's keys pulled it" {
+  set_time_limit(15m)
+  tab = open_town()
+  tab.click("Hurry")
+  expect becomes_true(60s, () => gauge(tab) >= 30)
+  tab.set_frame_rate(25)
+  var rng = random.new(1)
+  for _ in 0..40 {
+    wait(250ms + 10ms * rng.below(20))
+    key = ["right", "up", "right", "up", "left", "down"][rng.below(6)]
+    tab.press_in("River", key)
+    tab.click("Let the seasons run")
+    wait(80ms)
+    expect tab.is_visible(
+      if key is "right" | "up" { "Year 1 · The rains" } else { "Year 1 · The ebb" }
+    )
   }
 }
 

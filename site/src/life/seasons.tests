@@ -80,3 +80,20 @@ test "a river that's handed back goes on as it was pulled, or else as it was goi
   should_fall = if meters == 0 { was_ebbing } else { meters < 0 }
   expect if should_fall { water < left_at } else { water > left_at }
 }
+
+// The river has no time to move, so only the visitor can say which way it goes on.
+test "a river that's pulled away and back again goes on the way that it was last pulled" (
+  was_ebbing: Bool,
+  meters: Pull,
+) {
+  var seasons = Seasons(), water = 0
+  while water < 130 * meter { flow(edit seasons, edit water) }
+  while was_ebbing and (seasons.season != :ebb or water > 130 * meter) {
+    flow(edit seasons, edit water)
+  }
+
+  for level in [water - meters * meter, water] { seasons.hold_at(level, water) }
+  seasons.let_run(water, false)
+  should_fall = if meters == 0 { was_ebbing } else { meters < 0 }
+  expect seasons.season == (if should_fall { :ebb } else { :rains })
+}
