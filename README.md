@@ -14,7 +14,8 @@ It's written in Stet, and needs a browser that has WebGPU.
 ## What you can do
 
 Left alone, a year takes about four to six minutes. A river that's handed back to the seasons goes
-on the way it was pulled, or else the way it was going.
+on the way it was pulled, or else the way it was going. The keys and the slider move the level that
+the river is heading for, from the water's own if the seasons had it, and always their own way.
 
 | To | Use | Keys |
 |-|-|-|
@@ -134,6 +135,10 @@ were.
 - **The water stays at least a meter below every joint.** In each step the river goes to the level
   that it's sent to, or else stops exactly a meter below the top of a leg. That it's sent the way
   that the seasons or the visitor asked is only tested.
+- **The keys and the slider pull the river their own way.** Up raises the level that it's heading
+  for and down lowers it, until it's at 260 m or 0 m, however far the slider was lagging. A river
+  that they take from the seasons counts as pulled that way. That the page passes on the right keys,
+  and that the seasons then go on that way, are only tested.
 - **The river keeps to its speed.** It moves once in a step at most, by no more than 1.4 m up or
   2.2 m down.
 - **Sharing waits for the timber to run out.** In each flood, the town doesn't decide to join any

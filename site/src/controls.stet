@@ -64,7 +64,7 @@ pub live speed = if @is_paused { 0.0 } else if @is_hurrying { 3.0 } else { 1.0 }
 
 // A level that has been asked for since the last frame, and so isn't in the report yet.
 live wished_level =
-  @wishes.filter_map(wish => if wish is :hold_river(meters) { meters } else { none }).last()
+  @wishes.filter_map(wish => if wish is :slide_river(_, meters) { meters } else { none }).last()
 
 pub fn take_wishes() -> List<Wish> { replace(edit @wishes, []) }
 
@@ -183,13 +183,13 @@ view RiverSlider(level: Int) {
       @touched = (landed, meters)
     } else {
       @touched = none
-      @wishes.push(:hold_river(meters))
+      @wishes.push(:slide_river(level, meters))
     }
   }
 
   fn let_go() {
     if @touched.take() is some((_, meters)) and not fingers.are_astray {
-      @wishes.push(:hold_river(meters))
+      @wishes.push(:slide_river(level, meters))
     }
 
     @is_sliding = false

@@ -16,6 +16,7 @@ import ./rules/town { Town }
 pub type Wish =
   | hold_river(Int)
   | nudge_river(Int)
+  | slide_river(from: Int, to: Int)
   | toggle_seasons
   | drag(place: Vec2, by: Vec2)
   | let_go
@@ -105,12 +106,19 @@ fn World.run_tick(edit self) {
 // How much of the present step has passed, from 0 to 1.
 pub fn World.progress(self) -> F32 { F32(F64(@valley.tick) + @unspent) / ticks_per_step }
 
-// Where the river's handle is. It rides on the water until someone takes hold of it.
-pub fn World.river_setting(self) -> Int {
-  if @seasons.season == :by_hand { @seasons.goal } else { @valley.water() }
-}
+pub fn World.river_setting(self) -> Int { @seasons.setting(@valley.water()) }
 
 // ## Wishes
+
+// The river's handle has gone up if `way` is positive, and down if it's negative, unless it was at
+// the end already. A river that has been taken from the seasons will go on that way too.
+spec fn was_pulled(before: World, after: World, way: Int) -> Bool {
+  (was, now) = (before.river_setting(), after.seasons.goal)
+  after.seasons.season == :by_hand
+    and (way <= 0 or now > was or now == 260 * meter)
+    and (way >= 0 or now < was or now == 0)
+    and (way == 0 or before.seasons.season == :by_hand or after.seasons.is_falling == (way < 0))
+}
 
 pub fn World.grant(edit self, wish: Wish) {
   // Nothing that a visitor does moves a pole, a house, the water or the clock by itself.
@@ -129,9 +137,14 @@ pub fn World.grant(edit self, wish: Wish) {
   // So does a switch, which doesn't end the following or move the view either.
   claim if wish is :keep_doorstep(_, _) { identical(self, World { ..old self, valley: @valley }) }
 
+  // The slider and the keys pull the river their own way, whatever level the page was showing.
+  claim if wish is :slide_river(from, to) { was_pulled(old self, self, to - from) }
+  claim if wish is :nudge_river(meters) { was_pulled(old self, self, meters) }
+
   match wish {
     :hold_river(meters) => @hold_river(meters * meter)
     :nudge_river(meters) => @hold_river(@river_setting() + meters * meter)
+    :slide_river(from, to) => @slide_river(from, to)
     :toggle_seasons if @seasons.season == :by_hand =>
       @seasons.let_run(@valley.water(), @valley.is_settled)
     :toggle_seasons => @hold_river(@valley.water())
@@ -150,6 +163,20 @@ pub fn World.grant(edit self, wish: Wish) {
 }
 
 fn World.hold_river(edit self, level: Int) { @seasons.hold_at(level, @valley.water()) }
+
+// The slider lags behind a moving river, so the river may already have passed where it's been put.
+fn World.slide_river(edit self, from: Int, to: Int) {
+  setting = @river_setting()
+  @hold_river(
+    if to > from {
+      max(to, setting.floor_div(meter) + 1) * meter
+    } else if to < from {
+      min(to, setting.ceil_div(meter) - 1) * meter
+    } else {
+      setting
+    }
+  )
+}
 
 // A drag that starts up or down takes hold of the river. Close up, it has to start at the surface,
 // so that others can move the view.

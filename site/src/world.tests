@@ -14,6 +14,17 @@ test "an upward drag takes the river to the pointer, and a sideways one moves th
   expect (world.seasons.goal, world.camera.center.x) == (10_500, -160)
 }
 
+test "the slider sets the level that it's put at, unless the river has already passed that" {
+  var world = small_world()
+  world.grant(:hold_river(10))
+  while world.valley.water() < 10 * meter { world.advance(0.2) }
+  world.grant(:toggle_seasons)
+  (from, to, meters) =
+    each((8, 9, 11), (8, 30, 30), (10, 11, 11), (10, 9, 9), (12, 11, 9), (8, 8, 10))
+  world.grant(:slide_river(from, to))
+  expect world.seasons.goal == meters * meter
+}
+
 test "close up, a drag away from the surface leaves the river alone" {
   var world = small_world()
   world.grant(:zoom(vec2(0.5, 0.5), 4))

@@ -43,10 +43,17 @@ pub fn Seasons.step(edit self, water: Int, is_settled: Bool, is_timber_home: Boo
   }
 }
 
+// Where the river's handle is. It rides on the water until someone takes hold of it.
+pub fn Seasons.setting(self, water: Int) -> Int {
+  if @season == :by_hand { @goal } else { water }
+}
+
+// A handle that's brought to the water pulls the way that it came.
 pub fn Seasons.hold_at(edit self, level: Int, water: Int) {
+  from = if level == water { @setting(water) } else { water }
+  if level != from { @is_falling = level < from }
   @season = :by_hand
   @aim_at(level)
-  if @goal != water { @is_falling = @goal < water }
 }
 
 // The year goes on from wherever the river was left, in the direction that it was being pulled.
