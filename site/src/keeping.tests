@@ -143,6 +143,30 @@ test "a low flood brings one kept house back on its own legs, and doesn't stir a
   expect moves_of(world, loach) == [] and keeping_of(world, loach) == :promised
 }
 
+test "↓ and ↑ a tenth of a second apart are only too late if the river really dipped" {
+  set_time_limit(5m)
+  var held = World(Valley(1)), still_tries = 0
+  held.grant(:hold_river(100))
+  for _ in 0..500 { held.advance(0.2) }
+  for _ in 0..12 {
+    held.advance(1.0 / 60.0)
+    var world = copy held, has_dipped = false
+    world.grant(:nudge_river(-20))
+    for frame in 0..36 {
+      if frame == 6 { world.grant(:nudge_river(20)) }
+      world.advance(1.0 / 60.0)
+      if Report.of(world).water != 100 { has_dipped = true }
+    }
+
+    world.grant(:keep_doorstep(0, true))
+    if has_dipped { continue }
+    expect keeping_of(world, 0) == :promised
+    still_tries += 1
+  }
+
+  expect still_tries == 6
+}
+
 // ## A village, with its switches turned on any tick
 
 const village = 150
