@@ -186,9 +186,10 @@ fn Notary.turn(edit self, edit world: World, house: Int) {
 }
 
 fn Notary.watch_a_tick(edit self, edit world: World) {
-  was_settled = world.valley.is_settled
+  (was_settled, water) = (world.valley.is_settled, world.valley.water())
   world.advance(1.0 / 60.0)
-  if world.seasons.goal < world.valley.water() { @has_fallen = true }
+  if world.valley.water() < water { @has_fallen = true }
+  expect @has_fallen or world.valley.plan.street.houses == world.valley.plan.street.settled
   if world.valley.is_settled and not was_settled {
     places = places_of(world)
     for house, keeping in copy @said {

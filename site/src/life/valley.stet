@@ -99,6 +99,9 @@ pub fn Valley.run_tick(edit self, goal: Level) {
   claim street.promises_held(old @plan.street, @plan.street)
   claim @is_settled or @plan.street.settled == old @plan.street.settled
 
+  // No house loses its doorstep unless the river has really gone down.
+  claim @plan.street.houses == old @plan.street.houses or @water() < old @water()
+
   match @tick {
     0 => @decide(goal)
     9 => if not @is_settled { @flow(goal) }
