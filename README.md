@@ -88,8 +88,8 @@ fall. A trade that would move a kept house is called off, and all the others go 
 house's closest companions often come home with it, and a great flood still reshuffles the rest.
 
 **It's too late for this flood** if the house has already traded its doorstep away when the switch
-is turned on. That can only be once the river has begun to fall, if only for a moment. The sentence
-then says so at once. The house settles on the doorstep that it has traded for, and is promised that
+is turned on. That can only be once the river has really gone down, but any dip, however small, can
+do it. The sentence then says so at once. The house settles on the doorstep that it has traded for, and is promised that
 one from the next flood.
 
 Until a switch is turned on, the floods are just what they would be without any switches.
@@ -133,14 +133,14 @@ were.
 - **Every joint has support reaching the riverbed,** through a chain of limbs that each have enough
   poles for their length, and that ends on a doorstep.
 - **The water stays at least a meter below every joint.** In each step the river goes to the level
-  that it's sent to, or else stops exactly a meter below the top of a leg. That it's sent the way
-  that the seasons or the visitor asked is only tested.
+  that it's sent to, or else stops exactly a meter below the top of a leg.
 - **The keys and the slider pull the river their own way.** Up raises the level that it's heading
   for and down lowers it, until it's at 260 m or 0 m, however far the slider was lagging. A river
   that they take from the seasons counts as pulled that way. That the page passes on the right keys,
   and that the seasons then go on that way, are only tested.
 - **The river keeps to its speed.** It moves once in a step at most, by no more than 1.4 m up or
-  2.2 m down.
+  2.2 m down, and only toward the level that the seasons or the visitor have set at that moment.
+  That the seasons and a drag set the right level is only tested.
 - **Sharing waits for the timber to run out.** In each flood, the town doesn't decide to join any
   legs until the spare timber has been down to a tenth. It counts the timber as run out only while
   that little is spare, and only once in a flood. That no legs are joined without its deciding so,
@@ -153,8 +153,8 @@ were.
   those that sheltered together is only tested.
 - **A promised doorstep is never given away.** However much time passes, a house keeps the doorstep
   that it's been promised, so long as its switch stays on. It's only too late for a house that has
-  already traded its doorstep away, and never in a settled town. That the house then climbs down to
-  its doorstep is only tested.
+  already traded its doorstep away, and never in a settled town. Doorsteps are only traded just as
+  the water goes down. That the house then climbs down to its doorstep is only tested.
 - **Turning a switch** changes that switch and nothing else in the world, and no switch turns by
   itself. That the page turns the followed house's switch is only tested.
 - **A party is counted rightly.** When it's counted, its size is the number of houses whose limbs

@@ -24,14 +24,16 @@ const stretches = 8
 
 pub type Level = Int where 0 <= it <= highest_flood
 
-// `joints` has the position of each of the frame's joints. The town is packing up once the river is
-// down and every house is home. It's settled from when the last pole of a flood is back on a raft
-// until the river next rises.
+// `joints` has the position of each of the frame's joints, and `waterline` the river's level, as of
+// when the houses last moved. The town is packing up once the river is down and every house is
+// home. It's settled from when the last pole of a flood is back on a raft until the river next
+// rises.
 pub type Valley {
   pub readonly town: Town,
   pub readonly plan: Plan,
   pub readonly crew: Crew,
   pub readonly joints: List<Point> = [],
+  pub readonly waterline: Int = 0,
   pub readonly supply: Supply = :ample,
   thrift: F64 = 0.0,
   pub readonly is_packing_up: Bool = false,
@@ -81,9 +83,13 @@ pub fn Valley.run_tick(edit self, goal: Level) {
   claim Town.end_step.calls.size == (if old @tick == 11 { 1 } else { 0 })
   claim @tick == (old @tick + 1) % 12
 
-  // The river moves once in a step at most, and only within the limits that `flow` claims.
-  claim Valley.flow.calls.size <= (if old @tick == 9 { 1 } else { 0 })
+  // The river moves once in a step at most, as it only moves from the waterline, which is redrawn
+  // once. It keeps to its speed, and never goes against the way that it's sent.
+  claim Valley.flow.calls.size <= (if old @tick is 0 | 9 { 1 } else { 0 })
   claim never uses Town.flow_to except [Valley.flow]
+  claim @water() == old @water() or old @water() == old @waterline
+  claim old @tick == 9 or @waterline == old @waterline
+  claim min(goal, old @water()) <= @water() <= max(goal, old @water())
 
   // Nobody is keen to share until a tenth of the timber, or less, has been left spare.
   spec may_share = old @supply != :ample or old @spare_poles() * 10 <= old @town.timber
@@ -104,7 +110,7 @@ pub fn Valley.run_tick(edit self, goal: Level) {
 
   match @tick {
     0 => @decide(goal)
-    9 => if not @is_settled { @flow(goal) }
+    9 => if not @is_settled { @move(goal) }
     10 => @walk(goal)
 
     // The last tick's time is left for whoever draws the result.
@@ -126,7 +132,7 @@ pub fn Valley.step(edit self, goal: Level) {
   for _ in 0..ticks_per_step { @run_tick(goal) }
 }
 
-fn Valley.expected_level(self, goal: Level) -> Int { goal.clamp(@water(), @water() + forecast) }
+fn Valley.expected_level(self, goal: Level) -> Int { goal.clamp(@waterline, @waterline + forecast) }
 
 fn Valley.decide(edit self, goal: Level) {
   if @is_settled and goal == 0 {
@@ -138,7 +144,11 @@ fn Valley.decide(edit self, goal: Level) {
   is_short = replace(edit @is_short_of_timber, false)
   if @supply == :ample and is_short and @is_timber_low() { @supply = :run_out }
   if @supply != :ample { @thrift = sharing.next_thrift(@thrift, is_short) }
-  if goal < @water() {
+
+  // A falling river waits for nobody, so it goes first, and nobody trades unless it really has.
+  before = @water()
+  if goal < before { @flow(goal) }
+  if @water() < before {
     @plan.trade_doorsteps(@town.frame.doorsteps)
     @thrift = min(@thrift, 1.0)
   }
@@ -164,11 +174,18 @@ fn Valley.build(edit self, stretch: Int, goal: Level) {
   }
 }
 
+// It does nothing if the river has already moved in this step.
 fn Valley.flow(edit self, goal: Level) {
   claim old @town.frame.water - 220 <= @town.frame.water <= old @town.frame.water + 140
 
+  if @water() != @waterline { return }
   @town.flow_to(goal.clamp(@water() - fastest_fall, @water() + fastest_rise))
-  @joints = @town.frame.positions()
+}
+
+// A rising river goes last, as far as the legs now allow.
+fn Valley.move(edit self, goal: Level) {
+  if goal > @water() { @flow(goal) }
+  (@joints, @waterline) = (@town.frame.positions(), @water())
   @is_packing_up = @expected_level(goal) == 0 and @is_every_house_home()
   if @is_packing_up
       and @crew.errands.all(errand => errand.is_done())

@@ -34,7 +34,7 @@ pub fn People.update(edit self, valley: Valley) {
 }
 
 fn walkers_of(valley: Valley, edit last_seen: List<Vec2>) -> gpu.Buffer<Walker> {
-  water = F32(valley.water()) / meter
+  water = F32(valley.waterline) / meter
   now = valley.town.porters.map(porter => in_meters(porter.at))
   walkers = valley.crew.errands.map(errand => {
     (from, to) = (last_seen[errand.porter], now[errand.porter])

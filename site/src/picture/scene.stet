@@ -34,7 +34,7 @@ pub type Scene {
 }
 
 pub fn Scene.new(valley: Valley) -> Scene {
-  (water, parties) = (valley.water(), Parties(valley))
+  (water, parties) = (valley.waterline, Parties(valley))
   Scene {
     buildings: Buildings(valley),
     legs: legs_of(parties),
@@ -51,7 +51,7 @@ pub fn Scene.new(valley: Valley) -> Scene {
 pub fn Scene.catch_up(edit self, world: World) {
   valley = world.valley
   if replace(edit @steps, valley.town.steps) == valley.town.steps { return }
-  @water_before = replace(edit @water, valley.water())
+  @water_before = replace(edit @water, valley.waterline)
   @buildings.update(valley)
 
   // A long frame can end in the middle of a step, with limbs changed since the world counted.
