@@ -113,6 +113,11 @@ Once the town has settled, porters pass timber from raft to raft until each has 
 it began with. The dry season lasts 20 s, or until they've finished. A visitor can raise the river
 at any time, and the porters then leave off.
 
+The page says that the houses climb down only once the river has fallen, and only while it or some
+house has gone down in the last three seconds. A lowered river that's held still then gets the words
+for the standing town again, and still ebbs when it's handed back. Once the river is down and every
+house is home, the page says that the last poles go back to the rafts.
+
 In one step, the river rises at most 1.4 m and falls at most 2.2 m.
 
 Houses move only among those that they shared with, so a small flood may leave the colors as they
@@ -195,6 +200,8 @@ street, and that numbers and indexes are in range.
   house is drawn in the same place. That's tried for one 60 m flood at full size, and for villages
   at many frame rates. These tests run the shader's functions on the CPU, over the scene's real
   buffers, so they leave out the calls that hand those to the GPU.
+- The words about climbing down and the last poles agree with what the houses do, at each step of a
+  village's dragged floods. At full size, a lowered grove and the ends of small floods are tried.
 - No house goes more than 10 m in a step.
 - Porters don't fly. Each is in the river, or within a stride of the bank or some timber. One who
   loses their hold catches it again in the next step, or dives. Divers don't wait for a moving

@@ -150,17 +150,19 @@ test "↓ and ↑ a tenth of a second apart are only too late if the river reall
   for _ in 0..500 { held.advance(0.2) }
   for _ in 0..12 {
     held.advance(1.0 / 60.0)
-    var world = copy held, has_dipped = false
+    var world = copy held, has_dipped = false, is_said_to_fall = false
     world.grant(:nudge_river(-20))
     for frame in 0..36 {
       if frame == 6 { world.grant(:nudge_river(20)) }
       world.advance(1.0 / 60.0)
-      if Report.of(world).water != 100 { has_dipped = true }
+      now = Report.of(world)
+      if now.water != 100 { has_dipped = true }
+      if now.story().contains("climb down") { is_said_to_fall = true }
     }
 
     world.grant(:keep_doorstep(0, true))
     if has_dipped { continue }
-    expect keeping_of(world, 0) == :promised
+    expect keeping_of(world, 0) == :promised and not is_said_to_fall
     still_tries += 1
   }
 

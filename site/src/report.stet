@@ -23,7 +23,8 @@ pub data Report {
   standing: Int,
   carried: Int,
   spare: Int,
-  is_falling: Bool,
+  is_climbing_down: Bool,
+  is_packing_up: Bool,
   is_settled: Bool,
   supply: Supply,
   household: Text?,
@@ -52,7 +53,8 @@ pub fn Report.of(world: World) -> Report {
     standing,
     carried: town.porters.sum(porter => Int(porter.load)),
     spare: valley.spare_poles(),
-    is_falling: world.seasons.is_falling,
+    is_climbing_down: valley.is_climbing_down(),
+    is_packing_up: valley.is_packing_up,
     is_settled: valley.is_settled,
     supply: valley.supply,
     household: world.followed.map(followed => describe(followed.house, valley, world.parties)),
@@ -88,7 +90,11 @@ pub table season_name(season: Season) -> Str {
 
 pub fn Report.story(self) -> Str {
   if @is_settled { return "Ten thousand houses, each on its doorstep." }
-  if @is_falling {
+  if @is_packing_up {
+    return "Every house is home, and the last poles go back to the rafts."
+  }
+
+  if @is_climbing_down {
     return "The houses climb down, to settle beside those they sheltered with."
   }
 

@@ -24,6 +24,7 @@ test "the report follows a village from its doorsteps into one tree" {
   expect (Report.of(world).caption() else "").starts_with("The river is rising to 140 m")
 
   world.grant(:hold_river(0))
+  while world.valley.water() == 120 * meter { world.advance(one_tick) }
   expect Report.of(world).story().starts_with("The houses climb down")
 }
 
@@ -35,6 +36,30 @@ test "houses that are left high above a lowered river are still said to be climb
   }
 
   expect Report.of(world).story().starts_with("The houses climb down")
+}
+
+test "a lowered river that's held still has a grove again, and still ebbs when it's handed back" {
+  set_time_limit(5m)
+  var world = World(Valley(1))
+  world.grant(:hold_river(260))
+  for _ in 0..200 * 5 { world.advance(0.2) }
+  world.grant(:nudge_river(-20))
+  world.advance(0.2)
+  expect Report.of(world).story().starts_with("The houses climb down")
+
+  // The words change once, and don't flicker.
+  var stories = List<Text>()
+  for _ in 0..60 * 5 {
+    world.advance(0.2)
+    story = Report.of(world).story()
+    if stories.last() != story { stories.push(story) }
+  }
+
+  expect Report.of(world).water == 240 and stories[1..] == ["The town stands as a grove."]
+  world.grant(:toggle_seasons)
+  for _ in 0..5 { world.advance(0.2) }
+  now = Report.of(world)
+  expect now.season == :ebb and now.water < 240 and now.story().starts_with("The houses climb down")
 }
 
 const one_tick = 1.0 / 60.0
@@ -101,6 +126,42 @@ test "on every tick of any flood, a village's sharing and its story agree with t
     for _ in 0..Int(steps) * valley.ticks_per_step {
       world.advance(one_tick)
       witness.look_at(world)
+    }
+  }
+}
+
+test "the houses are said to climb down, or the last poles to go home, only while they do" (
+  seed: u8,
+  drags: [(Meters?, u8); 5],
+) {
+  set_time_limit(5m)
+  var world = World(Valley(seed, houses: 60)), went_down_at = -10.0
+  var census = Census(world.valley)
+  for (meters, steps) in drags {
+    world.grant(:hold_river(meters else 0))
+    for _ in 0..Int(steps) * 2 {
+      water = world.valley.water()
+      world.advance(0.2)
+      before = replace(edit census, Census(world.valley))
+      has_fallen = world.valley.water() < water
+      houses = List.filled_by(60, house => Int(house))
+      if has_fallen or houses.any(k => census.households[k].at.y < before.households[k].at.y) {
+        went_down_at = world.time
+      }
+
+      story = Report.of(world).story()
+      is_over = world.valley.water() == 0
+        and world.seasons.goal == 0
+        and houses.all(house => census.is_at_rest(house))
+      if is_over {
+        expect story.contains(
+          if world.valley.is_settled { "each on its doorstep" } else { "last poles" }
+        )
+      } else if story.contains("climb down") {
+        expect world.time - went_down_at <= 5.0
+      } else {
+        expect not has_fallen and not story.contains("last poles")
+      }
     }
   }
 }

@@ -30,6 +30,10 @@ fn seconds_to_settle(edit world: World) -> F64 {
     was_out = is_any_house_out(world)
     world.advance(0.2)
     if was_out { home_at = world.time }
+    if world.time > home_at and not world.valley.is_settled and world.valley.water() == 0 {
+      expect Report.of(world).story()
+        == "Every house is home, and the last poles go back to the rafts."
+    }
   }
 
   world.time - home_at

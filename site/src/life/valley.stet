@@ -22,12 +22,16 @@ const forecast = 20 * meter
 pub const ticks_per_step = 12
 const stretches = 8
 
+// Houses often wait a moment on the way down, and haven't stopped until they've waited this long.
+const longest_wait = 3 * steps_per_second
+
 pub type Level = Int where 0 <= it <= highest_flood
 
 // `joints` has the position of each of the frame's joints, and `waterline` the river's level, as of
 // when the houses last moved. The town is packing up once the river is down and every house is
 // home. It's settled from when the last pole of a flood is back on a raft until the river next
-// rises.
+// rises. `since_descent` counts the steps since the river or a house went down, from when the river
+// falls until it's sent up again.
 pub type Valley {
   pub readonly town: Town,
   pub readonly plan: Plan,
@@ -39,6 +43,7 @@ pub type Valley {
   pub readonly is_packing_up: Bool = false,
   pub readonly is_settled: Bool = true,
   is_short_of_timber: Bool = false,
+  since_descent: Int? = none,
   pub readonly tick: Int = 0,
   builders: Builders,
   rng: Rng,
@@ -150,7 +155,7 @@ fn Valley.decide(edit self, goal: Level) {
   if goal < before { @flow(goal) }
   if @water() < before {
     @plan.trade_doorsteps(@town.frame.doorsteps)
-    @thrift = min(@thrift, 1.0)
+    (@thrift, @since_descent) = (min(@thrift, 1.0), 0)
   }
 
   sharing.decide(edit @plan, @town.frame, @expected_level(goal), @thrift)
@@ -184,8 +189,17 @@ fn Valley.flow(edit self, goal: Level) {
 
 // A rising river goes last, as far as the legs now allow.
 fn Valley.move(edit self, goal: Level) {
-  if goal > @water() { @flow(goal) }
-  (@joints, @waterline) = (@town.frame.positions(), @water())
+  if goal > @water() {
+    @flow(goal)
+    @since_descent = none
+  }
+
+  joints = @town.frame.positions()
+  if @since_descent is some(steps) {
+    @since_descent = if @is_any_house_above(joints) { 0 } else { steps + 1 }
+  }
+
+  (@joints, @waterline) = (joints, @water())
   @is_packing_up = @expected_level(goal) == 0 and @is_every_house_home()
   if @is_packing_up
       and @crew.errands.all(errand => errand.is_done())
@@ -193,6 +207,14 @@ fn Valley.move(edit self, goal: Level) {
     @plan.draw_up(@town.frame.doorsteps)
     @settle()
   }
+}
+
+fn Valley.is_any_house_above(self, joints: [Point]) -> Bool {
+  for id, group in @plan.groups {
+    if group.halves is none and @joints[id].y > joints[id].y { return true }
+  }
+
+  false
 }
 
 fn Valley.is_every_house_home(self) -> Bool {
@@ -219,8 +241,12 @@ fn Valley.settle(edit self) {
 
   if not @town.lay_out(@plan.resting_anchors()) { panic("the town settled with poles standing") }
   @joints = @town.frame.positions()
-  (@supply, @thrift, @is_packing_up, @is_settled) = (:ample, 0.0, false, true)
+  (@supply, @thrift, @since_descent) = (:ample, 0.0, none)
+  (@is_packing_up, @is_settled) = (false, true)
 }
+
+// Whether the river has fallen, and it or some house is still on the way down.
+pub fn Valley.is_climbing_down(self) -> Bool { @since_descent is some(steps) and steps < longest_wait }
 
 pub fn Valley.spare_poles(self) -> Int { @town.rafts.sum(raft => raft.poles) }
 
