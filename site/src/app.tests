@@ -1,7 +1,12 @@
 import random
+import shading { vec2 }
 import test_tabs {
   BoundingBox, BrowserTab, TestColor, becomes_true, css, open_blank_tab, open_tab, wait,
 }
+import ./area { Area }
+import ./life/valley { Valley }
+import ./picture/paint { in_meters }
+import ./world { World }
 
 with test_tabs
 
@@ -782,4 +787,100 @@ test "one finger sets the slider with a tap, or as it slides" {
   tab.finger_down("River", 20.0, 8.0)
   tab.finger_move("River", 200.0, 8.0)
   expect not are_seasons_running(tab) and tab.value("River") == "260"
+}
+
+const too_late = "Too late for this flood. The wish holds from the next."
+
+// Pauses three seconds into the fall of a 100 m flood, and wishes for Loach House's doorstep.
+fn wish_too_late(tab: BrowserTab) {
+  tab.type("River", "100")
+  wait(100s)
+  tab.type("River", "0")
+  wait(3s)
+  tab.click("Pause")
+  find(tab, "5256")
+  tab.click(keep)
+  expect keeping(tab) == (true, too_late)
+}
+
+// The same moment without the page, to tell where the camera will put the house.
+fn world_too_late() -> World {
+  var world = World(Valley(1))
+  for (meters, seconds) in [(100, 100), (0, 3)] {
+    world.grant(:hold_river(meters))
+    for _ in 0..seconds * 5 { world.advance(0.2) }
+  }
+
+  world.grant(:follow(5255))
+  world
+}
+
+// The ring around Loach House, once the view has glided clear of the panels.
+fn ring_among(panels: [BoundingBox], window: BoundingBox, edit world: World) -> BoundingBox {
+  size = vec2(F32(window.width), F32(window.height))
+  world.camera.aspect = size.x / size.y
+  world.camera.keep_clear_of(panels.map(box => Area {
+    low: vec2(F32(box.x), F32(box.y)) / size,
+    high: vec2(F32(box.x + box.width), F32(box.y + box.height)) / size,
+  }))
+
+  for _ in 0..40 { world.advance(0.1, speed: 0.0) }
+  floor = in_meters(world.valley.joints[world.valley.plan.joint_of(5255)])
+  at = world.camera.place_of(floor + vec2(0, 2.5)) * size
+  radius = max(F64(5.5 * size.y / world.camera.height), 12.0)
+  BoundingBox {
+    x: F64(at.x) - radius,
+    y: F64(at.y) - radius,
+    width: 2.0 * radius,
+    height: 2.0 * radius,
+  }
+}
+
+// Checks a window of this size, and returns where the ring is in it.
+fn check_layout(tab: BrowserTab, width: Int, height: Int, edit world: World) -> BoundingBox {
+  tab.resize(width, height)
+  wait(250ms)
+  window = BoundingBox { x: 0.0, y: 0.0, width: F64(width), height: F64(height) }
+  panels = tab.bounding_boxes(css(".panel"))
+  ring = ring_among(panels, window, edit world)
+  expect is_inside(ring, window)
+  for k, panel in panels {
+    expect is_inside(panel, window) and not panel.overlaps(ring)
+    expect panels[..k].all(other => not other.overlaps(panel))
+  }
+
+  for name in ["figures", "finder", "diary", "toolbar"] {
+    panel = tab.bounding_box(css(".{name}"))
+    for part in tab.bounding_boxes(
+      css(".{name} :is(span, input, button.icon, label, summary, ol, p)")
+    ) {
+      expect is_inside(part, panel)
+    }
+  }
+
+  // At least two lines of the entry show at a time, and it scrolls from its top to its end.
+  list = tab.bounding_box(css(".diary ol"))
+  expect list.height >= 38.0 and tab.is_visible(too_late)
+  expect tab.bounding_boxes(css(".keeping label, #promise")).all(part => not part.overlaps(list))
+  tab.press_in(css(".diary ol"), "home")
+  expect becomes_true(2s, () => tab.bounding_box(css(".diary li")).y > list.y - 1.0)
+  tab.press("end")
+  expect becomes_true(2s, () => {
+    entry = tab.bounding_box(css(".diary li"))
+    entry.y + entry.height < list.y + list.height + 1.0
+  })
+
+  ring
+}
+
+test "on a phone held either way, the panels keep off each other and the house, and can be read" {
+  set_time_limit(30m)
+  tab = open_phone(844, 390)
+  wish_too_late(tab)
+  var world = world_too_late()
+  for (width, height) in [
+    (844, 390), (667, 375), (640, 360), (667, 331), (568, 320), (375, 553), (390, 844),
+  ] {
+    _ = check_layout(tab, width, height, edit world)
+  }
 }
