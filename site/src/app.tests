@@ -884,3 +884,22 @@ test "on a phone held either way, the panels keep off each other and the house, 
     _ = check_layout(tab, width, height, edit world)
   }
 }
+
+test "so they do in any window of at least 568 by 320 or 320 by 548, with a finger or a mouse" {
+  set_time_limit(30m)
+  tab = if each(true, false) { open_phone(844, 390) } else { open_town() }
+  wish_too_late(tab)
+
+  // The finder is at its largest with its message showing.
+  find(tab, "0")
+  var world = world_too_late(), rng = random.new(1)
+  var sizes: List<(Int, Int)> = [
+    (568, 320), (320, 548), (568, 548), (641, 548), (800, 400), (1280, 320),
+  ]
+  for _ in 0..20 {
+    sizes.push((rng.between(568, 1000), rng.between(320, 600)))
+    sizes.push((rng.between(320, 700), rng.between(548, 900)))
+  }
+
+  for (width, height) in sizes { _ = check_layout(tab, width, height, edit world) }
+}
