@@ -35,6 +35,11 @@ A pinch never moves the river. One with a finger on the diary, the finder or the
 nothing, except that a pinch wholly on the diary may magnify the page. So a finger on the slider
 only sets the river once it has slid a few pixels, or been lifted.
 
+**The smallest windows that work are 568 × 320 held sideways and 320 × 548 upright,** with a finger
+or a mouse. In those and any larger, the panels keep off each other and the followed house, and stay
+in the window. The switch and its sentence are whole, and the entries scroll. Where room is short
+the title goes, and in the shortest windows so does the sentence under it while a house is followed.
+
 ## Following a house
 
 A house's **party** is every house whose weight now comes down the same leg, itself included. A
@@ -224,6 +229,9 @@ street, and that numbers and indexes are in range.
   switches.
 - The switch can be clicked, tapped or turned by Space, and is seen whole above five entries, at
   1280 × 720 and at 390 × 844.
+- The panels keep off each other and stay in the window, and the diary can be read, at one moment of
+  a flood in some fifty sizes of window. That they keep off the house is worked out there from their
+  real places and the camera's code, and not read from the picture.
 - Every house is found by its number, and typing there sets off no shortcuts.
 - "See the town" glides back to the middle, until the view is moved sideways.
 - The doorsteps are on the bank, each near the next, and porters fill their orders.

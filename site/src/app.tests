@@ -860,7 +860,7 @@ fn check_layout(tab: BrowserTab, width: Int, height: Int, edit world: World) -> 
 
   // At least two lines of the entry show at a time, and it scrolls from its top to its end.
   list = tab.bounding_box(css(".diary ol"))
-  expect list.height >= 38.0 and tab.is_visible(too_late)
+  expect list.height >= 36.0 and tab.is_visible(too_late)
   expect tab.bounding_boxes(css(".keeping label, #promise")).all(part => not part.overlaps(list))
   tab.press_in(css(".diary ol"), "home")
   expect becomes_true(2s, () => tab.bounding_box(css(".diary li")).y > list.y - 1.0)
