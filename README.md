@@ -16,6 +16,7 @@ It's written in Stet, and needs a browser that has WebGPU.
 Left alone, a year takes about four to six minutes. A river that's handed back to the seasons goes
 on the way it was pulled, or else the way it was going. The keys and the slider move the level that
 the river is heading for, from the water's own if the seasons had it, and always their own way.
+A flood that's ended by hand doesn't end the year, so the seasons then play that year again.
 
 | To | Use | Keys |
 |-|-|-|
@@ -91,6 +92,7 @@ climbs and shares its legs like any other house. Once the switch is off, it may 
 Houses move because two parties that sheltered together trade doorsteps, as the river starts to
 fall. A trade that would move a kept house is called off, and all the others go ahead. So a kept
 house's closest companions often come home with it, and a great flood still reshuffles the rest.
+But ten kept houses that are scattered through the town can stop most of the reshuffling.
 
 **It's too late for this flood** if the house has already traded its doorstep away when the switch
 is turned on. That can only be once the river has really gone down, but any dip, however small, can
@@ -260,6 +262,7 @@ It's all in site/src.
 - **picture/** draws it, starting at scene.stet. There are no images, as shaders cut out each shape.
   layer.stet picks out a party and fades the rest.
 - world.stet joins the valley to the camera and the visitor's wishes, and app.stet is the page.
+  controls.stet makes the wishes, and fingers.stet tells it of a pinch that has strayed onto a panel.
 
 Most claims are in rules/, whose types other code can only change through their methods. The rest
 are in life/valley.stet, life/sharing.stet, life/parties.stet, world.stet and app.stet.

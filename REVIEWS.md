@@ -1,5 +1,7 @@
 # Reviews
 
+Bugs 1 to 6 below have since been fixed, and README.md has the owner's answers to the questions.
+
 ## 2027-01-08, of commit 3922e5d
 
 I found three bugs. No promise of a doorstep was ever broken.
