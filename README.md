@@ -96,8 +96,8 @@ But ten kept houses that are scattered through the town can stop most of the res
 
 **It's too late for this flood** if the house has already traded its doorstep away when the switch
 is turned on. That can only be once the river has really gone down, but any dip, however small, can
-do it. The sentence then says so at once. The house settles on the doorstep that it has traded for, and is promised that
-one from the next flood.
+do it. The sentence then says so at once. The house settles on the doorstep that it has traded for,
+and is promised that one from the next flood.
 
 Until a switch is turned on, the floods are just what they would be without any switches.
 
@@ -144,12 +144,13 @@ were.
   a second is only tested.
 - **Every joint has support reaching the riverbed,** through a chain of limbs that each have enough
   poles for their length, and that ends on a doorstep.
-- **The water stays at least a meter below every joint.** In each step the river goes to the level
+- **The water stays at least a meter below every joint.** When it moves, it goes to the level
   that it's sent to, or else stops exactly a meter below the top of a leg.
-- **The keys and the slider pull the river their own way.** Up raises the level that it's heading
-  for and down lowers it, until it's at 260 m or 0 m, however far the slider was lagging. A river
-  that they take from the seasons counts as pulled that way. That the page passes on the right keys,
-  and that the seasons then go on that way, are only tested.
+- **The keys and the slider pull the river their own way.** Up sets it higher than it was set, or
+  than the water if the seasons had it, and down sets it lower, as far as 260 m and 0 m. That holds
+  however far the slider was lagging. A river that they take from the seasons counts as pulled that
+  way. That the page passes on the right keys, and that the seasons then go on that way, are only
+  tested.
 - **The river keeps to its speed.** It moves once in a step at most, by no more than 1.4 m up or
   2.2 m down, and only toward the level that the seasons or the visitor have set at that moment.
   That the seasons and a drag set the right level is only tested.
@@ -262,7 +263,7 @@ It's all in site/src.
 - **picture/** draws it, starting at scene.stet. There are no images, as shaders cut out each shape.
   layer.stet picks out a party and fades the rest.
 - world.stet joins the valley to the camera and the visitor's wishes, and app.stet is the page.
-  controls.stet makes the wishes, and fingers.stet tells it of a pinch that has strayed onto a panel.
+  controls.stet makes the wishes, and fingers.stet tells it of a pinch with a finger on a panel.
 
 Most claims are in rules/, whose types other code can only change through their methods. The rest
 are in life/valley.stet, life/sharing.stet, life/parties.stet, world.stet and app.stet.

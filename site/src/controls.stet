@@ -120,8 +120,10 @@ fn press(event: PointerEvent) {
   @pinch = if @pointers.count() > 1 { Pinch {} } else { none }
 }
 
+fn is_astray(event: PointerEvent) -> Bool { event.touch and fingers.are_astray }
+
 fn pass_on(motion: Motion, event: PointerEvent) {
-  if event.touch and fingers.are_astray { return }
+  if is_astray(event) { return }
   (place, by) = (fraction(motion.x, motion.y, event), fraction(motion.dx, motion.dy, event))
   if motion.pointer_count > 0 and @pinch is some(was) {
     now = Pinch { dx: was.dx + motion.dx, dy: was.dy + motion.dy, scale: was.scale * motion.scale }
@@ -135,7 +137,7 @@ fn pass_on(motion: Motion, event: PointerEvent) {
 }
 
 fn lift(event: PointerEvent) {
-  if @pointers.lift(event) and not (event.touch and fingers.are_astray) { @tapped = fraction(event.x, event.y, event) }
+  if @pointers.lift(event) and not is_astray(event) { @tapped = fraction(event.x, event.y, event) }
   @wishes.push(:let_go)
 }
 

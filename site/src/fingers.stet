@@ -1,5 +1,5 @@
-// The fingers on the screen, wherever they've landed. The picture only hears of its own, so it would
-// take half of a pinch for a drag, and so would the slider.
+// The fingers on the screen, wherever they've landed. The picture only hears of its own, so it
+// would take half of a pinch for a drag, and so would the slider.
 import browser
 
 pub var count = 0

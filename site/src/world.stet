@@ -12,7 +12,8 @@ import ./rules/street
 import ./rules/town { Town }
 
 // What a visitor can ask for. Places are in the window, and river levels are in meters. A
-// pinch may `stray` as it zooms, which moves the view unless a house is followed.
+// pinch may `stray` as it zooms, which moves the view unless a house is followed. The slider is
+// moved `from` the level that it was showing.
 pub type Wish =
   | hold_river(Int)
   | nudge_river(Int)

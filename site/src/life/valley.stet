@@ -246,7 +246,9 @@ fn Valley.settle(edit self) {
 }
 
 // Whether the river has fallen, and it or some house is still on the way down.
-pub fn Valley.is_climbing_down(self) -> Bool { @since_descent is some(steps) and steps < longest_wait }
+pub fn Valley.is_climbing_down(self) -> Bool {
+  @since_descent is some(steps) and steps < longest_wait
+}
 
 pub fn Valley.spare_poles(self) -> Int { @town.rafts.sum(raft => raft.poles) }
 
