@@ -1,7 +1,8 @@
+import ./life/valley { Valley }
 import ./rules/diary { Flood }
 import ./rules/point { Point }
+import ./running { finish_year }
 import ./world { World }
-import ./life/valley { Valley }
 
 const under_way = Entry {
   flood: Flood { year: 3, crest: 5999 },
@@ -28,7 +29,7 @@ test "a flood that's going on is told as unfinished, with no move, and no higher
 test "houses that nobody followed through the first year can tell of it" {
   set_time_limit(5m)
   var world = World(Valley(1))
-  while world.seasons.year == 1 and world.time < 600.0 { world.advance(0.2) }
+  finish_year(edit world)
   for (number, partner, party, move) in [
     (5256, "Egret House, no. 5,255", "2,324", "7 m upstream and 93 m downhill"),
     (1, "Reed House, no. 2", "2,525", "167 m downstream and 24 m uphill"),

@@ -2,12 +2,12 @@
 import shading { Vec2, vec2 }
 import ./area { Area }
 import ./life/census { Census }
-import ./life/seasons { Season }
 import ./life/valley { Valley }
 import ./picture/paint { in_meters }
+import ./running {
+  hold_at, hold_for, loach, one_step, pause_for, run_to_season, run_until, steps_taken,
+}
 import ./world { World }
-
-const loach = 5255
 
 // Each panel is its left, top, right and bottom in pixels, as on the page with one entry showing.
 data Screen { size: Vec2, panels: List<(F32, F32, F32, F32)> }
@@ -72,22 +72,6 @@ fn Screen.shows_tree(self, house: Int, world: World) -> Bool {
   @shows_party(house, world) or (self == phone and world.camera.height > 1090)
 }
 
-fn pause(edit world: World) {
-  for _ in 0..40 { world.advance(0.1, speed: 0.0) }
-}
-
-// Returns how many of the visitor's seconds it took.
-fn run_until(edit world: World, condition: fn(World) -> Bool) -> F64 {
-  var seconds = 0.0
-  while not condition(world) {
-    world.advance(0.1)
-    seconds += 0.1
-    if seconds > 900.0 { panic("it never happened") }
-  }
-
-  seconds
-}
-
 fn largest_party(world: World) -> Int {
   world.diaries.entries_of(loach).first()?.largest_party else 0
 }
@@ -97,26 +81,26 @@ test "Loach House stirs within 45 s, its party is kept in view, and its year is 
   screen = each(desktop, phone)
   var world = screen.open()
   world.grant(:follow(loach))
-  var seconds = run_until(edit world, now => largest_party(now) == 1)
-  expect seconds < 45.0
+  var time = run_until(edit world, now => largest_party(now) == 1, frames_a_second: 10)
+  expect time < 45s
 
-  seconds += run_until(edit world, now => largest_party(now) == 2)
+  time += run_until(edit world, now => largest_party(now) == 2, frames_a_second: 10)
   expect 55 <= world.valley.water() / 100 <= 65 and screen.shows_party(loach, world)
 
-  seconds += run_until(edit world, now => {
+  time += run_until(edit world, now => {
     expect screen.shows_house(loach, now)
     now.seasons.season == :ebb
-  })
+  }, frames_a_second: 10)
 
   expect Census(world.valley).party_of(loach).size == 2324
   expect screen.shows_tree(loach, world)
 
-  seconds += run_until(edit world, now => {
+  time += run_until(edit world, now => {
     expect screen.shows_house(loach, now)
     now.seasons.year == 2
-  })
+  }, frames_a_second: 10)
 
-  expect seconds < 600.0
+  expect time < 10m
   old_doorstep = in_meters(world.valley.town.frame.doorsteps[loach])
   expect world.old_doorstep(loach) == old_doorstep and screen.shows(old_doorstep, world)
 }
@@ -125,18 +109,18 @@ test "a zoom is kept through the ebb, on the house, until another is chosen" {
   set_time_limit(10m)
   var world = desktop.open()
   world.grant(:follow(loach))
-  _ = run_until(edit world, now => now.seasons.season == :ebb)
+  run_to_season(edit world, :ebb)
   for _ in 0..2 { world.grant(:zoom(vec2(0.5, 0.5), 1.5)) }
   height = world.camera.height
   world.grant(:follow(loach))
-  pause(edit world)
-  _ = run_until(edit world, now => {
+  pause_for(edit world, 4s)
+  run_until(edit world, now => {
     expect (now.camera.height - height).abs() < 0.01 and desktop.shows_house(loach, now)
     now.seasons.year == 2
-  })
+  }, frames_a_second: 10)
 
   world.grant(:follow(loach - 1))
-  pause(edit world)
+  pause_for(edit world, 4s)
   expect world.camera.height < height - 50
 }
 
@@ -144,17 +128,17 @@ test "the trees at the town's ends are held clear of the panels, and the view ne
   set_time_limit(10m)
   screen = each(desktop, phone)
   var world = screen.open()
-  _ = run_until(edit world, now => now.seasons.season == :ebb)
+  run_to_season(edit world, :ebb)
   for house in [0, 9999] {
     world.grant(:follow(house))
-    pause(edit world)
+    pause_for(edit world, 4s)
     expect screen.shows_house(house, world)
     expect screen.shows_tree(house, world)
 
     center = world.camera.center
     world.grant(:pan(vec2(0, 0)))
     expect world.followed is none and (world.camera.center - center).length() < 0.01
-    pause(edit world)
+    pause_for(edit world, 4s)
     view = world.camera.view()
     expect view.top_left.y + view.size.y > -95.1
     expect world.camera.center.x.abs() < max(900 - view.size.x / 2, 0) + 0.1
@@ -170,41 +154,29 @@ test "any house's party is brought into view, at any moment of a flood and after
 ) {
   screen = if is_phone { phone } else { desktop }
   var world = screen.open(houses: 256)
-  for k, level in [Int(meters), 0] {
-    world.grant(:hold_river(level))
-    for _ in 0..steps[k] { world.advance(0.2) }
-  }
-
+  for k, level in [Int(meters), 0] { hold_for(edit world, level, one_step * steps[k]) }
   world.grant(:zoom(vec2(0.2, 0.7), (F32(scale) + 1) / 32))
   world.grant(:follow(house))
-  pause(edit world)
+  pause_for(edit world, 4s)
   expect screen.shows_party(house, world)
 }
 
 test "a zoom in any corner stays on the followed house" {
   var world = desktop.open(houses: 256)
   world.grant(:follow(200))
-  pause(edit world)
+  pause_for(edit world, 4s)
   world.grant(:zoom(vec2(F32(each(0, 1)), F32(each(0, 1))), 2))
   expect desktop.shows_house(200, world) and world.camera.height < 46
 }
 
-// How many steps the town takes in ten of the visitor's seconds.
-fn steps_taken(take start: World, speed: F64) -> Int {
-  var world = start
-  before = world.valley.town.steps
-  for _ in 0..600 { world.advance(1.0 / 60.0, speed: speed) }
-  world.valley.town.steps - before
-}
-
 test "close up, time slows unless the followed house is at rest, and can be paused or hurried" {
   var world = desktop.open(houses: 100)
-  world.grant(:hold_river(0))
+  hold_at(edit world, 0)
   world.grant(:follow(0))
   world.grant(:zoom(vec2(0.5, 0.5), 100))
-  expect [0.0, 1.0, 3.0].map(speed => steps_taken(world, speed)) == [0, 50, 150]
+  expect [0.0, 1.0, 3.0].map(speed => steps_taken(world, 60, speed)) == [0, 50, 150]
 
-  world.grant(:hold_river(20))
-  _ = run_until(edit world, now => not now.diaries.entries_of(0).is_empty())
-  expect [0.0, 1.0, 3.0].map(speed => steps_taken(world, speed)) == [0, 10, 30]
+  hold_at(edit world, 20)
+  run_until(edit world, now => not now.diaries.entries_of(0).is_empty())
+  expect [0.0, 1.0, 3.0].map(speed => steps_taken(world, 60, speed)) == [0, 10, 30]
 }

@@ -5,9 +5,11 @@ import ./picture/paint { in_meters }
 import ./report { Report }
 import ./rules/point { Point, meter }
 import ./rules/street { Keeping }
+import ./running {
+  bring_to, finish_year, hold_at, hold_for, let_down, loach, run_for, run_to_season, run_until,
+  tick_by_tick,
+}
 import ./world { World }
-
-const loach = 5255
 
 // What the page would show for a house, if it were followed now.
 fn keeping_of(world: World, house: Int) -> Keeping? {
@@ -16,30 +18,18 @@ fn keeping_of(world: World, house: Int) -> Keeping? {
   Report.of(onlooker).diary?.keeping
 }
 
-fn run_until(edit world: World, condition: fn(World) -> Bool) {
-  deadline = world.time + 600.0
-  while not condition(world) {
-    world.advance(0.2)
-    if world.time > deadline { panic("it never happened") }
-  }
-}
-
 fn places_of(world: World) -> List<Point> { Census(world.valley).households.map(one => one.at) }
 
-// Runs to the end of the year, and returns how many doorsteps then have another house, and how
-// many of those have one from a quarter of another color.
-fn finish_year(edit world: World, began_with: [Int]) -> (Int, Int) {
-  year = world.seasons.year
-  run_until(edit world, now => now.seasons.year > year)
+// Runs to the end of the year, and returns how many doorsteps then have another house than before
+// its flood, and how many of those have one from a quarter of another color.
+fn reshuffle_of_a_year(edit world: World) -> (Int, Int) {
+  began_with = copy world.valley.plan.street.settled
+  finish_year(edit world)
   pairs = List.filled_by(10_000, k => (began_with[k], world.valley.plan.street.houses[k]))
   (
     pairs.count(((was, now)) => was != now),
     pairs.count(((was, now)) => was / 667 % 7 != now / 667 % 7),
   )
-}
-
-fn run_year(edit world: World) -> (Int, Int) {
-  finish_year(edit world, copy world.valley.plan.street.houses)
 }
 
 // How far a house moved in each flood, newest first, and none for one that's going on.
@@ -59,16 +49,15 @@ fn is_first_move(move: Point?) -> Bool {
 test "kept from before the rains or from high water, Loach House shares a tree and comes back" {
   set_time_limit(10m)
   var world = World(Valley(1))
-  street = copy world.valley.plan.street.houses
   if each(false, true) {
-    run_until(edit world, now => now.seasons.season == :high_water)
-    for _ in 0..50 { world.advance(0.2) }
+    run_to_season(edit world, :high_water)
+    run_for(edit world, 10s)
   }
 
   expect keeping_of(world, loach) == :off
   world.grant(:keep_doorstep(loach, true))
   expect keeping_of(world, loach) == :promised
-  expect finish_year(edit world, street).0 > 5000
+  expect reshuffle_of_a_year(edit world).0 > 5000
 
   [entry] = world.diaries.entries_of(loach) else panic("it hasn't just one entry")
   expect entry.flood.crest == 260 * meter and entry.first_partner is not none
@@ -86,7 +75,7 @@ test "three kept houses come back three years running, while the town's colors a
 
   world.grant(:pull_back)
   for _ in 0..3 {
-    (moved, recolored) = run_year(edit world)
+    (moved, recolored) = reshuffle_of_a_year(edit world)
     expect moved > 5000 and recolored > 4000
   }
 
@@ -101,15 +90,15 @@ test "three kept houses come back three years running, while the town's colors a
 test "a house that's kept after a flood stays put, and comes back to its new doorstep" {
   set_time_limit(10m)
   var world = World(Valley(1))
-  _ = run_year(edit world)
+  finish_year(edit world)
   (places, first) = (places_of(world), world.diaries.entries_of(loach)[0])
   world.grant(:keep_doorstep(loach, true))
   expect keeping_of(world, loach) == :promised
-  run_until(edit world, now => now.seasons.season == :rains)
+  run_to_season(edit world, :rains)
   expect places_of(world)[loach] == places[loach] and world.diaries.entries_of(loach) == [first]
   expect is_first_move(moves_of(world, loach)[0])
 
-  _ = run_year(edit world)
+  finish_year(edit world)
   [second, oldest] = world.diaries.entries_of(loach) else panic("it hasn't two entries")
   expect oldest == first and second.flood.crest == 180 * meter
   expect second.doorstep == places[loach] and second.settled_at == places[loach]
@@ -123,9 +112,9 @@ test "in the ebb it's too late for Loach House, which is then promised its new d
   world.grant(:keep_doorstep(loach, true))
   expect keeping_of(world, loach) == :too_late
 
-  _ = run_year(edit world)
+  finish_year(edit world)
   expect keeping_of(world, loach) == :promised
-  _ = run_year(edit world)
+  finish_year(edit world)
   [second, first] = moves_of(world, loach) else panic("it hasn't two entries")
   expect second == came_back and is_first_move(first)
 }
@@ -134,10 +123,8 @@ test "a low flood brings one kept house back on its own legs, and doesn't stir a
   set_time_limit(5m)
   var world = World(Valley(1))
   for house in [0, loach] { world.grant(:keep_doorstep(house, true)) }
-  world.grant(:hold_river(20))
-  for _ in 0..300 { world.advance(0.2) }
-  world.grant(:hold_river(0))
-  run_until(edit world, now => now.valley.is_settled)
+  hold_for(edit world, 20, 1m)
+  let_down(edit world)
 
   expect moves_of(world, 0) == [came_back] and world.diaries.entries_of(0)[0].first_partner is none
   expect moves_of(world, loach) == [] and keeping_of(world, loach) == :promised
@@ -146,18 +133,17 @@ test "a low flood brings one kept house back on its own legs, and doesn't stir a
 test "↓ and ↑ a tenth of a second apart are only too late if the river really dipped" {
   set_time_limit(5m)
   var held = World(Valley(1)), still_tries = 0
-  held.grant(:hold_river(100))
-  for _ in 0..500 { held.advance(0.2) }
+  hold_for(edit held, 100, 100s)
   for _ in 0..12 {
-    held.advance(1.0 / 60.0)
+    run_for(edit held, 1s / tick_by_tick, frames_a_second: tick_by_tick)
     var world = copy held, has_dipped = false, is_said_to_fall = false
-    world.grant(:nudge_river(-20))
-    for frame in 0..36 {
-      if frame == 6 { world.grant(:nudge_river(20)) }
-      world.advance(1.0 / 60.0)
-      now = Report.of(world)
-      if now.water != 100 { has_dipped = true }
-      if now.story().contains("climb down") { is_said_to_fall = true }
+    for (meters, time) in [(-20, 100ms), (20, 500ms)] {
+      world.grant(:nudge_river(meters))
+      run_for(edit world, time, frames_a_second: tick_by_tick, watch: now => {
+        report = Report.of(now)
+        if report.water != 100 { has_dipped = true }
+        if report.story().contains("climb down") { is_said_to_fall = true }
+      })
     }
 
     world.grant(:keep_doorstep(0, true))
@@ -174,8 +160,15 @@ test "↓ and ↑ a tenth of a second apart are only too late if the river reall
 const village = 150
 
 // It notes where each house stood when the town was last settled, and holds every promise to that.
-// `said` has what was last said of each house whose switch is on.
-type Notary { homes: List<Point>, said: Map<Int, Keeping> = Map(), has_fallen: Bool = false }
+// `said` has what was last said of each house whose switch is on. `water` and `is_settled` are as
+// of the last tick.
+type Notary {
+  homes: List<Point>,
+  said: Map<Int, Keeping> = Map(),
+  has_fallen: Bool = false,
+  water: Int = 0,
+  is_settled: Bool = true,
+}
 
 fn Notary.turn(edit self, edit world: World, house: Int) {
   is_on = not @said.has(house)
@@ -187,9 +180,9 @@ fn Notary.turn(edit self, edit world: World, house: Int) {
   if is_on { @said[house] = keeping } else { @said.swap_remove(house) }
 }
 
-fn Notary.watch_a_tick(edit self, edit world: World) {
-  (was_settled, water) = (world.valley.is_settled, world.valley.water())
-  world.advance(1.0 / 60.0)
+fn Notary.look_at(edit self, world: World) {
+  was_settled = replace(edit @is_settled, world.valley.is_settled)
+  water = replace(edit @water, world.valley.water())
   if world.valley.water() < water { @has_fallen = true }
   expect @has_fallen or world.valley.plan.street.houses == world.valley.plan.street.settled
   if world.valley.is_settled and not was_settled {
@@ -206,13 +199,6 @@ fn Notary.watch_a_tick(edit self, edit world: World) {
   for house, keeping in @said { expect world.valley.plan.street.keeping_of(house) == keeping }
 }
 
-fn Notary.let_down(edit self, edit world: World) {
-  world.grant(:hold_river(0))
-  deadline = world.time + 300.0
-  while not world.valley.is_settled and world.time < deadline { @watch_a_tick(edit world) }
-  expect world.valley.is_settled
-}
-
 // Only a few houses are turned, so that their switches often go off again.
 type Few = Int where 0 <= it < 5
 type Pull = hold(meters: u8) | hold_high | drop | let_down
@@ -225,31 +211,35 @@ test "however the river is dragged and the switches are turned, each promise is 
   var world = World(Valley(seed, houses: village))
   var notary = Notary { homes: places_of(world) }
   for (pull, pause, few) in deeds {
+    var time = 1s * pause / tick_by_tick
     match pull {
-      :hold(meters) => world.grant(:hold_river(meters))
+      :hold(meters) => hold_at(edit world, meters)
       :hold_high => {
-        world.grant(:hold_river(100))
-        for _ in 0..3000 { notary.watch_a_tick(edit world) }
+        hold_at(edit world, 100)
+        time += 50s
       }
-      :drop => world.grant(:hold_river(0))
-      :let_down => notary.let_down(edit world)
+      :drop => hold_at(edit world, 0)
+      :let_down => let_down(
+        edit world,
+        within: 5m,
+        frames_a_second: tick_by_tick,
+        watch: now => notary.look_at(now),
+      )
     }
 
-    for _ in 0..pause { notary.watch_a_tick(edit world) }
+    run_for(edit world, time, frames_a_second: tick_by_tick, watch: now => notary.look_at(now))
     notary.turn(edit world, few * 37)
   }
 
-  notary.let_down(edit world)
+  let_down(edit world, within: 5m, frames_a_second: tick_by_tick, watch: now => notary.look_at(now))
 }
 
 test "a house whose switch is off again may move again" {
   var world = World(Valley(1, houses: village))
   for is_on in [true, false] {
     world.grant(:keep_doorstep(70, is_on))
-    world.grant(:hold_river(120))
-    run_until(edit world, now => now.valley.water() == 120 * meter)
-    world.grant(:hold_river(0))
-    run_until(edit world, now => now.valley.is_settled)
+    bring_to(edit world, 120)
+    let_down(edit world)
     expect (moves_of(world, 70)[0] == came_back) == is_on
   }
 }
@@ -262,13 +252,11 @@ fn stir_in(edit digest: Int, number: Int) {
 
 // Runs a year, and returns a digest of the river and every joint at each step, and the new street.
 fn digest_of_a_year(edit world: World) -> Int {
-  (year, deadline) = (world.seasons.year, world.time + 600.0)
   var digest = 0
-  while world.seasons.year == year and world.time < deadline {
-    world.advance(0.2)
-    stir_in(edit digest, world.valley.water())
-    for at in world.valley.joints { stir_in(edit digest, at.x * 100_000 + at.y) }
-  }
+  finish_year(edit world, watch: now => {
+    stir_in(edit digest, now.valley.water())
+    for at in now.valley.joints { stir_in(edit digest, at.x * 100_000 + at.y) }
+  })
 
   for house in world.valley.plan.street.houses { stir_in(edit digest, house) }
   digest

@@ -1,14 +1,10 @@
 // How soon a flood is over, once every house is home.
 import random
-import ./life/valley { Valley, steps_per_second }
+import ./life/valley { Valley }
 import ./report { Report }
 import ./rules/point { meter }
+import ./running { hold_for, let_down, one_step, run_until }
 import ./world { World }
-
-fn hold_for(edit world: World, meters: Int, steps: Int) {
-  world.grant(:hold_river(meters))
-  for _ in 0..steps { world.advance(0.2) }
-}
 
 fn is_any_house_out(world: World) -> Bool {
   for id in 0..world.valley.joints.size {
@@ -22,19 +18,14 @@ fn is_any_house_out(world: World) -> Bool {
 
 // Lets the river down, and returns how long the town takes to settle after its last house is home.
 fn seconds_to_settle(edit world: World) -> F64 {
-  world.grant(:hold_river(0))
-  var home_at = world.time
-  deadline = world.time + 600.0
-  while not world.valley.is_settled {
-    if world.time > deadline { panic("it never settled") }
-    was_out = is_any_house_out(world)
-    world.advance(0.2)
-    if was_out { home_at = world.time }
-    if world.time > home_at and not world.valley.is_settled and world.valley.water() == 0 {
-      expect Report.of(world).story()
+  var home_at = world.time, was_out = is_any_house_out(world)
+  let_down(edit world, watch: now => {
+    if replace(edit was_out, is_any_house_out(now)) { home_at = now.time }
+    if now.time > home_at and not now.valley.is_settled and now.valley.water() == 0 {
+      expect Report.of(now).story()
         == "Every house is home, and the last poles go back to the rafts."
     }
-  }
+  })
 
   world.time - home_at
 }
@@ -42,12 +33,12 @@ fn seconds_to_settle(edit world: World) -> F64 {
 test "four seconds at 260 m are over in 25, and the next flood gets an entry of its own" {
   set_time_limit(5m)
   var world = World(Valley(1))
-  hold_for(edit world, 260, 4 * steps_per_second)
-  hold_for(edit world, 0, 25 * steps_per_second)
+  hold_for(edit world, 260, 4s)
+  hold_for(edit world, 0, 25s)
   expect Report.of(world).story() == "Ten thousand houses, each on its doorstep."
 
-  hold_for(edit world, 0, 35 * steps_per_second)
-  hold_for(edit world, 10, 30 * steps_per_second)
+  hold_for(edit world, 0, 35s)
+  hold_for(edit world, 10, 30s)
   _ = seconds_to_settle(edit world)
   [newer, _] = world.diaries.entries_of(0) else panic("it hasn't two entries")
   expect newer.flood.crest == 10 * meter
@@ -57,12 +48,11 @@ test "a small flood is over within 20 s of its last house getting home, and its 
   set_time_limit(5m)
   (meters, seconds) = each((31, 60), (20, 60), (35, 60), (38, 60), (45, 60), (260, 6), (260, 15))
   var world = World(Valley(1))
-  hold_for(edit world, meters, seconds * steps_per_second)
+  hold_for(edit world, meters, 1s * seconds)
   expect seconds_to_settle(edit world) <= 20.0
 
   world.grant(:toggle_seasons)
-  deadline = world.time + 40.0
-  while world.seasons.season == :dry and world.time < deadline { world.advance(0.2) }
+  run_until(edit world, now => now.seasons.season != :dry, within: 40s)
   expect world.seasons.season == :rains
   expect world.valley.town.rafts.map(raft => Int(raft.poles)) == List.filled(40, 1250)
 }
@@ -76,7 +66,7 @@ test "so is any flood, however the river is dragged and whatever the last one le
   for _ in 0..8 {
     for _ in 0..=rng.below(3) {
       meters = [rng.below(50), rng.between(28, 45), 260][rng.below(3)]
-      hold_for(edit world, meters, rng.between(1, 20 * steps_per_second))
+      hold_for(edit world, meters, one_step * rng.between(1, 100))
     }
 
     expect seconds_to_settle(edit world) <= 20.0

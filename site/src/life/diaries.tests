@@ -1,4 +1,5 @@
 import ../rules/point { Point, meter }
+import ../running { hold_at, hold_for, let_down, loach, one_step, run_for, run_until }
 import ../world { World }
 import ./census { Census }
 
@@ -25,8 +26,7 @@ fn Film.entry_of(self, house: Int, is_over: Bool) -> Entry? {
 // `films` has every flood so far, and `last` is the town at the last step.
 type Model { films: List<Film> = [], last: Census, is_settled: Bool = true }
 
-fn Model.watch_a_step(edit self, edit world: World) {
-  world.advance(0.2)
+fn Model.look_at(edit self, world: World) {
   before = replace(edit @last, Census(world.valley))
   if replace(edit @is_settled, world.valley.is_settled) {
     if world.valley.is_settled { return }
@@ -60,17 +60,16 @@ test "however the river is dragged, each diary is what a film of the floods woul
   var world = World(Valley(seed, houses: 50))
   var model = Model { last: Census(world.valley) }
   for (pull, steps) in pulls {
-    world.grant(match pull {
-      :hold(meters) => :hold_river(meters)
-      :hold_low(meters) => :hold_river(meters % 20)
-      :let_down => :hold_river(0)
-      :toggle_seasons => :toggle_seasons
-    })
+    match pull {
+      :hold(meters) => hold_at(edit world, meters)
+      :hold_low(meters) => hold_at(edit world, meters % 20)
+      :let_down => let_down(edit world, watch: now => model.look_at(now))
+      :toggle_seasons => world.grant(:toggle_seasons)
+    }
 
-    // The next pull comes on the very step that the town settles.
-    for _ in 0..(if pull == :let_down { 1500 } else { Int(steps) }) {
-      model.watch_a_step(edit world)
-      if pull == :let_down and world.valley.is_settled { break }
+    // After a flood, the next pull comes on the very step that the town settles.
+    if pull != :let_down {
+      run_for(edit world, one_step * steps, watch: now => model.look_at(now))
     }
 
     model.check(world)
@@ -82,11 +81,12 @@ test "so it is through two years of a village's seasons" {
   set_time_limit(5m)
   var world = World(Valley(1, houses: 400))
   var model = Model { last: Census(world.valley) }
-  while world.seasons.year < 3 {
-    model.watch_a_step(edit world)
-    if world.time > 1000.0 { panic("year {world.seasons.year} is stuck") }
-  }
-
+  run_until(
+    edit world,
+    now => now.seasons.year == 3,
+    within: 1000s,
+    watch: now => model.look_at(now),
+  )
   model.check(world)
   expect world.diaries.entries_of(0).map(entry => entry.flood)
     == [Flood { year: 2, crest: 180 * meter }, Flood { year: 1, crest: 260 * meter }]
@@ -94,38 +94,23 @@ test "so it is through two years of a village's seasons" {
 
 // ## The page's town
 
-fn hold_for(edit world: World, meters: Int, seconds: Int) {
-  world.grant(:hold_river(meters))
-  for _ in 0..seconds * 5 { world.advance(0.2) }
-}
-
-fn let_down(edit world: World) {
-  world.grant(:hold_river(0))
-  deadline = world.time + 600.0
-  while not world.valley.is_settled and world.time < deadline { world.advance(0.2) }
-  expect world.valley.is_settled
-}
-
 test "a low flood gets an entry only from the houses that stir, and they keep their last five" {
   set_time_limit(10m)
   var world = World(Valley(1))
   home = world.valley.town.frame.doorsteps[0]
   entry = Entry { flood: Flood { year: 1, crest: 20 * meter }, doorstep: home, settled_at: home }
   for floods in 1..=6 {
-    hold_for(edit world, 20, 60)
+    hold_for(edit world, 20, 1m)
     let_down(edit world)
     expect world.diaries.entries_of(0) == List.filled(min(floods, 5), entry)
-    expect world.diaries.entries_of(5255).is_empty()
+    expect world.diaries.entries_of(loach).is_empty()
   }
 }
 
 test "a river that falls and rises again before the town has settled is one flood" {
   set_time_limit(10m)
   var world = World(Valley(1))
-  for (meters, seconds) in [(260, 150), (60, 60), (260, 60)] {
-    hold_for(edit world, meters, seconds)
-  }
-
+  for (meters, time) in [(260, 150s), (60, 1m), (260, 1m)] { hold_for(edit world, meters, time) }
   let_down(edit world)
   for house, one in Census(world.valley).households {
     [entry] = world.diaries.entries_of(house) else panic("house {house} hasn't just one entry")
