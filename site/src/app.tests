@@ -6,6 +6,7 @@ import test_tabs {
 import ./area { Area }
 import ./life/valley { Valley }
 import ./picture/paint { in_meters }
+import ./running { hold_for, loach, pause_for }
 import ./world { World }
 
 with test_tabs
@@ -393,7 +394,7 @@ fn find(tab: BrowserTab, text: Str) {
   wait(500ms)
 }
 
-const loach: List<Text> = ["Diary of Loach House, no. 5,256"]
+const loach_heading: List<Text> = ["Diary of Loach House, no. 5,256"]
 
 test "a house is found by its number, and anything else gets a message and changes nothing" {
   set_time_limit(5m)
@@ -404,14 +405,14 @@ test "a house is found by its number, and anything else gets a message and chang
     wait(500ms)
     expect heading(tab) == []
     find(tab, text)
-    expect heading(tab) == loach
+    expect heading(tab) == loach_heading
   }
 
   for text in ["0", "10001", "52.5", "heron"] {
     find(tab, "5256")
     expect not tab.is_visible(message)
     find(tab, text)
-    expect tab.is_visible(message) and heading(tab) == loach
+    expect tab.is_visible(message) and heading(tab) == loach_heading
   }
 
   expect tab.attribute("Hurry", "aria-pressed") == "false"
@@ -438,7 +439,7 @@ test "no key is a shortcut in the number's field" {
     tab.press_in("House number", key)
   }
 
-  expect middle_row(tab) == before and heading(tab) == loach
+  expect middle_row(tab) == before and heading(tab) == loach_heading
   expect ["Pause", "Hurry", "Let the seasons run"].map(
     tool => tab.attribute(tool, "aria-pressed") else ""
   ) == ["true", "false", "true"]
@@ -455,11 +456,11 @@ test "a lopsided pinch keeps the following, and a slide of one finger or two end
   tab.finger_move(canvas, 108.0, 250.0)
   tab.finger_up()
   wait(500ms)
-  expect heading(tab) == loach
+  expect heading(tab) == loach_heading
 
   for fingers in [1, 2] {
     find(tab, "5256")
-    expect heading(tab) == loach
+    expect heading(tab) == loach_heading
     for finger in 1..=fingers {
       tab.finger_down(canvas, 100.0 * F64(finger), 250.0, finger: finger)
     }
@@ -544,7 +545,7 @@ test "Loach House's first tie can be seen on a desk or a phone, and leads to its
   expect heading(tab) == ["Diary of Egret House, no. 5,255"]
   tab.press_in("Loach House, no. 5,256", "enter")
   wait(500ms)
-  expect heading(tab) == loach
+  expect heading(tab) == loach_heading
 }
 
 fn run_six_low_floods(tab: BrowserTab) {
@@ -603,7 +604,7 @@ test "each house has its own switch, which a click or a tap turns while paused, 
   find(tab, "5256")
   expect keeping(tab) == (true, promise)
   tab.tap(keep)
-  expect keeping(tab) == (false, "") and heading(tab) == loach
+  expect keeping(tab) == (false, "") and heading(tab) == loach_heading
 
   // The shortcuts still work from the switch.
   tab.press_in(keep, "p")
@@ -723,7 +724,7 @@ test "a pinch with one finger on the diary leaves high water alone, and one fing
   for is_diary_first in [true, false] {
     pinch_across(tab, css(".diary li"), (0.0, -50.0), is_diary_first)
     expect tab.texts(css(".figures span"))[..2] == ["Year 1 · High water", "River 260 m"]
-    expect heading(tab) == loach
+    expect heading(tab) == loach_heading
   }
 
   tab.tap(keep)
@@ -750,7 +751,9 @@ test "whichever panel a pinch has a finger on, it leaves the river and the follo
     for is_panel_first in [true, false] {
       for by in [(0.0, -50.0), (-30.0, 0.0)] {
         pinch_across(tab, part, by, is_panel_first)
-        expect are_seasons_running(tab) and tab.value("River") == "0" and heading(tab) == loach
+        expect are_seasons_running(tab)
+          and tab.value("River") == "0"
+          and heading(tab) == loach_heading
       }
     }
   }
@@ -764,7 +767,7 @@ test "whichever panel a pinch has a finger on, it leaves the river and the follo
     wait(500ms)
     tab.finger_down(second, 30.0, 8.0, finger: 2)
     for finger in [1, 2] { tab.finger_up(finger: finger) }
-    expect are_seasons_running(tab) and tab.value("River") == "0" and heading(tab) == loach
+    expect are_seasons_running(tab) and tab.value("River") == "0" and heading(tab) == loach_heading
   }
 
   // The first finger may be well on its way before the second lands.
@@ -773,7 +776,7 @@ test "whichever panel a pinch has a finger on, it leaves the river and the follo
   tab.finger_down(css("canvas"), 195.0, 620.0, finger: 2)
   tab.finger_move(css("canvas"), 195.0, 720.0, finger: 2)
   for finger in [1, 2] { tab.finger_up(finger: finger) }
-  expect are_seasons_running(tab) and heading(tab) == loach
+  expect are_seasons_running(tab) and heading(tab) == loach_heading
 }
 
 test "one finger sets the slider with a tap, or as it slides" {
@@ -806,12 +809,9 @@ fn wish_too_late(tab: BrowserTab) {
 // The same moment without the page, to tell where the camera will put the house.
 fn world_too_late() -> World {
   var world = World(Valley(1))
-  for (meters, seconds) in [(100, 100), (0, 3)] {
-    world.grant(:hold_river(meters))
-    for _ in 0..seconds * 5 { world.advance(0.2) }
-  }
-
-  world.grant(:follow(5255))
+  hold_for(edit world, 100, 100s)
+  hold_for(edit world, 0, 3s)
+  world.grant(:follow(loach))
   world
 }
 
@@ -824,8 +824,8 @@ fn ring_among(panels: [BoundingBox], window: BoundingBox, edit world: World) -> 
     high: vec2(F32(box.x + box.width), F32(box.y + box.height)) / size,
   }))
 
-  for _ in 0..40 { world.advance(0.1, speed: 0.0) }
-  floor = in_meters(world.valley.joints[world.valley.plan.joint_of(5255)])
+  pause_for(edit world, 4s)
+  floor = in_meters(world.valley.joints[world.valley.plan.joint_of(loach)])
   at = world.camera.place_of(floor + vec2(0, 2.5)) * size
   radius = max(F64(5.5 * size.y / world.camera.height), 12.0)
   BoundingBox {

@@ -1,4 +1,8 @@
 import ./life/seasons { Season }
+import ./running {
+  bring_to, finish_year, hold_at, hold_for, one_step, pause_for, run_for, run_to_season,
+  run_to_step, run_until, steps_taken,
+}
 import ./shortage { Witness }
 
 fn small_world() -> World { World(Valley(1, houses: 100)) }
@@ -16,8 +20,7 @@ test "an upward drag takes the river to the pointer, and a sideways one moves th
 
 test "the slider sets the level that it's put at, unless the river has already passed that" {
   var world = small_world()
-  world.grant(:hold_river(10))
-  while world.valley.water() < 10 * meter { world.advance(0.2) }
+  bring_to(edit world, 10)
   world.grant(:toggle_seasons)
   (from, to, meters) =
     each((8, 9, 11), (8, 30, 30), (10, 11, 11), (10, 9, 9), (12, 11, 9), (8, 8, 10))
@@ -64,8 +67,8 @@ test "once zoomed, the camera stays with a house through a flood, and on to its 
   world.grant(:follow(42))
   world.grant(:zoom(vec2(0.5, 0.5), 3))
   for level in [80, 0] {
-    world.grant(:hold_river(level))
-    for _ in 0..2000 { world.advance(0.1, speed: 3.0) }
+    hold_at(edit world, level)
+    run_for(edit world, 200s, frames_a_second: 10, speed: 3.0)
     at = in_meters(world.valley.joints[world.valley.plan.joint_of(42)])
     expect at.y > F32(level) and (world.camera.center - at).length() < 0.1
   }
@@ -83,27 +86,23 @@ test "a pinch that strays moves the view only while no house is followed" {
   expect world.camera.center.x == -160 and world.followed?.house == 42
 }
 
-fn pass_time(edit world: World, seconds: Int, speed: F64 = 1.0) {
-  for _ in 0..seconds * 10 { world.advance(0.1, speed: speed) }
-}
-
 test "seeing the town glides back from its far end to the middle, and then lets the view be moved" {
   var world = World(Valley(1))
   houses = world.valley.plan.street.houses
   farthest = houses.min_by(house => world.valley.town.frame.doorsteps[house].x)
   world.grant(:follow(farthest else panic("there are houses")))
-  pass_time(edit world, 5)
+  run_for(edit world, 5s, frames_a_second: 10)
   expect world.camera.center.x < -700
 
   world.grant(:pull_back)
-  world.advance(0.1)
+  run_for(edit world, 100ms, frames_a_second: 10)
   expect world.camera.center.x < -500
-  for _ in 0..49 { world.advance(0.1) }
+  run_for(edit world, 4900ms, frames_a_second: 10)
   expect world.camera.center.x.abs() < 10
 
   world.grant(:pan(vec2(0.1, 0)))
   upstream = world.camera.center.x
-  pass_time(edit world, 5)
+  run_for(edit world, 5s, frames_a_second: 10)
   expect upstream < -60 and world.camera.center.x == upstream
 }
 
@@ -117,7 +116,7 @@ fn look(edit world: World, how: Look) {
       world.grant(:zoom(vec2(F32(across) / 255, 0.5), if is_in { 3 } else { 0.5 }))
     :visit(house) => world.grant(:follow(house))
     :see_town => world.grant(:pull_back)
-    :wait => pass_time(edit world, 1, speed: 0.0)
+    :wait => pause_for(edit world, 1s)
   }
 }
 
@@ -130,8 +129,8 @@ test "after any looking around, seeing the town ends in the view of one who neve
   world.camera.aspect = if is_upright { 0.5 } else { 2 }
   var untouched = copy world
   for how in looks + [:see_town, :up(up)] { look(edit world, how) }
-  pass_time(edit world, 5, speed: 0.0)
-  pass_time(edit untouched, 5, speed: 0.0)
+  pause_for(edit world, 5s)
+  pause_for(edit untouched, 5s)
   expect (world.camera.center - untouched.camera.center).length() < 10
   expect (world.camera.height - untouched.camera.height).abs() < 10
 }
@@ -142,49 +141,40 @@ test "a look to the side is kept, even if the view was still gliding back" (
 ) {
   var world = small_world()
   for how in [Look.visit(0), :wait, :see_town] { look(edit world, how) }
-  for _ in 0..tenths % 50 { world.advance(0.1) }
+  run_for(edit world, 100ms * (tenths % 50), frames_a_second: 10)
   look(edit world, :sideways(if is_left { 10 } else { -10 }))
   chosen = world.camera.center.x
-  pass_time(edit world, 5)
+  run_for(edit world, 5s, frames_a_second: 10)
 
   // A view that's still widening is pushed in from the valley's end.
   edge = 900 - world.camera.view().size.x / 2
   expect (world.camera.center.x - max(chosen, -edge)).abs() < 1
 }
 
-// How many steps the town takes in ten seconds.
-fn steps_taken(frames_a_second: Int, speed: F64) -> Int {
-  var world = small_world()
-  for _ in 0..10 * frames_a_second { world.advance(1.0 / F64(frames_a_second), speed: speed) }
-  world.valley.town.steps
-}
-
 test "the town takes five steps a second at any frame rate, and none while it's paused" {
   rate = each(12, 60, 144)
-  expect [0.0, 1.0, 3.0].map(speed => steps_taken(rate, speed)) == [0, 50, 150]
+  expect [0.0, 1.0, 3.0].map(speed => steps_taken(small_world(), rate, speed)) == [0, 50, 150]
 }
 
 fn stacks(world: World) -> List<Int> { world.valley.town.rafts.map(raft => Int(raft.poles)) }
 
 // Lets the seasons run for a year. Returns the river's crest in meters, the fewest legs that the
-// town stood on, and how many seconds it all took.
-fn watch_a_year(edit world: World) -> (Int, Int, F64) {
-  (year, start) = (world.seasons.year, world.time)
+// town stood on, and how long it all took.
+fn watch_a_year(edit world: World) -> (Int, Int, Duration) {
+  start = world.time
   var crest = 0, fewest_legs = Int.max_value(), witness = Witness()
-  while world.seasons.year == year {
-    was_dry = world.seasons.season == :dry
-    world.advance(0.2)
-    witness.look_at(world)
-    if was_dry and world.seasons.season == :rains {
-      expect world.time - start < 40.1 and stacks(world) == List.filled(40, 1250)
+  var season = copy world.seasons.season
+  time = finish_year(edit world, watch: now => {
+    witness.look_at(now)
+    if replace(edit season, now.seasons.season) == :dry and season == :rains {
+      expect now.time - start < 40.1 and stacks(now) == List.filled(40, 1250)
     }
 
-    if world.time - start > 600.0 { panic("year {year} is stuck in {world.seasons.season.name}") }
-    legs = world.valley.town.frame.joints.count(joint => joint.bearing.anchor is :bed(_))
-    (crest, fewest_legs) = (max(crest, world.valley.water() / meter), min(fewest_legs, legs))
-  }
+    legs = now.valley.town.frame.joints.count(joint => joint.bearing.anchor is :bed(_))
+    (crest, fewest_legs) = (max(crest, now.valley.water() / meter), min(fewest_legs, legs))
+  })
 
-  (crest, fewest_legs, world.time - start)
+  (crest, fewest_legs, time)
 }
 
 test "left alone for twelve years, the page's town rides out each flood and is reshuffled by it" {
@@ -192,8 +182,8 @@ test "left alone for twelve years, the page's town rides out each flood and is r
   var world = World(Valley(1))
   for expected_crest in [260, 180, 260, 100, 240, 260, 180, 260, 100, 240, 260, 180] {
     street_before = copy world.valley.plan.street.houses
-    (crest, fewest_legs, seconds) = watch_a_year(edit world)
-    expect crest == expected_crest and 240.0 < seconds < 480.0
+    (crest, fewest_legs, time) = watch_a_year(edit world)
+    expect crest == expected_crest and 4m < time < 8m
     expect if crest == 100 { 50 < fewest_legs < 500 } else { 4 <= fewest_legs <= 5 }
 
     (valley, street) = (world.valley, world.valley.plan.street.houses)
@@ -208,31 +198,20 @@ test "left alone for twelve years, the page's town rides out each flood and is r
   }
 }
 
-// Runs the seasons until this one begins, and returns how many steps that took.
-fn steps_until(edit world: World, season: Season) -> Int {
-  start = world.valley.town.steps
-  while world.seasons.season != season {
-    world.advance(0.2)
-    if world.valley.town.steps - start > 3000 { panic("{season.name} never came") }
-  }
-
-  world.valley.town.steps - start
-}
-
 test "the first year has 85 seconds of high water, and its ebb is over within 170" {
   set_time_limit(5m)
   var world = World(Valley(1))
-  _ = steps_until(edit world, :high_water)
-  expect steps_until(edit world, :ebb) == 85 * steps_per_second
-  expect steps_until(edit world, :dry) <= 170 * steps_per_second
+  run_to_season(edit world, :high_water)
+  expect run_to_season(edit world, :ebb) == 85s
+  expect run_to_season(edit world, :dry) <= 170s
   expect world.seasons.year == 2
 }
 
 test "the first flood's timber is back on its own rafts before the second year's rains" {
   set_time_limit(5m)
   var world = World(Valley(1))
-  for season in [Season.ebb, :dry] { _ = steps_until(edit world, season) }
-  expect steps_until(edit world, :rains) <= 40 * steps_per_second
+  for season in [Season.ebb, :dry] { run_to_season(edit world, season) }
+  expect run_to_season(edit world, :rains) <= 40s
   expect stacks(world).filter(poles => not 1000 <= poles <= 1500) == []
 }
 
@@ -243,52 +222,44 @@ test "whatever was done to the river, the rains after a dry season find the raft
 ) {
   set_time_limit(5m)
   var world = World(Valley(seed, houses: 750))
-  world.grant(:hold_river(60))
-  for _ in 0..100 { world.advance(0.2) }
+  hold_for(edit world, 60, 20s)
   for (meters, steps) in pulls {
-    world.grant(if meters is some(level) { :hold_river(level) } else { :toggle_seasons })
-    for _ in 0..steps { world.advance(0.2) }
+    if meters is some(level) { hold_at(edit world, level) } else { world.grant(:toggle_seasons) }
+    run_for(edit world, one_step * steps)
   }
 
-  world.grant(:hold_river(0))
+  hold_at(edit world, 0)
   world.grant(:toggle_seasons)
-  _ = steps_until(edit world, :dry)
-  expect steps_until(edit world, :rains) <= 40 * steps_per_second
+  run_to_season(edit world, :dry)
+  expect run_to_season(edit world, :rains) <= 40s
   expect stacks(world).filter(poles => not 1000 <= poles <= 1500) == []
 }
 
-// Sets the river to 260 m, and returns how many steps it then takes to reach a level.
-fn steps_to_rise(take start: World, meters: Int) -> Int {
-  var world = start, witness = Witness(), steps = 0
-  world.grant(:hold_river(260))
-  while world.valley.water() < meters * meter {
-    world.advance(0.2)
-    witness.look_at(world)
-    steps += 1
-    if steps > 1000 { panic("the river never reached {meters} m") }
-  }
-
-  steps
+// Sets the river to 260 m in a copy of the town, and returns how long it takes to reach a level.
+fn time_to_rise(start: World, meters: Int) -> Duration {
+  var world = copy start, witness = Witness()
+  hold_at(edit world, 260)
+  run_until(
+    edit world,
+    now => now.valley.water() >= meters * meter,
+    within: 200s,
+    watch: now => witness.look_at(now),
+  )
 }
 
 test "a visitor can raise the river at once, before the timber has been carried home" {
   set_time_limit(10m)
   var world = World(Valley(1))
-  in_a_new_town = [1, 4, 20].map(meters => steps_to_rise(world, meters))
-  for season in [Season.ebb, :dry] { _ = steps_until(edit world, season) }
-  expect [1, 4, 20].map(meters => steps_to_rise(world, meters)) == in_a_new_town
-  expect steps_to_rise(world, 260) < 120 * steps_per_second
+  in_a_new_town = [1, 4, 20].map(meters => time_to_rise(world, meters))
+  for season in [Season.ebb, :dry] { run_to_season(edit world, season) }
+  expect [1, 4, 20].map(meters => time_to_rise(world, meters)) == in_a_new_town
+  expect time_to_rise(world, 260) < 120s
 
   // When the carrying is at its busiest, the porters need up to two seconds to get back.
-  for _ in 0..15 { world.advance(0.2) }
+  run_for(edit world, 3s)
   expect not world.valley.is_timber_home()
-  expect [1, 4].map(meters => steps_to_rise(world, meters)) == in_a_new_town[..2]
-  expect steps_to_rise(world, 20) <= in_a_new_town[2] + 2 * steps_per_second
-}
-
-// No frame is longer than a tick, so this stops just as the step ends.
-fn run_to_step(edit world: World, step: Int) {
-  while world.valley.town.steps < step { world.advance(1.0 / 60.0) }
+  expect [1, 4].map(meters => time_to_rise(world, meters)) == in_a_new_town[..2]
+  expect time_to_rise(world, 20) <= in_a_new_town[2] + 2s
 }
 
 test "whoever is watched, and however, the town takes the same steps and keeps the same diaries" (

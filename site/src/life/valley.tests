@@ -2,8 +2,9 @@ import ../rules/frame { Joint }
 import ../rules/limb { Limb }
 import ./footing
 
-// Runs until the condition holds, and returns false if it doesn't within five minutes.
-fn run_until(edit valley: Valley, goal: Level, condition: fn(Valley) -> Bool) -> Bool {
+// Takes checked steps until the condition holds, and returns false if it doesn't within five
+// minutes.
+fn check_until(edit valley: Valley, goal: Level, condition: fn(Valley) -> Bool) -> Bool {
   for _ in 0..300 * steps_per_second {
     checked_step(edit valley, goal)
     if condition(valley) { return true }
@@ -68,7 +69,7 @@ fn is_everyone_home(valley: Valley) -> Bool {
 
 test "nobody shares legs while there's timber to spare" {
   var valley = Valley(1, houses: 200)
-  expect run_until(edit valley, 8 * meter, now => now.water() == 8 * meter)
+  expect check_until(edit valley, 8 * meter, now => now.water() == 8 * meter)
   for _ in 0..100 { valley.step(8 * meter) }
   expect not is_everyone_home(valley) and leg_count(valley) == 200
 }
@@ -92,9 +93,9 @@ test "a great flood makes one tree of a village, which comes down in a new order
   var valley = Valley(each(1, 2), houses: 400)
   for _ in 0..2 {
     street = copy valley.plan.street.houses
-    expect run_until(edit valley, highest_flood, now => now.water() == highest_flood)
+    expect check_until(edit valley, highest_flood, now => now.water() == highest_flood)
     expect leg_count(valley) == 1
-    expect run_until(edit valley, 0, now => now.is_settled)
+    expect check_until(edit valley, 0, now => now.is_settled)
     expect is_everyone_home(valley) and valley.plan.street.houses != street
   }
 }
@@ -109,24 +110,24 @@ test "however the river is dragged about, the town can still climb and still com
     for _ in 0..steps { checked_step(edit valley, goal) }
   }
 
-  expect run_until(edit valley, 100 * meter, now => now.water() == 100 * meter)
-  expect run_until(edit valley, 0, now => now.is_settled)
+  expect check_until(edit valley, 100 * meter, now => now.water() == 100 * meter)
+  expect check_until(edit valley, 0, now => now.is_settled)
   expect is_everyone_home(valley)
 }
 
 test "a village's reserve of poles never keeps it from sharing, with one raft or several" {
   set_time_limit(120s)
   var valley = Valley(1, houses: each(40, 60, 99, 500, 1750))
-  expect run_until(edit valley, 60 * meter, now => now.water() == 60 * meter)
-  expect run_until(edit valley, 0, now => now.is_settled)
+  expect check_until(edit valley, 60 * meter, now => now.water() == 60 * meter)
+  expect check_until(edit valley, 0, now => now.is_settled)
 }
 
 test "all ten thousand houses become a few trees, and most settle at a new doorstep" {
   set_time_limit(5m)
   var valley = Valley(2)
-  expect run_until(edit valley, highest_flood, now => leg_count(now) <= 5)
+  expect check_until(edit valley, highest_flood, now => leg_count(now) <= 5)
   expect valley.water() == highest_flood
-  expect run_until(edit valley, 0, now => now.is_settled)
+  expect check_until(edit valley, 0, now => now.is_settled)
   expect is_everyone_home(valley) and valley.spare_poles() == 50_000
   expect List.filled_by(10_000, k => valley.plan.street.houses[k] != k).count(moved => moved) > 5000
 }
@@ -258,8 +259,8 @@ test "a village in which every house is kept still becomes one tree, and comes d
   set_time_limit(120s)
   var valley = Valley(1, houses: 400)
   for house in 0..400 { valley.keep_doorstep(house, true) }
-  expect run_until(edit valley, highest_flood, now => now.water() == highest_flood)
+  expect check_until(edit valley, highest_flood, now => now.water() == highest_flood)
   expect leg_count(valley) == 1
-  expect run_until(edit valley, 0, now => now.is_settled)
+  expect check_until(edit valley, 0, now => now.is_settled)
   expect house_positions(valley) == valley.town.frame.doorsteps
 }

@@ -3,6 +3,7 @@
 import shading { Camera2d }
 import ../life/census { Census }
 import ../rules/point { meter }
+import ../running { Meters, hold_at, loach, run_to_season }
 import ../world { Wish, World }
 import ./scene { Scene }
 
@@ -150,8 +151,9 @@ fn Film.check_layers(self, all: [Drawn]) {
   }
 }
 
-fn Film.run_until(edit self, meters: Int, condition: fn(Valley) -> Bool) {
-  @world.grant(:hold_river(meters))
+// Holds the river at a level, and films until the condition holds.
+fn Film.hold_until(edit self, meters: Int, condition: fn(Valley) -> Bool) {
+  hold_at(edit @world, meters)
   deadline = @world.time + 300.0
   while not condition(@world.valley) and @world.time < deadline { @next_frame() }
   expect condition(@world.valley)
@@ -161,8 +163,8 @@ fn Film.run_until(edit self, meters: Int, condition: fn(Valley) -> Bool) {
 // time.
 fn Film.flood_to(edit self, meters: Int) {
   street = copy @world.valley.plan.street.houses
-  @run_until(260, now => now.water() >= meters * meter)
-  @run_until(0, now => now.is_settled)
+  @hold_until(260, now => now.water() >= meters * meter)
+  @hold_until(0, now => now.is_settled)
   expect @world.valley.plan.street.houses != street
 
   // Each house comes down on the mat that's in its own color.
@@ -188,18 +190,17 @@ test "so is the whole town, in a flood that's cut short" {
 test "a followed house stays on its limb, at whatever moment it's chosen" {
   set_time_limit(5m)
   var film = Film(Valley(1, houses: 200), each(1.0 / 60.0, 0.3))
-  film.run_until(260, now => now.water() >= 80 * meter)
-  film.world.grant(:hold_river(0))
+  film.hold_until(260, now => now.water() >= 80 * meter)
+  hold_at(edit film.world, 0)
   for house in 0..200 {
     film.world.grant(:follow(house))
     for _ in 0..7 { film.next_frame() }
   }
 
-  film.run_until(0, now => now.is_settled)
-  film.run_until(20, now => now.water() == 20 * meter)
+  film.hold_until(0, now => now.is_settled)
+  film.hold_until(20, now => now.water() == 20 * meter)
 }
 
-type Meters = Int where 0 <= it <= 260
 type FrameMilliseconds = Int where 16 <= it <= 300
 
 test "so is a village at any frame rate, however the river is dragged about" (
@@ -211,7 +212,7 @@ test "so is a village at any frame rate, however the river is dragged about" (
   var film = Film(Valley(seed, houses: 60), F64(frame) / 1000.0)
   for (meters, steps) in drags {
     last_step = film.world.valley.town.steps + steps
-    film.run_until(meters, now => now.town.steps >= last_step)
+    film.hold_until(meters, now => now.town.steps >= last_step)
   }
 }
 
@@ -223,7 +224,7 @@ test "whoever is chosen and whenever, their true party is picked out, on limbs t
   set_time_limit(5m)
   var film = Film(Valley(seed, houses: 60), F64(frame) / 1000.0)
   for (meters, frames, house) in drags {
-    film.world.grant(:hold_river(meters))
+    hold_at(edit film.world, meters)
     film.world.grant(:follow(house))
     film.world.grant(:zoom(vec2(0.5, 0.5), 0.01))
     for _ in 0..=frames { film.next_frame() }
@@ -236,7 +237,7 @@ test "so it is for one house through two floods, until the view is moved or the 
   for ending in [Wish.pull_back, :pan(vec2(0.1, 0))] {
     film.world.grant(:follow(77))
     film.flood_to(120)
-    film.run_until(60, now => now.water() == 60 * meter)
+    film.hold_until(60, now => now.water() == 60 * meter)
     expect film.scene.layers(film.world).size == 2
     film.world.grant(ending)
     expect film.scene.layers(film.world).size == 1
@@ -246,9 +247,9 @@ test "so it is for one house through two floods, until the view is moved or the 
 test "at the end of high water, Loach House's tree is picked out, and no other" {
   set_time_limit(5m)
   var world = World(Valley(1))
-  while world.seasons.season != :ebb { world.advance(0.2) }
+  run_to_season(edit world, :ebb)
   var film = Film(world.valley, 1.0 / 60.0)
-  film.world.grant(:follow(5255))
+  film.world.grant(:follow(loach))
   film.next_frame()
   bright = film.scene.buildings.pieces.items()
     .filter(piece => is_in(film.scene.layers(film.world)[1], piece, film.scene.legs))
@@ -266,7 +267,7 @@ fn Film.tap(edit self, at: Vec2) -> Int? {
 
 test "a tap on a climbing house follows that house" {
   var film = Film(Valley(1, houses: 200), 1.0 / 60.0)
-  film.run_until(260, now => now.water() >= 100 * meter)
+  film.hold_until(260, now => now.water() >= 100 * meter)
   front = film.scene.buildings.pieces.items().last_where(piece => piece.kind == :house)
     else panic("there are houses")
   expect film.tap(film.floors[front.houses] + vec2(0, 1)) == Int(front.houses)
@@ -288,7 +289,7 @@ test "a tap follows whichever house is seen there, at any moment of a flood" (
 ) {
   set_time_limit(5m)
   var film = Film(Valley(seed, houses: 60), 0.13)
-  film.world.grant(:hold_river(100))
+  hold_at(edit film.world, 100)
   for _ in 0..=frames { film.next_frame() }
 
   (buildings, light) = (copy film.scene.buildings, film.scene.light(film.world, 1000))
@@ -321,7 +322,7 @@ test "while a party is picked out, a tap finds it in front, and finds faded hous
 ) {
   set_time_limit(5m)
   var film = Film(Valley(seed, houses: 60), 0.3)
-  film.world.grant(:hold_river(100))
+  hold_at(edit film.world, 100)
   for _ in 0..=frames { film.next_frame() }
 
   film.world.grant(:follow(chosen))

@@ -1,6 +1,8 @@
 import shading { Camera2d }
 import ../life/census { Census }
 import ../life/parties { Parties }
+import ../running { hold_for, let_down }
+import ../world { World }
 import ./layer { layers_for }
 
 // Whether any of a raft lies along the top edge of its quad, at this time.
@@ -22,10 +24,11 @@ test "so is any stack that the town's timber could make, on any wave" (poles: Po
 }
 
 test "every pole that's going home is drawn on a canoe" {
-  var valley = Valley(1, houses: 750)
-  for _ in 0..200 { valley.step(60 * meter) }
-  while not valley.is_settled { valley.step(0) }
+  var world = World(Valley(1, houses: 750))
+  hold_for(edit world, 60, 40s)
+  let_down(edit world)
 
+  var valley = copy world.valley
   var people = People(valley), most_seen: F32 = 0
   for _ in 0..200 {
     valley.step(0)
