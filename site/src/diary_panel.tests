@@ -1,7 +1,7 @@
 import ./life/valley { Valley }
 import ./rules/diary { Flood }
 import ./rules/point { Point }
-import ./running { finish_year }
+import ./running { finish_year, loach }
 import ./world { World }
 
 const under_way = Entry {
@@ -43,4 +43,14 @@ test "houses that nobody followed through the first year can tell of it" {
   }
 
   expect world.diaries.entries_of(5254)[0].first_partner.map(name_of) == "Loach House, no. 5,256"
+}
+
+test "after six years left alone, Loach House's diary tells of the last five" {
+  set_time_limit(15m)
+  var world = World(Valley(1))
+  for _ in 0..6 { finish_year(edit world) }
+  entries = world.diaries.entries_of(loach)
+  expect entries.map(entry => (entry.flood.year, entry.flood.crest / meter, entry.largest_party))
+    == [(6, 260, 2357), (5, 240, 2790), (4, 100, 407), (3, 260, 1835), (2, 180, 2486)]
+  expect move_sentence(entries[0]) == "It moved 133 m upstream and 131 m downhill."
 }

@@ -87,6 +87,19 @@ test "three kept houses come back three years running, while the town's colors a
   expect keeping_of(world, loach - 1) == :off
 }
 
+test "ten scattered houses that are kept all come back, and 7,507 others move" {
+  set_time_limit(5m)
+  var world = World(Valley(1))
+  (kept, before) = (List.filled_by(10, k => 1000 * k + 999), places_of(world))
+  for house in kept { world.grant(:keep_doorstep(house, true)) }
+  expect reshuffle_of_a_year(edit world).0 == 7507
+
+  after = places_of(world)
+  expect kept.all(house => after[house] == before[house])
+  move = after[loach].minus(before[loach])
+  expect (move.x - 31 * meter).abs() <= 50 and (move.y + 51 * meter).abs() <= 50
+}
+
 test "a house that's kept after a flood stays put, and comes back to its new doorstep" {
   set_time_limit(10m)
   var world = World(Valley(1))
@@ -117,6 +130,18 @@ test "in the ebb it's too late for Loach House, which is then promised its new d
   finish_year(edit world)
   [second, first] = moves_of(world, loach) else panic("it hasn't two entries")
   expect second == came_back and is_first_move(first)
+}
+
+test "after high water has dipped by a meter and come back, it's too late for Loach House" {
+  set_time_limit(5m)
+  var world = World(Valley(1))
+  run_to_season(edit world, :high_water)
+  run_for(edit world, 10s)
+  for meters in [259, 260] { hold_for(edit world, meters, 1s) }
+  expect world.valley.water() == 260 * meter
+
+  world.grant(:keep_doorstep(loach, true))
+  expect keeping_of(world, loach) == :too_late
 }
 
 test "a low flood brings one kept house back on its own legs, and doesn't stir another" {

@@ -59,6 +59,25 @@ test "a lowered river that's held still has a grove again, and still ebbs when i
   expect now.season == :ebb and now.water < 240 and now.story().starts_with("The houses climb down")
 }
 
+test "↑ on a river that's been sent far down only raises its target, and it goes on falling" {
+  set_time_limit(5m)
+  var world = World(Valley(1))
+  hold_for(edit world, 260, 200s)
+  hold_for(edit world, 0, 2s)
+  world.grant(:nudge_river(20))
+  var water = copy world.valley.water()
+  run_for(edit world, 100s, watch: now => {
+    expect now.valley.water() <= replace(edit water, now.valley.water())
+  })
+
+  expect water == 20 * meter and Report.of(world).story().starts_with("The houses climb down")
+  run_for(edit world, 50s)
+  expect Report.of(world).story()
+    == "Pairs join into dozens, and divers go down for the freed poles."
+  world.grant(:toggle_seasons)
+  expect Report.of(world).season == :ebb
+}
+
 // The next plan has a tree more than this one, and so a joint fewer.
 test "the house on the last joint can be followed through the moment that the town settles" {
   var world = World(Valley(6, houses: 2500))

@@ -3,7 +3,7 @@ import random
 import ./life/valley { Valley }
 import ./report { Report }
 import ./rules/point { meter }
-import ./running { hold_for, let_down, one_step, run_until }
+import ./running { hold_for, let_down, one_step, run_for, run_until }
 import ./world { World }
 
 fn is_any_house_out(world: World) -> Bool {
@@ -71,4 +71,18 @@ test "so is any flood, however the river is dragged and whatever the last one le
 
     expect seconds_to_settle(edit world) <= 20.0
   }
+}
+
+test "a river that's raised while the last poles go back is still the same flood" {
+  set_time_limit(5m)
+  var world = World(Valley(1))
+  hold_for(edit world, 31, 1m)
+  hold_for(edit world, 0, 7s)
+  expect Report.of(world).story() == "Every house is home, and the last poles go back to the rafts."
+
+  hold_for(edit world, 10, 1s)
+  expect Report.of(world).story() == "People lash on poles, and the houses shin upward."
+  run_for(edit world, 29s)
+  let_down(edit world)
+  expect world.diaries.entries_of(0).map(entry => entry.flood.crest) == [31 * meter]
 }

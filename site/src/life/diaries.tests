@@ -1,5 +1,7 @@
 import ../rules/point { Point, meter }
-import ../running { hold_at, hold_for, let_down, loach, one_step, run_for, run_until }
+import ../running {
+  hold_at, hold_for, let_down, loach, one_step, run_for, run_to_season, run_until,
+}
 import ../world { World }
 import ./census { Census }
 
@@ -117,4 +119,19 @@ test "a river that falls and rises again before the town has settled is one floo
     expect entry.flood == Flood { year: 1, crest: 260 * meter }
     expect entry.doorstep == world.valley.town.frame.doorsteps[house] and entry.settled_at == one.at
   }
+}
+
+test "a year whose flood is ended by hand is played again, and each flood gets its own entry" {
+  set_time_limit(10m)
+  var world = World(Valley(1))
+  run_to_season(edit world, :ebb)
+  let_down(edit world)
+  world.grant(:toggle_seasons)
+  expect world.seasons.year == 1
+
+  run_to_season(edit world, :ebb)
+  [newer, older] = world.diaries.entries_of(loach) else panic("it hasn't two entries")
+  expect newer.flood == Flood { year: 1, crest: 260 * meter } and older.flood == newer.flood
+  expect newer.settled_at is none and older.settled_at is not none
+  expect (newer.largest_party, older.largest_party) == (2486, 2324)
 }
