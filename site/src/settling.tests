@@ -59,7 +59,7 @@ test "a small flood is over within 20 s of its last house getting home, and its 
 
 // It takes the whole town for a porter to be a minute from home, so these are drawn by hand. With
 // no dry season between them, the floods leave the rafts more and more uneven.
-test "so is any flood, however the river is dragged and whatever the last one left" {
+test "any flood is over within 20 s of its last house getting home, whatever the last one left" {
   set_time_limit(10m)
   seed = each(1, 2, 3)
   var world = World(Valley(seed)), rng = random.new(seed)

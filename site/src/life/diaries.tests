@@ -79,7 +79,7 @@ test "however the river is dragged, each diary is what a film of the floods woul
 }
 
 // A smaller village hasn't the timber to reach the first year's crest.
-test "so it is through two years of a village's seasons" {
+test "through two years of a village's seasons, each diary is what a film of the floods would show" {
   set_time_limit(5m)
   var world = World(Valley(1, houses: 400))
   var model = Model { last: Census(world.valley) }

@@ -243,7 +243,7 @@ test "a river that rises and falls several times parts nobody from their compani
   _ = houses_moved_by(edit valley, drags.map(((goal, steps)) => (goal, Int(steps))))
 }
 
-test "nor does a house that keeps its doorstep part anyone from their companions" (
+test "a house that keeps its doorstep parts nobody from their companions" (
   seed: u8,
   kept: [u8; 3],
   drags: [(Level, u8); 4],

@@ -181,7 +181,7 @@ test "a village is drawn supported, dry and in its own colors on every frame of 
 }
 
 // Only here have divers been quick enough to take a house's last pole in the step that it landed.
-test "so is the whole town, in a flood that's cut short" {
+test "the whole town is drawn supported, dry and in its own colors, in a flood that's cut short" {
   set_time_limit(15m)
   var film = Film(Valley(1), 0.07)
   film.flood_to(60)
@@ -203,7 +203,7 @@ test "a followed house stays on its limb, at whatever moment it's chosen" {
 
 type FrameMilliseconds = Int where 16 <= it <= 300
 
-test "so is a village at any frame rate, however the river is dragged about" (
+test "a village is drawn supported and dry at any frame rate, however the river is dragged about" (
   seed: u8,
   frame: FrameMilliseconds,
   drags: [(Meters, u8); 4],
@@ -231,7 +231,7 @@ test "whoever is chosen and whenever, their true party is picked out, on limbs t
   }
 }
 
-test "so it is for one house through two floods, until the view is moved or the town is seen" {
+test "a house's party is picked out through two floods, until the view is moved or the town is seen" {
   set_time_limit(5m)
   var film = Film(Valley(1, houses: 200), 0.3)
   for ending in [Wish.pull_back, :pan(vec2(0.1, 0))] {

@@ -19,7 +19,10 @@ test "the tallest stack of the first dozen years is drawn whole" {
 
 type Poles = Int where 0 <= it <= 50_000
 
-test "so is any stack that the town's timber could make, on any wave" (poles: Poles, tenths: u8) {
+test "any stack that the town's timber could make is drawn whole, on any wave" (
+  poles: Poles,
+  tenths: u8,
+) {
   expect not is_cut_off(Stack { x: 0, poles: F32(poles) }, F64(tenths) / 10.0)
 }
 
