@@ -1,7 +1,7 @@
 // The page as it opens. The rest of its tests are in page/, by subject.
 import test_tabs { css, open_tab, wait }
 import ./page/pixels { draw, is_sky, is_water, pixel }
-import ./page/visitor { open_town }
+import ./page/visitor { open_town, settled }
 
 with test_tabs
 
@@ -26,7 +26,7 @@ test "there's a sky above the river, even after the GPU was lost in a hidden tab
 test "the page counts the timber, and names a house that's tapped" {
   set_time_limit(5m)
   tab = open_town()
-  expect tab.is_visible("Ten thousand houses, each on its doorstep.")
+  expect tab.is_visible(settled)
   expect tab.texts(css(".figures span"))
     == ["Year 1 · Dry season", "River 0 m", "Legs 0", "0 poles up", "0 carried", "50,000 spare"]
 

@@ -1,7 +1,8 @@
 // The diary's panel, and the switch in it.
 import test_tabs { becomes_true, css, wait }
 import ./visitor {
-  find, heading, keep, keeping, loach_heading, open_town, promise, run_six_low_floods, too_late,
+  find, heading, keep, keeping, loach_heading, open_town, promise, run_six_low_floods, settled,
+  too_late,
 }
 
 with test_tabs
@@ -99,7 +100,7 @@ test "in one flood, a house that's kept in time comes back, and another is told 
 
   tab.click("Pause")
   tab.click("See the town")
-  expect becomes_true(180s, () => tab.is_visible("Ten thousand houses, each on its doorstep."))
+  expect becomes_true(180s, () => tab.is_visible(settled))
   for (number, ending) in [("1", "It moved"), ("5256", "It came back to the same doorstep.")] {
     find(tab, number)
     expect tab.has_text(css(".diary li"), ending) and keeping(tab) == (true, promise)

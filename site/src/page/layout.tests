@@ -8,7 +8,9 @@ import ../picture/paint { in_meters }
 import ../running { hold_for, loach, pause_for }
 import ../world { World }
 import ./pixels { count, draw, is_white }
-import ./visitor { find, heading, keep, keeping, open_town, promise, run_six_low_floods, too_late }
+import ./visitor {
+  find, heading, keep, keeping, open_town, promise, run_six_low_floods, settled, too_late,
+}
 
 with test_tabs
 
@@ -158,4 +160,28 @@ test "the panels fit any window of at least 568 by 320 or 320 by 548, with a fin
   }
 
   for (width, height) in sizes { check_layout(tab, width, height, edit world) }
+}
+
+// Whether the heading is shown, and the sentence under it.
+fn title_of(tab: BrowserTab) -> (Bool, Bool) {
+  wait(500ms)
+  (tab.is_visible("The Town That Shares Legs"), tab.is_visible(settled))
+}
+
+test "where room is short the heading goes, and so does its sentence while a house is followed" {
+  set_time_limit(5m)
+  tab = open_town(320, 568, has_touch_screen: true)
+  tab.click("Pause")
+  window = BoundingBox { x: 0.0, y: 0.0, width: 320.0, height: 568.0 }
+  expect is_inside(tab.bounding_box(css(".toolbar")), window)
+  expect title_of(tab) == (false, true)
+  find(tab, "5256")
+  expect title_of(tab) == (false, false)
+  tab.tap("See the town")
+  expect title_of(tab) == (false, true)
+
+  tab.resize(390, 844)
+  expect title_of(tab) == (true, true)
+  tab.resize(844, 390)
+  expect title_of(tab) == (false, true)
 }

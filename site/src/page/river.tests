@@ -1,7 +1,7 @@
 // Setting the river, above all with the slider.
 import random
 import test_tabs { BrowserTab, becomes_true, css, wait }
-import ./visitor { are_seasons_running, gauge, open_town }
+import ./visitor { are_seasons_running, gauge, open_town, settled }
 
 with test_tabs
 
@@ -128,4 +128,20 @@ test "one finger sets the slider with a tap, or as it slides" {
   tab.finger_down("River", 20.0, 8.0)
   tab.finger_move("River", 200.0, 8.0)
   expect not are_seasons_running(tab) and tab.value("River") == "260"
+}
+
+test "End on the slider sends the river to 260 m, and Home calls the flood off" {
+  set_time_limit(10m)
+  tab = open_town()
+  tab.press_in("River", "end")
+  wait(2s)
+  expect tab.value("River") == "260"
+  expect tab.texts(css(".caption"))
+    == ["The river is rising to 260 m, but only as fast as the lowest house can climb."]
+
+  tab.press_in("River", "home")
+  wait(1s)
+  expect tab.value("River") == "0" and gauge(tab) == 0 and tab.texts(css(".caption")) == []
+  wait(20s)
+  expect tab.is_visible(settled) and tab.is_visible("50,000 spare")
 }

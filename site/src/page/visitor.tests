@@ -1,6 +1,8 @@
 // What the page's tests do with it, and read from it.
 import test_tabs { BrowserTab, becomes_true, css, open_blank_tab, wait }
 
+pub const settled = "Ten thousand houses, each on its doorstep."
+
 // At first a pixel of the usual window is a meter, and low water is 305 pixels down.
 pub fn open_town(
   width: Int = 800,
@@ -34,7 +36,7 @@ pub fn run_six_low_floods(tab: BrowserTab) {
     expect becomes_true(30s, () => tab.is_visible("River {meters} m"))
     wait(2s)
     tab.type("River", "0")
-    expect becomes_true(60s, () => tab.is_visible("Ten thousand houses, each on its doorstep."))
+    expect becomes_true(60s, () => tab.is_visible(settled))
   }
 }
 
