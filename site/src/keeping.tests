@@ -206,11 +206,11 @@ fn Notary.turn(edit self, edit world: World, house: Int) {
 }
 
 fn Notary.look_at(edit self, world: World) {
-  was_settled = replace(edit @is_settled, world.valley.is_settled)
+  was_settled = replace(edit @is_settled, world.valley.is_settled())
   water = replace(edit @water, world.valley.water())
   if world.valley.water() < water { @has_fallen = true }
   expect @has_fallen or world.valley.plan.street.houses == world.valley.plan.street.settled
-  if world.valley.is_settled and not was_settled {
+  if world.valley.is_settled() and not was_settled {
     places = places_of(world)
     for house, keeping in copy @said {
       expect (places[house] == @homes[house]) == (keeping == :promised)

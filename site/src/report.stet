@@ -1,4 +1,5 @@
 // What the page says about the world.
+import ./life/course { Stage }
 import ./life/parties { Parties }
 import ./life/seasons { Season }
 import ./life/sharing { Supply }
@@ -23,9 +24,7 @@ pub data Report {
   standing: Int,
   carried: Int,
   spare: Int,
-  is_climbing_down: Bool,
-  is_packing_up: Bool,
-  is_settled: Bool,
+  stage: Stage,
   supply: Supply,
   household: Text?,
   diary: HouseDiary?,
@@ -53,9 +52,7 @@ pub fn Report.of(world: World) -> Report {
     standing,
     carried: town.porters.sum(porter => Int(porter.load)),
     spare: valley.spare_poles(),
-    is_climbing_down: valley.is_climbing_down(),
-    is_packing_up: valley.is_packing_up,
-    is_settled: valley.is_settled,
+    stage: valley.course.stage,
     supply: valley.supply,
     household: world.followed.map(followed => describe(followed.house, valley, world.parties)),
     diary: world.followed.map(followed => HouseDiary {
@@ -89,15 +86,15 @@ pub table season_name(season: Season) -> Str {
 }
 
 pub fn Report.story(self) -> Str {
-  if @is_settled { return "Ten thousand houses, each on its doorstep." }
-  if @is_packing_up {
-    return "Every house is home, and the last poles go back to the rafts."
+  match @stage {
+    :settled => "Ten thousand houses, each on its doorstep."
+    :aloft => @story_of_sharing()
+    :climbing_down => "The houses climb down, to settle beside those they sheltered with."
+    :packing_up => "Every house is home, and the last poles go back to the rafts."
   }
+}
 
-  if @is_climbing_down {
-    return "The houses climb down, to settle beside those they sheltered with."
-  }
-
+fn Report.story_of_sharing(self) -> Str {
   match @largest {
     1..=11 => match @supply {
       :ample => "People lash on poles, and the houses shin upward."

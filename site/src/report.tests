@@ -84,7 +84,7 @@ test "the house on the last joint can be followed through the moment that the to
   last_joint = world.valley.joints.size - 1
   world.grant(:follow(world.valley.plan.house_on(last_joint) else panic("forks come first")))
   hold_at(edit world, 1)
-  run_until(edit world, now => not now.valley.is_settled, frames_a_second: tick_by_tick)
+  run_until(edit world, now => not now.valley.is_settled(), frames_a_second: tick_by_tick)
   let_down(edit world, frames_a_second: tick_by_tick)
 
   expect world.valley.joints.size == last_joint
@@ -173,7 +173,7 @@ test "the houses are said to climb down, or the last poles to go home, only whil
         and houses.all(house => census.is_at_rest(house))
       if is_over {
         expect story.contains(
-          if world.valley.is_settled { "each on its doorstep" } else { "last poles" }
+          if world.valley.is_settled() { "each on its doorstep" } else { "last poles" }
         )
       } else if story.contains("climb down") {
         expect world.time - went_down_at <= 5.0

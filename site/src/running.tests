@@ -98,7 +98,7 @@ pub fn let_down(
   hold_at(edit world, 0)
   run_until(
     edit world,
-    now => now.valley.is_settled,
+    now => now.valley.is_settled(),
     within: within,
     frames_a_second: frames_a_second,
     watch: watch,

@@ -21,7 +21,7 @@ fn seconds_to_settle(edit world: World) -> F64 {
   var home_at = world.time, was_out = is_any_house_out(world)
   let_down(edit world, watch: now => {
     if replace(edit was_out, is_any_house_out(now)) { home_at = now.time }
-    if now.time > home_at and not now.valley.is_settled and now.valley.water() == 0 {
+    if now.time > home_at and not now.valley.is_settled() and now.valley.water() == 0 {
       expect Report.of(now).story()
         == "Every house is home, and the last poles go back to the rafts."
     }

@@ -11,7 +11,7 @@ pub fn Witness.new() -> Witness { Witness {} }
 pub fn Witness.look_at(edit self, world: World) {
   now = Report.of(world)
   expect now.standing + now.carried + now.spare == world.valley.town.timber
-  if now.is_settled { self = Witness() }
+  if now.stage == :settled { self = Witness() }
 
   is_low = now.spare * 10 <= world.valley.town.timber
   if is_low { @has_run_out = true }

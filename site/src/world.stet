@@ -89,7 +89,7 @@ fn World.run_tick(edit self) {
   claim if old @seasons.season == :dry and @seasons.season != :dry { old @valley.is_timber_home() }
 
   if @valley.tick == 0 {
-    @seasons.step(@valley.water(), @valley.is_settled, @valley.is_timber_home())
+    @seasons.step(@valley.water(), @valley.is_settled(), @valley.is_timber_home())
     @skyline = F32(@valley.joints.max_by(at => at.y)?.y else 0) / meter
   }
 
@@ -147,7 +147,7 @@ pub fn World.grant(edit self, wish: Wish) {
     :nudge_river(meters) => @hold_river(@river_setting() + meters * meter)
     :slide_river(from, to) => @slide_river(from, to)
     :toggle_seasons if @seasons.season == :by_hand =>
-      @seasons.let_run(@valley.water(), @valley.is_settled)
+      @seasons.let_run(@valley.water(), @valley.is_settled())
     :toggle_seasons => @hold_river(@valley.water())
     :drag(place, by) => @drag(place, by)
     :let_go => @grip = none

@@ -73,7 +73,7 @@ test "once zoomed, the camera stays with a house through a flood, and on to its 
     expect at.y > F32(level) and (world.camera.center - at).length() < 0.1
   }
 
-  expect world.valley.is_settled
+  expect world.valley.is_settled()
 }
 
 test "a pinch that strays moves the view only while no house is followed" {

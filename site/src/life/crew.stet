@@ -15,7 +15,11 @@ const reserve = 50
 // out yet.
 const nearby = 5
 
-// While the town is packing up, it only waits for porters who are this near their own rafts.
+// For a job of this many poles, it's usually quicker to wait for a porter than to send one from
+// farther off.
+pub const small_job = 3 * full_load
+
+// When trips are cut short, only porters who are this near their own rafts go straight back.
 const short_trip = 50 * meter
 
 // When timber is going home, this many porters can leave for the next raft in each step.
@@ -23,6 +27,10 @@ const convoy = 14
 
 // A limb near `x` needs this many more poles, or has some to spare if `poles` is negative.
 pub data Order { limb: LimbId, poles: Int, x: Int, is_urgent: Bool = false }
+
+// How far the crew goes to fill an order. Timber may be sent `from_any_raft`, and the last poles of
+// an order wait for the nearest raft's porters if there are no more than `can_wait`.
+pub data Policy { from_any_raft: Bool = false, can_wait: Int = small_job }
 
 pub type Errand {
   pub readonly porter: Size,
@@ -76,16 +84,12 @@ pub fn Crew.dispatch(
   edit self,
   edit town: Town,
   orders: [Order],
-  from_any_raft: Bool = false,
-  is_packing_up: Bool = false,
+  policy: Policy = Policy {},
 ) -> Bool {
   var is_short = false
   for urgency in [true, false] {
     for order in orders {
-      tries = if from_any_raft and order.poles > 0 { 2 * town.rafts.size } else { nearby }
-      if order.is_urgent == urgency and not @fill(edit town, order, tries, is_packing_up) {
-        is_short = true
-      }
+      if order.is_urgent == urgency and not @fill(edit town, order, policy) { is_short = true }
     }
   }
 
@@ -94,11 +98,12 @@ pub fn Crew.dispatch(
 
 // Tries the nearest raft, and then those to each side by turns. Returns false if the order needs
 // timber and none of them has any for it.
-fn Crew.fill(edit self, edit town: Town, order: Order, tries: Int, is_packing_up: Bool) -> Bool {
+fn Crew.fill(edit self, edit town: Town, order: Order, policy: Policy) -> Bool {
   var open = order.poles - @promised[slot(order.limb)]
   if open * order.poles <= 0 { return true }
 
   nearest = nearest_raft(town, order.x)
+  tries = if policy.from_any_raft and order.poles > 0 { 2 * town.rafts.size } else { nearby }
   kept = if open < 0 { -1 } else if order.limb.role == :bearing { reserve_in(town) } else { 0 }
   var found_timber = false
   for turn in 0..tries {
@@ -109,9 +114,7 @@ fn Crew.fill(edit self, edit town: Town, order: Order, tries: Int, is_packing_up
       open -= @send(edit town, raft, :limb(order.limb), open.clamp(-full_load, full_load))
     }
 
-    // For a small job, it's quicker to wait for a porter than to send one from farther off. But at
-    // the end of a flood, all of a raft's porters may be far away.
-    if open.abs() <= (if is_packing_up { 0 } else { 3 * full_load }) { break }
+    if open.abs() <= policy.can_wait { break }
   }
 
   found_timber

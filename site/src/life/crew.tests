@@ -40,7 +40,8 @@ test "a place that's short can be sent timber from the far end of the town" {
   keep_asking(edit town, edit crew, leg, 10_000)
   expect town.rafts.map(raft => raft.poles) == [50, 50, 50, 1250, 1250, 1250, 1250, 1250]
 
-  expect not crew.dispatch(edit town, [Order { limb: leg, poles: 5200, x: 0 }], from_any_raft: true)
+  far_and_wide = Policy { from_any_raft: true }
+  expect not crew.dispatch(edit town, [Order { limb: leg, poles: 5200, x: 0 }], far_and_wide)
   keep_asking(edit town, edit crew, leg, 10_000)
   expect town.rafts.map(raft => raft.poles) == [50, 50, 50, 250, 250, 250, 250, 250]
 }

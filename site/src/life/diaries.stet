@@ -17,7 +17,7 @@ pub fn Diaries.entries_of(self, house: Int) -> [Entry] { @by_house[house].entrie
 
 // This has to see every step, as the town may be settled for just one.
 pub fn Diaries.write_up(edit self, valley: Valley, parties: Parties, year: Int) {
-  if valley.is_settled {
+  if valley.is_settled() {
     if @flood.take() is not none { @settle(valley) }
     return
   }

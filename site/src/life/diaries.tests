@@ -30,8 +30,8 @@ type Model { films: List<Film> = [], last: Census, is_settled: Bool = true }
 
 fn Model.look_at(edit self, world: World) {
   before = replace(edit @last, Census(world.valley))
-  if replace(edit @is_settled, world.valley.is_settled) {
-    if world.valley.is_settled { return }
+  if replace(edit @is_settled, world.valley.is_settled()) {
+    if world.valley.is_settled() { return }
     @films.push(Film { year: world.seasons.year, before })
   }
 

@@ -5,7 +5,8 @@ import ../rules/street
 import ../rules/town { Town }
 import ./bank
 import ./builders { Builders }
-import ./crew { Crew, Order, found_town }
+import ./course { Course }
+import ./crew { Crew, Order, Policy, found_town, small_job }
 import ./plan { Plan }
 import ./sharing { Supply }
 
@@ -22,37 +23,29 @@ const forecast = 20 * meter
 pub const ticks_per_step = 12
 const stretches = 8
 
-// Houses often wait a moment on the way down, and haven't stopped until they've waited this long.
-const longest_wait = 3 * steps_per_second
-
 pub type Level = Int where 0 <= it <= highest_flood
 
 // `joints` has the position of each of the frame's joints, and `waterline` the river's level, as of
-// when the houses last moved. The town is packing up once the river is down and every house is
-// home. It's settled from when the last pole of a flood is back on a raft until the river next
-// rises. `since_descent` counts the steps since the river or a house went down, from when the river
-// falls until it's sent up again.
+// when the houses last moved.
 pub type Valley {
   pub readonly town: Town,
   pub readonly plan: Plan,
   pub readonly crew: Crew,
   pub readonly joints: List<Point> = [],
   pub readonly waterline: Int = 0,
+  pub readonly course: Course = Course(),
   pub readonly supply: Supply = :ample,
   thrift: F64 = 0.0,
-  pub readonly is_packing_up: Bool = false,
-  pub readonly is_settled: Bool = true,
   is_short_of_timber: Bool = false,
-  since_descent: Int? = none,
   pub readonly tick: Int = 0,
   builders: Builders,
   rng: Rng,
 }
-  claim if @is_settled { @supply == :ample }
+  claim if @course.stage == :settled { @supply == :ample }
   claim if @supply == :ample { @thrift == 0.0 }
 
   // So it's never too late to keep a doorstep in a settled town.
-  claim if @is_settled { @plan.street.settled == @plan.street.houses }
+  claim if @course.stage == :settled { @plan.street.settled == @plan.street.houses }
 
 pub fn Valley.new(seed: Int, houses: Size = bank.house_count) -> Valley {
   doorsteps = bank.doorsteps(houses)
@@ -70,6 +63,8 @@ pub fn Valley.new(seed: Int, houses: Size = bank.house_count) -> Valley {
 }
 
 pub fn Valley.water(self) -> Int { @town.frame.water }
+
+pub fn Valley.is_settled(self) -> Bool { @course.stage == :settled }
 
 pub spec fn only_switch_turned(before: Valley, after: Valley, house: Int, is_on: Bool) -> Bool {
   identical(after, Valley { ..before, plan: after.plan })
@@ -104,23 +99,25 @@ pub fn Valley.run_tick(edit self, goal: Level) {
 
   // The timber is only out while the count shows it, and only once in a flood.
   claim if @supply == :run_out { @spare_poles() * 10 <= @town.timber }
-  claim if old @supply != :ample and not @is_settled { @supply is :eased or @supply == old @supply }
+  claim if old @supply != :ample and not @is_settled() {
+    @supply is :eased or @supply == old @supply
+  }
 
   // A promise is of the doorstep from before the flood, until the town has settled.
   claim street.promises_held(old @plan.street, @plan.street)
-  claim @is_settled or @plan.street.settled == old @plan.street.settled
+  claim @is_settled() or @plan.street.settled == old @plan.street.settled
 
   // No house loses its doorstep unless the river has really gone down.
   claim @plan.street.houses == old @plan.street.houses or @water() < old @water()
 
   match @tick {
     0 => @decide(goal)
-    9 => if not @is_settled { @move(goal) }
+    9 => if not @is_settled() { @move(goal) }
     10 => @walk(goal)
 
     // The last tick's time is left for whoever draws the result.
     11 => @town.end_step()
-    else => if not @is_settled { @build(@tick - 1, goal) }
+    else => if not @is_settled() { @build(@tick - 1, goal) }
   }
 
   if @supply == :run_out and not @is_timber_low() { @supply = :eased }
@@ -140,12 +137,12 @@ pub fn Valley.step(edit self, goal: Level) {
 fn Valley.expected_level(self, goal: Level) -> Int { goal.clamp(@waterline, @waterline + forecast) }
 
 fn Valley.decide(edit self, goal: Level) {
-  if @is_settled and goal == 0 {
-    @crew.bring_home(edit @town)
+  if @is_settled() and goal > 0 { @course.begin() }
+  if @is_settled() {
+    @pass_timber_on()
     return
   }
 
-  @is_settled = false
   is_short = replace(edit @is_short_of_timber, false)
   if @supply == :ample and is_short and @is_timber_low() { @supply = :run_out }
   if @supply != :ample { @thrift = sharing.next_thrift(@thrift, is_short) }
@@ -155,28 +152,38 @@ fn Valley.decide(edit self, goal: Level) {
   if goal < before { @flow(goal) }
   if @water() < before {
     @plan.trade_doorsteps(@town.frame.doorsteps)
-    (@thrift, @since_descent) = (min(@thrift, 1.0), 0)
+    @thrift = min(@thrift, 1.0)
+    @course.note_fall()
   }
 
   sharing.decide(edit @plan, @town.frame, @expected_level(goal), @thrift)
-  if @is_packing_up { @crew.cut_trips_short(@town) } else { @crew.even_out(edit @town) }
+  @pass_timber_on()
+}
+
+fn Valley.pass_timber_on(edit self) {
+  match @course.stage {
+    :settled => @crew.bring_home(edit @town)
+    :aloft | :climbing_down => @crew.even_out(edit @town)
+    :packing_up => @crew.cut_trips_short(@town)
+  }
+}
+
+// At the end of a flood, all of a raft's porters may be far away, so no job is left for them.
+fn Valley.policy(self) -> Policy {
+  Policy {
+    from_any_raft: @supply == :ample,
+    can_wait: if @course.stage == :packing_up { 0 } else { small_job },
+  }
 }
 
 fn Valley.build(edit self, stretch: Int, goal: Level) {
   var orders = List<Order>()
-  level = @expected_level(goal)
+  (level, policy) = (@expected_level(goal), @policy())
   for id in @joints.size * stretch / stretches..@joints.size * (stretch + 1) / stretches {
     @builders.work_on(id, edit @town, @plan, level, @joints, edit orders)
   }
 
-  if @crew.dispatch(
-    edit @town,
-    orders,
-    from_any_raft: @supply == :ample,
-    is_packing_up: @is_packing_up,
-  ) {
-    @is_short_of_timber = true
-  }
+  if @crew.dispatch(edit @town, orders, policy) { @is_short_of_timber = true }
 }
 
 // It does nothing if the river has already moved in this step.
@@ -191,17 +198,15 @@ fn Valley.flow(edit self, goal: Level) {
 fn Valley.move(edit self, goal: Level) {
   if goal > @water() {
     @flow(goal)
-    @since_descent = none
+    @course.note_sent_up()
   }
 
   joints = @town.frame.positions()
-  if @since_descent is some(steps) {
-    @since_descent = if @is_any_house_above(joints) { 0 } else { steps + 1 }
-  }
-
+  has_gone_down = @course.has_fallen() and @is_any_house_above(joints)
   (@joints, @waterline) = (joints, @water())
-  @is_packing_up = @expected_level(goal) == 0 and @is_every_house_home()
-  if @is_packing_up
+  is_all_down = @expected_level(goal) == 0 and @is_every_house_home()
+  @course.note_move(has_gone_down, is_all_down)
+  if is_all_down
       and @crew.errands.all(errand => errand.is_done())
       and @spare_poles() == @town.timber {
     @plan.draw_up(@town.frame.doorsteps)
@@ -229,7 +234,7 @@ fn Valley.is_every_house_home(self) -> Bool {
 
 fn Valley.walk(edit self, goal: Level) {
   // Nobody pays calls at the end of a flood, as the town can't settle while anyone is on a limb.
-  if @is_settled or goal > 0 {
+  if @is_settled() or goal > 0 {
     for _ in 0..@joints.size.ceil_div(2000) { @crew.visit(edit @town, @rng.below(@joints.size)) }
   }
 
@@ -241,13 +246,8 @@ fn Valley.settle(edit self) {
 
   if not @town.lay_out(@plan.resting_anchors()) { panic("the town settled with poles standing") }
   @joints = @town.frame.positions()
-  (@supply, @thrift, @since_descent) = (:ample, 0.0, none)
-  (@is_packing_up, @is_settled) = (false, true)
-}
-
-// Whether the river has fallen, and it or some house is still on the way down.
-pub fn Valley.is_climbing_down(self) -> Bool {
-  @since_descent is some(steps) and steps < longest_wait
+  (@supply, @thrift) = (:ample, 0.0)
+  @course.settle()
 }
 
 pub fn Valley.spare_poles(self) -> Int { @town.rafts.sum(raft => raft.poles) }

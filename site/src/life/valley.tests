@@ -27,7 +27,7 @@ fn checked_step(edit valley: Valley, goal: Level) {
 
   expect footing.flyers(was, valley.town) == []
   for id, joint in valley.town.frame.joints {
-    if not valley.is_settled and has_leapt(was.frame.joints[id], joint) {
+    if not valley.is_settled() and has_leapt(was.frame.joints[id], joint) {
       panic("a limb of joint {id} leapt")
     }
   }
@@ -95,7 +95,7 @@ test "a great flood makes one tree of a village, which comes down in a new order
     street = copy valley.plan.street.houses
     expect check_until(edit valley, highest_flood, now => now.water() == highest_flood)
     expect leg_count(valley) == 1
-    expect check_until(edit valley, 0, now => now.is_settled)
+    expect check_until(edit valley, 0, now => now.is_settled())
     expect is_everyone_home(valley) and valley.plan.street.houses != street
   }
 }
@@ -111,7 +111,7 @@ test "however the river is dragged about, the town can still climb and still com
   }
 
   expect check_until(edit valley, 100 * meter, now => now.water() == 100 * meter)
-  expect check_until(edit valley, 0, now => now.is_settled)
+  expect check_until(edit valley, 0, now => now.is_settled())
   expect is_everyone_home(valley)
 }
 
@@ -119,7 +119,7 @@ test "a village's reserve of poles never keeps it from sharing, with one raft or
   set_time_limit(120s)
   var valley = Valley(1, houses: each(40, 60, 99, 500, 1750))
   expect check_until(edit valley, 60 * meter, now => now.water() == 60 * meter)
-  expect check_until(edit valley, 0, now => now.is_settled)
+  expect check_until(edit valley, 0, now => now.is_settled())
 }
 
 test "all ten thousand houses become a few trees, and most settle at a new doorstep" {
@@ -127,7 +127,7 @@ test "all ten thousand houses become a few trees, and most settle at a new doors
   var valley = Valley(2)
   expect check_until(edit valley, highest_flood, now => leg_count(now) <= 5)
   expect valley.water() == highest_flood
-  expect check_until(edit valley, 0, now => now.is_settled)
+  expect check_until(edit valley, 0, now => now.is_settled())
   expect is_everyone_home(valley) and valley.spare_poles() == 50_000
   expect List.filled_by(10_000, k => valley.plan.street.houses[k] != k).count(moved => moved) > 5000
 }
@@ -208,14 +208,14 @@ fn houses_moved_by(edit valley: Valley, drags: [(Level, Int)]) -> Int {
   for step in 0..goals.size + 300 * steps_per_second {
     valley.step(goals.get(step) else 0)
     for party in parties_now(valley) { parties.add(party) }
-    if not valley.is_settled { continue }
+    if not valley.is_settled() { continue }
 
     old_homes = replace(edit homes, homes_now(valley))
     check_neighbors(replace(edit parties, Set()), old_homes, homes)
     if step >= goals.size { break }
   }
 
-  expect valley.is_settled
+  expect valley.is_settled()
   List.filled_by(homes.size, house => homes[house] != first_homes[house]).count(moved => moved)
 }
 
@@ -261,6 +261,6 @@ test "a village in which every house is kept still becomes one tree, and comes d
   for house in 0..400 { valley.keep_doorstep(house, true) }
   expect check_until(edit valley, highest_flood, now => now.water() == highest_flood)
   expect leg_count(valley) == 1
-  expect check_until(edit valley, 0, now => now.is_settled)
+  expect check_until(edit valley, 0, now => now.is_settled())
   expect house_positions(valley) == valley.town.frame.doorsteps
 }

@@ -164,7 +164,7 @@ fn Film.hold_until(edit self, meters: Int, condition: fn(Valley) -> Bool) {
 fn Film.flood_to(edit self, meters: Int) {
   street = copy @world.valley.plan.street.houses
   @hold_until(260, now => now.water() >= meters * meter)
-  @hold_until(0, now => now.is_settled)
+  @hold_until(0, now => now.is_settled())
   expect @world.valley.plan.street.houses != street
 
   // Each house comes down on the mat that's in its own color.
@@ -197,7 +197,7 @@ test "a followed house stays on its limb, at whatever moment it's chosen" {
     for _ in 0..7 { film.next_frame() }
   }
 
-  film.hold_until(0, now => now.is_settled)
+  film.hold_until(0, now => now.is_settled())
   film.hold_until(20, now => now.water() == 20 * meter)
 }
 
