@@ -88,18 +88,19 @@ fn World.pace(self) -> F64 {
 fn World.run_tick(edit self) {
   claim if old @seasons.season == :dry and @seasons.season != :dry { old @valley.is_timber_home() }
 
-  if @valley.tick == 0 {
+  part = @valley.next_part()
+  if part == :prepare {
     @seasons.step(@valley.water(), @valley.is_settled(), @valley.is_timber_home())
     @skyline = F32(@valley.joints.max_by(at => at.y)?.y else 0) / meter
   }
 
   @valley.run_tick(@seasons.goal)
-  if @valley.has_just_moved() {
+  if part == :move {
     @parties = Parties(@valley)
     @diaries.write_up(@valley, @parties, @seasons.year)
   }
 
-  if @valley.tick == 0 and @followed is some(was) {
+  if part == :finish and @followed is some(was) {
     @followed = Followed { ..@find(was.house), from: was.to }
   }
 }
