@@ -64,9 +64,8 @@ pub fn Report.of(world: World) -> Report {
 }
 
 fn describe(house: Int, valley: Valley, parties: Parties) -> Text {
-  (groups, joint) = (valley.plan.groups, valley.plan.joint_of(house))
-  doorstep = valley.town.frame.doorsteps[groups[joint].patch.first]
-  lift = (valley.joints[joint].y - doorstep.y) / meter
+  joint = valley.plan.joint_of(house)
+  lift = (valley.joints[joint].y - valley.doorstep_of(joint).y) / meter
   others = parties.size_at(joint) - 1
   name = "{name_of(house)},"
   if others == 1 { return "{name} shares its legs with a neighbor." }

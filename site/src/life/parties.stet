@@ -36,8 +36,7 @@ pub fn Parties.new(valley: Valley) -> Parties {
     result.sizes[leg] == houses_on(leg, result.legs, count, valley.plan)
   }
 
-  (frame, plan) = (valley.town.frame, valley.plan)
-  legs = frame.legs()
+  (legs, plan) = (valley.town.frame.legs(), valley.plan)
   var sizes = List.filled(legs.size, 0), are_at_rest = List.filled(legs.size, false)
   var lowest = List.filled(legs.size, nobody), next_lowest = List.filled(legs.size, nobody)
   var joining: List<Size?> = List.filled(legs.size, none)
@@ -53,8 +52,7 @@ pub fn Parties.new(valley: Valley) -> Parties {
     sizes[leg] += 1
     next_lowest[leg] = min(next_lowest[leg], max(lowest[leg], house))
     lowest[leg] = min(lowest[leg], house)
-    are_at_rest[leg] =
-      sizes[leg] == 1 and valley.joints[id] == frame.doorsteps[plan.groups[id].patch.first]
+    are_at_rest[leg] = sizes[leg] == 1 and valley.is_home(id)
   }
 
   Parties { legs, sizes, lowest, next_lowest, are_at_rest, joining }

@@ -34,6 +34,12 @@ pub data Group {
 // The square root of the number of houses, to which all of a group's lengths are proportional.
 pub fn Group.girth(self) -> F64 { F64(@patch.size).sqrt() }
 
+// Whether its joint has a house on it, and isn't a fork.
+pub fn Group.is_house(self) -> Bool { @halves is none }
+
+// The number of the doorstep that a house will go home to.
+pub fn Group.doorstep(self) -> Size { @patch.first }
+
 pub fn Group.shares_a_leg(self) -> Bool { @bond is :together | :parting }
 
 // `draft` changes whenever houses get different joints, and `edition` whenever they get different
@@ -177,7 +183,7 @@ pub fn Plan.trade_doorsteps(edit self, doorsteps: [Point]) {
 
 // The house on a joint, or none for a fork.
 pub fn Plan.house_on(self, id: Size) -> Int? {
-  if @groups[id].halves is none { @street.houses[@groups[id].patch.first] } else { none }
+  if @groups[id].is_house() { @street.houses[@groups[id].doorstep()] } else { none }
 }
 
 pub fn Plan.joint_of(self, house: Int) -> Size {

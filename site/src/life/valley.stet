@@ -199,6 +199,13 @@ fn Valley.raise_river(edit self, goal: Level) {
 
 // ## The houses
 
+// These ask about the house that's on a joint.
+pub fn Valley.doorstep_of(self, joint: Size) -> Point {
+  @town.frame.doorsteps[@plan.groups[joint].doorstep()]
+}
+
+pub fn Valley.is_home(self, joint: Size) -> Bool { @joints[joint] == @doorstep_of(joint) }
+
 fn Valley.build(edit self, stretch: Int, goal: Level) {
   var orders = List<Order>()
   (level, policy) = (@expected_level(goal), @policy())
@@ -220,7 +227,7 @@ fn Valley.place_houses(edit self) -> Bool {
 
 fn Valley.is_any_house_above(self, joints: [Point]) -> Bool {
   for id, group in @plan.groups {
-    if group.halves is none and @joints[id].y > joints[id].y { return true }
+    if group.is_house() and @joints[id].y > joints[id].y { return true }
   }
 
   false
@@ -232,9 +239,7 @@ fn Valley.is_all_down(self, goal: Level) -> Bool {
 
 fn Valley.is_every_house_home(self) -> Bool {
   for id, group in @plan.groups {
-    if group.halves is none and @joints[id] != @town.frame.doorsteps[group.patch.first] {
-      return false
-    }
+    if group.is_house() and not @is_home(id) { return false }
   }
 
   true

@@ -4,13 +4,13 @@ import graphics { RenderPass }
 import shading { Quad, Rgba, Vec2, Vec4, vec2 }
 import ../life/plan { Plan }
 import ../life/valley { Valley }
-import ../rules/limb { Anchor, Limb, poles_for }
+import ../rules/limb { Limb, poles_for }
 import ./house
 import ./kites
 import ./layer { Layer }
 import ./light { Light }
 import ./paint { in_meters }
-import ./piece { Kind, Piece, Spot }
+import ./piece { Kind, Piece, Spot, party_joint, place_number }
 
 const roof = vec2(0, 4)
 
@@ -140,13 +140,6 @@ fn are_apart(pose: [Vec2], one: u32, other: u32) -> Bool {
   pose[one].x != pose[other].x or pose[one].y != pose[other].y
 }
 
-fn place_number(anchor: Anchor, joint_count: Size) -> u32 {
-  match anchor {
-    :bed(doorstep) => u32(joint_count + doorstep)
-    :joint(below) => u32(below)
-  }
-}
-
 fn bearing_piece(limb: Limb, slot: Slot, joint_count: Size) -> Piece {
   kind = if limb.anchor is :bed(_) { Kind.leg } else { Kind.bough }
   base = place_number(limb.anchor, joint_count)
@@ -167,11 +160,11 @@ fn spare_piece(limb: Limb, slot: Slot, joint_count: Size) -> Piece {
 fn slots_of(plan: Plan) -> List<Slot> {
   ids = List.filled_by(plan.groups.size, id => u32(id))
   ids.sorted_by(id => -plan.groups[id].patch.center.y).map(joint => {
-    patch = plan.groups[joint].patch
-    base = u32(plan.groups.size + patch.first)
+    group = plan.groups[joint]
+    base = place_number(:bed(group.doorstep()), plan.groups.size)
     piece = plan.house_on(joint)
       .map(number => Piece { kind: :house, base, tip: joint, houses: u32(number) })
-    Slot { joint, load: u32(patch.size), house: piece }
+    Slot { joint, load: u32(group.patch.size), house: piece }
   })
 }
 
@@ -255,7 +248,7 @@ fn Doorstep.color_at(self, at: Vec2, light: Light) -> Rgba {
 }
 
 inline fn is_in(layer: Layer, piece: Piece, legs: gpu.Buffer<u32>) -> Bool {
-  layer.has(piece.joint(legs.size), legs)
+  layer.has(party_joint(piece.base, piece.tip, legs.size), legs)
 }
 
 inline fn corner_of(

@@ -2,6 +2,7 @@
 // through the shader's own functions, to find where each thing would be drawn.
 import shading { Camera2d }
 import ../life/census { Census }
+import ../rules/limb { Anchor }
 import ../rules/point { meter }
 import ../running { Meters, hold_at, loach, run_to_season }
 import ../world { Wish, World }

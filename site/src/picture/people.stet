@@ -11,6 +11,7 @@ import ./layer { Layer }
 import ./light { Light }
 import ./paint { band, box, coat, disc, in_meters, trait_of }
 import ./person
+import ./piece { party_joint, place_number }
 import ./timber { rope }
 
 // Poles that aren't in use are drawn paler, so that they show against those that are.
@@ -53,14 +54,9 @@ fn walkers_of(valley: Valley, edit last_seen: List<Vec2>) -> gpu.Buffer<Walker> 
   gpu.Buffer.of(walkers)
 }
 
-// As for a Piece, a spare bough goes with the joint that it's tied to, which may be another
-// party's.
 fn joint_of(limb: LimbId, frame: Frame) -> u32 {
-  if limb.role == :spare and frame.joints[limb.joint].spare.anchor is :joint(below) {
-    return u32(below)
-  }
-
-  u32(limb.joint)
+  count = frame.joints.size
+  party_joint(place_number(frame.limb(limb).anchor, count), u32(limb.joint), count)
 }
 
 fn stacks_of(valley: Valley) -> gpu.Buffer<Stack> {

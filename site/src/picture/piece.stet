@@ -1,5 +1,6 @@
 // A house or a limb. They're drawn together, so that each hides whatever is behind it.
 import shading { Rgba, Vec2, Vec4, saturate, sin, vec2 }
+import ../rules/limb { Anchor }
 import ./house
 import ./light { Light }
 import ./paint { trait_of }
@@ -33,10 +34,18 @@ pub fn Piece.corner(self, number: Size, base: Vec2, joint: Vec2, light: Light) -
   @limb_corner(corner, base, if @is_spare { base + vec2(@across, @up) } else { joint }, light)
 }
 
-// The joint whose party it's picked out with. A bough goes with the joint that it's tied to, so
-// it's never shown without what it stands on.
-pub fn Piece.joint(self, joint_count: Size) -> u32 {
-  if @base < joint_count { @base } else { @tip }
+// The places are the joints, and then the doorsteps.
+pub fn place_number(anchor: Anchor, joint_count: Size) -> u32 {
+  match anchor {
+    :bed(doorstep) => u32(joint_count + doorstep)
+    :joint(below) => u32(below)
+  }
+}
+
+// The joint whose party picks out whatever goes from one place to another. A bough goes with the
+// joint that it's tied to, even another party's, so it's never shown without what it stands on.
+pub fn party_joint(base: u32, tip: u32, joint_count: Size) -> u32 {
+  if base < joint_count { base } else { tip }
 }
 
 pub fn Piece.color_at(self, spot: Spot, light: Light) -> Rgba {
