@@ -12,15 +12,16 @@ import ./world { World }
 
 pub data HouseDiary { house: Int, entries: List<Entry>, keeping: Keeping }
 
-// `water` and `goal` are in meters. `largest` is the most houses that are on one leg. Each of the
-// three counts of poles is made separately.
+// `water` and `goal` are in meters. `largest_group` is the most houses that the plan has sharing a
+// leg, which the limbs that are really built may be ahead of or behind. Each of the three counts of
+// poles is made separately.
 pub data Report {
   year: Int,
   season: Season,
   water: Int,
   goal: Int,
   legs: Int,
-  largest: Int,
+  largest_group: Int,
   standing: Int,
   carried: Int,
   spare: Int,
@@ -32,14 +33,14 @@ pub data Report {
 
 pub fn Report.of(world: World) -> Report {
   (valley, town) = (world.valley, world.valley.town)
-  var legs = 0, standing = 0, largest = 1
+  var legs = 0, standing = 0, largest_group = 1
   for joint in town.frame.joints {
     standing += joint.bearing.poles + joint.spare.poles
     if joint.bearing.poles > 0 and joint.bearing.anchor is :bed(_) { legs += 1 }
   }
 
   for group in valley.plan.groups {
-    if group.shares_a_leg() { largest = max(largest, group.patch.size) }
+    if group.shares_a_leg() { largest_group = max(largest_group, group.patch.size) }
   }
 
   Report {
@@ -48,7 +49,7 @@ pub fn Report.of(world: World) -> Report {
     water: valley.water() / meter,
     goal: world.river_setting() / meter,
     legs,
-    largest,
+    largest_group,
     standing,
     carried: town.porters.sum(porter => Int(porter.load)),
     spare: valley.spare_poles(),
@@ -94,7 +95,7 @@ pub fn Report.story(self) -> Str {
 }
 
 fn Report.story_of_sharing(self) -> Str {
-  match @largest {
+  match @largest_group {
     1..=11 => match @supply {
       :ample => "People lash on poles, and the houses shin upward."
       :run_out => "The spare timber has run out, so neighbors lean together."

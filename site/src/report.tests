@@ -17,7 +17,7 @@ test "the report follows a village from its doorsteps into one tree" {
   })
 
   report = Report.of(world)
-  expect (report.water, report.legs, report.largest, report.carried) == (120, 1, 100, 0)
+  expect (report.water, report.legs, report.largest_group, report.carried) == (120, 1, 100, 0)
   expect report.household == "Reed House, no. 13, shares its legs with 99 others."
   expect report.story().starts_with("Pairs join into dozens")
 
@@ -120,7 +120,7 @@ test "in the page's first flood, nobody shares or hears of a shortage until 5,00
   var world = World(Valley(1))
   run_until(edit world, seen => {
     report = Report.of(seen)
-    report.largest > 1 or report.story().contains("run out")
+    report.largest_group > 1 or report.story().contains("run out")
   })
 
   now = Report.of(world)

@@ -15,7 +15,6 @@ import ./rules/town { Town }
 // pinch may `stray` as it zooms, which moves the view unless a house is followed. The slider is
 // moved `from` the level that it was showing.
 pub type Wish =
-  | hold_river(Int)
   | nudge_river(Int)
   | slide_river(from: Int, to: Int)
   | toggle_seasons
@@ -144,7 +143,6 @@ pub fn World.grant(edit self, wish: Wish) {
   claim if wish is :nudge_river(meters) { was_pulled(old self, self, meters) }
 
   match wish {
-    :hold_river(meters) => @hold_river(meters * meter)
     :nudge_river(meters) => @hold_river(@river_setting() + meters * meter)
     :slide_river(from, to) => @slide_river(from, to)
     :toggle_seasons if @seasons.season == :by_hand =>
