@@ -207,14 +207,6 @@ test "the first year has 85 seconds of high water, and its ebb is over within 17
   expect world.seasons.year == 2
 }
 
-test "the first flood's timber is back on its own rafts before the second year's rains" {
-  set_time_limit(5m)
-  var world = World(Valley(1))
-  for season in [Season.ebb, :dry] { run_to_season(edit world, season) }
-  expect run_to_season(edit world, :rains) <= 40s
-  expect stacks(world).filter(poles => not 1000 <= poles <= 1500) == []
-}
-
 // Each pull holds the river at a level, or hands it back to the seasons, for a number of steps.
 test "whatever was done to the river, the rains after a dry season find the rafts as they began" (
   seed: u8,
@@ -232,7 +224,7 @@ test "whatever was done to the river, the rains after a dry season find the raft
   world.grant(:toggle_seasons)
   run_to_season(edit world, :dry)
   expect run_to_season(edit world, :rains) <= 40s
-  expect stacks(world).filter(poles => not 1000 <= poles <= 1500) == []
+  expect stacks(world) == [1250, 1250, 1250]
 }
 
 // Sets the river to 260 m in a copy of the town, and returns how long it takes to reach a level.
