@@ -7,8 +7,11 @@ import shading { vec2 }
 import extra/gestures { Pointers }
 import widgets/tooltips
 import ./area { Area }
-import ./controls
-import ./fingers
+import ./controls/commands
+import ./controls/fingers
+import ./controls/picture { Picture }
+import ./controls/toolbar { Toolbar }
+import ./controls/wishes
 import ./life/valley { Valley }
 import ./picture/scene { Scene }
 import ./readout { Readout }
@@ -59,15 +62,15 @@ task play {
 
     graphics.resize_to_display(canvas)
     world.camera.aspect = F32(canvas.width) / F32(max(canvas.height, 1))
-    if controls.take_tap() is some(place) and scene is some(shown) {
+    if wishes.take_tap() is some(place) and scene is some(shown) {
       world.follow(shown.house_at(place, world))
     }
 
-    wishes = controls.take_wishes()
-    for wish in wishes { world.grant(wish) }
+    asked = wishes.take_all()
+    for wish in asked { world.grant(wish) }
     if world.followed is not none { world.camera.keep_clear_of(panels()) }
-    world.advance(seconds, speed: controls.speed)
-    if @latest is none or not wishes.is_empty() or now - reported_at > 200.0 {
+    world.advance(seconds, speed: commands.speed)
+    if @latest is none or not asked.is_empty() or now - reported_at > 200.0 {
       (@latest, reported_at) = (Report.of(world), now)
     }
 
@@ -91,13 +94,13 @@ fn panels() -> List<Area> {
 }
 
 view Page() {
-  <main class="dark" on.mount={fingers.watch()} on.keydown={controls.press_key(event)}>
-    <controls.Picture on.ready={@screen = value}/>
+  <main class="dark" on.mount={fingers.watch()} on.keydown={commands.press_key(event)}>
+    <Picture on.ready={@screen = value}/>
     if @has_gpu == false {
       <p class="notice">"This page needs a browser that has WebGPU."</p>
     } else if @latest is some(latest) {
-      <Readout now={latest} on.follow={controls.follow(value)}/>
-      <controls.Toolbar report={latest}/>
+      <Readout now={latest} on.follow={wishes.make(:follow(value))}/>
+      <Toolbar report={latest}/>
     }
     <tooltips.Tooltips/>
   </main>

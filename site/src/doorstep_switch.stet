@@ -1,9 +1,9 @@
 // The switch by which a house keeps its doorstep, and the promise beside it.
-import ./controls
+import ./controls/wishes
 import ./rules/street { Keeping }
 
 pub view DoorstepSwitch(house: Int, keeping: Keeping) {
-  is_on = controls.wished_switch(house) else (keeping != :off)
+  is_on = wishes.switch_of(house) else (keeping != :off)
 
   <div class="keeping">
     <label>
@@ -12,7 +12,7 @@ pub view DoorstepSwitch(house: Int, keeping: Keeping) {
         role="switch"
         aria-describedby="promise"
         checked={is_on}
-        on.change={controls.keep_doorstep(house, checked)}
+        on.change={wishes.make(:keep_doorstep(house, checked))}
       />
       "Keep its doorstep"
     </label>
