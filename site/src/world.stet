@@ -12,7 +12,7 @@ import ./rules/street
 import ./rules/town { Town }
 
 // What a visitor can ask for. Places are in the window, and river levels are in meters. A
-// pinch may `stray` as it zooms, which moves the view unless a house is followed. The slider is
+// pinch may `drift` as it zooms, which moves the view unless a house is followed. The slider is
 // moved `from` the level that it was showing.
 pub type Wish =
   | nudge_river(Int)
@@ -21,7 +21,7 @@ pub type Wish =
   | drag(place: Vec2, by: Vec2)
   | let_go
   | pan(Vec2)
-  | stray(Vec2)
+  | drift(Vec2)
   | zoom(place: Vec2, scale: F32)
   | follow(Int)
   | pull_back
@@ -131,7 +131,7 @@ pub fn World.grant(edit self, wish: Wish) {
   }
 
   // Looking leaves the river's course alone too.
-  claim if wish is :follow(_) | :zoom(_, _) | :pan(_) | :stray(_) | :pull_back {
+  claim if wish is :follow(_) | :zoom(_, _) | :pan(_) | :drift(_) | :pull_back {
     @seasons == old @seasons
   }
 
@@ -151,7 +151,7 @@ pub fn World.grant(edit self, wish: Wish) {
     :drag(place, by) => @drag(place, by)
     :let_go => @grip = none
     :pan(by) => @pan(by)
-    :stray(by) => if @followed is none { @pan(by) }
+    :drift(by) => if @followed is none { @pan(by) }
     :zoom(place, scale) => @zoom(place, scale)
     :follow(number) => @follow(number % @valley.plan.street.houses.size)
     :pull_back => {

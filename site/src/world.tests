@@ -76,13 +76,13 @@ test "once zoomed, the camera stays with a house through a flood, and on to its 
   expect world.valley.is_settled()
 }
 
-test "a pinch that strays moves the view only while no house is followed" {
+test "a pinch that drifts moves the view only while no house is followed" {
   var world = small_world()
-  world.grant(:stray(vec2(0.25, 0)))
+  world.grant(:drift(vec2(0.25, 0)))
   expect world.camera.center.x == -160
 
   world.grant(:follow(42))
-  world.grant(:stray(vec2(0.25, 0)))
+  world.grant(:drift(vec2(0.25, 0)))
   expect world.camera.center.x == -160 and world.followed?.house == 42
 }
 

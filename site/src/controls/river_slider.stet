@@ -4,36 +4,19 @@ import ../rules/point { meter }
 import ./fingers
 import ./wishes
 
-// A finger that's moved this many meters along the slider hasn't just trembled.
-const finger_slack = 20
-
-// A finger may be the first of a pinch, so it only sets the river once it has slid a few pixels, or
-// been lifted. Until then, `touched` has the levels where it landed and where it is.
+// `level` is the one that the river is set to, as far as the page knows.
 pub view RiverSlider(level: Int) {
-  var touched: (Int, Int)? = none
-  var is_sliding = false
-  live shown: Int = @touched?.1 else level
+  live shown: Int = fingers.resting_level else level
 
   fn move_to(meters: Int) {
-    if fingers.are_astray { return }
-    landed = @touched?.0 else meters
-    if (meters - landed).abs() > finger_slack { @is_sliding = true }
-    if fingers.count > 0 and not @is_sliding {
-      @touched = (landed, meters)
-    } else {
-      @touched = none
-      wishes.make(:slide_river(level, meters))
-    }
+    if fingers.move_slider(meters) { wishes.make(:slide_river(level, meters)) }
   }
 
   fn let_go() {
-    if @touched.take() is some((_, meters)) and not fingers.are_astray {
-      wishes.make(:slide_river(level, meters))
-    }
-
-    @is_sliding = false
+    if fingers.let_go_of_slider() is some(meters) { wishes.make(:slide_river(level, meters)) }
   }
 
+  // The slider goes while there's no GPU, and a finger that was on it is then never seen to lift.
   <label>
     "River"
     <input
@@ -41,6 +24,7 @@ pub view RiverSlider(level: Int) {
       min="0"
       max={highest_flood / meter}
       value={@shown}
+      on.mount={_ = fingers.let_go_of_slider()}
       on.input={move_to(value)}
       on.change={let_go()}
       on.pointerup={let_go()}
