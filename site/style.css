@@ -18,11 +18,12 @@ canvas:active { cursor: grabbing; }
 .toolbar button { flex-shrink: 1; min-width: 32px; color: inherit; }
 .toolbar button[aria-pressed="true"] { color: #1c1405; background: #f0b65c; }
 
-.masthead { display: contents; pointer-events: none; }
-.masthead .panel { padding: 8px 14px; }
-.masthead h1 { margin: 0; font-size: 1.15rem; font-weight: 500; }
-.masthead p { margin: 0; font-size: 0.8rem; }
+/* A pointer goes through these to the picture, except on the finder and the diary. */
+.title, .figures, .household { pointer-events: none; }
+.title, .figures, .diary { padding: 8px 14px; }
+.title p, .figures p, .household p { margin: 0; font-size: 0.8rem; }
 .title { grid-area: title; justify-self: start; }
+.title h1 { margin: 0; font-size: 1.15rem; font-weight: 500; }
 .figures { grid-area: figures; font-variant-numeric: tabular-nums; }
 .figures p { display: flex; justify-content: space-between; font-size: 0.72rem; white-space: nowrap; }
 .timber { display: flex; height: 5px; margin: 4px 0; overflow: hidden; border-radius: 3px; }
@@ -33,7 +34,7 @@ canvas:active { cursor: grabbing; }
 
 .household { grid-area: household; height: 100%; display: flex; flex-direction: column; align-items: end; gap: 6px; font-size: 0.8rem; }
 .household .panel { pointer-events: auto; }
-.masthead .household .finder { display: flex; align-items: center; gap: 2px; max-width: 100%; padding: 4px; }
+.finder { display: flex; align-items: center; gap: 2px; max-width: 100%; padding: 4px; }
 .finder input { width: 9.4rem; min-width: 0; margin: 0; }
 .finder button { flex: none; color: inherit; }
 .finder p { flex: none; order: -1; width: 7.5rem; padding: 0 6px; line-height: 1.15; color: #ffe39a; }
@@ -56,7 +57,13 @@ canvas:active { cursor: grabbing; }
 .hint.is-covered { position: absolute; visibility: hidden; }
 @keyframes fade-away { to { opacity: 0; } }
 
-/* Upright, the panels are stacked, and a strip of the picture is kept clear below the diary. */
+/* There are three layouts: the usual one above, upright and sideways. The smallest windows that
+   have to work are 320 × 548 upright and 568 × 320 sideways, so any that's under 548 high counts as
+   short. src/page/layout.tests tries these sizes. */
+
+/* Upright, the panels are stacked, and a strip of the picture is kept clear below the diary. Up to
+   640 wide, the title has too little room beside the figures. Under 500 wide, even a short window
+   is stacked, as the toolbar wouldn't fit beside the diary. */
 @media (max-width: 640px) and (min-height: 548px), (max-width: 499px) {
   main { grid-template: "title" "figures" "household" minmax(0, 1fr) "caption" "toolbar" / minmax(0, 1fr); }
   .title, .diary { width: 100%; }
@@ -64,24 +71,32 @@ canvas:active { cursor: grabbing; }
   .diary ol { max-height: 16dvh; }
 }
 
-/* Sideways, the diary has the whole height of the window. */
+/* Sideways, the diary has the whole height of the window. Under 400 high, the usual rows leave it
+   too little. So they do in any short window where words wrap, under 800 wide, or where the
+   controls are made larger for a finger. */
 @media (min-width: 500px) and ((max-height: 399px) or ((max-height: 547px) and ((max-width: 799px) or (pointer: coarse)))) {
   main { grid-template: "title household" "figures household" ". household" minmax(0, 1fr) "caption household" "toolbar household" / minmax(0, 1fr) min(21rem, 46%); padding: 6px; }
   .figures { max-width: 21rem; }
   .toolbar input { width: clamp(56px, 11vw, 190px); }
-  .masthead h1 { display: none; }
 }
 
-/* Where room is short, the title goes, and its story too while a house is followed. */
-@media (max-width: 640px) and (max-height: 699px) {
-  .masthead h1 { display: none; }
+/* The heading goes wherever the layout is sideways, and upright under 700 high, where the diary's
+   entries need its room. */
+@media (max-height: 399px), (max-height: 547px) and ((max-width: 799px) or (pointer: coarse)), (max-width: 640px) and (max-height: 699px) {
+  .title h1 { display: none; }
 }
+
+/* While a house is followed, the sentence under it goes too: sideways under 360 high, to make room
+   for the caption, and upright under 620 high, to make room for the diary. */
 @media (max-height: 359px), (max-width: 640px) and (min-height: 548px) and (max-height: 619px) {
   main:has(.diary) .title { display: none; }
 }
+
+/* With a finger's buttons the toolbar is about 360 wide, so the padding shrinks where it has little
+   more than that: upright to 380 wide, and sideways to 680, where the diary takes nearly half. */
 @media (max-width: 380px), (max-width: 680px) and (max-height: 547px) {
   main { padding: 6px; }
-  .masthead .panel { padding: 4px 10px; }
+  .title, .figures, .diary { padding: 4px 10px; }
   .toolbar { gap: 0; padding-inline: 10px 4px; }
 }
 
