@@ -7,26 +7,8 @@ import ./picture/paint { in_meters }
 import ./running {
   hold_at, hold_for, loach, one_step, pause_for, run_to_season, run_until, steps_taken,
 }
+import ./screens { Screen, desktop, phone }
 import ./world { World }
-
-// Each panel is its left, top, right and bottom in pixels, as on the page with one entry showing.
-data Screen { size: Vec2, panels: List<(F32, F32, F32, F32)> }
-
-const desktop = Screen {
-  size: vec2(1280, 720),
-  panels: [
-    (12, 12, 420, 68), (932, 12, 1268, 74), (1076, 80, 1268, 120), (932, 126, 1268, 284),
-    (440, 632, 840, 658), (426, 668, 854, 708),
-  ],
-}
-
-const phone = Screen {
-  size: vec2(390, 844),
-  panels: [
-    (12, 12, 378, 68), (12, 74, 378, 136), (186, 142, 378, 182), (12, 188, 378, 334),
-    (12, 738, 378, 782), (36, 792, 354, 832),
-  ],
-}
 
 fn Screen.areas(self) -> List<Area> {
   @panels.map(((left, top, right, bottom)) => Area {

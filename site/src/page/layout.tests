@@ -6,6 +6,7 @@ import ../area { Area }
 import ../life/valley { Valley }
 import ../picture/paint { in_meters }
 import ../running { hold_for, loach, pause_for }
+import ../screens { desktop, phone }
 import ../world { World }
 import ./pixels { count, draw, is_white }
 import ./visitor {
@@ -160,6 +161,29 @@ test "the panels fit any window of at least 568 by 320 or 320 by 548, with a fin
   }
 
   for (width, height) in sizes { check_layout(tab, width, height, edit world) }
+}
+
+test "the panels are where the tests of following take them to be" {
+  set_time_limit(10m)
+  tab = open_town()
+  tab.type("River", "100")
+  wait(1m)
+  tab.click("Pause")
+  find(tab, "5256")
+  for screen in [desktop, phone] {
+    tab.resize(screen.size.x.to_int_clamped(), screen.size.y.to_int_clamped())
+    wait(250ms)
+    measured = tab.bounding_boxes(css(".panel")).map(
+      box => (
+        F32(box.x).round(),
+        F32(box.y).round(),
+        F32(box.x + box.width).round(),
+        F32(box.y + box.height).round(),
+      )
+    )
+
+    expect measured == screen.panels
+  }
 }
 
 // Whether the heading is shown, and the sentence under it.
