@@ -1,7 +1,7 @@
-// The page as it opens. The rest of its tests are in page/, by subject.
-import test_tabs { css, open_tab, wait }
+// The page as it opens, and a first visit. The rest of its tests are in page/, by subject.
+import test_tabs { becomes_true, css, open_tab, wait }
 import ./page/pixels { draw, is_sky, is_water, pixel }
-import ./page/visitor { open_town, settled }
+import ./page/visitor { find, keep, keeping, open_town, promise, settled }
 
 with test_tabs
 
@@ -38,4 +38,34 @@ test "the page counts the timber, and names a house that's tapped" {
   tab.click("See the town")
   wait(500ms)
   expect tab.count(css(".caption")) == 0
+}
+
+test "the first visit goes as README.md shows it" {
+  set_time_limit(40m)
+  tab = open_town()
+  expect becomes_true(5s, () => tab.is_visible("Year 1 · The rains"))
+  expect becomes_true(20s, () => tab.has_text(css(".story"), "The spare timber has run out"))
+  expect becomes_true(2m, () => tab.is_visible("Year 1 · High water"))
+  expect tab.is_visible("River 260 m")
+  expect becomes_true(10s, () => tab.is_visible("The town stands as a grove."))
+
+  wait(15s)
+  tab.press("p")
+  find(tab, "5256")
+  expect tab.is_visible("Loach House, no. 5,256, shares its legs with 2,323 others.")
+  for tool in ["See the town", "Pause"] { tab.click(tool) }
+
+  expect becomes_true(4m, () => tab.is_visible("Year 2 · Dry season"))
+  tab.press("p")
+  find(tab, "5256")
+  expect tab.texts(css(".diary li")) == [
+    "The flood of year 1 reached 260 m. The house's first partner was Egret House, no. 5,255, and its largest party was 2,324 houses. It moved 7 m upstream and 93 m downhill.",
+  ]
+
+  tab.click(keep)
+  expect keeping(tab) == (true, promise)
+  for tool in ["See the town", "Pause"] { tab.click(tool) }
+  tab.press_in("River", "end")
+  wait(1s)
+  expect tab.has_text(css(".caption"), "The river is rising to 260 m")
 }
