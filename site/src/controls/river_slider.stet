@@ -16,7 +16,8 @@ pub view RiverSlider(level: Int) {
     if fingers.let_go_of_slider() is some(meters) { wishes.make(:slide_river(level, meters)) }
   }
 
-  // The slider goes while there's no GPU, and a finger that was on it is then never seen to lift.
+  // It lets go as it appears too. The slider is taken away while there's no GPU, and a finger that
+  // was on it is then never seen to lift.
   <label>
     "River"
     <input
